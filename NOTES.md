@@ -1,0 +1,17 @@
+# Notes
+
+## Open questions
+SPEC.md is a short brief. These are the guesses that its owner should look at first.
+
+- **What if the bundles of a join hold different counts?** As many are joined as the smallest holds. The joined work goes on under that bundle's tag, and the rest wait under their own tags for another match.
+- **Does a repair undo the operations that came after the faulty one?** No. The whole bundle goes back for just the faulty operations, and then returns to the one at which it was stopped.
+- **Where does a bundle wait when no station can take it?** On the conveyor's loop, which is taken to have room for all of them.
+
+## Rules that must always hold
+1. Parts are joined only with parts of the same style, size and cloth lot.
+2. A station's waiting and incoming bundles never exceed its capacity.
+3. No operation is skipped, and no garment is finished with a reported fault unrepaired.
+4. Every piece is accounted for as in progress, finished or scrapped.
+5. Work goes only to a station whose machine and operator can do it.
+6. A report that's refused changes nothing.
+7. The floor doesn't jam: parts that wait for a match never keep a station from other work.
