@@ -1,8 +1,12 @@
 // Why a call was refused. A refused call changes nothing.
-pub table Refusal | message: Str {
-  no_operations   | "the style has no operations"
-  no_parts        | "an operation lists no parts"
-  repeated_part   | "an operation lists a part twice"
-  already_joined  | "an operation lists a part that was joined to another earlier"
-  loose_part      | "the style leaves a part that's never joined to the garment"
+pub table Refusal  | message: Str {
+  no_operations    | "the style has no operations"
+  no_parts         | "an operation lists no parts"
+  repeated_part    | "an operation lists a part twice"
+  already_joined   | "an operation lists a part that was joined to another earlier"
+  loose_part       | "the style leaves a part that's never joined to the garment"
+  unknown_station  | "there's no such station"
+  unknown_operator | "there's no such operator"
+  station_taken    | "another operator is at that station"
+  off_shift        | "the operator is off shift"
 }

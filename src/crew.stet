@@ -1,0 +1,98 @@
+// The operators, the stations' machines, and who sits where.
+
+import ./refusal { Refusal }
+import ./style { Skill }
+
+// The caller's number for a station.
+pub type StationId = u32
+
+// The caller's number for an operator.
+pub type OperatorId = u32
+
+// How fast an operator does a kind of work. 100 is the standard pace, and 0 is not at all.
+pub type Percent = u32
+
+pub type Presence = working | on_break | off_shift
+
+pub data Operator { paces: Map<Skill, Percent> = Map(), presence: Presence = :working }
+pub data Station { machine: Set<Skill> = Set(), operator: OperatorId? = none }
+
+pub type Crew {
+  pub readonly operators: Map<OperatorId, Operator> = Map(),
+  pub readonly stations: Map<StationId, Station> = Map(),
+}
+
+pub fn Crew.new() -> Crew { Crew {} }
+
+pub fn Operator.pace(self, skill: Skill) -> Percent { @paces.get(skill) else 0 }
+
+// Adds a station, or changes what its machine can do.
+pub fn Crew.set_machine(edit self, station: StationId, skills: [Skill]) {
+  @stations.get_or_insert(station, Station {}).machine = Set.of(skills)
+}
+
+// Adds the operator too, if they're new.
+pub fn Crew.set_skill(edit self, operator: OperatorId, skill: Skill, pace: Percent) {
+  @operators.get_or_insert(operator, Operator {}).paces[skill] = pace
+}
+
+pub fn Crew.set_presence(edit self, operator: OperatorId, presence: Presence) fails Refusal {
+  claim if fails { identical(self, old self) }
+
+  edit person = @operators.get(operator) else fail :unknown_operator
+  person.presence = presence
+  if presence is :off_shift { @vacate(operator) }
+}
+
+// Moves an operator to a station, from any other that they're at.
+pub fn Crew.seat(edit self, operator: OperatorId, station: StationId) fails Refusal {
+  claim if fails { identical(self, old self) }
+
+  person = @operators.get(operator) else fail :unknown_operator
+  seat = @stations.get(station) else fail :unknown_station
+  if person.presence is :off_shift { fail :off_shift }
+  if seat.operator is some(other) and other != operator { fail :station_taken }
+
+  @vacate(operator)
+  @stations[station].operator = operator
+}
+
+fn Crew.vacate(edit self, operator: OperatorId) {
+  if @station_of(operator) is some(station) { @stations[station].operator = none }
+}
+
+pub fn Crew.station_of(self, operator: OperatorId) -> StationId? {
+  for id, station in @stations {
+    if station.operator == operator { return id }
+  }
+
+  none
+}
+
+pub data Worker { operator: OperatorId, pace: Percent, is_working: Bool }
+
+// Returns a station's operator if both they and its machine can do a kind of work, even if they're
+// on a break.
+pub fn Crew.qualified(self, station: StationId, skill: Skill) -> Worker? {
+  seat = try @stations.get(station)
+  operator = try seat.operator
+  person = try @operators.get(operator)
+  pace = person.pace(skill)
+  if pace == 0 or not seat.machine.has(skill) { return none }
+  Worker { operator, pace, is_working: person.presence is :working }
+}
+
+// Returns who can do a kind of work at a station right now.
+pub fn Crew.worker(self, station: StationId, skill: Skill) -> Worker? {
+  claim (result is not none)
+    == (@stations.get(station) is some(seat)
+      and seat.machine.has(skill)
+      and seat.operator is some(id)
+      and @operators.get(id) is some(person)
+      and person.presence is :working
+      and person.paces.get(skill) is some(pace)
+      and pace > 0)
+
+  worker = try @qualified(station, skill)
+  if worker.is_working { worker } else { none }
+}
