@@ -9,4 +9,8 @@ pub table Refusal  | message: Str {
   unknown_operator | "there's no such operator"
   station_taken    | "another operator is at that station"
   off_shift        | "the operator is off shift"
+  unknown_part     | "the style has no such part"
+  no_pieces        | "the count is 0"
+  wrong_parts      | "the bundles aren't one of each part that their next operation needs"
+  mismatched       | "the bundles differ in style, size or cloth lot"
 }

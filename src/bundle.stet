@@ -1,0 +1,171 @@
+// One bundle's way through its style's operations.
+
+import ./crew { OperatorId }
+import ./refusal { Refusal }
+import ./style { Operation, Part, Style, is_used_later }
+
+// The caller's numbers for a garment size and a cloth lot.
+pub data Cloth { size: u32, lot: u64 }
+
+pub type Count = u32 where it > 0
+
+pub type Bundle {
+  pub readonly style: Frozen<Style>,
+  pub readonly cloth: Cloth,
+  pub readonly part: Part,
+  // How many garments it has the part for.
+  pub readonly count: Count,
+  // How many cut pieces have been sewn together in each of those.
+  pub readonly pieces_each: Size,
+  // Lower for a bundle that came onto the floor earlier.
+  pub readonly serial: Int,
+  // Its next operation, or the number of operations once it's finished.
+  pub readonly step: Size,
+  // Who did each of the style's operations on it, if anyone has.
+  pub readonly sewn_by: List<OperatorId?>,
+}
+  claim @sewn_by.size == @style.operations.size and @step <= @sewn_by.size
+  claim if @step < @sewn_by.size { @style.operations[@step].parts.has(@part) }
+  // **No skipping.** Its part has had every operation so far, each of which came after all that it
+  // builds on, and a finished bundle has had them all.
+  claim every earlier in 0..@step {
+    if @style.operations[earlier].parts[0] == @part { @sewn_by[earlier] is not none }
+  }
+  claim is_in_order(@style, @sewn_by)
+  claim if @step == @sewn_by.size {
+    every sewer in @sewn_by { sewer is not none }
+  }
+
+spec fn builds_on(style: Style, later: Int, earlier: Int) -> Bool {
+  0 <= earlier < later < style.operations.size
+    and style.operations[later].parts.has(style.operations[earlier].parts[0])
+}
+
+spec fn is_in_order(style: Style, sewn_by: [OperatorId?]) -> Bool {
+  every later in 0..sewn_by.size {
+    every earlier in 0..later {
+      if sewn_by[later] is not none and builds_on(style, later, earlier) {
+        sewn_by[earlier] is not none
+      }
+    }
+  }
+}
+
+// Returns a bundle as it comes from the cutting room.
+pub fn Bundle.cut(
+  style: Frozen<Style>,
+  cloth: Cloth,
+  part: Part,
+  count: Count,
+  serial: Int,
+) -> Bundle fails Refusal {
+  claim if succeeds {
+    result.pieces() == count and result.cloth == cloth and not result.is_finished()
+  }
+
+  claim if succeeds {
+    every sewer in result.sewn_by { sewer is none }
+  }
+
+  step = style.next_step(part, 0) else fail :unknown_part
+  sewn_by = List<OperatorId?>.filled(style.operations.size, none)
+  Bundle { style, cloth, part, count, pieces_each: 1, serial, step, sewn_by }
+}
+
+pub spec fn Bundle.pieces(self) -> Int { @count * @pieces_each }
+
+pub fn Bundle.is_finished(self) -> Bool { @step == @style.operations.size }
+
+// Returns what's left when the pieces for some garments are taken out.
+pub fn Bundle.without(self, taken: u32) -> Bundle? {
+  require taken <= @count
+  claim (result is none) == (taken == @count)
+  claim if result is some(rest) { identical(rest, Bundle { ..self, count: @count - taken }) }
+
+  if taken == @count { none } else { Bundle { ..self, count: @count - taken } }
+}
+
+// Whether these bundles may go into one garment.
+fn Bundle.matches(self, other: Bundle) -> Bool { @cloth == other.cloth and @style == other.style }
+
+// Does the next operation on a bundle, or on the bundles that it joins, which may be in any order.
+// The result has as many garments as the smallest of them has pieces for.
+pub fn sew(inputs: [Bundle], operator: OperatorId) -> Bundle fails Refusal {
+  // **Matching.**
+  claim if succeeds {
+    every input in inputs { input.cloth == result.cloth and input.style == result.style }
+  }
+
+  // **No skipping.** An operation is only recorded if it's this one, or an input had had it.
+  claim if succeeds {
+    inputs.size > 0 and every step in 0..result.sewn_by.size {
+      (result.sewn_by[step] is not none)
+        == (step == inputs[0].step or any input in inputs { input.sewn_by[step] is not none })
+    }
+  }
+
+  // **Accounting.**
+  claim if succeeds { result.pieces_each == inputs.sum(input => input.pieces_each) }
+  claim if succeeds {
+    every input in inputs { result.count <= input.count }
+  }
+
+  first = inputs.first() else fail :wrong_parts
+  if inputs.any(input => not input.matches(first)) { fail :mismatched }
+  step = first.step
+  operation = first.style.operations.get(step) else fail :wrong_parts
+  if inputs.size != operation.parts.size or inputs.any(input => input.step != step) {
+    fail :wrong_parts
+  }
+
+  if operation.parts.any(part => not inputs.any(input => input.part == part)) { fail :wrong_parts }
+
+  var sewn_by = List.filled_by(first.sewn_by.size, earlier => sewer_of(inputs, earlier))
+  sewn_by[step] = operator
+  part = operation.parts[0]
+  next = first.style.next_step(part, step + 1) else sewn_by.size
+  prove if step < sewn_by.size - 1 { is_used_later(first.style.operations, step) }
+  prove if next == sewn_by.size { step == sewn_by.size - 1 }
+  proof if next == sewn_by.size { all_are_done(first.style, sewn_by, 0) }
+
+  var count = first.count, serial = first.serial
+  for input in inputs {
+    (count, serial) = (min(count, input.count), min(serial, input.serial))
+  }
+
+  pieces_each = inputs.sum(input => input.pieces_each)
+  Bundle {
+    style: first.style,
+    cloth: first.cloth,
+    part,
+    count,
+    pieces_each,
+    serial,
+    step: next,
+    sewn_by,
+  }
+}
+
+fn sewer_of(inputs: [Bundle], step: Size) -> OperatorId? {
+  require every input in inputs { step < input.sewn_by.size }
+  claim (result is not none) == any input in inputs { input.sewn_by[step] is not none }
+
+  for input in inputs {
+    if input.sewn_by[step] is some(operator) { return operator }
+  }
+
+  none
+}
+
+// Every operation leads to the last one, so that one can only be done after all the others.
+proof fn all_are_done(style: Style, sewn_by: [OperatorId?], start: Int) {
+  require sewn_by.size == style.operations.size, 0 <= start < sewn_by.size
+  require is_in_order(style, sewn_by), sewn_by[sewn_by.size - 1] is not none
+  claim every step in start..sewn_by.size { sewn_by[step] is not none }
+  decreases sewn_by.size - start
+
+  if start < sewn_by.size - 1 {
+    all_are_done(style, sewn_by, start + 1)
+    prove is_used_later(style.operations, start)
+  }
+}
