@@ -13,4 +13,7 @@ pub table Refusal  | message: Str {
   no_pieces        | "the count is 0"
   wrong_parts      | "the bundles aren't one of each part that their next operation needs"
   mismatched       | "the bundles differ in style, size or cloth lot"
+  unknown_bundle   | "no bundle on the floor has that tag"
+  wrong_station    | "the bundle wasn't sent to that station"
+  over_capacity    | "the station has more bundles than that, waiting or incoming"
 }
