@@ -1,1 +1,139 @@
-// Routes bundles of cut cloth between the sewing stations of a garment floor.
+// Routes bundles of cut cloth between the sewing stations of a garment floor. The caller keeps the
+// scanners, the conveyor and the clock. It reports what happens, and asks where bundles go next.
+
+import ./src/bundle { Bundle, Cloth, Count }
+import ./src/conveyor { Conveyor, Place, Tag }
+import ./src/crew { Crew, OperatorId, Percent, Presence, StationId }
+import ./src/refusal { Refusal }
+import ./src/style { Operation, Part, Skill, Style, StyleId }
+
+pub type Floor {
+  styles: Map<StyleId, Frozen<Style>> = Map(),
+  crew: Crew = Crew(),
+  conveyor: Conveyor = Conveyor(),
+  bundles_cut: Size = 0,
+  pieces_cut: Size = 0,
+  pieces_finished: Size = 0,
+  pieces_scrapped: Size = 0,
+}
+  // **Accounting.**
+  claim @pieces_cut == @conveyor.pieces() + @pieces_finished + @pieces_scrapped
+  claim every method except [add_bundle] { @pieces_cut == old @pieces_cut }
+  claim every method except [scrap] { @pieces_scrapped == old @pieces_scrapped }
+  // **Refusals.**
+  claim every method {
+    if fails { identical(self, old self) }
+  }
+
+export fn Floor.new() -> Floor { Floor {} }
+
+// Says what a refusal means. The text is constant, and has no zero byte after it.
+export fn explain(refusal: Refusal) -> Str { refusal.message }
+
+// Adds a style, with its operations in order. Following them has to make one garment.
+export fn Floor.add_style(edit self, style: StyleId, operations: [Operation]) fails Refusal {
+  if @styles.has(style) { fail :style_exists }
+  @styles[style] = Frozen.of(Style(style, operations))
+}
+
+// Adds a station or changes one. `capacity` is how many bundles it holds, including those that are
+// being sewn, and `machine` is the kinds of work that its machine can do.
+export fn Floor.set_station(edit self, station: StationId, capacity: u32, machine: [Skill])
+    fails Refusal {
+  @conveyor.set_capacity(station, capacity)
+  @crew.set_machine(station, machine)
+}
+
+// Sets how fast an operator does a kind of work. A new operator is working, and has no station.
+export fn Floor.set_skill(edit self, operator: OperatorId, skill: Skill, pace: Percent) {
+  @crew.set_skill(operator, skill, pace)
+}
+
+// Moves an operator to an empty station, from any other that they're at.
+export fn Floor.seat(edit self, operator: OperatorId, station: StationId) fails Refusal {
+  @crew.seat(operator, station)
+}
+
+// Reports the start or end of a break or a shift. Going off shift empties the operator's station.
+export fn Floor.set_presence(edit self, operator: OperatorId, presence: Presence) fails Refusal {
+  @crew.set_presence(operator, presence)
+}
+
+// What the cutting room says about a bundle.
+pub data Ticket { tag: Tag, style: StyleId, part: Part, cloth: Cloth, count: u32 }
+
+// Reports that a bundle from the cutting room was scanned onto the loop.
+export fn Floor.add_bundle(edit self, ticket: Ticket) fails Refusal {
+  claim if succeeds { @pieces_cut == old @pieces_cut + ticket.count }
+
+  claim if succeeds {
+    @conveyor.carriers.get(ticket.tag) is some(carrier)
+      and carrier.bundle.cloth == ticket.cloth
+      and every sewer in carrier.bundle.sewn_by { sewer is none }
+  }
+
+  if @conveyor.carriers.has(ticket.tag) { fail :tag_in_use }
+  style = @styles.get(ticket.style) else fail :unknown_style
+  count = Count.of(ticket.count) else fail :no_pieces
+  @conveyor.add(ticket.tag, Bundle.cut(style, ticket.cloth, ticket.part, count, @bundles_cut))
+  @bundles_cut += 1
+  @pieces_cut += count
+}
+
+// Reports that `count` of a bundle's items were thrown out, with all that was joined to them. If
+// that's all of them, the bundle is gone. Otherwise it stays where it is.
+export fn Floor.scrap(edit self, tag: Tag, count: u32) fails Refusal {
+  claim if succeeds {
+    @pieces_scrapped
+      == old @pieces_scrapped + count * (old @conveyor).carriers[tag].bundle.pieces_each
+  }
+
+  carrier = @conveyor.carriers.get(tag) else fail :unknown_bundle
+  if count == 0 { fail :no_pieces }
+  if count > carrier.bundle.count { fail :too_many_pieces }
+
+  @pieces_scrapped += count * carrier.bundle.pieces_each
+  @conveyor.take_out(tag, count)
+}
+
+// Counts of cut pieces, so a finished shirt of three parts counts as three.
+pub data Tally { cut: Int, in_progress: Int, finished: Int, scrapped: Int }
+
+// Counts the pieces in every bundle on the floor, and gives the totals so far for the rest.
+export fn Floor.tally(self) -> Tally {
+  claim result.cut == result.in_progress + result.finished + result.scrapped
+  claim result.cut == @pieces_cut and result.in_progress == @conveyor.pieces()
+  claim result.finished == @pieces_finished
+
+  Tally {
+    cut: @pieces_cut,
+    in_progress: @conveyor.count_pieces(),
+    finished: @pieces_finished,
+    scrapped: @pieces_scrapped,
+  }
+}
+
+pub data Status {
+  // What the bundle is now, after any joins and scrap.
+  ticket: Ticket,
+  place: Place,
+  // The position of its next operation in the style's list.
+  step: Int,
+}
+
+export fn Floor.status(self, tag: Tag) -> Status? {
+  carrier = try @conveyor.carriers.get(tag)
+  bundle = carrier.bundle
+  ticket = Ticket {
+    tag,
+    style: bundle.style.id,
+    part: bundle.part,
+    cloth: bundle.cloth,
+    count: bundle.count,
+  }
+
+  Status { ticket, place: carrier.place, step: bundle.step }
+}
+
+// Returns the tag of every bundle on the floor, in ascending order.
+export fn Floor.tags(self) -> List<Tag> { @conveyor.carriers.keys().sorted() }

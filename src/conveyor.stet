@@ -99,3 +99,26 @@ pub fn Conveyor.arrive(edit self, tag: Tag, station: StationId) fails Refusal {
   if carrier.place.station() != station { fail :wrong_station }
   carrier.place = :waiting(station)
 }
+
+// Takes some garments' pieces out of a bundle where it is, and removes it if that empties it.
+pub fn Conveyor.take_out(edit self, tag: Tag, count: u32) {
+  require @carriers.has(tag), count <= @carriers[tag].bundle.count
+  claim @pieces() == old @pieces() - count * (old @carriers)[tag].bundle.pieces_each
+  claim @carriers.has(tag) == (count < (old @carriers)[tag].bundle.count)
+  claim every other: Tag {
+    other == tag or identical(@carriers.get(other), (old @carriers).get(other))
+  }
+
+  match @carriers[tag].bundle.without(count) {
+    some(rest) => @carriers[tag].bundle = rest
+    none => _ = @remove(tag)
+  }
+}
+
+pub fn Conveyor.count_pieces(self) -> Int {
+  claim result == @pieces()
+
+  var total = 0
+  for _, carrier in @carriers { total += carrier.bundle.count * carrier.bundle.pieces_each }
+  total
+}

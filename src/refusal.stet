@@ -16,4 +16,8 @@ pub table Refusal  | message: Str {
   unknown_bundle   | "no bundle on the floor has that tag"
   wrong_station    | "the bundle wasn't sent to that station"
   over_capacity    | "the station has more bundles than that, waiting or incoming"
+  unknown_style    | "there's no such style"
+  style_exists     | "a style has that number already"
+  tag_in_use       | "a bundle on the floor has that tag already"
+  too_many_pieces  | "the bundle doesn't have that many pieces"
 }
