@@ -76,6 +76,11 @@ pub spec fn Bundle.pieces(self) -> Int { @count * @pieces_each }
 
 pub fn Bundle.is_finished(self) -> Bool { @step == @style.operations.size }
 
+// Returns the operation that it's due for.
+pub fn Bundle.operation(self) -> read Operation {
+  @style.operations.get(@step) else panic("a finished bundle doesn't stay on the floor")
+}
+
 // Returns what's left when the pieces for some garments are taken out.
 pub fn Bundle.without(self, taken: u32) -> Bundle? {
   require taken <= @count

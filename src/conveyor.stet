@@ -122,3 +122,8 @@ pub fn Conveyor.count_pieces(self) -> Int {
   for _, carrier in @carriers { total += carrier.bundle.count * carrier.bundle.pieces_each }
   total
 }
+
+// Looks up a tag that was read from this conveyor.
+pub fn Conveyor.bundle(self, tag: Tag) -> read Bundle {
+  (@carriers.get(tag) else panic("the tag came from this conveyor")).bundle
+}
