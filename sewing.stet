@@ -5,6 +5,7 @@ import ./src/bundle { Bundle, Cloth, Count }
 import ./src/conveyor { Conveyor, Place, Tag }
 import ./src/crew { Crew, OperatorId, Percent, Presence, StationId }
 import ./src/refusal { Refusal }
+import ./src/routing { Move, plan_moves }
 import ./src/style { Operation, Part, Skill, Style, StyleId }
 
 pub type Floor {
@@ -78,6 +79,22 @@ export fn Floor.add_bundle(edit self, ticket: Ticket) fails Refusal {
   @conveyor.add(ticket.tag, Bundle.cut(style, ticket.cloth, ticket.part, count, @bundles_cut))
   @bundles_cut += 1
   @pieces_cut += count
+}
+
+// Picks stations for the bundles on the loop, and returns the moves that the conveyor has to make.
+// Each bundle holds a place at its station from now on. Call it after any report.
+export fn Floor.dispatch(edit self) -> List<Move> {
+  moves = plan_moves(@crew, @conveyor)
+  for move in moves {
+    if not @conveyor.send(move.tag, move.station) { panic("a plan only uses free places") }
+  }
+
+  moves
+}
+
+// Reports a bundle's scan at a station. If that's refused, the conveyor has to pass it by.
+export fn Floor.arrive(edit self, tag: Tag, station: StationId) fails Refusal {
+  @conveyor.arrive(tag, station)
 }
 
 // Reports that `count` of a bundle's items were thrown out, with all that was joined to them. If

@@ -12,6 +12,18 @@ fn Floor.cut(edit self, tag: Tag, part: Part, count: u32 = 10, cloth: Cloth = na
   @add_bundle(Ticket { tag, style: 1, part, cloth, count })
 }
 
+// Adds a station, with an operator who has the same number and can do all that its machine does.
+fn Floor.staff(edit self, station: StationId, capacity: u32, skills: [Skill], pace: Percent = 100) {
+  @set_station(station, capacity, skills)
+  for skill in skills { @set_skill(station, skill, pace) }
+  @seat(station, station)
+}
+
+// Dispatches, and returns each move as a tag and a station.
+fn Floor.moves(edit self) -> List<(Tag, StationId)> {
+  @dispatch().map(move => (move.tag, move.station))
+}
+
 test "a new bundle is on the loop, due for its part's first operation" {
   var floor = shirt_floor()
   floor.cut(8, sleeves)
@@ -51,4 +63,79 @@ test "scrapping all of a bundle frees its tag" {
   expect floor.scrap(1, 1) fails :unknown_bundle
   floor.cut(1, body)
   expect floor.tally() == Tally { cut: 20, in_progress: 10, finished: 0, scrapped: 10 }
+}
+
+test "a bundle goes only where the machine and a working operator can do its operation" {
+  var floor = shirt_floor()
+  floor.staff(1, 5, [hemming])
+  floor.set_skill(1, stitching, 100)
+  floor.staff(2, 5, [stitching], 0)
+  floor.set_station(3, 5, [stitching])
+  floor.staff(4, 5, [stitching])
+  floor.set_presence(4, :on_break)
+  floor.cut(1, collar)
+  expect floor.moves() == []
+  floor.set_presence(4, :working)
+  expect floor.moves() == [(1, 4)] and floor.moves() == []
+}
+
+test "a bundle goes to the station that will be done with it soonest" {
+  var floor = shirt_floor()
+  floor.staff(1, 9, [stitching], 100)
+  floor.staff(2, 9, [stitching], 250)
+  for tag in 1..=4 { floor.cut(u64(tag), collar) }
+  expect floor.moves() == [(1, 2), (2, 2), (3, 1), (4, 2)]
+
+  // The backlogs are now 300 and 360 seconds. One collar takes 30 and 12.
+  floor.cut(5, collar, 1)
+  expect floor.moves() == [(5, 1)]
+}
+
+test "the oldest bundles get a station's places, and the rest stay on the loop" {
+  var floor = shirt_floor()
+  floor.staff(1, 2, [stitching])
+  for tag in [u64(9), 3, 7] { floor.cut(tag, collar) }
+  expect floor.moves() == [(9, 1), (3, 1)]
+  expect floor.arrive(7, 1) fails :wrong_station
+  floor.arrive(9, 1)
+  expect floor.moves() == []
+  expect floor.set_station(1, 1, []) fails :over_capacity
+  floor.scrap(3, 10)
+  expect floor.moves() == [(7, 1)]
+}
+
+// Style 2 has just a join, so its bundles are ready for that as soon as they're cut.
+fn Floor.cut_pair(edit self, first_tag: Tag, second_tag: Tag) {
+  if not @styles.has(2) {
+    @add_style(2, [Operation { skill: joining, seconds: 5, parts: [0, 1] }])
+  }
+
+  @add_bundle(Ticket { tag: first_tag, style: 2, part: 0, cloth: navy, count: 10 })
+  @add_bundle(Ticket { tag: second_tag, style: 2, part: 1, cloth: navy, count: 10 })
+}
+
+test "a set goes to one station, and only if it all fits" {
+  var floor = shirt_floor()
+  floor.staff(1, 1, [joining])
+  floor.staff(2, 3, [joining])
+  floor.cut_pair(1, 2)
+  floor.cut_pair(3, 4)
+  expect floor.moves() == [(1, 2), (2, 2)]
+}
+
+test "later single bundles don't take the places that a set is waiting for" {
+  var floor = shirt_floor()
+  floor.staff(1, 2, [stitching, joining])
+  floor.cut(1, collar)
+  expect floor.moves() == [(1, 1)]
+
+  floor.cut_pair(2, 3)
+  floor.cut(4, collar)
+  floor.cut(5, collar)
+
+  // This is too small for the set, so it isn't kept for it.
+  floor.staff(2, 1, [stitching, joining])
+  expect floor.moves() == [(4, 2)]
+  floor.scrap(1, 10)
+  expect floor.moves() == [(2, 1), (3, 1)]
 }

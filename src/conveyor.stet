@@ -127,3 +127,11 @@ pub fn Conveyor.count_pieces(self) -> Int {
 pub fn Conveyor.bundle(self, tag: Tag) -> read Bundle {
   (@carriers.get(tag) else panic("the tag came from this conveyor")).bundle
 }
+
+// Returns the tags that are waiting at each station or on their way to it, and under none, those on
+// the loop.
+pub fn Conveyor.tags_by_station(self) -> Map<StationId?, List<Tag>> {
+  var tags = Map<StationId?, List<Tag>>()
+  for tag, carrier in @carriers { tags.get_or_insert(carrier.place.station(), []).push(tag) }
+  tags
+}
