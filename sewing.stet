@@ -1,7 +1,7 @@
 // Routes bundles of cut cloth between the sewing stations of a garment floor. The caller keeps the
 // scanners, the conveyor and the clock. It reports what happens, and asks where bundles go next.
 
-import ./src/bundle { Bundle, Cloth, Count }
+import ./src/bundle { Bundle, Cloth, Count, sew }
 import ./src/conveyor { Conveyor, Place, Tag }
 import ./src/crew { Crew, OperatorId, Percent, Presence, StationId }
 import ./src/refusal { Refusal }
@@ -21,6 +21,9 @@ pub type Floor {
   claim @pieces_cut == @conveyor.pieces() + @pieces_finished + @pieces_scrapped
   claim every method except [add_bundle] { @pieces_cut == old @pieces_cut }
   claim every method except [scrap] { @pieces_scrapped == old @pieces_scrapped }
+  claim every method except [finish] { @pieces_finished == old @pieces_finished }
+  // **No skipping.** Only `finish` records an operation.
+  claim every method except [add_bundle, finish] { @conveyor.has_no_new_work(old @conveyor) }
   // **Refusals.**
   claim every method {
     if fails { identical(self, old self) }
@@ -67,6 +70,10 @@ pub data Ticket { tag: Tag, style: StyleId, part: Part, cloth: Cloth, count: u32
 export fn Floor.add_bundle(edit self, ticket: Ticket) fails Refusal {
   claim if succeeds { @pieces_cut == old @pieces_cut + ticket.count }
 
+  claim every tag, carrier in @conveyor.carriers {
+    (succeeds and tag == ticket.tag) or (old @conveyor).had_already(tag, carrier.bundle)
+  }
+
   claim if succeeds {
     @conveyor.carriers.get(ticket.tag) is some(carrier)
       and carrier.bundle.cloth == ticket.cloth
@@ -95,6 +102,98 @@ export fn Floor.dispatch(edit self) -> List<Move> {
 // Reports a bundle's scan at a station. If that's refused, the conveyor has to pass it by.
 export fn Floor.arrive(edit self, tag: Tag, station: StationId) fails Refusal {
   @conveyor.arrive(tag, station)
+}
+
+// What came out of an operation.
+pub data Sewn {
+  // The bundle that now holds the work. After a join it's the one that was smallest, or of several
+  // such, the one whose part the operation lists first.
+  tag: Tag,
+  count: u32,
+  // If so, it has left the floor. Otherwise it's on the loop.
+  is_finished: Bool,
+}
+
+// Reports that a station has done the next operation on a bundle, or has joined several, which may
+// be in any order. They all leave the station. A join uses the same count from each. Any that have
+// pieces left go back to the loop for another match, and the tags of those that don't are freed.
+export fn Floor.finish(edit self, station: StationId, tags: [Tag]) -> Sewn fails Refusal {
+  spec before = old @conveyor
+
+  // **Matching.**
+  claim if succeeds {
+    every a in tags {
+      every b in tags {
+        before.carriers[a].bundle.cloth == before.carriers[b].bundle.cloth
+          and before.carriers[a].bundle.style == before.carriers[b].bundle.style
+      }
+    }
+  }
+
+  // **No skipping.** Garments are finished only if this was the one operation that they lacked.
+  claim if succeeds and result.is_finished {
+    every step in 0..before.carriers[tags[0]].bundle.style.operations.size {
+      step == before.carriers[tags[0]].bundle.step or any tag in tags { before.has_had(tag, step) }
+    }
+  }
+
+  // The result keeps its inputs' cloth and gains just this operation. No other bundle gains any.
+  claim if succeeds {
+    every tag, carrier in @conveyor.carriers {
+      if tag == result.tag and not result.is_finished {
+        carrier.bundle.cloth == before.carriers[tags[0]].bundle.cloth
+          and every step in 0..carrier.bundle.sewn_by.size {
+            carrier.bundle.has_had(step)
+              == (step == before.carriers[tags[0]].bundle.step
+                or any input in tags { before.has_had(input, step) })
+          }
+      } else {
+        before.had_already(tag, carrier.bundle)
+      }
+    }
+  }
+
+  // **Skill.**
+  claim if succeeds {
+    @crew.worker(station, before.carriers[tags[0]].bundle.operation().skill) is not none
+  }
+
+  // **Accounting.**
+  claim if succeeds {
+    @pieces_finished
+      == old @pieces_finished
+        + if result.is_finished {
+          result.count * tags.sum(tag => before.pieces_each(tag))
+        } else {
+          0
+        }
+  }
+
+  inputs = @conveyor.waiting_bundles(station, tags)
+  first = inputs.first() else fail :wrong_parts
+  worker = @crew.worker(station, first.operation().skill) else fail :cannot_sew
+  sewn = sew(inputs, worker.operator)
+  tag = tags[emptied_first(inputs)]
+
+  @conveyor.use_up(tags, sewn.count)
+  outcome = Sewn { tag, count: sewn.count, is_finished: sewn.is_finished() }
+  if outcome.is_finished {
+    @pieces_finished += sewn.count * sewn.pieces_each
+  } else {
+    @conveyor.add(tag, sewn)
+  }
+
+  outcome
+}
+
+// Returns the position of the input whose tag the result takes over.
+fn emptied_first(inputs: [Bundle]) -> Int {
+  inputs.find_min_by(
+    input => (
+      input.count,
+      input.operation().parts.find(input.part) else panic("an operation lists its inputs' parts"),
+    )
+  ) else panic("an operation has an input")
 }
 
 // Reports that `count` of a bundle's items were thrown out, with all that was joined to them. If

@@ -24,6 +24,25 @@ fn Floor.moves(edit self) -> List<(Tag, StationId)> {
   @dispatch().map(move => (move.tag, move.station))
 }
 
+// Dispatches, and scans in each bundle that's sent.
+fn Floor.deliver(edit self) {
+  for move in @dispatch() { @arrive(move.tag, move.station) }
+}
+
+// Station 1 does all that a shirt needs, and has the body, collar and sleeves, as tags 1 to 3,
+// ready to join.
+fn floor_at_join(bodies: u32 = 10, collars: u32 = 10, sleeve_pairs: u32 = 10) -> Floor {
+  var floor = shirt_floor()
+  floor.staff(1, 9, [stitching, hemming, joining, inspecting])
+  floor.cut(1, body, bodies)
+  floor.cut(2, collar, collars)
+  floor.cut(3, sleeves, sleeve_pairs)
+  floor.deliver()
+  for tag in [u64(1), 2, 3] { _ = floor.finish(1, [tag]) }
+  floor.deliver()
+  floor
+}
+
 test "a new bundle is on the loop, due for its part's first operation" {
   var floor = shirt_floor()
   floor.cut(8, sleeves)
@@ -138,4 +157,59 @@ test "later single bundles don't take the places that a set is waiting for" {
   expect floor.moves() == [(4, 2)]
   floor.scrap(1, 10)
   expect floor.moves() == [(2, 1), (3, 1)]
+}
+
+test "three bundles become ten shirts" {
+  var floor = floor_at_join()
+  expect floor.finish(1, [3, 2, 1]) == Sewn { tag: 1, count: 10, is_finished: false }
+  expect floor.tags() == [1] and floor.tally().in_progress == 30
+  floor.deliver()
+  expect floor.finish(1, [1]) == Sewn { tag: 1, count: 10, is_finished: true }
+  expect floor.tally() == Tally { cut: 30, in_progress: 0, finished: 30, scrapped: 0 }
+}
+
+test "after an uneven join, the rest wait on the loop for a recut" {
+  var floor = floor_at_join(10, 8, 10)
+  expect floor.finish(1, [1, 2, 3]) == Sewn { tag: 2, count: 8, is_finished: false }
+  expect floor.status(2)?.ticket.part == body and floor.status(1)?.ticket.count == 2
+  expect floor.moves() == [(2, 1)]
+
+  floor.cut(4, collar, 2)
+  floor.deliver()
+  _ = floor.finish(1, [4])
+  expect floor.moves() == [(1, 1), (4, 1), (3, 1)]
+}
+
+test "scrapping a joined garment scraps each of its pieces" {
+  var floor = floor_at_join()
+  _ = floor.finish(1, [1, 2, 3])
+  floor.scrap(1, 2)
+  expect floor.tally() == Tally { cut: 30, in_progress: 24, finished: 0, scrapped: 6 }
+}
+
+test "an operator who picks up a collar from another lot is stopped" {
+  var floor = floor_at_join()
+  other = Cloth { ..navy, lot: 8 }
+  for part in [body, collar, sleeves] { floor.cut(11 + part, part, 10, other) }
+  floor.deliver()
+  for tag in [u64(11), 12, 13] { _ = floor.finish(1, [tag]) }
+  floor.deliver()
+  expect floor.finish(1, [1, 12, 3]) fails :mismatched
+  expect floor.finish(1, [11, 12, 13]).count == 10
+}
+
+test "work is only accepted from the station that has it and can do it, and only once" {
+  var floor = floor_at_join()
+  expect floor.finish(1, []) fails :wrong_parts
+  expect floor.finish(1, [1, 2, 2]) fails :wrong_parts
+  expect floor.finish(1, [1, 2, 9]) fails :unknown_bundle
+  expect floor.finish(2, [1, 2, 3]) fails :not_at_station
+  floor.set_presence(1, :on_break)
+  expect floor.finish(1, [1, 2, 3]) fails :cannot_sew
+  floor.set_presence(1, :working)
+
+  _ = floor.finish(1, [1, 2, 3])
+  expect floor.finish(1, [1]) fails :not_at_station
+  _ = floor.dispatch()
+  expect floor.finish(1, [1]) fails :not_at_station
 }

@@ -74,6 +74,10 @@ pub fn Bundle.cut(
 
 pub spec fn Bundle.pieces(self) -> Int { @count * @pieces_each }
 
+pub spec fn Bundle.has_had(self, step: Int) -> Bool {
+  0 <= step < @sewn_by.size and @sewn_by[step] is not none
+}
+
 pub fn Bundle.is_finished(self) -> Bool { @step == @style.operations.size }
 
 // Returns the operation that it's due for.

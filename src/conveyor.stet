@@ -36,6 +36,27 @@ spec fn load(carriers: Map<Tag, Carrier>, station: StationId) -> Int {
 
 pub spec fn Conveyor.pieces(self) -> Int { @carriers.values().sum(it => it.bundle.pieces()) }
 
+pub spec fn Conveyor.pieces_each(self, tag: Tag) -> Int {
+  @carriers.get(tag)?.bundle.pieces_each else 0
+}
+
+pub spec fn Conveyor.has_had(self, tag: Tag, step: Int) -> Bool {
+  @carriers.get(tag) is some(carrier) and carrier.bundle.has_had(step)
+}
+
+// Whether a bundle was there before, in the same cloth and with the same operations done.
+pub spec fn Conveyor.had_already(self, tag: Tag, bundle: Bundle) -> Bool {
+  @carriers.get(tag) is some(was)
+    and was.bundle.cloth == bundle.cloth
+    and was.bundle.style == bundle.style
+    and was.bundle.sewn_by == bundle.sewn_by
+}
+
+// Whether no bundle has been added, relabeled or credited with an operation since `before`.
+pub spec fn Conveyor.has_no_new_work(self, before: Conveyor) -> Bool {
+  every tag, carrier in @carriers { before.had_already(tag, carrier.bundle) }
+}
+
 pub fn Conveyor.new() -> Conveyor {
   claim result.pieces() == 0
 
@@ -80,7 +101,7 @@ pub fn Conveyor.remove(edit self, tag: Tag) -> Bundle {
 
 // Sends a bundle from the loop to a station. Returns false if either isn't free.
 pub fn Conveyor.send(edit self, tag: Tag, station: StationId) -> Bool {
-  claim @pieces() == old @pieces()
+  claim @pieces() == old @pieces() and @has_no_new_work(old self)
 
   edit carrier = @carriers.get(tag) else return false
   edit rail = @rails.get(station) else return false
@@ -92,7 +113,7 @@ pub fn Conveyor.send(edit self, tag: Tag, station: StationId) -> Bool {
 
 // A scanner may read a tag twice, so a bundle that's there already is accepted.
 pub fn Conveyor.arrive(edit self, tag: Tag, station: StationId) fails Refusal {
-  claim @pieces() == old @pieces()
+  claim @pieces() == old @pieces() and @has_no_new_work(old self)
   claim if fails { identical(self, old self) }
 
   edit carrier = @carriers.get(tag) else fail :unknown_bundle
@@ -104,6 +125,7 @@ pub fn Conveyor.arrive(edit self, tag: Tag, station: StationId) fails Refusal {
 pub fn Conveyor.take_out(edit self, tag: Tag, count: u32) {
   require @carriers.has(tag), count <= @carriers[tag].bundle.count
   claim @pieces() == old @pieces() - count * (old @carriers)[tag].bundle.pieces_each
+  claim @has_no_new_work(old self)
   claim @carriers.has(tag) == (count < (old @carriers)[tag].bundle.count)
   claim every other: Tag {
     other == tag or identical(@carriers.get(other), (old @carriers).get(other))
@@ -112,6 +134,47 @@ pub fn Conveyor.take_out(edit self, tag: Tag, count: u32) {
   match @carriers[tag].bundle.without(count) {
     some(rest) => @carriers[tag].bundle = rest
     none => _ = @remove(tag)
+  }
+}
+
+// Returns copies of the bundles that a station says it has sewn together.
+pub fn Conveyor.waiting_bundles(self, station: StationId, tags: [Tag]) -> List<Bundle>
+    fails Refusal {
+  claim if succeeds { are_distinct(tags) and result.size == tags.size }
+  claim if succeeds {
+    every at, tag in tags {
+      @carriers.has(tag) and identical(result[at], @carriers[tag].bundle)
+    }
+  }
+
+  if tags.any(tag => not @carriers.has(tag)) { fail :unknown_bundle }
+  if tags.any(tag => @carriers[tag].place != :waiting(station)) { fail :not_at_station }
+  if not are_distinct(tags) { fail :wrong_parts }
+  tags.map(tag => @carriers[tag].bundle)
+}
+
+fn are_distinct(tags: [Tag]) -> Bool {
+  every later in 0..tags.size {
+    every earlier in 0..later { tags[earlier] != tags[later] }
+  }
+}
+
+// Takes the pieces for `count` garments out of each bundle, and puts any rest back on the loop.
+pub fn Conveyor.use_up(edit self, tags: [Tag], count: u32) {
+  proved require are_distinct(tags)
+  proved require every tag in tags { @carriers.has(tag) and count <= @carriers[tag].bundle.count }
+  spec before = old self
+  claim @pieces() == before.pieces() - count * tags.sum(tag => before.pieces_each(tag))
+  claim @has_no_new_work(before)
+
+  for at, tag in tags {
+    invariant @pieces() == before.pieces() - count * tags[..at].sum(it => before.pieces_each(it))
+    invariant @has_no_new_work(before)
+    invariant every later in at..tags.size {
+      identical(@carriers.get(tags[later]), before.carriers.get(tags[later]))
+    }
+
+    if @remove(tag).without(count) is some(rest) { @add(tag, rest) }
   }
 }
 

@@ -20,4 +20,6 @@ pub table Refusal  | message: Str {
   style_exists     | "a style has that number already"
   tag_in_use       | "a bundle on the floor has that tag already"
   too_many_pieces  | "the bundle doesn't have that many pieces"
+  not_at_station   | "the bundle isn't waiting at that station"
+  cannot_sew       | "the station has no machine or working operator for that operation"
 }
