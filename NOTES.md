@@ -15,3 +15,7 @@ SPEC.md is a short brief. These are the guesses that its owner should look at fi
 5. Work goes only to a station whose machine and operator can do it.
 6. A report that's refused changes nothing.
 7. The floor doesn't jam: parts that wait for a match never keep a station from other work.
+
+## Other rules
+- Any bundle on the floor can fail an inspection, wherever it is. A finished one has left, so a style's final inspection should be its last operation.
+- A second report of a fault in the same operation replaces the first one's count.

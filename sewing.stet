@@ -1,7 +1,7 @@
 // Routes bundles of cut cloth between the sewing stations of a garment floor. The caller keeps the
 // scanners, the conveyor and the clock. It reports what happens, and asks where bundles go next.
 
-import ./src/bundle { Bundle, Cloth, Count, sew }
+import ./src/bundle { Bundle, Cloth, Count, Fault, sew }
 import ./src/conveyor { Conveyor, Place, Tag }
 import ./src/crew { Crew, OperatorId, Percent, Presence, StationId }
 import ./src/refusal { Refusal }
@@ -22,7 +22,7 @@ pub type Floor {
   claim every method except [add_bundle] { @pieces_cut == old @pieces_cut }
   claim every method except [scrap] { @pieces_scrapped == old @pieces_scrapped }
   claim every method except [finish] { @pieces_finished == old @pieces_finished }
-  // **No skipping.** Only `finish` records an operation.
+  // **No skipping.** Only `finish` records an operation or a repair.
   claim every method except [add_bundle, finish] { @conveyor.has_no_new_work(old @conveyor) }
   // **Refusals.**
   claim every method {
@@ -106,17 +106,17 @@ export fn Floor.arrive(edit self, tag: Tag, station: StationId) fails Refusal {
 
 // What came out of an operation.
 pub data Sewn {
-  // The bundle that now holds the work. After a join it's the one that was smallest, or of several
-  // such, the one whose part the operation lists first.
+  // The bundle that now holds the work. After a join it's the one that was smallest. In a tie it's
+  // the part that the operation lists first, or else the oldest.
   tag: Tag,
   count: u32,
   // If so, it has left the floor. Otherwise it's on the loop.
   is_finished: Bool,
 }
 
-// Reports that a station has done the next operation on a bundle, or has joined several, which may
-// be in any order. They all leave the station. A join uses the same count from each. Any that have
-// pieces left go back to the loop for another match, and the tags of those that don't are freed.
+// Reports that a station has done the next operation or repair on a bundle, or has joined several,
+// which may be in any order. They all leave the station. A join uses the same count from each. Any
+// that have pieces left go back to the loop for another match, and the others' tags are freed.
 export fn Floor.finish(edit self, station: StationId, tags: [Tag]) -> Sewn fails Refusal {
   spec before = old @conveyor
 
@@ -141,14 +141,21 @@ export fn Floor.finish(edit self, station: StationId, tags: [Tag]) -> Sewn fails
   claim if succeeds {
     every tag, carrier in @conveyor.carriers {
       if tag == result.tag and not result.is_finished {
-        carrier.bundle.cloth == before.carriers[tags[0]].bundle.cloth
-          and every step in 0..carrier.bundle.sewn_by.size {
-            carrier.bundle.has_had(step)
-              == (step == before.carriers[tags[0]].bundle.step
-                or any input in tags { before.has_had(input, step) })
-          }
+        before.would_make(tags, carrier.bundle)
       } else {
         before.had_already(tag, carrier.bundle)
+      }
+    }
+  }
+
+  // **Repairs.** A faulty bundle goes no further, and each visit mends just the fault that was due.
+  claim if succeeds {
+    every tag in tags {
+      every step, _ in before.carriers[tag].bundle.faults {
+        tags == [result.tag]
+          and not result.is_finished
+          and (step == before.carriers[tag].bundle.due()
+            or @conveyor.carriers[tag].bundle.faults.has(step))
       }
     }
   }
@@ -172,8 +179,18 @@ export fn Floor.finish(edit self, station: StationId, tags: [Tag]) -> Sewn fails
   inputs = @conveyor.waiting_bundles(station, tags)
   first = inputs.first() else fail :wrong_parts
   worker = @crew.worker(station, first.operation().skill) else fail :cannot_sew
-  sewn = sew(inputs, worker.operator)
-  tag = tags[emptied_first(inputs)]
+  is_repair = inputs.size == 1 and first.needs_repair()
+  sewn = if is_repair { first.repaired(worker.operator) } else { sew(inputs, worker.operator) }
+  prove every at, input in inputs {
+    every step in 0..sewn.sewn_by.size { input.has_had(step) == before.has_had(tags[at], step) }
+  }
+
+  prove before.would_make(tags, sewn)
+
+  // The smallest input is used up, so the result can take over its tag.
+  smallest = inputs.find_min_by(input => (input.count, input.part != sewn.part, input.serial))
+    else panic("there's a first input")
+  tag = tags[smallest]
 
   @conveyor.use_up(tags, sewn.count)
   outcome = Sewn { tag, count: sewn.count, is_finished: sewn.is_finished() }
@@ -186,14 +203,17 @@ export fn Floor.finish(edit self, station: StationId, tags: [Tag]) -> Sewn fails
   outcome
 }
 
-// Returns the position of the input whose tag the result takes over.
-fn emptied_first(inputs: [Bundle]) -> Int {
-  inputs.find_min_by(
-    input => (
-      input.count,
-      input.operation().parts.find(input.part) else panic("an operation lists its inputs' parts"),
-    )
-  ) else panic("an operation has an input")
+// Reports that a bundle failed an inspection, and puts it on the loop. It goes back to have each
+// faulty operation redone, earliest first, and then returns to the operation that it was due for.
+export fn Floor.fail_inspection(edit self, tag: Tag, faults: [Fault]) fails Refusal {
+  claim if succeeds {
+    every fault in faults { @conveyor.carriers[tag].bundle.faults.has(fault.step) }
+  }
+
+  carrier = @conveyor.carriers.get(tag) else fail :unknown_bundle
+  faulty = carrier.bundle.with_faults(faults)
+  _ = @conveyor.remove(tag)
+  @conveyor.add(tag, faulty)
 }
 
 // Reports that `count` of a bundle's items were thrown out, with all that was joined to them. If
@@ -235,6 +255,8 @@ pub data Status {
   place: Place,
   // The position of its next operation in the style's list.
   step: Int,
+  // Whether that operation is being redone.
+  is_repair: Bool,
 }
 
 export fn Floor.status(self, tag: Tag) -> Status? {
@@ -248,7 +270,7 @@ export fn Floor.status(self, tag: Tag) -> Status? {
     count: bundle.count,
   }
 
-  Status { ticket, place: carrier.place, step: bundle.step }
+  Status { ticket, place: carrier.place, step: bundle.due(), is_repair: bundle.needs_repair() }
 }
 
 // Returns the tag of every bundle on the floor, in ascending order.

@@ -48,7 +48,7 @@ test "a new bundle is on the loop, due for its part's first operation" {
   floor.cut(8, sleeves)
   floor.cut(5, collar, 12)
   ticket = Ticket { tag: 8, style: 1, part: sleeves, cloth: navy, count: 10 }
-  expect floor.status(8) == Status { ticket, place: :on_loop, step: 1 }
+  expect floor.status(8) == Status { ticket, place: :on_loop, step: 1, is_repair: false }
   expect floor.tags() == [5, 8] and floor.status(9) is none
   expect floor.tally() == Tally { cut: 22, in_progress: 22, finished: 0, scrapped: 0 }
 }
@@ -212,4 +212,64 @@ test "work is only accepted from the station that has it and can do it, and only
   expect floor.finish(1, [1]) fails :not_at_station
   _ = floor.dispatch()
   expect floor.finish(1, [1]) fails :not_at_station
+}
+
+test "faulty shirts go back for each repair, earliest first, and then to inspection again" {
+  var floor = floor_at_join()
+  _ = floor.finish(1, [1, 2, 3])
+  floor.deliver()
+  floor.fail_inspection(1, [Fault { step: 3, count: 1 }, Fault { step: 0, count: 2 }])
+  expect floor.finish(1, [1]) fails :not_at_station
+
+  for (step, is_repair) in [(0, true), (3, true), (4, false)] {
+    expect floor.status(1) is some(status) and status.step == step and status.is_repair == is_repair
+    floor.deliver()
+    expect floor.finish(1, [1]).is_finished == not is_repair
+  }
+
+  expect floor.tally() == Tally { cut: 30, in_progress: 0, finished: 30, scrapped: 0 }
+}
+
+test "a repair goes to whoever did the work, or to someone else if they're away" {
+  var floor = floor_at_join()
+  floor.staff(2, 9, [stitching], 500)
+  floor.fail_inspection(2, [Fault { step: 0, count: 10 }])
+  is_away = each(false, true)
+  if is_away { floor.set_presence(1, :on_break) }
+  expect floor.moves() == [(2, if is_away { 2 } else { 1 })]
+}
+
+test "a repair goes ahead of older work" {
+  var floor = shirt_floor()
+  floor.staff(1, 1, [stitching])
+  floor.cut(1, sleeves)
+  floor.cut(2, collar)
+  floor.deliver()
+  _ = floor.finish(1, [2])
+  floor.staff(1, 1, [stitching, hemming])
+  floor.fail_inspection(2, [Fault { step: 0, count: 1 }])
+  expect floor.moves() == [(2, 1)]
+}
+
+test "a faulty part isn't joined until it's repaired" {
+  var floor = floor_at_join()
+  floor.fail_inspection(2, [Fault { step: 0, count: 1 }])
+  floor.deliver()
+  expect floor.finish(1, each([u64(1), 2, 3], [u64(2), 1, 3])) fails :wrong_parts
+  _ = floor.finish(1, [2])
+  expect floor.status(2)?.step == 3
+}
+
+test "a fault has to be in work that the bundle has had" {
+  var floor = floor_at_join()
+  good = Fault { step: 0, count: 1 }
+  expect floor.fail_inspection(9, [good]) fails :unknown_bundle
+  expect floor.fail_inspection(2, []) fails :no_faults
+  expect floor.fail_inspection(2, [
+    good,
+    Fault { step: each(u32(1), 3, 99), count: 1 },
+  ]) fails :not_sewn_yet
+  expect floor.fail_inspection(2, [Fault { step: 0, count: 0 }]) fails :no_pieces
+  expect floor.fail_inspection(2, [Fault { step: 0, count: 11 }]) fails :too_many_pieces
+  expect floor.finish(1, [1, 2, 3]).count == 10
 }

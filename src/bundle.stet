@@ -9,6 +9,14 @@ pub data Cloth { size: u32, lot: u64 }
 
 pub type Count = u32 where it > 0
 
+// Something that an inspection found.
+pub data Fault {
+  // The position in the style's list of the operation that was done badly.
+  step: u32,
+  // How many of the bundle's items have the fault.
+  count: u32,
+}
+
 pub type Bundle {
   pub readonly style: Frozen<Style>,
   pub readonly cloth: Cloth,
@@ -23,6 +31,8 @@ pub type Bundle {
   pub readonly step: Size,
   // Who did each of the style's operations on it, if anyone has.
   pub readonly sewn_by: List<OperatorId?>,
+  // How many items each operation has to be redone on, before the bundle goes on to `step`.
+  pub readonly faults: Map<Size, Count> = Map(),
 }
   claim @sewn_by.size == @style.operations.size and @step <= @sewn_by.size
   claim if @step < @sewn_by.size { @style.operations[@step].parts.has(@part) }
@@ -35,6 +45,8 @@ pub type Bundle {
   claim if @step == @sewn_by.size {
     every sewer in @sewn_by { sewer is not none }
   }
+  // **Repairs.**
+  claim every step, _ in @faults { step < @sewn_by.size and @sewn_by[step] is not none }
 
 spec fn builds_on(style: Style, later: Int, earlier: Int) -> Bool {
   0 <= earlier < later < style.operations.size
@@ -80,9 +92,18 @@ pub spec fn Bundle.has_had(self, step: Int) -> Bool {
 
 pub fn Bundle.is_finished(self) -> Bool { @step == @style.operations.size }
 
+pub fn Bundle.needs_repair(self) -> Bool { not @faults.is_empty() }
+
+// Returns the step of its earliest fault, or if it has none, of its next operation.
+pub fn Bundle.due(self) -> Size {
+  claim if @needs_repair() { @faults.has(result) } else { result == @step }
+
+  if @needs_repair() { @faults.keys().min() else panic("it has a fault") } else { @step }
+}
+
 // Returns the operation that it's due for.
 pub fn Bundle.operation(self) -> read Operation {
-  @style.operations.get(@step) else panic("a finished bundle doesn't stay on the floor")
+  @style.operations.get(@due()) else panic("a finished bundle doesn't stay on the floor")
 }
 
 // Returns what's left when the pieces for some garments are taken out.
@@ -92,6 +113,44 @@ pub fn Bundle.without(self, taken: u32) -> Bundle? {
   claim if result is some(rest) { identical(rest, Bundle { ..self, count: @count - taken }) }
 
   if taken == @count { none } else { Bundle { ..self, count: @count - taken } }
+}
+
+// Returns the bundle with more faults. If an operation is at fault already, the new count holds.
+pub fn Bundle.with_faults(self, found: [Fault]) -> Bundle fails Refusal {
+  claim if succeeds { identical(result, Bundle { ..self, faults: result.faults }) }
+  claim if succeeds {
+    every step, _ in @faults { result.faults.has(step) }
+  }
+
+  claim if succeeds {
+    every fault in found { result.faults.has(fault.step) }
+  }
+
+  if found.is_empty() { fail :no_faults }
+  var faults = copy @faults
+  for fault in found {
+    if @sewn_by.get(fault.step) is not some(some(_)) { fail :not_sewn_yet }
+    if fault.count > @count { fail :too_many_pieces }
+    faults[fault.step] = Count.of(fault.count) else fail :no_pieces
+  }
+
+  Bundle { ..self, faults }
+}
+
+// Returns the bundle with its earliest fault mended.
+pub fn Bundle.repaired(self, operator: OperatorId) -> Bundle {
+  require @needs_repair()
+  claim identical(result, Bundle { ..self, faults: result.faults, sewn_by: result.sewn_by })
+  claim every step: Size {
+    result.faults.has(step) == (@faults.has(step) and step != @due())
+  }
+
+  claim every step in 0..@sewn_by.size { result.has_had(step) == @has_had(step) }
+
+  var faults = copy @faults, sewn_by = copy @sewn_by
+  faults.swap_remove(@due())
+  sewn_by[@due()] = operator
+  Bundle { ..self, faults, sewn_by }
 }
 
 // Whether these bundles may go into one garment.
@@ -113,6 +172,11 @@ pub fn sew(inputs: [Bundle], operator: OperatorId) -> Bundle fails Refusal {
     }
   }
 
+  // **Repairs.**
+  claim if succeeds {
+    every input in inputs { not input.needs_repair() }
+  }
+
   // **Accounting.**
   claim if succeeds { result.pieces_each == inputs.sum(input => input.pieces_each) }
   claim if succeeds {
@@ -121,6 +185,7 @@ pub fn sew(inputs: [Bundle], operator: OperatorId) -> Bundle fails Refusal {
 
   first = inputs.first() else fail :wrong_parts
   if inputs.any(input => not input.matches(first)) { fail :mismatched }
+  if inputs.any(input => input.needs_repair()) { fail :wrong_parts }
   step = first.step
   operation = first.style.operations.get(step) else fail :wrong_parts
   if inputs.size != operation.parts.size or inputs.any(input => input.step != step) {

@@ -17,7 +17,7 @@ pub fn Place.station(self) -> StationId? {
   }
 }
 
-pub data Carrier { bundle: Bundle, place: Place }
+pub data Carrier { bundle: Bundle, place: Place } where not bundle.is_finished()
 pub data Rail { capacity: u32, used: u32 }
 
 pub type Conveyor {
@@ -44,17 +44,32 @@ pub spec fn Conveyor.has_had(self, tag: Tag, step: Int) -> Bool {
   @carriers.get(tag) is some(carrier) and carrier.bundle.has_had(step)
 }
 
-// Whether a bundle was there before, in the same cloth and with the same operations done.
+// Whether a bundle was there before, in the same cloth, with the same operations done, and with no
+// fault that it has since lost.
 pub spec fn Conveyor.had_already(self, tag: Tag, bundle: Bundle) -> Bool {
   @carriers.get(tag) is some(was)
     and was.bundle.cloth == bundle.cloth
     and was.bundle.style == bundle.style
     and was.bundle.sewn_by == bundle.sewn_by
+    and every step, _ in was.bundle.faults { bundle.faults.has(step) }
 }
 
-// Whether no bundle has been added, relabeled or credited with an operation since `before`.
+// Whether no bundle has been added, relabeled or credited with an operation or repair since
+// `before`.
 pub spec fn Conveyor.has_no_new_work(self, before: Conveyor) -> Bool {
   every tag, carrier in @carriers { before.had_already(tag, carrier.bundle) }
+}
+
+// Whether a bundle is in the cloth of those with these tags, and has had just the operations that
+// they had, and the one that they were due for.
+pub spec fn Conveyor.would_make(self, tags: [Tag], made: Bundle) -> Bool {
+  tags.size > 0
+    and @carriers.get(tags[0]) is some(first)
+    and made.cloth == first.bundle.cloth
+    and made.style == first.bundle.style
+    and every step in 0..made.sewn_by.size {
+      made.has_had(step) == (step == first.bundle.due() or any tag in tags { @has_had(tag, step) })
+    }
 }
 
 pub fn Conveyor.new() -> Conveyor {
@@ -75,7 +90,7 @@ pub fn Conveyor.set_capacity(edit self, station: StationId, capacity: u32) fails
 
 // Puts a bundle on the loop.
 pub fn Conveyor.add(edit self, tag: Tag, take bundle: Bundle) {
-  require not @carriers.has(tag)
+  require not @carriers.has(tag), not bundle.is_finished()
   claim @pieces() == old @pieces() + old bundle.pieces()
   claim identical(@carriers.get(tag), Carrier { bundle: old bundle, place: :on_loop })
   claim every other: Tag {

@@ -3,6 +3,7 @@
 
 import ./bundle { Bundle, Cloth }
 import ./conveyor { Conveyor, Tag }
+import ./crew { OperatorId }
 import ./style { Part, Skill, StyleId }
 
 pub data Job {
@@ -14,6 +15,8 @@ pub data Job {
   seconds: F64,
   // That of its oldest bundle.
   serial: Int,
+  // For a repair, whose work it was.
+  faulted: OperatorId? = none,
 }
 
 // The bundles that meet here may be joined with each other.
@@ -28,7 +31,9 @@ pub fn jobs_among(conveyor: Conveyor, tags: [Tag]) -> List<Job> {
   var jobs = List<Job>(), meetings = Map<Meeting, List<Tag>>()
   for tag in tags {
     bundle = conveyor.bundle(tag)
-    if bundle.operation().parts.size == 1 {
+    if bundle.needs_repair() {
+      jobs.push(repair_of(tag, bundle))
+    } else if bundle.operation().parts.size == 1 {
       jobs.push(job_of(conveyor, [tag]))
     } else {
       meetings.get_or_insert(meeting_at(bundle, bundle.step), []).push(tag)
@@ -64,4 +69,21 @@ fn job_of(conveyor: Conveyor, take tags: List<Tag>) -> Job {
   operation = first.operation()
   seconds = F64(count) * F64(operation.seconds)
   Job { tags, step: first.step, skill: operation.skill, seconds, serial }
+}
+
+fn repair_of(tag: Tag, bundle: Bundle) -> Job {
+  step = bundle.due()
+  operation = bundle.operation()
+
+  // Some of the faulty items may have been scrapped since.
+  count = min(bundle.faults[step], bundle.count)
+  seconds = F64(count) * F64(operation.seconds)
+  Job {
+    tags: [tag],
+    step,
+    skill: operation.skill,
+    seconds,
+    serial: bundle.serial,
+    faulted: bundle.sewn_by[step],
+  }
 }

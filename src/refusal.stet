@@ -22,4 +22,6 @@ pub table Refusal  | message: Str {
   too_many_pieces  | "the bundle doesn't have that many pieces"
   not_at_station   | "the bundle isn't waiting at that station"
   cannot_sew       | "the station has no machine or working operator for that operation"
+  no_faults        | "the inspection lists no faults"
+  not_sewn_yet     | "the bundle hasn't had that operation"
 }

@@ -17,7 +17,7 @@ pub fn plan_moves(crew: Crew, conveyor: Conveyor) -> List<Move> {
   tags = conveyor.tags_by_station()
   on_loop = tags.get(none) else return []
   var jobs = jobs_among(conveyor, on_loop)
-  jobs.sort_by(job => job.serial)
+  jobs.sort_by(job => (job.faulted is none, job.serial))
 
   var openings = find_openings(crew, conveyor, tags)
   var moves = List<Move>(), blocked = Set<(Skill, Int)>()
@@ -69,12 +69,15 @@ fn find_openings(
 }
 
 // Returns the position of the opening that would be done with the job soonest, and its operator.
+// But a repair goes back to whoever did the work, if they can take it.
 fn best_opening(crew: Crew, openings: [Opening], job: Job) -> (Int, Worker)? {
   var able = List<(Int, Worker)>()
   for at, opening in openings {
     if opening.room < job.tags.size { continue }
     if crew.worker(opening.station, job.skill) is some(worker) { able.push((at, worker)) }
   }
+
+  if able.first_where(((_, worker)) => worker.operator == job.faulted) is some(same) { return same }
 
   able.min_by(
     ((at, worker)) => (
