@@ -5,7 +5,7 @@ import ./src/bundle { Bundle, Cloth, Count, Fault, sew }
 import ./src/conveyor { Conveyor, Place, Tag }
 import ./src/crew { Crew, OperatorId, Percent, Presence, StationId }
 import ./src/refusal { Refusal }
-import ./src/routing { Move, plan_moves }
+import ./src/routing { Move, next_job, plan_moves }
 import ./src/style { Operation, Part, Skill, Style, StyleId }
 
 pub type Floor {
@@ -102,6 +102,13 @@ export fn Floor.dispatch(edit self) -> List<Move> {
 // Reports a bundle's scan at a station. If that's refused, the conveyor has to pass it by.
 export fn Floor.arrive(edit self, tag: Tag, station: StationId) fails Refusal {
   @conveyor.arrive(tag, station)
+}
+
+// Returns the tags of the bundles that a station should sew next, in the order of the operation's
+// parts, or no tags if there's nothing that it can start. This is advice, and reserves nothing.
+export fn Floor.next_job(self, station: StationId) -> List<Tag> fails Refusal {
+  if not @crew.stations.has(station) { fail :unknown_station }
+  next_job(@crew, @conveyor, station)?.tags else []
 }
 
 // What came out of an operation.

@@ -273,3 +273,70 @@ test "a fault has to be in work that the bundle has had" {
   expect floor.fail_inspection(2, [Fault { step: 0, count: 11 }]) fails :too_many_pieces
   expect floor.finish(1, [1, 2, 3]).count == 10
 }
+
+// Takes a bundle through its hemming, at a station that does nothing else.
+fn Floor.hem(edit self, tag: Tag) {
+  @staff(99, 9, [hemming])
+  @deliver()
+  _ = @finish(99, [tag])
+}
+
+test "a collar that a waiting body lacks goes ahead of older ones in other sizes and lots" {
+  var floor = shirt_floor()
+  floor.cut(1, collar, 10, Cloth { ..navy, lot: 8 })
+  floor.cut(2, collar, 10, Cloth { ..navy, size: 42 })
+  floor.cut(3, collar)
+  floor.cut(4, body)
+  floor.hem(4)
+  floor.staff(1, 2, [stitching])
+  expect floor.moves() == [(3, 1), (1, 1)]
+}
+
+test "a part isn't favored once the join has enough of it" {
+  var floor = floor_at_join(each(u32(9), 10), 10, 10)
+  floor.cut(4, collar, 10, Cloth { ..navy, lot: 8 })
+  floor.cut(5, collar)
+  expect floor.moves() == [(4, 1), (5, 1)]
+}
+
+test "a part is favored for a garment that waits two joins ahead" {
+  stand: Part = 3
+  var floor = Floor()
+  floor.add_style(1, [
+    Operation { skill: stitching, seconds: 5, parts: [stand] },
+    Operation { skill: joining, seconds: 5, parts: [collar, stand] },
+    Operation { skill: joining, seconds: 5, parts: [body, collar] },
+  ])
+
+  floor.staff(1, 1, [stitching])
+  floor.cut(1, stand, 10, Cloth { ..navy, lot: 8 })
+  floor.cut(2, stand)
+  floor.cut(3, body)
+  expect floor.moves() == [(2, 1)]
+}
+
+test "a station's own queue is reordered when a garment starts to wait" {
+  var floor = shirt_floor()
+  floor.staff(1, 9, [stitching])
+  floor.cut(1, collar, 10, Cloth { ..navy, lot: 8 })
+  floor.cut(2, collar)
+  floor.cut(3, body)
+  floor.deliver()
+  expect floor.next_job(1) == [1]
+  floor.hem(3)
+  expect floor.next_job(1) == [2]
+}
+
+test "a station has a job only when all of it has arrived, and the operator is there" {
+  var floor = shirt_floor()
+  floor.staff(1, 2, [joining])
+  floor.cut_pair(2, 1)
+  _ = floor.dispatch()
+  floor.arrive(1, 1)
+  expect floor.next_job(1) == []
+  floor.arrive(2, 1)
+  expect floor.next_job(1) == [2, 1]
+  floor.set_presence(1, :on_break)
+  expect floor.next_job(1) == []
+  expect floor.next_job(9) fails :unknown_station
+}

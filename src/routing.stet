@@ -4,6 +4,7 @@ import ./conveyor { Conveyor, Tag }
 import ./crew { Crew, StationId, Worker }
 import ./jobs { Job, jobs_among }
 import ./style { Skill }
+import ./urgency { sort_by_urgency }
 
 // An order to the conveyor, to take a bundle from the loop to a station.
 pub data Move { tag: Tag, station: StationId }
@@ -17,7 +18,7 @@ pub fn plan_moves(crew: Crew, conveyor: Conveyor) -> List<Move> {
   tags = conveyor.tags_by_station()
   on_loop = tags.get(none) else return []
   var jobs = jobs_among(conveyor, on_loop)
-  jobs.sort_by(job => (job.faulted is none, job.serial))
+  sort_by_urgency(conveyor, edit jobs)
 
   var openings = find_openings(crew, conveyor, tags)
   var moves = List<Move>(), blocked = Set<(Skill, Int)>()
@@ -88,3 +89,19 @@ fn best_opening(crew: Crew, openings: [Opening], job: Job) -> (Int, Worker)? {
 }
 
 fn seconds_for(job: Job, worker: Worker) -> F64 { job.seconds * 100.0 / F64(worker.pace) }
+
+// Returns the most urgent job that a station can start now.
+pub fn next_job(crew: Crew, conveyor: Conveyor, station: StationId) -> Job? {
+  // Incoming bundles are matched up too, so that a set isn't broken up by its order of arrival.
+  queue = conveyor.carriers.filter_map((tag, carrier) => if carrier.place.station() == station {
+    tag
+  } else {
+    none
+  })
+
+  var jobs = jobs_among(conveyor, queue)
+  jobs.retain(job => crew.worker(station, job.skill) is not none)
+  jobs.retain(job => job.tags.all(tag => conveyor.carriers[tag].place is :waiting(_)))
+  sort_by_urgency(conveyor, edit jobs)
+  jobs.first()
+}
