@@ -22,3 +22,4 @@ SPEC.md is a short brief. These are the guesses that its owner should look at fi
 - A garment lacks a part when its join has fewer of that part ready than of another, in that style, size and lot. Every bundle that will become that part is then favored, even if fewer would do.
 - Among bundles that could be joined, the largest go together first, so that remnants don't split full bundles.
 - When a job has to wait for room, the stations that could sew it take nothing less urgent.
+- Work at a station stays there through a break only if no other working station could sew it.

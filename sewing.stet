@@ -4,6 +4,7 @@
 import ./src/bundle { Bundle, Cloth, Count, Fault, sew }
 import ./src/conveyor { Conveyor, Place, Tag }
 import ./src/crew { Crew, OperatorId, Percent, Presence, StationId }
+import ./src/recalls { find_stranded }
 import ./src/refusal { Refusal }
 import ./src/routing { Move, next_job, plan_moves }
 import ./src/style { Operation, Part, Skill, Style, StyleId }
@@ -221,6 +222,17 @@ export fn Floor.fail_inspection(edit self, tag: Tag, faults: [Fault]) fails Refu
   faulty = carrier.bundle.with_faults(faults)
   _ = @conveyor.remove(tag)
   @conveyor.add(tag, faulty)
+}
+
+// Returns the bundles that the conveyor should take back to the loop, because their station can no
+// longer sew them or their set was broken up. Each keeps its place until it's withdrawn.
+export fn Floor.recalls(self) -> List<Tag> { find_stranded(@crew, @conveyor) }
+
+// Reports that a bundle is back on the loop without having been sewn. Any bundle can be withdrawn.
+export fn Floor.withdraw(edit self, tag: Tag) fails Refusal {
+  if not @conveyor.carriers.has(tag) { fail :unknown_bundle }
+  bundle = @conveyor.remove(tag)
+  @conveyor.add(tag, bundle)
 }
 
 // Reports that `count` of a bundle's items were thrown out, with all that was joined to them. If

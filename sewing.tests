@@ -340,3 +340,51 @@ test "a station has a job only when all of it has arrived, and the operator is t
   expect floor.next_job(1) == []
   expect floor.next_job(9) fails :unknown_station
 }
+
+test "the rest of a broken set is recalled, and holds its places until it's withdrawn" {
+  var floor = floor_at_join()
+  floor.set_station(1, 3, [joining])
+  expect floor.recalls() == []
+  match each(0..3) {
+    0 => floor.scrap(2, 10)
+    1 => floor.fail_inspection(2, [Fault { step: 0, count: 1 }])
+    else => floor.withdraw(2)
+  }
+
+  floor.cut_pair(4, 5)
+  expect floor.recalls() == [1, 3] and floor.moves() == []
+  for tag in floor.recalls() { floor.withdraw(tag) }
+  expect floor.recalls() == [] and floor.moves() != []
+  expect floor.withdraw(9) fails :unknown_bundle
+}
+
+test "waiting and incoming work is recalled from a station that can no longer do it" {
+  var floor = shirt_floor()
+  floor.staff(1, 2, [stitching])
+  floor.set_station(2, 2, [])
+  floor.cut(1, collar)
+  floor.deliver()
+  floor.cut(2, collar)
+  _ = floor.dispatch()
+  match each(0..4) {
+    0 => floor.set_presence(1, :off_shift)
+    1 => floor.seat(1, 2)
+    2 => floor.set_skill(1, stitching, 0)
+    else => floor.set_station(1, 2, [hemming])
+  }
+
+  expect floor.recalls() == [1, 2]
+  floor.withdraw(2)
+  expect floor.arrive(2, 1) fails :wrong_station
+}
+
+test "work waits through a break unless someone else could do it" {
+  var floor = floor_at_join()
+  floor.set_presence(1, :on_break)
+  floor.staff(2, 2, [joining])
+  expect floor.recalls() == []
+  floor.set_station(2, 3, [joining])
+  expect floor.recalls() == [1, 2, 3]
+  floor.set_presence(2, :on_break)
+  expect floor.recalls() == []
+}
