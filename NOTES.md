@@ -23,3 +23,5 @@ SPEC.md is a short brief. These are the guesses that its owner should look at fi
 - Among bundles that could be joined, the largest go together first, so that remnants don't split full bundles.
 - When a job has to wait for room, the stations that could sew it take nothing less urgent.
 - Work at a station stays there through a break only if no other working station could sew it.
+- A queue's time is all the work that's ready for its skill, at the pace of everyone who can sew it now. An operator whose station does several kinds of work counts in full toward each, and one on a break counts toward none.
+- A suggested move is always to an empty station, and never leaves behind a queue as long as the one that it helps. Two operators are never asked to swap.

@@ -1,6 +1,7 @@
 // Routes bundles of cut cloth between the sewing stations of a garment floor. The caller keeps the
 // scanners, the conveyor and the clock. It reports what happens, and asks where bundles go next.
 
+import ./src/balance { Suggestion, suggest_move }
 import ./src/bundle { Bundle, Cloth, Count, Fault, sew }
 import ./src/conveyor { Conveyor, Place, Tag }
 import ./src/crew { Crew, OperatorId, Percent, Presence, StationId }
@@ -249,6 +250,12 @@ export fn Floor.scrap(edit self, tag: Tag, count: u32) fails Refusal {
 
   @pieces_scrapped += count * carrier.bundle.pieces_each
   @conveyor.take_out(tag, count)
+}
+
+// Suggests moving an operator, if the work that's ready for some skill would take more than
+// `limit_seconds` to clear. Call `seat` if they do move.
+export fn Floor.suggest_move(self, limit_seconds: u32) -> Suggestion? {
+  suggest_move(@crew, @conveyor, limit_seconds)
 }
 
 // Counts of cut pieces, so a finished shirt of three parts counts as three.

@@ -388,3 +388,75 @@ test "work waits through a break unless someone else could do it" {
   floor.set_presence(2, :on_break)
   expect floor.recalls() == []
 }
+
+// Operator 1 has 1,200 seconds of collars to stitch. Operators 2 and 3 hem, and 3 could also
+// stitch, at station 4.
+fn floor_with_queue(bodies: u32) -> Floor {
+  var floor = shirt_floor()
+  floor.staff(1, 2, [stitching])
+  floor.staff(2, 2, [hemming])
+  floor.staff(3, 2, [hemming])
+  floor.set_skill(3, stitching, 50)
+  floor.set_station(4, 2, [stitching])
+  for tag in 1..=4 { floor.cut(u64(tag), collar) }
+  floor.cut(5, body, bodies)
+  floor.deliver()
+  floor
+}
+
+test "an operator is suggested once a queue is over the limit" {
+  var floor = floor_with_queue(10)
+  expect floor.suggest_move(1200) is none
+  expect floor.suggest_move(1199) == Suggestion {
+    operator: 3,
+    station: 4,
+    skill: stitching,
+    seconds_before: 1200.0,
+    seconds_after: 800.0,
+  }
+
+  floor.seat(3, 4)
+  expect floor.suggest_move(0) is none
+}
+
+test "nobody is moved if that would leave as long a queue behind them" {
+  expect floor_with_queue(59).suggest_move(60) is not none
+  expect floor_with_queue(60).suggest_move(60) is none
+
+  var floor = floor_with_queue(1)
+  floor.set_presence(2, :off_shift)
+  floor.set_station(2, 2, [])
+  expect floor.suggest_move(60) is none
+}
+
+test "the operator has to be working, and the station empty and able to do the work" {
+  var floor = floor_with_queue(10)
+  match each(0..4) {
+    0 => floor.set_presence(3, :on_break)
+    1 => floor.seat(2, 4)
+    2 => floor.set_station(4, 2, [joining])
+    else => floor.set_station(4, 0, [stitching])
+  }
+
+  expect floor.suggest_move(600) is none
+}
+
+test "an operator with no station is suggested before an equal one who has" {
+  var floor = floor_with_queue(10)
+  floor.set_skill(7, stitching, 50)
+  expect floor.suggest_move(600)?.operator == 7
+}
+
+test "work that nobody can sew is over any limit" {
+  var floor = shirt_floor()
+  floor.staff(1, 1, [joining])
+  floor.set_station(2, 2, [joining])
+  floor.cut_pair(1, 2)
+  expect floor.suggest_move(u32.max_value()) == Suggestion {
+    operator: 1,
+    station: 2,
+    skill: joining,
+    seconds_before: F64.infinity(),
+    seconds_after: 50.0,
+  }
+}
