@@ -24,4 +24,4 @@ SPEC.md is a short brief. These are the guesses that its owner should look at fi
 - When a job has to wait for room, the stations that could sew it take nothing less urgent.
 - Work at a station stays there through a break only if no other working station could sew it.
 - A queue's time is all the work that's ready for its skill, at the pace of everyone who can sew it now. An operator whose station does several kinds of work counts in full toward each, and one on a break counts toward none.
-- A suggested move is always to an empty station, and never leaves behind a queue as long as the one that it helps. Two operators are never asked to swap.
+- A suggested move never leaves behind a queue as long as the one that it helps. It's to an empty station if one will do, and otherwise to one whose operator can't sew that queue now.

@@ -60,6 +60,9 @@ export fn Floor.seat(edit self, operator: OperatorId, station: StationId) fails 
   @crew.seat(operator, station)
 }
 
+// Empties an operator's station, if they have one. They can still be suggested for another.
+export fn Floor.unseat(edit self, operator: OperatorId) fails Refusal { @crew.unseat(operator) }
+
 // Reports the start or end of a break or a shift. Going off shift empties the operator's station.
 export fn Floor.set_presence(edit self, operator: OperatorId, presence: Presence) fails Refusal {
   @crew.set_presence(operator, presence)

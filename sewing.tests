@@ -410,6 +410,7 @@ test "an operator is suggested once a queue is over the limit" {
   expect floor.suggest_move(1199) == Suggestion {
     operator: 3,
     station: 4,
+    replaces: none,
     skill: stitching,
     seconds_before: 1200.0,
     seconds_after: 800.0,
@@ -429,11 +430,14 @@ test "nobody is moved if that would leave as long a queue behind them" {
   expect floor.suggest_move(60) is none
 }
 
-test "the operator has to be working, and the station empty and able to do the work" {
+test "the operator has to be working, and a station able to take the work" {
   var floor = floor_with_queue(10)
   match each(0..4) {
     0 => floor.set_presence(3, :on_break)
-    1 => floor.seat(2, 4)
+    1 => {
+      floor.set_skill(7, stitching, 1)
+      floor.seat(7, 4)
+    }
     2 => floor.set_station(4, 2, [joining])
     else => floor.set_station(4, 0, [stitching])
   }
@@ -455,8 +459,25 @@ test "work that nobody can sew is over any limit" {
   expect floor.suggest_move(u32.max_value()) == Suggestion {
     operator: 1,
     station: 2,
+    replaces: none,
     skill: joining,
     seconds_before: F64.infinity(),
     seconds_after: 50.0,
   }
+}
+
+test "an operator who can't do the work gives up the only machine for it" {
+  var floor = shirt_floor()
+  floor.staff(1, 2, [stitching], 0)
+  floor.set_skill(2, stitching, 100)
+  floor.cut(1, collar)
+  expect floor.suggest_move(600) is some(move) and move.operator == 2 and move.replaces == 1
+
+  floor.set_station(5, 2, [stitching])
+  expect floor.suggest_move(600) is some(move) and move.station == 5 and move.replaces is none
+
+  floor.unseat(1)
+  floor.seat(2, 1)
+  expect floor.moves() == [(1, 1)]
+  expect floor.unseat(9) fails :unknown_operator
 }

@@ -7,8 +7,10 @@ import ./style { Skill }
 
 pub data Suggestion {
   operator: OperatorId,
-  // The empty station that they should move to.
+  // Where they should move to.
   station: StationId,
+  // Who is at that station now, unable to do this work or on a break, and has to be unseated first.
+  replaces: OperatorId?,
   // The kind of work that's piling up.
   skill: Skill,
   // How long that queue would take to clear without the move. It's infinite if nobody can sew it.
@@ -79,55 +81,66 @@ fn pace_at(
   if can_sew { person.pace(queue.skill) } else { 0 }
 }
 
+// An operator's move, and who has to get up for them.
+type Transfer { operator: OperatorId, from: StationId?, to: StationId, replaces: OperatorId? }
+
 // A move has to leave each queue that it slows shorter than the one that it helps was. Otherwise
-// the next suggestion could be to move back. The best leaves the longest of them all shortest.
+// the next suggestion could be to move back. An empty station is best, and then whichever move
+// leaves the longest of those queues shortest.
 fn best_move(crew: Crew, conveyor: Conveyor, queues: [Queue], queue: Queue) -> Suggestion? {
-  empty_stations = crew.stations.filter_map((id, it) => if it.operator is none { id } else { none })
-  var options = List<(F64, Bool, Suggestion)>()
-  for operator, person in crew.operators {
-    if person.pace(queue.skill) == 0 { continue }
+  var options = List<(Transfer, F64)>()
+  for move in helpful_transfers(crew, conveyor, queue) {
+    var longest = queue.seconds_at(pace_after(crew, conveyor, queue, move))
+    for other in queues {
+      pace = pace_after(crew, conveyor, other, move)
+      if pace < other.pace { longest = max(longest, other.seconds_at(pace)) }
+    }
 
-    seat = crew.station_of(operator)
-    for station in empty_stations {
-      after = pace_after_move(crew, conveyor, queue, operator, seat, station)
-      if after <= queue.pace { continue }
+    if longest < queue.seconds() { options.push((move, longest)) }
+  }
 
-      var longest = queue.seconds_at(after)
-      for other in queues {
-        pace = pace_after_move(crew, conveyor, other, operator, seat, station)
-        if pace < other.pace { longest = max(longest, other.seconds_at(pace)) }
-      }
+  (best, _) = try options.min_by(((move, longest)) => {
+    (move.replaces is not none, longest, move.from is not none, move.operator, move.to)
+  })
 
-      if longest >= queue.seconds() { continue }
-      options.push(
-        (
-          longest,
-          seat is not none,
-          Suggestion {
-            operator,
-            station,
-            skill: queue.skill,
-            seconds_before: queue.seconds(),
-            seconds_after: queue.seconds_at(after),
-          },
-        )
-      )
+  Suggestion {
+    operator: best.operator,
+    station: best.to,
+    replaces: best.replaces,
+    skill: queue.skill,
+    seconds_before: queue.seconds(),
+    seconds_after: queue.seconds_at(pace_after(crew, conveyor, queue, best)),
+  }
+}
+
+// Returns each way to put one more operator on a queue.
+fn helpful_transfers(crew: Crew, conveyor: Conveyor, queue: Queue) -> List<Transfer> {
+  var idle_machines = List<StationId>(), already_sewing = Set<OperatorId>()
+  for id, station in crew.stations {
+    if station.operator is some(operator) and pace_at(crew, conveyor, queue, operator, id) > 0 {
+      already_sewing.add(operator)
+    } else if station.machine.has(queue.skill) {
+      idle_machines.push(id)
     }
   }
 
-  best =
-    try options.min_by(((longest, is_seated, it)) => (longest, is_seated, it.operator, it.station))
-  best.2
+  var transfers = List<Transfer>()
+  for operator, person in crew.operators {
+    if person.pace(queue.skill) == 0 or already_sewing.has(operator) { continue }
+
+    from = crew.station_of(operator)
+    for to in idle_machines {
+      if pace_at(crew, conveyor, queue, operator, to) == 0 { continue }
+      transfers.push(Transfer { operator, from, to, replaces: crew.stations[to].operator })
+    }
+  }
+
+  transfers
 }
 
-fn pace_after_move(
-  crew: Crew,
-  conveyor: Conveyor,
-  queue: Queue,
-  operator: OperatorId,
-  from: StationId?,
-  to: StationId,
-) -> Int {
-  lost = if from is some(seat) { pace_at(crew, conveyor, queue, operator, seat) } else { 0 }
-  queue.pace - lost + pace_at(crew, conveyor, queue, operator, to)
+fn pace_after(crew: Crew, conveyor: Conveyor, queue: Queue, move: Transfer) -> Int {
+  var pace = queue.pace + pace_at(crew, conveyor, queue, move.operator, move.to)
+  if move.from is some(seat) { pace -= pace_at(crew, conveyor, queue, move.operator, seat) }
+  if move.replaces is some(other) { pace -= pace_at(crew, conveyor, queue, other, move.to) }
+  pace
 }

@@ -57,6 +57,13 @@ pub fn Crew.seat(edit self, operator: OperatorId, station: StationId) fails Refu
   @stations[station].operator = operator
 }
 
+pub fn Crew.unseat(edit self, operator: OperatorId) fails Refusal {
+  claim if fails { identical(self, old self) }
+
+  if not @operators.has(operator) { fail :unknown_operator }
+  @vacate(operator)
+}
+
 fn Crew.vacate(edit self, operator: OperatorId) {
   if @station_of(operator) is some(station) { @stations[station].operator = none }
 }
