@@ -1,0 +1,333 @@
+// Runs random shifts, and follows the cloth in a plain model that uses none of the library's logic.
+
+import random
+import ../sewing { Floor, Ticket }
+import ../src/bundle { Cloth, Fault }
+import ../src/conveyor { Place }
+import ../src/crew { Presence }
+import ../src/style { Operation }
+
+// There are few of each thing, so that they often meet.
+const part_count = 4
+const skill_count = 3
+const station_count = 4
+const operator_count = 4
+const cloths = [Cloth { size: 1, lot: 1 }, Cloth { size: 1, lot: 2 }, Cloth { size: 2, lot: 1 }]
+
+data Pile {
+  cloth: Cloth,
+  // The cut parts that have been sewn together in each item.
+  parts: Set<u32>,
+  count: u32,
+  done: Set<Int> = Set(),
+  faulty: Set<Int> = Set(),
+  place: Place = :on_loop,
+}
+
+data Seat { capacity: u32, machine: List<u32>, operator: u32? = none }
+
+type Shift {
+  floor: Floor,
+  rng: random.Rng,
+  operations: List<Operation> = [],
+  piles: Map<u64, Pile> = Map(),
+  seats: Map<u32, Seat> = Map(),
+  skills: Set<(u32, u32)> = Set(),
+  absent: Map<u32, Presence> = Map(),
+  // For each cloth and part, the pieces that were cut and not scrapped.
+  good: Map<(Cloth, u32), Int> = Map(),
+  garments: Map<Cloth, Int> = Map(),
+  cut: Int = 0,
+  scrapped: Int = 0,
+}
+
+fn Shift.pick(edit self, n: Int) -> u32 { u32(@rng.below(n)) }
+
+// Makes up a style, which joins its parts two or three at a time.
+fn Shift.new(seed: u64) -> Shift {
+  var shift = Shift { floor: Floor(), rng: random.new(seed) }
+  var loose = List.filled_by(part_count, part => u32(part))
+  while loose.size > 1 or shift.pick(2) == 0 {
+    shift.rng.shuffle(edit loose)
+    parts = copy loose.first_items(1 + shift.pick(3))
+    loose.remove_range(1, parts.size)
+    operation = Operation { skill: shift.pick(skill_count), seconds: shift.pick(9), parts }
+    shift.operations.push(operation)
+  }
+
+  shift.floor.add_style(0, shift.operations)
+  for station in 0..station_count { shift.set_station(u32(station), 4, [0, 1, 2]) }
+  for operator in 0..operator_count {
+    for skill in 0..skill_count {
+      shift.set_skill(u32(operator), u32(skill), shift.pick(4) * 50)
+    }
+
+    if operator > 0 { shift.seat(u32(operator), u32(operator)) }
+  }
+
+  shift
+}
+
+fn Shift.due(self, pile: Pile) -> Int? {
+  pile.faulty.keys().min() else List.filled_by(@operations.size, step => step).find_where(step => {
+    not pile.done.has(step) and @operations[step].parts.any(part => pile.parts.has(part))
+  })
+}
+
+fn Shift.can_sew(self, station: u32, pile: Pile) -> Bool {
+  skill = @operations[@due(pile) else panic("finished piles leave")].skill
+  @seats[station].operator is some(operator)
+    and @seats[station].machine.has(skill)
+    and @skills.has((operator, skill))
+    and not @absent.has(operator)
+}
+
+fn Shift.load(self, station: u32) -> Int {
+  @piles.count((_, pile) => pile.place == :incoming(station) or pile.place == :waiting(station))
+}
+
+fn Shift.set_station(edit self, station: u32, capacity: u32, machine: List<u32>) {
+  if capacity < @load(station) {
+    expect @floor.set_station(station, capacity, machine) fails :over_capacity
+    return
+  }
+
+  @floor.set_station(station, capacity, machine)
+  @seats[station] = Seat { capacity, machine, operator: @seats.get(station)?.operator }
+}
+
+fn Shift.set_skill(edit self, operator: u32, skill: u32, pace: u32) {
+  @floor.set_skill(operator, skill, pace)
+  if pace > 0 { @skills.add((operator, skill)) } else { @skills.swap_remove((operator, skill)) }
+}
+
+fn Shift.vacate(edit self, operator: u32) {
+  for _, edit seat in @seats {
+    if seat.operator == operator { seat.operator = none }
+  }
+}
+
+fn Shift.seat(edit self, operator: u32, station: u32) {
+  is_taken = @seats[station].operator is some(other) and other != operator
+  if is_taken or @absent.get(operator) == :off_shift {
+    expect @floor.seat(operator, station) fails _
+    return
+  }
+
+  @floor.seat(operator, station)
+  @vacate(operator)
+  @seats[station].operator = operator
+}
+
+fn Shift.set_presence(edit self, operator: u32, presence: Presence) {
+  @floor.set_presence(operator, presence)
+  if presence is :working { @absent.swap_remove(operator) } else { @absent[operator] = presence }
+  if presence is :off_shift { @vacate(operator) }
+}
+
+fn Shift.add_bundle(edit self, tag: u64) {
+  cloth = cloths[@pick(cloths.size)]
+  ticket = Ticket { tag, style: 0, part: @pick(part_count), cloth, count: 1 + @pick(4) }
+  if @piles.has(tag) {
+    expect @floor.add_bundle(ticket) fails :tag_in_use
+    return
+  }
+
+  @floor.add_bundle(ticket)
+  @piles[tag] = Pile { cloth, parts: Set.of([ticket.part]), count: ticket.count }
+  @good.get_or_insert((cloth, ticket.part), 0) += ticket.count
+  @cut += ticket.count
+}
+
+fn Shift.dispatch(edit self) {
+  for move in @floor.dispatch() {
+    expect @piles[move.tag].place is :on_loop and @can_sew(move.station, @piles[move.tag])
+    @piles[move.tag].place = :incoming(move.station)
+  }
+}
+
+fn Shift.arrive(edit self, tag: u64) {
+  if @piles[tag].place is not :incoming(station) { return }
+  @floor.arrive(tag, station)
+  @piles[tag].place = :waiting(station)
+}
+
+fn Shift.withdraw(edit self, tag: u64) {
+  @floor.withdraw(tag)
+  @piles[tag].place = :on_loop
+}
+
+fn Shift.take_out(edit self, tag: u64, count: u32) {
+  @piles[tag].count -= count
+  if @piles[tag].count == 0 { @piles.swap_remove(tag) }
+}
+
+fn Shift.scrap(edit self, tag: u64) {
+  pile = @piles[tag]
+  count = 1 + @pick(pile.count)
+  @floor.scrap(tag, count)
+  for part in pile.parts { @good[(pile.cloth, part)] -= count }
+  @scrapped += count * pile.parts.size
+  @take_out(tag, count)
+}
+
+fn Shift.fail_inspection(edit self, tag: u64) {
+  fault = Fault { step: @pick(@operations.size), count: 1 }
+  if not @piles[tag].done.has(fault.step) {
+    expect @floor.fail_inspection(tag, [fault]) fails :not_sewn_yet
+    return
+  }
+
+  @floor.fail_inspection(tag, [fault])
+  @piles[tag].faulty.add(fault.step)
+  @piles[tag].place = :on_loop
+}
+
+fn Shift.may_sew(self, station: u32, piles: [Pile]) -> Bool {
+  first = piles.first() else return false
+  step = @due(first) else return false
+  if not @can_sew(station, first) or piles.any(it => it.place != :waiting(station)) { return false }
+  if piles.any(it => not it.faulty.is_empty()) { return piles.size == 1 }
+
+  parts = @operations[step].parts
+  piles.size == parts.size
+    and piles.all(it => it.cloth == first.cloth and @due(it) == step)
+    and parts.all(part => piles.any(it => it.parts.has(part)))
+}
+
+// Reports whatever it's given, and returns whether that was allowed.
+fn Shift.finish(edit self, station: u32, tags: List<u64>) -> Bool {
+  piles = tags.map(tag => @piles[tag])
+  if not @may_sew(station, piles) {
+    expect @floor.finish(station, tags) fails _
+    return false
+  }
+
+  var made = Pile { ..piles[0], place: :on_loop }
+  step = @due(made) else panic("it may be sewn")
+  made.faulty.swap_remove(step)
+  made.done.add(step)
+  for pile in piles {
+    made.parts.add_all(pile.parts)
+    made.done.add_all(pile.done)
+    made.count = min(made.count, pile.count)
+  }
+
+  for tag in tags {
+    @piles[tag].place = :on_loop
+    @take_out(tag, made.count)
+  }
+
+  sewn = @floor.finish(station, tags)
+  expect sewn.count == made.count and tags.has(sewn.tag) and not @piles.has(sewn.tag)
+  expect sewn.is_finished == (made.done.size == @operations.size)
+  if sewn.is_finished {
+    expect made.parts.size == part_count and made.faulty.is_empty()
+    @garments.get_or_insert(made.cloth, 0) += made.count
+  } else {
+    @piles[sewn.tag] = made
+  }
+
+  true
+}
+
+// Does all that the library asks for, once. Returns whether anything was sewn or moved.
+fn Shift.follow_advice(edit self) -> Bool {
+  before = copy @piles
+  for tag in @floor.recalls() { @withdraw(tag) }
+  @dispatch()
+  for tag in @piles.keys() { @arrive(tag) }
+  for station in @seats.keys() {
+    tags = @floor.next_job(station)
+    expect tags.is_empty() or @finish(station, tags)
+  }
+
+  @piles != before
+}
+
+// Following suggestions has to come to an end, or operators would be sent back and forth.
+fn Shift.follow_suggestions(edit self) -> Bool {
+  for moves in 0..100 {
+    suggestion = @floor.suggest_move(0) else return moves > 0
+    expect @seats[suggestion.station].operator == suggestion.replaces
+    expect not @absent.has(suggestion.operator)
+    expect @skills.has((suggestion.operator, suggestion.skill))
+    expect @seats[suggestion.station].machine.has(suggestion.skill)
+    if suggestion.replaces is some(other) {
+      @floor.unseat(other)
+      @vacate(other)
+    }
+
+    @seat(suggestion.operator, suggestion.station)
+  }
+
+  panic("the suggestions go around in circles")
+}
+
+fn Shift.do_something(edit self) {
+  tag = u64(@pick(40))
+  station = @pick(station_count)
+  operator = @pick(operator_count)
+  here = @piles.filter_map((it, pile) => if pile.place == :waiting(station) { it } else { none })
+  match @pick(20) {
+    0..=4 => @add_bundle(tag)
+    5 | 6 => _ = @follow_advice()
+    7 => @dispatch()
+    8 => for it in @piles.keys() {
+      if @pick(3) > 0 { @arrive(it) }
+    }
+    9 | 10 if here.size > 0 =>
+      _ = @finish(station, List.filled_by(@pick(4), _ => here[@pick(here.size)]))
+    11 if @piles.has(tag) => _ = @finish(station, [tag])
+    12 if @piles.has(tag) => @scrap(tag)
+    13 if @piles.has(tag) => @fail_inspection(tag)
+    14 if @piles.has(tag) => @withdraw(tag)
+    15 => @set_presence(
+      operator,
+      [Presence.working, :working, :working, :on_break, :off_shift][@pick(5)],
+    )
+    16 => @seat(operator, station)
+    17 => @set_skill(operator, @pick(skill_count), @pick(4) * 50)
+    18 => @set_station(station, @pick(7), [@pick(skill_count), @pick(skill_count)])
+    else => _ = @follow_suggestions()
+  }
+}
+
+fn Shift.expect_agreement(self) {
+  expect @floor.tags() == @piles.keys().sorted()
+  for tag, pile in @piles {
+    status = @floor.status(tag) else panic("its tag is listed")
+    expect status.place == pile.place and status.step == @due(pile)
+    expect status.ticket.count == pile.count and status.ticket.cloth == pile.cloth
+    expect status.is_repair == not pile.faulty.is_empty()
+  }
+
+  for station, seat in @seats { expect @load(station) <= seat.capacity }
+
+  tally = @floor.tally()
+  expect tally.cut == @cut and tally.scrapped == @scrapped
+  expect tally.finished == @garments.values().sum() * part_count
+  expect tally.in_progress == @piles.values().sum(pile => pile.count * pile.parts.size)
+}
+
+test "the floor agrees with the model, and never jams" (seed: u64) {
+  set_time_limit(120s)
+  var shift = Shift(seed)
+  for _ in 0..200 {
+    shift.do_something()
+    shift.expect_agreement()
+  }
+
+  // However the shift went, one able operator can clear the floor. The others stay as they are.
+  shift.set_station(9, 3, [0, 1, 2])
+  for skill in 0..skill_count { shift.set_skill(9, u32(skill), 100) }
+  while shift.follow_advice() or shift.follow_suggestions() { shift.expect_agreement() }
+
+  // Every garment that had all of its parts is finished, and the spare parts are out of the way.
+  for cloth in cloths {
+    possible = List.filled_by(part_count, part => shift.good.get((cloth, u32(part))) else 0).min()
+    expect (shift.garments.get(cloth) else 0) == possible
+  }
+
+  expect shift.piles.all((_, pile) => pile.place is :on_loop)
+}
