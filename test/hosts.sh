@@ -1,0 +1,12 @@
+#!/bin/sh
+# Builds the library for C, and runs the programs in hosts/c. It runs in the package's folder.
+set -eu
+
+stet build --lib c sewing.stet -o dist/c
+
+compile() {
+  cc -O2 -Wall -Wextra -Werror -Idist/c "hosts/c/$1.c" dist/c/libsewing.a -pthread -lm -o "dist/$1"
+}
+
+compile tests
+dist/tests
