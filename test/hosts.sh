@@ -15,3 +15,6 @@ compile conveyor
 dist/conveyor >dist/shift.txt
 grep -q "Bao moves to overlock" dist/shift.txt
 grep -q "Of 720 pieces, 717 are finished, 3 scrapped and 0 in progress" dist/shift.txt
+
+compile load
+dist/load 5000

@@ -1,0 +1,109 @@
+// Runs a large floor until it's empty, and prints the slowest time of each call that looks at all
+// of it. The argument is the number of bundles, which all come onto the floor at the start.
+#include <stdio.h>
+#include <stdlib.h>
+#include <time.h>
+#include "sewing.h"
+
+// Each part has four operations of its own, and is then joined to part 0.
+enum { STATIONS = 300, SKILLS = 30, PARTS = 10, OWN_STEPS = 4, STEPS = PARTS * (OWN_STEPS + 1) - 1 };
+enum { DISPATCH, NEXT_JOB, RECALLS, SUGGEST_MOVE, CALLS };
+static const char *const call_names[] = {"dispatch", "next_job", "recalls", "suggest_move"};
+static double slowest[CALLS];
+
+#define TIMED(call, expression) \
+  ({ \
+    clock_t start = clock(); \
+    __auto_type answer = (expression); \
+    double ms = 1000.0 * (double)(clock() - start) / CLOCKS_PER_SEC; \
+    if (ms > slowest[call]) slowest[call] = ms; \
+    answer; \
+  })
+
+static void expect(bool is_true, const char *what) {
+  if (is_true) return;
+  fprintf(stderr, "FAILED: %s\n", what);
+  exit(1);
+}
+
+static void report(sewing_NothingOrRefusal answer) {
+  expect(answer.kind == sewing_NothingOrRefusal_ok, "a report is accepted");
+}
+
+static void open_floor(sewing_Floor *floor) {
+  uint32_t pairs[PARTS][2], step = 0;
+  sewing_Operation operations[STEPS];
+  for (uint32_t part = 0; part < PARTS; part++) {
+    pairs[part][0] = 0;
+    pairs[part][1] = part;
+    for (int own = 0; own < OWN_STEPS + (part > 0); own++, step++) {
+      sewing_U32List alone = {&pairs[part][1], 1, 0}, join = {pairs[part], 2, 0};
+      operations[step] = (sewing_Operation){
+        .skill = step % SKILLS, .seconds = 10 + step % 7, .parts = own < OWN_STEPS ? alone : join,
+      };
+    }
+  }
+
+  sewing_Floor_new(floor);
+  report(sewing_Floor_add_style(floor, 1, (sewing_OperationSlice){operations, STEPS}));
+  for (uint32_t at = 0; at < STATIONS; at++) {
+    uint32_t skill = at % SKILLS;
+    report(sewing_Floor_set_station(floor, at, 6, (sewing_U32Slice){&skill, 1}));
+    for (uint32_t k = 0; k < 5; k++) sewing_Floor_set_skill(floor, at, (at + k) % SKILLS, 80 + at % 41);
+    if (at < STATIONS - SKILLS) report(sewing_Floor_seat(floor, at, at));
+  }
+}
+
+// Has each station do one job, and returns how many did.
+static int run_round(sewing_Floor *floor) {
+  sewing_MoveList moves = TIMED(DISPATCH, sewing_Floor_dispatch(floor));
+  for (size_t i = 0; i < moves.size; i++) {
+    report(sewing_Floor_arrive(floor, moves.data[i].tag, moves.data[i].station));
+  }
+  sewing_drop_MoveList(&moves);
+
+  sewing_U64List recalls = TIMED(RECALLS, sewing_Floor_recalls(floor));
+  expect(recalls.size == 0, "nothing is stranded");
+  sewing_drop_U64List(&recalls);
+  TIMED(SUGGEST_MOVE, sewing_Floor_suggest_move(floor, 600));
+
+  int jobs = 0;
+  for (uint32_t at = 0; at < STATIONS; at++) {
+    sewing_U64ListOrRefusal job = TIMED(NEXT_JOB, sewing_Floor_next_job(floor, at));
+    expect(job.kind == sewing_U64ListOrRefusal_ok, "the station exists");
+    if (job.ok.size > 0) {
+      sewing_SewnOrRefusal sewn = sewing_Floor_finish(floor, at, (sewing_U64Slice){job.ok.data, job.ok.size});
+      expect(sewn.kind == sewing_SewnOrRefusal_ok, "the next job can be done");
+      jobs++;
+    }
+    sewing_drop_U64List(&job.ok);
+  }
+  return jobs;
+}
+
+int main(int argc, char **argv) {
+  int sets = argc == 2 ? atoi(argv[1]) / PARTS : 0;
+  expect(sets > 0, "the argument is a number of bundles, at least 10");
+
+  sewing_Floor floor;
+  open_floor(&floor);
+  for (int set = 0; set < sets; set++) {
+    for (uint32_t part = 0; part < PARTS; part++) {
+      sewing_Ticket ticket = {
+        .tag = (uint64_t)set * PARTS + part, .style = 1, .part = part, .count = 20,
+        .cloth = {.size = set % 6, .lot = set / 30},
+      };
+      report(sewing_Floor_add_bundle(&floor, &ticket));
+    }
+  }
+
+  int jobs = 0;
+  for (int done; (done = run_round(&floor)) > 0;) jobs += done;
+  sewing_Tally tally = sewing_Floor_tally(&floor);
+  expect(jobs == sets * STEPS, "each set has each operation once");
+  expect(tally.in_progress == 0 && tally.finished == (int64_t)sets * PARTS * 20, "all is finished");
+  sewing_drop_Floor(&floor);
+
+  printf("%d bundles took %d jobs at %d stations.\n", sets * PARTS, jobs, STATIONS);
+  for (int call = 0; call < CALLS; call++) printf("%s: at most %.2f ms\n", call_names[call], slowest[call]);
+}
