@@ -26,6 +26,12 @@ pub type Floor {
   claim every method except [finish] { @pieces_finished == old @pieces_finished }
   // **No skipping.** Only `finish` records an operation or a repair.
   claim every method except [add_bundle, finish] { @conveyor.has_no_new_work(old @conveyor) }
+  // **Capacity.** The conveyor keeps to it, and only the caller changes it.
+  claim every method except [set_station] {
+    every station: StationId {
+      @conveyor.capacity(station) == (old @conveyor).capacity(station)
+    }
+  }
   // **Refusals.**
   claim every method {
     if fails { identical(self, old self) }
@@ -38,6 +44,8 @@ export fn explain(refusal: Refusal) -> Str { refusal.message }
 
 // Adds a style, with its operations in order. Following them has to make one garment.
 export fn Floor.add_style(edit self, style: StyleId, operations: [Operation]) fails Refusal {
+  claim if succeeds { @styles[style].operations == operations }
+
   if @styles.has(style) { fail :style_exists }
   @styles[style] = Frozen.of(Style(style, operations))
 }
@@ -46,6 +54,11 @@ export fn Floor.add_style(edit self, style: StyleId, operations: [Operation]) fa
 // being sewn, and `machine` is the kinds of work that its machine can do.
 export fn Floor.set_station(edit self, station: StationId, capacity: u32, machine: [Skill])
     fails Refusal {
+  claim every id: StationId {
+    @conveyor.capacity(id)
+      == if succeeds and id == station { some(capacity) } else { (old @conveyor).capacity(id) }
+  }
+
   @conveyor.set_capacity(station, capacity)
   @crew.set_machine(station, machine)
 }
@@ -82,6 +95,7 @@ export fn Floor.add_bundle(edit self, ticket: Ticket) fails Refusal {
   claim if succeeds {
     @conveyor.carriers.get(ticket.tag) is some(carrier)
       and carrier.bundle.cloth == ticket.cloth
+      and carrier.bundle.style == @styles[ticket.style]
       and every sewer in carrier.bundle.sewn_by { sewer is none }
   }
 
@@ -96,8 +110,20 @@ export fn Floor.add_bundle(edit self, ticket: Ticket) fails Refusal {
 // Picks stations for the bundles on the loop, and returns the moves that the conveyor has to make.
 // Each bundle holds a place at its station from now on. Call it after any report.
 export fn Floor.dispatch(edit self) -> List<Move> {
+  spec before = old @conveyor
+
+  // **Capacity.** Every move that the caller is told to make counts against its station.
+  claim every move in result { @conveyor.place(move.tag) == :incoming(move.station) }
+
+  // A bundle that holds a place already keeps it.
+  claim every tag: Tag {
+    before.place(tag) == :on_loop or @conveyor.place(tag) == before.place(tag)
+  }
+
   moves = plan_moves(@crew, @conveyor)
-  for move in moves {
+  for at, move in moves {
+    invariant every sent in moves[..at] { @conveyor.place(sent.tag) == :incoming(sent.station) }
+
     if not @conveyor.send(move.tag, move.station) { panic("a plan only uses free places") }
   }
 

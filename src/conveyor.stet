@@ -29,10 +29,17 @@ pub type Conveyor {
   claim every _, carrier in @carriers {
     if carrier.place.station() is some(station) { @rails.has(station) }
   }
+  claim every method except [set_capacity] {
+    every station: StationId { @capacity(station) == (old self).capacity(station) }
+  }
+
+pub spec fn Conveyor.capacity(self, station: StationId) -> u32? { @rails.get(station)?.capacity }
 
 spec fn load(carriers: Map<Tag, Carrier>, station: StationId) -> Int {
   carriers.values().count(it => it.place == :incoming(station) or it.place == :waiting(station))
 }
+
+pub spec fn Conveyor.place(self, tag: Tag) -> Place? { @carriers.get(tag)?.place }
 
 pub spec fn Conveyor.pieces(self) -> Int { @carriers.values().sum(it => it.bundle.pieces()) }
 
@@ -81,7 +88,10 @@ pub fn Conveyor.new() -> Conveyor {
 // Adds a station, or changes how many bundles it can hold.
 pub fn Conveyor.set_capacity(edit self, station: StationId, capacity: u32) fails Refusal {
   claim identical(@carriers, old @carriers)
-  claim if fails { identical(self, old self) } else { @rails[station].capacity == capacity }
+  claim if fails { identical(self, old self) } else { @capacity(station) == capacity }
+  claim every other: StationId {
+    other == station or @capacity(other) == (old self).capacity(other)
+  }
 
   used = @rails.get(station)?.used else 0
   if used > capacity { fail :over_capacity }
@@ -117,6 +127,13 @@ pub fn Conveyor.remove(edit self, tag: Tag) -> Bundle {
 // Sends a bundle from the loop to a station. Returns false if either isn't free.
 pub fn Conveyor.send(edit self, tag: Tag, station: StationId) -> Bool {
   claim @pieces() == old @pieces() and @has_no_new_work(old self)
+  claim if result {
+    (old self).place(tag) == :on_loop and @place(tag) == :incoming(station)
+  }
+
+  claim every other: Tag {
+    (result and other == tag) or @place(other) == (old self).place(other)
+  }
 
   edit carrier = @carriers.get(tag) else return false
   edit rail = @rails.get(station) else return false
