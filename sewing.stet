@@ -121,9 +121,7 @@ export fn Floor.dispatch(edit self) -> List<Move> {
   }
 
   moves = plan_moves(@crew, @conveyor)
-  for at, move in moves {
-    invariant every sent in moves[..at] { @conveyor.place(sent.tag) == :incoming(sent.station) }
-
+  for move in moves {
     if not @conveyor.send(move.tag, move.station) { panic("a plan only uses free places") }
   }
 

@@ -240,6 +240,6 @@ proof fn all_are_done(style: Style, sewn_by: [OperatorId?], start: Int) {
 
   if start < sewn_by.size - 1 {
     all_are_done(style, sewn_by, start + 1)
-    prove is_used_later(style.operations, start)
+    prove is_used_later(style.operations, start)  // That later one is done, so this one is too.
   }
 }
