@@ -32,6 +32,10 @@ pub type Floor {
       @conveyor.capacity(station) == (old @conveyor).capacity(station)
     }
   }
+  // A place is only freed by a report that its bundle has left.
+  claim every method except [finish, fail_inspection, withdraw, scrap] {
+    @conveyor.keeps_places(old @conveyor, [])
+  }
   // **Refusals.**
   claim every method {
     if fails { identical(self, old self) }
@@ -196,6 +200,9 @@ export fn Floor.finish(edit self, station: StationId, tags: [Tag]) -> Sewn fails
     }
   }
 
+  // **Capacity.**
+  claim @conveyor.keeps_places(before, tags)
+
   // **Skill.**
   claim if succeeds {
     @crew.worker(station, before.carriers[tags[0]].bundle.operation().skill) is not none
@@ -242,6 +249,7 @@ export fn Floor.finish(edit self, station: StationId, tags: [Tag]) -> Sewn fails
 // Reports that a bundle failed an inspection, and puts it on the loop. It goes back to have each
 // faulty operation redone, earliest first, and then returns to the operation that it was due for.
 export fn Floor.fail_inspection(edit self, tag: Tag, faults: [Fault]) fails Refusal {
+  claim @conveyor.keeps_places(old @conveyor, [tag])
   claim if succeeds {
     every fault in faults { @conveyor.carriers[tag].bundle.faults.has(fault.step) }
   }
@@ -258,6 +266,8 @@ export fn Floor.recalls(self) -> List<Tag> { find_stranded(@crew, @conveyor) }
 
 // Reports that a bundle is back on the loop without having been sewn. Any bundle can be withdrawn.
 export fn Floor.withdraw(edit self, tag: Tag) fails Refusal {
+  claim @conveyor.keeps_places(old @conveyor, [tag])
+
   if not @conveyor.carriers.has(tag) { fail :unknown_bundle }
   bundle = @conveyor.remove(tag)
   @conveyor.add(tag, bundle)
@@ -266,6 +276,7 @@ export fn Floor.withdraw(edit self, tag: Tag) fails Refusal {
 // Reports that `count` of a bundle's items were thrown out, with all that was joined to them. If
 // that's all of them, the bundle is gone. Otherwise it stays where it is.
 export fn Floor.scrap(edit self, tag: Tag, count: u32) fails Refusal {
+  claim @conveyor.keeps_places(old @conveyor, if @conveyor.carriers.has(tag) { [] } else { [tag] })
   claim if succeeds {
     @pieces_scrapped
       == old @pieces_scrapped + count * (old @conveyor).carriers[tag].bundle.pieces_each

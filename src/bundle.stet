@@ -103,6 +103,8 @@ pub fn Bundle.due(self) -> Size {
 
 // Returns the operation that it's due for.
 pub fn Bundle.operation(self) -> read Operation {
+  claim @due() < @style.operations.size and result == @style.operations[@due()]
+
   @style.operations.get(@due()) else panic("a finished bundle doesn't stay on the floor")
 }
 

@@ -41,6 +41,15 @@ spec fn load(carriers: Map<Tag, Carrier>, station: StationId) -> Int {
 
 pub spec fn Conveyor.place(self, tag: Tag) -> Place? { @carriers.get(tag)?.place }
 
+// Whether every bundle that held a place at a station still does, apart from those that left.
+pub spec fn Conveyor.keeps_places(self, before: Conveyor, left: [Tag]) -> Bool {
+  every tag, was in before.carriers {
+    was.place is :on_loop
+      or left.has(tag)
+      or (@carriers.get(tag) is some(now) and now.place.station() == was.place.station())
+  }
+}
+
 pub spec fn Conveyor.pieces(self) -> Int { @carriers.values().sum(it => it.bundle.pieces()) }
 
 pub spec fn Conveyor.pieces_each(self, tag: Tag) -> Int {
@@ -146,6 +155,7 @@ pub fn Conveyor.send(edit self, tag: Tag, station: StationId) -> Bool {
 // A scanner may read a tag twice, so a bundle that's there already is accepted.
 pub fn Conveyor.arrive(edit self, tag: Tag, station: StationId) fails Refusal {
   claim @pieces() == old @pieces() and @has_no_new_work(old self)
+  claim @keeps_places(old self, [])
   claim if fails { identical(self, old self) }
 
   edit carrier = @carriers.get(tag) else fail :unknown_bundle
@@ -158,6 +168,7 @@ pub fn Conveyor.take_out(edit self, tag: Tag, count: u32) {
   require @carriers.has(tag), count <= @carriers[tag].bundle.count
   claim @pieces() == old @pieces() - count * (old @carriers)[tag].bundle.pieces_each
   claim @has_no_new_work(old self)
+  claim if @carriers.has(tag) { @place(tag) == (old self).place(tag) }
   claim @carriers.has(tag) == (count < (old @carriers)[tag].bundle.count)
   claim every other: Tag {
     other == tag or identical(@carriers.get(other), (old @carriers).get(other))
@@ -197,11 +208,11 @@ pub fn Conveyor.use_up(edit self, tags: [Tag], count: u32) {
   proved require every tag in tags { @carriers.has(tag) and count <= @carriers[tag].bundle.count }
   spec before = old self
   claim @pieces() == before.pieces() - count * tags.sum(tag => before.pieces_each(tag))
-  claim @has_no_new_work(before)
+  claim @has_no_new_work(before) and @keeps_places(before, tags)
 
   for at, tag in tags {
     invariant @pieces() == before.pieces() - count * tags[..at].sum(it => before.pieces_each(it))
-    invariant @has_no_new_work(before)
+    invariant @has_no_new_work(before) and @keeps_places(before, tags)
     invariant every later in at..tags.size {
       identical(@carriers.get(tags[later]), before.carriers.get(tags[later]))
     }
