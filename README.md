@@ -1,3 +1,55 @@
 # Sewing bundle router
 
-A library for a conveyor program in C, which sends bundles of cut cloth to sewing stations.
+A library for a garment floor's conveyor program, which is written in C. The program keeps the scanners, the conveyor and the clock, and reports scans, skills, breaks and failed inspections. The library picks each bundle's next station by skill and backlog, brings matching parts together, sends faulty work back for repair, and suggests moving an operator when a queue grows.
+
+## Build it and run the demo
+
+    stet release sewing.stet --lib c -o dist/c
+    cc -O2 -Idist/c hosts/c/conveyor.c dist/c/libsewing.a -pthread -lm -o dist/conveyor
+    dist/conveyor
+
+The demo, hosts/c/conveyor.c, simulates a morning on a shirt line, and is the place to start your own program from. It ends with:
+
+    10:03  Of 720 pieces, 717 are finished, 3 scrapped and 0 in progress.
+
+## Calling it
+
+dist/c/sewing.h documents each call. They all begin with `sewing_Floor_`.
+
+| When | Call |
+|-|-|
+| Setting up, or at any time after | `new`, `add_style`, `set_station`, `set_skill` |
+| An operator moves, takes a break or goes home | `seat`, `unseat`, `set_presence` |
+| A bundle comes from the cutting room | `add_bundle` |
+| After any report | `recalls` for the bundles to take back, `withdraw` as each is back, and `dispatch` for the moves to make |
+| A bundle is scanned at a station | `arrive` |
+| An operator is free, and then done | `next_job`, `finish` |
+| Work is faulty | `fail_inspection`, `scrap` |
+| A supervisor asks | `suggest_move`, `tally`, `status`, `tags` |
+
+- **A style** is a list of operations, each with a skill, a standard time and its parts. One that lists several parts joins the others to the first. An inspection is an operation like any other. Tags, parts, skills, sizes and lots are numbers of your choosing.
+- **Bundles wait on the conveyor's loop** until a station has room. The parts for a join wait there until there's a matching set, and then go to one station together, so that station needs a capacity of at least the number of parts.
+- **Repairs go first,** to the operator who did the work if they can take it. Then come parts that a waiting garment lacks, and then the oldest bundles. Each goes to the station that would be done with it soonest.
+- **Spare parts,** such as a body whose collar was scrapped, stay in progress until you add a recut or scrap them.
+- **A report that doesn't fit is refused,** and `sewing_explain` says why.
+- **Free** the floor and each list that you're given, with its `sewing_drop_` function. Use a floor from one thread at a time. It's only in memory, so to survive a restart, log your calls and make them again, which gives the same answers.
+
+## What's proved
+
+For any sequence of calls:
+
+- Bundles are joined only if they have the same style, size and cloth lot, and a bundle's size and lot never change.
+- A station's waiting and incoming bundles never exceed the capacity that you set, and every move that `dispatch` returns counts toward it until you report that the bundle has left.
+- A garment is finished only after every operation of its style was reported for it, each after those that it builds on.
+- A bundle with a reported fault isn't joined, taken further or finished until that operation is redone.
+- Work is only accepted from a station whose machine can do it, and whose operator has the skill and is working, by the library's records. Keeping those records of skills, seats and breaks is only tested.
+- The pieces cut equal those in progress, finished and scrapped.
+- A refused call changes nothing.
+
+## What's only tested or checked
+
+Tests cover the rest: that valid reports are accepted, that bundles are only sent to stations that can sew them, the order of work, the choice of station, recalls, suggestions, and that the floor never jams. Besides examples, random shifts are compared with a plain model, and must finish every garment that has all its parts. test/hosts.sh runs the C tests, the demo and a large floor.
+
+That the planned moves fit is checked on every `dispatch`. A failure of that or another internal check aborts the process, as does running out of memory, a total of over 2^56 pieces, or a value that isn't one of its enum's. `sewing_TRY` can catch those. The library only knows what you report, so the conveyor has to do as it's told.
+
+With 300 stations and 5,000 bundles of a 49-operation style, `dispatch` took at most 6 ms, `suggest_move` about 1 ms, and `recalls` and `next_job` under 0.5 ms. Those times grow in step with the number of bundles, and hosts/c/load.c measures them.
