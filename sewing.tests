@@ -142,6 +142,20 @@ test "a set goes to one station, and only if it all fits" {
   expect floor.moves() == [(1, 2), (2, 2)]
 }
 
+test "parts of two styles aren't a set, even if the styles' operations are the same" {
+  var floor = shirt_floor()
+  floor.staff(1, 9, [joining])
+  floor.cut_pair(1, 2)
+  floor.scrap(2, 10)
+  floor.add_style(3, floor.styles[2].operations)
+  floor.add_bundle(Ticket { tag: 3, style: 3, part: 1, cloth: navy, count: 10 })
+  expect floor.status(1)?.ticket.style == 2 and floor.status(3)?.ticket.style == 3
+  expect floor.moves() == []
+
+  floor.add_bundle(Ticket { tag: 4, style: 3, part: 0, cloth: navy, count: 10 })
+  expect floor.moves() == [(4, 1), (3, 1)]
+}
+
 test "later single bundles don't take the places that a set is waiting for" {
   var floor = shirt_floor()
   floor.staff(1, 2, [stitching, joining])
@@ -239,6 +253,38 @@ test "a repair goes to whoever did the work, or to someone else if they're away"
   expect floor.moves() == [(2, if is_away { 2 } else { 1 })]
 }
 
+test "a repair that fails goes back to whoever made the repair" {
+  var floor = floor_at_join()
+  floor.staff(2, 9, [stitching], 50)
+  floor.set_presence(1, :on_break)
+  floor.fail_inspection(2, [Fault { step: 0, count: 1 }])
+  floor.deliver()
+  _ = floor.finish(2, [2])
+
+  floor.set_presence(1, :working)
+  floor.fail_inspection(2, [Fault { step: 0, count: 1 }])
+  expect floor.moves() == [(2, 2)]
+}
+
+// Unseats operator 1, and returns how long the stitching would take if they sat down again.
+fn Floor.stitching_seconds(edit self) -> F64? {
+  @unseat(1)
+  @suggest_move(0)?.seconds_after
+}
+
+test "a repair takes the time of the faulty items, by the last report, that are still there" {
+  var floor = floor_at_join()
+  floor.scrap(1, 10)
+  floor.fail_inspection(2, [Fault { step: 0, count: 3 }])
+  expect floor.stitching_seconds() == 90.0
+  floor.fail_inspection(2, [Fault { step: 0, count: 2 }])
+  expect floor.stitching_seconds() == 60.0
+  floor.fail_inspection(2, [Fault { step: 0, count: 9 }, Fault { step: 0, count: 5 }])
+  expect floor.stitching_seconds() == 150.0
+  floor.scrap(2, 6)
+  expect floor.stitching_seconds() == 120.0
+}
+
 test "a repair goes ahead of older work" {
   var floor = shirt_floor()
   floor.staff(1, 1, [stitching])
@@ -297,6 +343,25 @@ test "a part isn't favored once the join has enough of it" {
   floor.cut(4, collar, 10, Cloth { ..navy, lot: 8 })
   floor.cut(5, collar)
   expect floor.moves() == [(4, 1), (5, 1)]
+}
+
+test "a part that awaits repair isn't ready, so another is favored in its place" {
+  var floor = floor_at_join()
+  floor.fail_inspection(2, [Fault { step: 0, count: 1 }])
+  floor.cut(4, collar, 10, Cloth { ..navy, lot: 8 })
+  floor.cut(5, collar)
+  expect floor.moves() == [(2, 1), (5, 1), (4, 1)]
+}
+
+test "a part isn't favored for a garment of another style" {
+  var floor = shirt_floor()
+  floor.add_style(2, shirt)
+  floor.add_bundle(Ticket { tag: 1, style: 2, part: collar, cloth: navy, count: 10 })
+  floor.cut(2, collar)
+  floor.cut(3, body)
+  floor.hem(3)
+  floor.staff(1, 2, [stitching])
+  expect floor.moves() == [(2, 1), (1, 1)]
 }
 
 test "a part is favored for a garment that waits two joins ahead" {
