@@ -8,13 +8,16 @@ import ../src/crew { Presence }
 import ../src/style { Operation }
 
 // There are few of each thing, so that they often meet.
+const style_count = 3
 const part_count = 4
 const skill_count = 3
 const station_count = 4
 const operator_count = 4
+const tag_count = 40
 const cloths = [Cloth { size: 1, lot: 1 }, Cloth { size: 1, lot: 2 }, Cloth { size: 2, lot: 1 }]
 
 data Pile {
+  style: u32,
   cloth: Cloth,
   // The cut parts that have been sewn together in each item.
   parts: Set<u32>,
@@ -29,14 +32,14 @@ data Seat { capacity: u32, machine: List<u32>, operator: u32? = none }
 type Shift {
   floor: Floor,
   rng: random.Rng,
-  operations: List<Operation> = [],
+  styles: List<List<Operation>> = [],
   piles: Map<u64, Pile> = Map(),
   seats: Map<u32, Seat> = Map(),
   skills: Set<(u32, u32)> = Set(),
   absent: Map<u32, Presence> = Map(),
-  // For each cloth and part, the pieces that were cut and not scrapped.
-  good: Map<(Cloth, u32), Int> = Map(),
-  garments: Map<Cloth, Int> = Map(),
+  // For each style, cloth and part, the pieces that were cut and not scrapped.
+  good: Map<(u32, Cloth, u32), Int> = Map(),
+  garments: Map<(u32, Cloth), Int> = Map(),
   cut: Int = 0,
   scrapped: Int = 0,
 }
@@ -44,18 +47,27 @@ type Shift {
 fn Shift.pick(edit self, n: Int) -> u32 { u32(@rng.below(n)) }
 
 // Makes up a style, which joins its parts two or three at a time.
-fn Shift.new(seed: u64) -> Shift {
-  var shift = Shift { floor: Floor(), rng: random.new(seed) }
-  var loose = List.filled_by(part_count, part => u32(part))
-  while loose.size > 1 or shift.pick(2) == 0 {
-    shift.rng.shuffle(edit loose)
-    parts = copy loose.first_items(1 + shift.pick(3))
+fn Shift.invent_style(edit self) -> List<Operation> {
+  var operations = List<Operation>(), loose = List.filled_by(part_count, part => u32(part))
+  while loose.size > 1 or @pick(2) == 0 {
+    @rng.shuffle(edit loose)
+    parts = copy loose.first_items(1 + @pick(3))
     loose.remove_range(1, parts.size)
-    operation = Operation { skill: shift.pick(skill_count), seconds: shift.pick(9), parts }
-    shift.operations.push(operation)
+    operations.push(Operation { skill: @pick(skill_count), seconds: @pick(9), parts })
   }
 
-  shift.floor.add_style(0, shift.operations)
+  operations
+}
+
+// Style 1 has the operations of style 0, so that only its number tells their parts apart.
+fn Shift.new(seed: u64) -> Shift {
+  var shift = Shift { floor: Floor(), rng: random.new(seed) }
+  for style in 0..1 + shift.pick(style_count) {
+    operations = if style == 1 { copy shift.styles[0] } else { shift.invent_style() }
+    shift.floor.add_style(u32(style), operations)
+    shift.styles.push(operations)
+  }
+
   for station in 0..station_count { shift.set_station(u32(station), 4, [0, 1, 2]) }
   for operator in 0..operator_count {
     for skill in 0..skill_count {
@@ -69,13 +81,14 @@ fn Shift.new(seed: u64) -> Shift {
 }
 
 fn Shift.due(self, pile: Pile) -> Int? {
-  pile.faulty.keys().min() else List.filled_by(@operations.size, step => step).find_where(step => {
-    not pile.done.has(step) and @operations[step].parts.any(part => pile.parts.has(part))
+  operations = @styles[pile.style]
+  pile.faulty.keys().min() else List.filled_by(operations.size, step => step).find_where(step => {
+    not pile.done.has(step) and operations[step].parts.any(part => pile.parts.has(part))
   })
 }
 
 fn Shift.can_sew(self, station: u32, pile: Pile) -> Bool {
-  skill = @operations[@due(pile) else panic("finished piles leave")].skill
+  skill = @styles[pile.style][@due(pile) else panic("finished piles leave")].skill
   @seats[station].operator is some(operator)
     and @seats[station].machine.has(skill)
     and @skills.has((operator, skill))
@@ -125,17 +138,16 @@ fn Shift.set_presence(edit self, operator: u32, presence: Presence) {
   if presence is :off_shift { @vacate(operator) }
 }
 
-fn Shift.add_bundle(edit self, tag: u64) {
-  cloth = cloths[@pick(cloths.size)]
-  ticket = Ticket { tag, style: 0, part: @pick(part_count), cloth, count: 1 + @pick(4) }
+fn Shift.add_bundle(edit self, tag: u64, style: u32, cloth: Cloth, part: u32) {
+  ticket = Ticket { tag, style, part, cloth, count: 1 + @pick(4) }
   if @piles.has(tag) {
     expect @floor.add_bundle(ticket) fails :tag_in_use
     return
   }
 
   @floor.add_bundle(ticket)
-  @piles[tag] = Pile { cloth, parts: Set.of([ticket.part]), count: ticket.count }
-  @good.get_or_insert((cloth, ticket.part), 0) += ticket.count
+  @piles[tag] = Pile { style, cloth, parts: Set.of([ticket.part]), count: ticket.count }
+  @good.get_or_insert((style, cloth, ticket.part), 0) += ticket.count
   @cut += ticket.count
 }
 
@@ -166,13 +178,13 @@ fn Shift.scrap(edit self, tag: u64) {
   pile = @piles[tag]
   count = 1 + @pick(pile.count)
   @floor.scrap(tag, count)
-  for part in pile.parts { @good[(pile.cloth, part)] -= count }
+  for part in pile.parts { @good[(pile.style, pile.cloth, part)] -= count }
   @scrapped += count * pile.parts.size
   @take_out(tag, count)
 }
 
 fn Shift.fail_inspection(edit self, tag: u64) {
-  fault = Fault { step: @pick(@operations.size), count: 1 }
+  fault = Fault { step: @pick(@styles[@piles[tag].style].size), count: 1 }
   if not @piles[tag].done.has(fault.step) {
     expect @floor.fail_inspection(tag, [fault]) fails :not_sewn_yet
     return
@@ -189,9 +201,9 @@ fn Shift.may_sew(self, station: u32, piles: [Pile]) -> Bool {
   if not @can_sew(station, first) or piles.any(it => it.place != :waiting(station)) { return false }
   if piles.any(it => not it.faulty.is_empty()) { return piles.size == 1 }
 
-  parts = @operations[step].parts
+  parts = @styles[first.style][step].parts
   piles.size == parts.size
-    and piles.all(it => it.cloth == first.cloth and @due(it) == step)
+    and piles.all(it => it.style == first.style and it.cloth == first.cloth and @due(it) == step)
     and parts.all(part => piles.any(it => it.parts.has(part)))
 }
 
@@ -220,10 +232,10 @@ fn Shift.finish(edit self, station: u32, tags: List<u64>) -> Bool {
 
   sewn = @floor.finish(station, tags)
   expect sewn.count == made.count and tags.has(sewn.tag) and not @piles.has(sewn.tag)
-  expect sewn.is_finished == (made.done.size == @operations.size)
+  expect sewn.is_finished == (made.done.size == @styles[made.style].size)
   if sewn.is_finished {
     expect made.parts.size == part_count and made.faulty.is_empty()
-    @garments.get_or_insert(made.cloth, 0) += made.count
+    @garments.get_or_insert((made.style, made.cloth), 0) += made.count
   } else {
     @piles[sewn.tag] = made
   }
@@ -264,13 +276,20 @@ fn Shift.follow_suggestions(edit self) -> Bool {
   panic("the suggestions go around in circles")
 }
 
+// Cuts each part of one style and cloth, since bundles that are cut one by one seldom make a set.
+fn Shift.cut_garment(edit self) {
+  (style, cloth) = (@pick(@styles.size), cloths[@pick(cloths.size)])
+  for part in 0..part_count { @add_bundle(u64(@pick(tag_count)), style, cloth, u32(part)) }
+}
+
 fn Shift.do_something(edit self) {
-  tag = u64(@pick(40))
+  tag = u64(@pick(tag_count))
   station = @pick(station_count)
   operator = @pick(operator_count)
   here = @piles.filter_map((it, pile) => if pile.place == :waiting(station) { it } else { none })
   match @pick(20) {
-    0..=4 => @add_bundle(tag)
+    0..=3 => @add_bundle(tag, @pick(@styles.size), cloths[@pick(cloths.size)], @pick(part_count))
+    4 => @cut_garment()
     5 | 6 => _ = @follow_advice()
     7 => @dispatch()
     8 => for it in @piles.keys() {
@@ -299,6 +318,7 @@ fn Shift.expect_agreement(self) {
     status = @floor.status(tag) else panic("its tag is listed")
     expect status.place == pile.place and status.step == @due(pile)
     expect status.ticket.count == pile.count and status.ticket.cloth == pile.cloth
+    expect status.ticket.tag == tag and status.ticket.style == pile.style
     expect status.is_repair == not pile.faulty.is_empty()
   }
 
@@ -324,9 +344,9 @@ test "the floor agrees with the model, and never jams" (seed: u64) {
   while shift.follow_advice() or shift.follow_suggestions() { shift.expect_agreement() }
 
   // Every garment that had all of its parts is finished, and the spare parts are out of the way.
-  for cloth in cloths {
-    possible = List.filled_by(part_count, part => shift.good.get((cloth, u32(part))) else 0).min()
-    expect (shift.garments.get(cloth) else 0) == possible
+  for (style, cloth, _) in shift.good.keys() {
+    pieces = List.filled_by(part_count, part => shift.good.get((style, cloth, u32(part))) else 0)
+    expect (shift.garments.get((style, cloth)) else 0) == pieces.min()
   }
 
   expect shift.piles.all((_, pile) => pile.place is :on_loop)
