@@ -6,6 +6,7 @@ import ../src/bundle { Cloth, Fault }
 import ../src/conveyor { Place }
 import ../src/crew { Presence }
 import ../src/style { Operation }
+import ./plan { expect_right_moves }
 
 // There are few of each thing, so that they often meet.
 const style_count = 3
@@ -16,26 +17,33 @@ const operator_count = 4
 const tag_count = 40
 const cloths = [Cloth { size: 1, lot: 1 }, Cloth { size: 1, lot: 2 }, Cloth { size: 2, lot: 1 }]
 
-data Pile {
+pub data Pile {
   style: u32,
   cloth: Cloth,
   // The cut parts that have been sewn together in each item.
   parts: Set<u32>,
+  // The one that it's known as.
+  part: u32,
   count: u32,
-  done: Set<Int> = Set(),
-  faulty: Set<Int> = Set(),
+  // How many pieces had been cut before its oldest part.
+  age: Int,
+  // Who last did each operation.
+  done: Map<Int, u32> = Map(),
+  // How many items were reported for each operation that has to be redone.
+  faulty: Map<Int, u32> = Map(),
   place: Place = :on_loop,
 }
 
-data Seat { capacity: u32, machine: List<u32>, operator: u32? = none }
+pub data Seat { capacity: u32, machine: List<u32>, operator: u32? = none }
 
-type Shift {
+pub data Shift {
   floor: Floor,
   rng: random.Rng,
   styles: List<List<Operation>> = [],
   piles: Map<u64, Pile> = Map(),
   seats: Map<u32, Seat> = Map(),
-  skills: Set<(u32, u32)> = Set(),
+  // By operator and skill.
+  paces: Map<(u32, u32), u32> = Map(),
   absent: Map<u32, Presence> = Map(),
   // For each style, cloth and part, the pieces that were cut and not scrapped.
   good: Map<(u32, Cloth, u32), Int> = Map(),
@@ -80,22 +88,33 @@ fn Shift.new(seed: u64) -> Shift {
   shift
 }
 
-fn Shift.due(self, pile: Pile) -> Int? {
+pub fn Shift.due(self, pile: Pile) -> Int? {
   operations = @styles[pile.style]
   pile.faulty.keys().min() else List.filled_by(operations.size, step => step).find_where(step => {
     not pile.done.has(step) and operations[step].parts.any(part => pile.parts.has(part))
   })
 }
 
-fn Shift.can_sew(self, station: u32, pile: Pile) -> Bool {
-  skill = @styles[pile.style][@due(pile) else panic("finished piles leave")].skill
-  @seats[station].operator is some(operator)
-    and @seats[station].machine.has(skill)
-    and @skills.has((operator, skill))
-    and not @absent.has(operator)
+pub fn Shift.operation(self, pile: Pile) -> read Operation {
+  @styles[pile.style][@due(pile) else panic("finished piles leave")]
 }
 
-fn Shift.load(self, station: u32) -> Int {
+// Returns how fast a station would do a kind of work if its operator were working, or else 0.
+pub fn Shift.skill_at(self, seat: Seat, skill: u32) -> Int {
+  operator = seat.operator else return 0
+  if seat.machine.has(skill) { @paces.get((operator, skill)) else 0 } else { 0 }
+}
+
+// Returns how fast a station does a kind of work now, or else 0.
+pub fn Shift.pace_at(self, seat: Seat, skill: u32) -> Int {
+  if seat.operator is some(operator) and @absent.has(operator) { 0 } else { @skill_at(seat, skill) }
+}
+
+fn Shift.can_sew(self, station: u32, pile: Pile) -> Bool {
+  @pace_at(@seats[station], @operation(pile).skill) > 0
+}
+
+pub fn Shift.load(self, station: u32) -> Int {
   @piles.count((_, pile) => pile.place == :incoming(station) or pile.place == :waiting(station))
 }
 
@@ -111,7 +130,7 @@ fn Shift.set_station(edit self, station: u32, capacity: u32, machine: List<u32>)
 
 fn Shift.set_skill(edit self, operator: u32, skill: u32, pace: u32) {
   @floor.set_skill(operator, skill, pace)
-  if pace > 0 { @skills.add((operator, skill)) } else { @skills.swap_remove((operator, skill)) }
+  @paces[(operator, skill)] = pace
 }
 
 fn Shift.vacate(edit self, operator: u32) {
@@ -146,13 +165,15 @@ fn Shift.add_bundle(edit self, tag: u64, style: u32, cloth: Cloth, part: u32) {
   }
 
   @floor.add_bundle(ticket)
-  @piles[tag] = Pile { style, cloth, parts: Set.of([ticket.part]), count: ticket.count }
+  @piles[tag] = Pile { style, cloth, parts: Set.of([part]), part, count: ticket.count, age: @cut }
   @good.get_or_insert((style, cloth, ticket.part), 0) += ticket.count
   @cut += ticket.count
 }
 
 fn Shift.dispatch(edit self) {
-  for move in @floor.dispatch() {
+  moves = @floor.dispatch()
+  expect_right_moves(self, moves)
+  for move in moves {
     expect @piles[move.tag].place is :on_loop and @can_sew(move.station, @piles[move.tag])
     @piles[move.tag].place = :incoming(move.station)
   }
@@ -184,14 +205,18 @@ fn Shift.scrap(edit self, tag: u64) {
 }
 
 fn Shift.fail_inspection(edit self, tag: u64) {
-  fault = Fault { step: @pick(@styles[@piles[tag].style].size), count: 1 }
+  fault = Fault {
+    step: @pick(@styles[@piles[tag].style].size),
+    count: 1 + @pick(@piles[tag].count),
+  }
+
   if not @piles[tag].done.has(fault.step) {
     expect @floor.fail_inspection(tag, [fault]) fails :not_sewn_yet
     return
   }
 
   @floor.fail_inspection(tag, [fault])
-  @piles[tag].faulty.add(fault.step)
+  @piles[tag].faulty[fault.step] = fault.count
   @piles[tag].place = :on_loop
 }
 
@@ -217,13 +242,15 @@ fn Shift.finish(edit self, station: u32, tags: List<u64>) -> Bool {
 
   var made = Pile { ..piles[0], place: :on_loop }
   step = @due(made) else panic("it may be sewn")
-  made.faulty.swap_remove(step)
-  made.done.add(step)
+  if made.faulty.swap_remove(step) is none { made.part = @styles[made.style][step].parts[0] }
   for pile in piles {
     made.parts.add_all(pile.parts)
-    made.done.add_all(pile.done)
+    for earlier, operator in pile.done { made.done[earlier] = operator }
     made.count = min(made.count, pile.count)
+    made.age = min(made.age, pile.age)
   }
+
+  made.done[step] = @seats[station].operator else panic("it may be sewn")
 
   for tag in tags {
     @piles[tag].place = :on_loop
@@ -232,6 +259,10 @@ fn Shift.finish(edit self, station: u32, tags: List<u64>) -> Bool {
 
   sewn = @floor.finish(station, tags)
   expect sewn.count == made.count and tags.has(sewn.tag) and not @piles.has(sewn.tag)
+
+  // The work goes on under the smallest bundle's tag, or in a tie the main part's or the oldest's.
+  ranks = piles.map(pile => (pile.count, pile.part != made.part, pile.age))
+  expect tags.find(sewn.tag).map(at => ranks[at]) == ranks.min()
   expect sewn.is_finished == (made.done.size == @styles[made.style].size)
   if sewn.is_finished {
     expect made.parts.size == part_count and made.faulty.is_empty()
@@ -263,7 +294,7 @@ fn Shift.follow_suggestions(edit self) -> Bool {
     suggestion = @floor.suggest_move(0) else return moves > 0
     expect @seats[suggestion.station].operator == suggestion.replaces
     expect not @absent.has(suggestion.operator)
-    expect @skills.has((suggestion.operator, suggestion.skill))
+    expect @paces[(suggestion.operator, suggestion.skill)] > 0
     expect @seats[suggestion.station].machine.has(suggestion.skill)
     if suggestion.replaces is some(other) {
       @floor.unseat(other)
@@ -287,7 +318,7 @@ fn Shift.do_something(edit self) {
   station = @pick(station_count)
   operator = @pick(operator_count)
   here = @piles.filter_map((it, pile) => if pile.place == :waiting(station) { it } else { none })
-  match @pick(20) {
+  match @pick(21) {
     0..=3 => @add_bundle(tag, @pick(@styles.size), cloths[@pick(cloths.size)], @pick(part_count))
     4 => @cut_garment()
     5 | 6 => _ = @follow_advice()
@@ -300,6 +331,9 @@ fn Shift.do_something(edit self) {
     11 if @piles.has(tag) => _ = @finish(station, [tag])
     12 if @piles.has(tag) => @scrap(tag)
     13 if @piles.has(tag) => @fail_inspection(tag)
+    20 => for it in @piles.keys() {
+      if @pick(4) == 0 { @fail_inspection(it) }
+    }
     14 if @piles.has(tag) => @withdraw(tag)
     15 => @set_presence(
       operator,
@@ -317,8 +351,8 @@ fn Shift.expect_agreement(self) {
   for tag, pile in @piles {
     status = @floor.status(tag) else panic("its tag is listed")
     expect status.place == pile.place and status.step == @due(pile)
-    expect status.ticket.count == pile.count and status.ticket.cloth == pile.cloth
-    expect status.ticket.tag == tag and status.ticket.style == pile.style
+    expect status.ticket
+      == Ticket { tag, style: pile.style, part: pile.part, cloth: pile.cloth, count: pile.count }
     expect status.is_repair == not pile.faulty.is_empty()
   }
 
