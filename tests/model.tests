@@ -6,7 +6,7 @@ import ../src/bundle { Cloth, Fault }
 import ../src/conveyor { Place }
 import ../src/crew { Presence }
 import ../src/style { Operation }
-import ./plan { expect_right_moves }
+import ./plan { expect_right_job, expect_right_moves, expect_right_recalls, suggestion_for }
 
 // There are few of each thing, so that they often meet.
 const style_count = 3
@@ -291,6 +291,10 @@ fn Shift.follow_advice(edit self) -> Bool {
 // Following suggestions has to come to an end, or operators would be sent back and forth.
 fn Shift.follow_suggestions(edit self) -> Bool {
   for moves in 0..100 {
+    for limit in [0, @pick(100)] {
+      expect @floor.suggest_move(limit) == suggestion_for(self, limit)
+    }
+
     suggestion = @floor.suggest_move(0) else return moves > 0
     expect @seats[suggestion.station].operator == suggestion.replaces
     expect not @absent.has(suggestion.operator)
@@ -356,7 +360,11 @@ fn Shift.expect_agreement(self) {
     expect status.is_repair == not pile.faulty.is_empty()
   }
 
-  for station, seat in @seats { expect @load(station) <= seat.capacity }
+  expect_right_recalls(self, @floor.recalls())
+  for station, seat in @seats {
+    expect @load(station) <= seat.capacity
+    expect_right_job(self, station, @floor.next_job(station))
+  }
 
   tally = @floor.tally()
   expect tally.cut == @cut and tally.scrapped == @scrapped

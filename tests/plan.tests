@@ -1,6 +1,8 @@
 // Works out from the model, slowly, what the library should advise, by the rules in README.md and
 // NOTES.md. Where those leave a tie, any of the tied answers is right.
 
+import ../src/balance { Suggestion }
+import ../src/bundle { Cloth }
 import ../src/routing { Move }
 import ./model { Pile, Seat, Shift }
 
@@ -16,20 +18,11 @@ data Task {
 }
 
 // Piles of one kind can stand in for each other in a set.
-type Kind = (u32, u32, u64, Int?, u32, u32, Int, Bool)
+data Kind { style: u32, cloth: Cloth, part: u32, step: Int?, is_sound: Bool, count: u32, age: Int }
 
 fn kind_of(shift: Shift, pile: Pile) -> Kind {
-  cloth = pile.cloth
-  (
-    pile.style,
-    cloth.size,
-    cloth.lot,
-    shift.due(pile),
-    pile.part,
-    pile.count,
-    pile.age,
-    is_sound(pile),
-  )
+  Pile { style, cloth, part, count, age, .. } = pile
+  Kind { style, cloth, part, step: shift.due(pile), is_sound: is_sound(pile), count, age }
 }
 
 fn is_sound(pile: Pile) -> Bool { pile.faulty.is_empty() }
@@ -170,4 +163,107 @@ pub fn expect_right_moves(shift: Shift, moves: [Move]) {
     expect waiting.is_empty()
       or waiting.any(task => task.rank == first_rank and task.kinds.size > room[station])
   }
+}
+
+pub fn expect_right_job(shift: Shift, station: u32, tags: [u64]) {
+  here = piles_at(shift, station)
+  tasks = tasks_among(shift, here).filter(task => could_sew(shift, shift.seats[station], task))
+
+  // If one of a kind is still on its way, a job may be waiting for that one.
+  on_the_way = here.filter(pile => pile.place is :incoming(_)).map(pile => kind_of(shift, pile))
+  startable = tasks.filter(task => not task.kinds.any(kind => on_the_way.has(kind)))
+  if tags.is_empty() {
+    expect startable.is_empty()
+    return
+  }
+
+  piles = tags.map(tag => shift.piles[tag])
+  task = task_of(shift, piles)
+  expect tasks.has(task) and piles.all(pile => pile.place == :waiting(station))
+  expect startable.all(other => task.rank <= other.rank)
+}
+
+// What isn't recalled is just the whole jobs that their station can sew, or may keep over a break.
+pub fn expect_right_recalls(shift: Shift, tags: [u64]) {
+  expect tags == Set.of(tags).keys().sorted()
+  expect tags.all(tag => shift.piles[tag].place is not :on_loop)
+
+  for station, seat in shift.seats {
+    here = piles_at(shift, station)
+    staying = tasks_among(shift, here).filter(task => {
+      is_wanted_elsewhere = shift.seats.any((_, other) => could_sew(shift, other, task))
+      shift.pace_at(seat, task.skill) > 0
+        or (shift.skill_at(seat, task.skill) > 0 and not is_wanted_elsewhere)
+    })
+
+    recalled = tags.map(tag => shift.piles[tag]).filter(pile => here.has(pile))
+    kinds = staying.flat_map(task => task.kinds) + recalled.map(pile => kind_of(shift, pile))
+    expect kinds.size == here.size
+    for kind in kinds {
+      expect kinds.count(it => it == kind) == here.count(pile => kind_of(shift, pile) == kind)
+    }
+  }
+}
+
+// The jobs of one skill and number of bundles. `work` covers that skill's other jobs too.
+data Queue { skill: u32, width: Int, work: Int }
+
+fn pace_of(shift: Shift, seats: [Seat], queue: Queue) -> Int {
+  seats.sum(seat => if seat.capacity >= queue.width { shift.pace_at(seat, queue.skill) } else { 0 })
+}
+
+fn seconds_of(shift: Shift, seats: [Seat], queue: Queue) -> F64 {
+  pace = pace_of(shift, seats, queue)
+  if pace == 0 { F64.infinity() } else { F64(queue.work * 100) / F64(pace) }
+}
+
+// Tries every operator at every station. Ties go as in the library, by the lowest numbers.
+pub fn suggestion_for(shift: Shift, limit: u32) -> Suggestion? {
+  tasks = tasks_among(shift, shift.piles.values())
+  queues = tasks.map(task => {
+    work = tasks.sum(it => if it.skill == task.skill { it.seconds } else { 0 })
+    Queue { skill: task.skill, width: task.kinds.size, work }
+  })
+
+  now = shift.seats.values()
+  for queue in queues.sorted_by(it => (-seconds_of(shift, now, it), -it.work, it.skill, it.width)) {
+    seconds_before = seconds_of(shift, now, queue)
+    var options = List<((Bool, F64, Bool, u32, u32), Suggestion)>()
+    for operator in Set.of(shift.paces.keys().map(key => key.0)) {
+      own_seats = now.filter(seat => seat.operator == operator)
+      for station, seat in shift.seats {
+        if pace_of(shift, own_seats + [seat], queue) > 0 { continue }
+
+        after = shift.seats.map((id, it) => {
+          if id == station { return Seat { ..it, operator } }
+          if it.operator == operator { Seat { ..it, operator: none } } else { it }
+        })
+
+        slowed = queues.filter(it => pace_of(shift, after, it) < pace_of(shift, now, it))
+        seconds_after = seconds_of(shift, after, queue)
+        var longest = seconds_after
+        for it in slowed { longest = max(longest, seconds_of(shift, after, it)) }
+        if seconds_before <= F64(limit) or longest >= seconds_before { continue }
+
+        replaces = seat.operator
+        options.push(
+          (
+            (replaces is not none, longest, own_seats.size > 0, operator, station),
+            Suggestion {
+              operator,
+              station,
+              replaces,
+              skill: queue.skill,
+              seconds_before,
+              seconds_after,
+            },
+          )
+        )
+      }
+    }
+
+    if options.min_by(option => option.0) is some((_, best)) { return best }
+  }
+
+  none
 }
