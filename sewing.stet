@@ -2,7 +2,7 @@
 // scanners, the conveyor and the clock. It reports what happens, and asks where bundles go next.
 
 import ./src/balance { Suggestion, suggest_move }
-import ./src/bundle { Bundle, Cloth, Count, Fault, sew }
+import ./src/bundle { Bundle, Cloth, Count, Fault, reported_count, sew }
 import ./src/conveyor { Conveyor, Place, Tag }
 import ./src/crew { Crew, OperatorId, Percent, Presence, StationId }
 import ./src/recalls { find_stranded }
@@ -21,6 +21,11 @@ pub type Floor {
 }
   // **Accounting.**
   claim @pieces_cut == @conveyor.pieces() + @pieces_finished + @pieces_scrapped
+  // **Matching.** A style's number stands for one list of operations, in each of its bundles.
+  claim every id, style in @styles { style.id == id }
+  claim every _, carrier in @conveyor.carriers {
+    @styles.get(carrier.bundle.style.id) == carrier.bundle.style
+  }
   claim every method except [add_bundle] { @pieces_cut == old @pieces_cut }
   claim every method except [scrap] { @pieces_scrapped == old @pieces_scrapped }
   claim every method except [finish] { @pieces_finished == old @pieces_finished }
@@ -100,6 +105,10 @@ export fn Floor.add_bundle(edit self, ticket: Ticket) fails Refusal {
     @conveyor.carriers.get(ticket.tag) is some(carrier)
       and carrier.bundle.cloth == ticket.cloth
       and carrier.bundle.style == @styles[ticket.style]
+      and carrier.bundle.style.id == ticket.style
+      and carrier.bundle.part == ticket.part
+      and carrier.bundle.count == ticket.count
+      and carrier.place is :on_loop
       and every sewer in carrier.bundle.sewn_by { sewer is none }
   }
 
@@ -200,6 +209,12 @@ export fn Floor.finish(edit self, station: StationId, tags: [Tag]) -> Sewn fails
     }
   }
 
+  // The work is on record as that of the station's operator.
+  claim if succeeds and not result.is_finished {
+    @conveyor.carriers[result.tag].bundle.sewn_by[before.carriers[tags[0]].bundle.due()]
+      == @crew.stations[station].operator
+  }
+
   // **Capacity.**
   claim @conveyor.keeps_places(before, tags)
 
@@ -252,6 +267,14 @@ export fn Floor.fail_inspection(edit self, tag: Tag, faults: [Fault]) fails Refu
   claim @conveyor.keeps_places(old @conveyor, [tag])
   claim if succeeds {
     every fault in faults { @conveyor.carriers[tag].bundle.faults.has(fault.step) }
+  }
+
+  // Each fault is on record with the count that was last reported for it.
+  claim if succeeds {
+    every step: Size {
+      @conveyor.carriers[tag].bundle.faults.get(step)
+        == (reported_count(faults, step) else (old @conveyor).carriers[tag].bundle.faults.get(step))
+    }
   }
 
   carrier = @conveyor.carriers.get(tag) else fail :unknown_bundle
@@ -323,7 +346,20 @@ pub data Status {
   is_repair: Bool,
 }
 
+// Says what and where a bundle is, if one on the floor has that tag.
 export fn Floor.status(self, tag: Tag) -> Status? {
+  claim (result is not none) == @conveyor.carriers.has(tag)
+  claim if result is some(status) and @conveyor.carriers.get(tag) is some(found) {
+    status.ticket.tag == tag
+      and status.ticket.style == found.bundle.style.id
+      and status.ticket.part == found.bundle.part
+      and status.ticket.cloth == found.bundle.cloth
+      and status.ticket.count == found.bundle.count
+      and status.place == found.place
+      and status.step == found.bundle.due()
+      and status.is_repair == (found.bundle.faults.size > 0)
+  }
+
   carrier = try @conveyor.carriers.get(tag)
   bundle = carrier.bundle
   ticket = Ticket {

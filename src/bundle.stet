@@ -76,6 +76,10 @@ pub fn Bundle.cut(
   }
 
   claim if succeeds {
+    result.style == style and result.part == part and result.serial == serial
+  }
+
+  claim if succeeds {
     every sewer in result.sewn_by { sewer is none }
   }
 
@@ -92,11 +96,16 @@ pub spec fn Bundle.has_had(self, step: Int) -> Bool {
 
 pub fn Bundle.is_finished(self) -> Bool { @step == @style.operations.size }
 
-pub fn Bundle.needs_repair(self) -> Bool { not @faults.is_empty() }
+pub fn Bundle.needs_repair(self) -> Bool {
+  claim result == (@faults.size > 0)
+
+  not @faults.is_empty()
+}
 
 // Returns the step of its earliest fault, or if it has none, of its next operation.
 pub fn Bundle.due(self) -> Size {
   claim if @needs_repair() { @faults.has(result) } else { result == @step }
+  claim every step, _ in @faults { result <= step }
 
   if @needs_repair() { @faults.keys().min() else panic("it has a fault") } else { @step }
 }
@@ -117,6 +126,12 @@ pub fn Bundle.without(self, taken: u32) -> Bundle? {
   if taken == @count { none } else { Bundle { ..self, count: @count - taken } }
 }
 
+// Returns the count in the last of these reports that's about an operation.
+pub spec fn reported_count(found: [Fault], step: Int) -> u32? {
+  last = found.last() else return none
+  if last.step == step { last.count } else { reported_count(found[..found.size - 1], step) }
+}
+
 // Returns the bundle with more faults. If an operation is at fault already, the new count holds.
 pub fn Bundle.with_faults(self, found: [Fault]) -> Bundle fails Refusal {
   claim if succeeds { identical(result, Bundle { ..self, faults: result.faults }) }
@@ -128,9 +143,19 @@ pub fn Bundle.with_faults(self, found: [Fault]) -> Bundle fails Refusal {
     every fault in found { result.faults.has(fault.step) }
   }
 
+  claim if succeeds {
+    every step: Size {
+      result.faults.get(step) == (reported_count(found, step) else @faults.get(step))
+    }
+  }
+
   if found.is_empty() { fail :no_faults }
   var faults = copy @faults
-  for fault in found {
+  for at, fault in found {
+    invariant every step: Size {
+      faults.get(step) == (reported_count(found[..at], step) else @faults.get(step))
+    }
+
     if @sewn_by.get(fault.step) is not some(some(_)) { fail :not_sewn_yet }
     if fault.count > @count { fail :too_many_pieces }
     faults[fault.step] = Count.of(fault.count) else fail :no_pieces
@@ -147,7 +172,13 @@ pub fn Bundle.repaired(self, operator: OperatorId) -> Bundle {
     result.faults.has(step) == (@faults.has(step) and step != @due())
   }
 
+  claim every step, count in result.faults { @faults.get(step) == count }
   claim every step in 0..@sewn_by.size { result.has_had(step) == @has_had(step) }
+
+  // If the repair fails too, it's the repairer's work.
+  claim every step, sewer in result.sewn_by {
+    sewer == if step == @due() { some(operator) } else { @sewn_by[step] }
+  }
 
   var faults = copy @faults, sewn_by = copy @sewn_by
   faults.swap_remove(@due())
@@ -177,6 +208,10 @@ pub fn sew(inputs: [Bundle], operator: OperatorId) -> Bundle fails Refusal {
   // **Repairs.**
   claim if succeeds {
     every input in inputs { not input.needs_repair() }
+  }
+
+  claim if succeeds {
+    result.sewn_by[inputs[0].step] == operator and not result.needs_repair()
   }
 
   // **Accounting.**
