@@ -7,7 +7,7 @@ import ./src/conveyor { Conveyor, Place, Tag }
 import ./src/crew { Crew, OperatorId, Percent, Presence, StationId }
 import ./src/recalls { find_stranded }
 import ./src/refusal { Refusal }
-import ./src/routing { Move, next_job, plan_moves }
+import ./src/routing { Move, are_whole_jobs, can_sew, next_job, plan_moves }
 import ./src/style { Operation, Part, Skill, Style, StyleId }
 
 pub type Floor {
@@ -132,6 +132,20 @@ export fn Floor.dispatch(edit self) -> List<Move> {
   claim every tag: Tag {
     before.place(tag) == :on_loop or @conveyor.place(tag) == before.place(tag)
   }
+
+  // Every bundle that it makes incoming is in the moves, once, and was on the loop.
+  claim every tag: Tag {
+    @conveyor.place(tag) == before.place(tag) or any move in result { move.tag == tag }
+  }
+
+  claim result.all_distinct(move => move.tag)
+  claim every move in result { before.place(move.tag) == :on_loop }
+
+  // **Skill.** Each goes to a station whose machine and working operator can do its operation.
+  claim every move in result { can_sew(@crew, before, move.station, move.tag) }
+
+  // **Matching.** A join's parts go as a whole set of one style, size and lot, to one station.
+  claim are_whole_jobs(before, result)
 
   moves = plan_moves(@crew, @conveyor)
   for move in moves {

@@ -36,6 +36,8 @@ fn Queue.seconds(self) -> F64 { @seconds_at(@pace) }
 
 // Helps the longest queue that's over the limit and can be helped.
 pub fn suggest_move(crew: Crew, conveyor: Conveyor, limit_seconds: u32) -> Suggestion? {
+  proved require conveyor.styles_agree()
+
   queues = find_queues(crew, conveyor)
     .sorted_by(it => (-it.seconds(), -it.standard_seconds, it.skill, it.width))
   for queue in queues {
@@ -47,6 +49,8 @@ pub fn suggest_move(crew: Crew, conveyor: Conveyor, limit_seconds: u32) -> Sugge
 }
 
 fn find_queues(crew: Crew, conveyor: Conveyor) -> List<Queue> {
+  proved require conveyor.styles_agree()
+
   var work = Map<Skill, F64>(), needs = Set<(Skill, Int)>()
   for job in jobs_among(conveyor, conveyor.carriers.keys()) {
     work.get_or_insert(job.skill, 0.0) += job.seconds

@@ -50,6 +50,15 @@ pub spec fn Conveyor.keeps_places(self, before: Conveyor, left: [Tag]) -> Bool {
   }
 }
 
+// Whether bundles with one style number all have the same operations.
+pub spec fn Conveyor.styles_agree(self) -> Bool {
+  every _, a in @carriers {
+    every _, b in @carriers {
+      if a.bundle.style.id == b.bundle.style.id { a.bundle.style == b.bundle.style }
+    }
+  }
+}
+
 pub spec fn Conveyor.pieces(self) -> Int { @carriers.values().sum(it => it.bundle.pieces()) }
 
 pub spec fn Conveyor.pieces_each(self, tag: Tag) -> Int {
@@ -237,6 +246,12 @@ pub fn Conveyor.bundle(self, tag: Tag) -> read Bundle {
 // Returns the tags that are waiting at each station or on their way to it, and under none, those on
 // the loop.
 pub fn Conveyor.tags_by_station(self) -> Map<StationId?, List<Tag>> {
+  claim every station, there in result {
+    every tag in there {
+      @carriers.get(tag) is some(it) and it.place.station() == station
+    }
+  }
+
   var tags = Map<StationId?, List<Tag>>()
   for tag, carrier in @carriers { tags.get_or_insert(carrier.place.station(), []).push(tag) }
   tags

@@ -89,16 +89,20 @@ pub fn Crew.qualified(self, station: StationId, skill: Skill) -> Worker? {
   Worker { operator, pace, is_working: person.presence is :working }
 }
 
+// Whether a station's machine can do a kind of work, and its operator has the skill and is working.
+pub spec fn Crew.can_do(self, station: StationId, skill: Skill) -> Bool {
+  @stations.get(station) is some(seat)
+    and seat.machine.has(skill)
+    and seat.operator is some(id)
+    and @operators.get(id) is some(person)
+    and person.presence is :working
+    and person.paces.get(skill) is some(pace)
+    and pace > 0
+}
+
 // Returns who can do a kind of work at a station right now.
 pub fn Crew.worker(self, station: StationId, skill: Skill) -> Worker? {
-  claim (result is not none)
-    == (@stations.get(station) is some(seat)
-      and seat.machine.has(skill)
-      and seat.operator is some(id)
-      and @operators.get(id) is some(person)
-      and person.presence is :working
-      and person.paces.get(skill) is some(pace)
-      and pace > 0)
+  claim (result is not none) == @can_do(station, skill)
 
   worker = try @qualified(station, skill)
   if worker.is_working { worker } else { none }

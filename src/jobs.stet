@@ -19,6 +19,34 @@ pub data Job {
   faulted: OperatorId? = none,
 }
 
+// Whether these bundles are what one operation takes: a bundle for repair by itself, or else one of
+// each part in order, all due for that operation and in one style, size and lot.
+pub spec fn is_whole_job(conveyor: Conveyor, tags: [Tag]) -> Bool {
+  if tags.size == 0 { return false }
+  carrier = conveyor.carriers.get(tags[0]) else return false
+  first = carrier.bundle
+  if first.faults.size > 0 { return tags.size == 1 }
+
+  parts = first.style.operations[first.step].parts
+  tags.size == parts.size and every at, tag in tags {
+    conveyor.carriers.get(tag) is some(it)
+      and it.bundle.part == parts[at]
+      and it.bundle.step == first.step
+      and it.bundle.faults.size == 0
+      and it.bundle.style == first.style
+      and it.bundle.cloth == first.cloth
+  }
+}
+
+// Whether a bundle is due for an operation that takes this skill.
+pub spec fn needs_skill(conveyor: Conveyor, tag: Tag, skill: Skill) -> Bool {
+  conveyor.carriers.get(tag) is some(it) and it.bundle.operation().skill == skill
+}
+
+pub spec fn Job.is_sound(self, conveyor: Conveyor) -> Bool {
+  is_whole_job(conveyor, @tags) and every tag in @tags { needs_skill(conveyor, tag, @skill) }
+}
+
 // The bundles that meet here may be joined with each other.
 pub data Meeting { style: StyleId, cloth: Cloth, step: Size }
 
@@ -26,10 +54,34 @@ pub fn meeting_at(bundle: Bundle, step: Size) -> Meeting {
   Meeting { style: bundle.style.id, cloth: bundle.cloth, step }
 }
 
+// Whether a bundle is ready for the join that's made at a meeting.
+spec fn is_at(conveyor: Conveyor, tag: Tag, meeting: Meeting) -> Bool {
+  conveyor.carriers.get(tag) is some(it)
+    and it.bundle.faults.size == 0
+    and it.bundle.style.id == meeting.style
+    and it.bundle.cloth == meeting.cloth
+    and it.bundle.step == meeting.step
+}
+
 // Makes as many jobs as it can. A bundle that has no complete set is in none of them.
 pub fn jobs_among(conveyor: Conveyor, tags: [Tag]) -> List<Job> {
+  proved require conveyor.styles_agree()
+  claim every job in result { job.is_sound(conveyor) }
+  claim every job in result {
+    every tag in job.tags { tags.has(tag) }
+  }
+
   var jobs = List<Job>(), meetings = Map<Meeting, List<Tag>>()
   for tag in tags {
+    invariant every job in jobs { job.is_sound(conveyor) }
+    invariant every job in jobs {
+      every it in job.tags { tags.has(it) }
+    }
+
+    invariant every meeting, met in meetings {
+      every it in met { tags.has(it) and is_at(conveyor, it, meeting) }
+    }
+
     bundle = conveyor.bundle(tag)
     if bundle.needs_repair() {
       jobs.push(repair_of(tag, bundle))
@@ -40,8 +92,21 @@ pub fn jobs_among(conveyor: Conveyor, tags: [Tag]) -> List<Job> {
     }
   }
 
-  for _, met in meetings {
-    for set in sets_among(conveyor, met) { jobs.push(job_of(conveyor, set)) }
+  for meeting, met in meetings {
+    invariant every job in jobs { job.is_sound(conveyor) }
+    invariant every job in jobs {
+      every it in job.tags { tags.has(it) }
+    }
+
+    prove every it in met { is_at(conveyor, it, meeting) }
+    for set in sets_among(conveyor, met) {
+      invariant every job in jobs { job.is_sound(conveyor) }
+      invariant every job in jobs {
+        every it in job.tags { tags.has(it) }
+      }
+
+      jobs.push(job_of(conveyor, set))
+    }
   }
 
   jobs
@@ -50,15 +115,66 @@ pub fn jobs_among(conveyor: Conveyor, tags: [Tag]) -> List<Job> {
 // Puts the largest bundles of each part together, then the next largest, and so on. By age alone, a
 // remnant would split a full bundle, whose own remnant would split the next.
 fn sets_among(conveyor: Conveyor, met: [Tag]) -> List<List<Tag>> {
+  proved require conveyor.styles_agree()
+  proved require any meeting: Meeting {
+    every tag in met { is_at(conveyor, tag, meeting) }
+  }
+
+  claim every set in result { is_whole_job(conveyor, set) }
+  claim every set in result {
+    every tag in set { met.has(tag) }
+  }
+
   largest_first =
     met.sorted_by(tag => (-Int(conveyor.bundle(tag).count), conveyor.bundle(tag).serial))
   parts = conveyor.bundle(met[0]).operation().parts
-  columns = parts.map(part => largest_first.filter(tag => conveyor.bundle(tag).part == part))
+  prove every tag in largest_first { met.has(tag) }
+
+  var columns = List<List<Tag>>()
+  for done, part in parts {
+    invariant columns.size == done
+    invariant every at, column in columns {
+      every tag in column { met.has(tag) and is_part(conveyor, tag, parts[at]) }
+    }
+
+    columns.push(only_part(conveyor, largest_first, part))
+  }
+
+  sets = rows_of(columns)
+  prove every set in sets {
+    set.size == parts.size
+      and every at, tag in set { met.has(tag) and is_part(conveyor, tag, parts[at]) }
+  }
+
+  sets
+}
+
+spec fn is_part(conveyor: Conveyor, tag: Tag, part: Part) -> Bool {
+  conveyor.carriers.get(tag)?.bundle.part == part
+}
+
+fn only_part(conveyor: Conveyor, tags: [Tag], part: Part) -> List<Tag> {
+  claim every tag in result { tags.has(tag) and is_part(conveyor, tag, part) }
+
+  tags.filter(tag => conveyor.bundle(tag).part == part)
+}
+
+// Returns as many rows as the shortest column has.
+fn rows_of(columns: [List<Tag>]) -> List<List<Tag>> {
+  claim every row, tags in result {
+    tags.size == columns.size
+      and every at, tag in tags { row < columns[at].size and tag == columns[at][row] }
+  }
+
   complete = columns.map(column => column.size).min() else panic("an operation has a part")
+  prove every column in columns { complete <= column.size }
   List.filled_by(complete, row => columns.map(column => column[row]))
 }
 
 fn job_of(conveyor: Conveyor, take tags: List<Tag>) -> Job {
+  proved require is_whole_job(conveyor, tags)
+  claim result.tags == old tags and result.is_sound(conveyor)
+
   first = conveyor.bundle(tags[0])
   var count = first.count, serial = first.serial
   for tag in tags[1..] {

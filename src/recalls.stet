@@ -5,6 +5,8 @@ import ./crew { Crew, StationId }
 import ./jobs { Job, jobs_among }
 
 pub fn find_stranded(crew: Crew, conveyor: Conveyor) -> List<Tag> {
+  proved require conveyor.styles_agree()
+
   var stranded = List<Tag>()
   for place, queue in conveyor.tags_by_station() {
     station = place else continue

@@ -2,12 +2,30 @@
 
 import ./conveyor { Conveyor, Tag }
 import ./crew { Crew, StationId, Worker }
-import ./jobs { Job, jobs_among }
+import ./jobs { Job, is_whole_job, jobs_among }
 import ./style { Skill }
 import ./urgency { sort_by_urgency }
 
 // An order to the conveyor, to take a bundle from the loop to a station.
 pub data Move { tag: Tag, station: StationId }
+
+// Whether a station's machine and its working operator can do what a bundle is due for.
+pub spec fn can_sew(crew: Crew, conveyor: Conveyor, station: StationId, tag: Tag) -> Bool {
+  conveyor.carriers.get(tag) is some(it) and crew.can_do(station, it.bundle.operation().skill)
+}
+
+// Whether these moves take one whole job to one station.
+spec fn is_one_job(conveyor: Conveyor, moves: [Move]) -> Bool {
+  is_whole_job(conveyor, moves.map(move => move.tag))
+    and every move in moves { move.station == moves[0].station }
+}
+
+// Whether these moves are whole jobs, one after another, that each go to one station.
+pub spec fn are_whole_jobs(conveyor: Conveyor, moves: [Move]) -> Bool {
+  moves.size == 0 or any start in 0..moves.size {
+    is_one_job(conveyor, moves[start..]) and are_whole_jobs(conveyor, moves[..start])
+  }
+}
 
 // A station that has room, as it will be after the moves so far.
 type Opening { station: StationId, capacity: u32, room: Int, backlog_seconds: F64 }
@@ -15,6 +33,10 @@ type Opening { station: StationId, capacity: u32, room: Int, backlog_seconds: F6
 // A join's bundles all go to one station at once or stay on the loop, so a station never fills up
 // with parts that can't be sewn.
 pub fn plan_moves(crew: Crew, conveyor: Conveyor) -> List<Move> {
+  proved require conveyor.styles_agree()
+  claim every move in result { can_sew(crew, conveyor, move.station, move.tag) }
+  claim are_whole_jobs(conveyor, result)
+
   tags = conveyor.tags_by_station()
   on_loop = tags.get(none) else return []
   var jobs = jobs_among(conveyor, on_loop)
@@ -22,7 +44,11 @@ pub fn plan_moves(crew: Crew, conveyor: Conveyor) -> List<Move> {
 
   var openings = find_openings(crew, conveyor, tags)
   var moves = List<Move>(), blocked = Set<(Skill, Int)>()
+  prove every job in jobs { job.is_sound(conveyor) }
   for job in jobs {
+    invariant every move in moves { can_sew(crew, conveyor, move.station, move.tag) }
+    invariant are_whole_jobs(conveyor, moves)
+
     need = (job.skill, job.tags.size)
     if blocked.has(need) { continue }
 
@@ -30,7 +56,18 @@ pub fn plan_moves(crew: Crew, conveyor: Conveyor) -> List<Move> {
       edit opening = openings[at]
       opening.room -= job.tags.size
       opening.backlog_seconds += seconds_for(job, worker)
-      for tag in job.tags { moves.push(Move { tag, station: opening.station }) }
+      spec earlier = moves
+      for done, tag in job.tags {
+        invariant moves.size == earlier.size + done and moves[..earlier.size] == earlier
+        invariant every k in 0..done {
+          moves[earlier.size + k] == Move { tag: job.tags[k], station: opening.station }
+        }
+
+        moves.push(Move { tag, station: opening.station })
+      }
+
+      prove moves[earlier.size..].map(move => move.tag) == job.tags
+      prove is_one_job(conveyor, moves[earlier.size..])
     } else {
       // Its stations are kept for it. Otherwise single bundles could take each place as it came
       // free, and there would never be room for a set.
@@ -49,6 +86,8 @@ fn find_openings(
   conveyor: Conveyor,
   tags: Map<StationId?, List<Tag>>,
 ) -> List<Opening> {
+  proved require conveyor.styles_agree()
+
   var openings = List<Opening>()
   for station, rail in conveyor.rails {
     room = Int(rail.capacity) - rail.used
@@ -72,6 +111,10 @@ fn find_openings(
 // Returns the position of the opening that would be done with the job soonest, and its operator.
 // But a repair goes back to whoever did the work, if they can take it.
 fn best_opening(crew: Crew, openings: [Opening], job: Job) -> (Int, Worker)? {
+  claim if result is some((at, _)) {
+    0 <= at < openings.size and crew.can_do(openings[at].station, job.skill)
+  }
+
   var able = List<(Int, Worker)>()
   for at, opening in openings {
     if opening.room < job.tags.size { continue }
@@ -92,6 +135,8 @@ fn seconds_for(job: Job, worker: Worker) -> F64 { job.seconds * 100.0 / F64(work
 
 // Returns the most urgent job that a station can start now.
 pub fn next_job(crew: Crew, conveyor: Conveyor, station: StationId) -> Job? {
+  proved require conveyor.styles_agree()
+
   // Incoming bundles are matched up too, so that a set isn't broken up by its order of arrival.
   queue = conveyor.carriers.filter_map((tag, carrier) => if carrier.place.station() == station {
     tag

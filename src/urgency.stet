@@ -7,6 +7,10 @@ import ./style { Part }
 
 // Puts repairs first, then parts that a waiting garment lacks, and otherwise the oldest.
 pub fn sort_by_urgency(conveyor: Conveyor, edit jobs: List<Job>) {
+  claim every job in jobs {
+    any was in old jobs { identical(job, was) }
+  }
+
   if jobs.size <= 1 { return }
 
   ready = count_ready(conveyor)
