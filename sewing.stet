@@ -5,9 +5,9 @@ import ./src/balance { Suggestion, suggest_move }
 import ./src/bundle { Bundle, Cloth, Count, Fault, reported_count, sew }
 import ./src/conveyor { Conveyor, Place, Tag }
 import ./src/crew { Crew, OperatorId, Percent, Presence, StationId }
-import ./src/recalls { find_stranded }
+import ./src/recalls { find_stranded, has_job_at }
 import ./src/refusal { Refusal }
-import ./src/routing { Move, are_whole_jobs, can_sew, next_job, plan_moves }
+import ./src/routing { Move, are_whole_jobs, can_sew, can_start, next_job, plan_moves }
 import ./src/style { Operation, Part, Skill, Style, StyleId }
 
 pub type Floor {
@@ -163,6 +163,9 @@ export fn Floor.arrive(edit self, tag: Tag, station: StationId) fails Refusal {
 // Returns the tags of the bundles that a station should sew next, in the order of the operation's
 // parts, or no tags if there's nothing that it can start. This is advice, and reserves nothing.
 export fn Floor.next_job(self, station: StationId) -> List<Tag> fails Refusal {
+  claim fails == not @crew.stations.has(station)
+  claim if succeeds and result.size > 0 { can_start(@crew, @conveyor, station, result) }
+
   if not @crew.stations.has(station) { fail :unknown_station }
   next_job(@crew, @conveyor, station)?.tags else []
 }
@@ -182,6 +185,9 @@ pub data Sewn {
 // that have pieces left go back to the loop for another match, and the others' tags are freed.
 export fn Floor.finish(edit self, station: StationId, tags: [Tag]) -> Sewn fails Refusal {
   spec before = old @conveyor
+
+  // A job that `next_job` gives is accepted.
+  claim if can_start(@crew, before, station, tags) { succeeds }
 
   // **Matching.**
   claim if succeeds {
@@ -299,7 +305,17 @@ export fn Floor.fail_inspection(edit self, tag: Tag, faults: [Fault]) fails Refu
 
 // Returns the bundles that the conveyor should take back to the loop, because their station can no
 // longer sew them or their set was broken up. Each keeps its place until it's withdrawn.
-export fn Floor.recalls(self) -> List<Tag> { find_stranded(@crew, @conveyor) }
+export fn Floor.recalls(self) -> List<Tag> {
+  // **No jams.** A bundle that's left to hold a place isn't waiting for a match, a machine or a
+  // skill.
+  claim every tag, carrier in @conveyor.carriers {
+    if carrier.place.station() is some(station) {
+      result.has(tag) or has_job_at(@crew, @conveyor, station, tag)
+    }
+  }
+
+  find_stranded(@crew, @conveyor)
+}
 
 // Reports that a bundle is back on the loop without having been sewn. Any bundle can be withdrawn.
 export fn Floor.withdraw(edit self, tag: Tag) fails Refusal {

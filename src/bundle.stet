@@ -220,6 +220,20 @@ pub fn sew(inputs: [Bundle], operator: OperatorId) -> Bundle fails Refusal {
     every input in inputs { result.count <= input.count }
   }
 
+  // One of each part is always accepted.
+  claim if inputs.size > 0
+      and inputs[0].step < inputs[0].style.operations.size
+      and inputs.size == inputs[0].style.operations[inputs[0].step].parts.size
+      and every at, input in inputs {
+        input.part == inputs[0].style.operations[inputs[0].step].parts[at]
+          and input.step == inputs[0].step
+          and input.faults.size == 0
+          and input.style == inputs[0].style
+          and input.cloth == inputs[0].cloth
+      } {
+    succeeds
+  }
+
   first = inputs.first() else fail :wrong_parts
   if inputs.any(input => not input.matches(first)) { fail :mismatched }
   if inputs.any(input => input.needs_repair()) { fail :wrong_parts }

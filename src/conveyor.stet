@@ -192,7 +192,8 @@ pub fn Conveyor.take_out(edit self, tag: Tag, count: u32) {
 // Returns copies of the bundles that a station says it has sewn together.
 pub fn Conveyor.waiting_bundles(self, station: StationId, tags: [Tag]) -> List<Bundle>
     fails Refusal {
-  claim if succeeds { are_distinct(tags) and result.size == tags.size }
+  claim succeeds == (are_distinct(tags) and every tag in tags { @place(tag) == :waiting(station) })
+  claim if succeeds { result.size == tags.size }
   claim if succeeds {
     every at, tag in tags {
       @carriers.has(tag) and identical(result[at], @carriers[tag].bundle)
@@ -250,6 +251,10 @@ pub fn Conveyor.tags_by_station(self) -> Map<StationId?, List<Tag>> {
     every tag in there {
       @carriers.get(tag) is some(it) and it.place.station() == station
     }
+  }
+
+  claim every tag, it in @carriers {
+    result.get(it.place.station()) is some(there) and there.has(tag)
   }
 
   var tags = Map<StationId?, List<Tag>>()

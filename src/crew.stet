@@ -91,11 +91,17 @@ pub fn Crew.qualified(self, station: StationId, skill: Skill) -> Worker? {
 
 // Whether a station's machine can do a kind of work, and its operator has the skill and is working.
 pub spec fn Crew.can_do(self, station: StationId, skill: Skill) -> Bool {
+  @is_equipped(station, skill)
+    and @stations[station].operator is some(id)
+    and @operators[id].presence is :working
+}
+
+// The same, but the operator may be on a break.
+pub spec fn Crew.is_equipped(self, station: StationId, skill: Skill) -> Bool {
   @stations.get(station) is some(seat)
     and seat.machine.has(skill)
     and seat.operator is some(id)
     and @operators.get(id) is some(person)
-    and person.presence is :working
     and person.paces.get(skill) is some(pace)
     and pace > 0
 }

@@ -4,17 +4,50 @@ import ./conveyor { Conveyor, Tag }
 import ./crew { Crew, StationId }
 import ./jobs { Job, jobs_among }
 
+// Whether a bundle is in a whole job that's all at one station, where the machine and the operator
+// can do it, at least after a break.
+pub spec fn has_job_at(crew: Crew, conveyor: Conveyor, station: StationId, tag: Tag) -> Bool {
+  any job: Job {
+    job.tags.has(tag) and is_job_at(crew, conveyor, station, job)
+  }
+}
+
+spec fn is_job_at(crew: Crew, conveyor: Conveyor, station: StationId, job: Job) -> Bool {
+  job.is_sound(conveyor)
+    and crew.is_equipped(station, job.skill)
+    and every tag in job.tags { conveyor.carriers[tag].place.station() == station }
+}
+
 pub fn find_stranded(crew: Crew, conveyor: Conveyor) -> List<Tag> {
   proved require conveyor.styles_agree()
+  claim every tag, it in conveyor.carriers {
+    if it.place.station() is some(station) {
+      result.has(tag) or has_job_at(crew, conveyor, station, tag)
+    }
+  }
 
   var stranded = List<Tag>()
-  for place, queue in conveyor.tags_by_station() {
+  queues = conveyor.tags_by_station()
+  for place, queue in queues {
+    invariant every other, there in queues {
+      if not _rest.has(other) and other is some(id) {
+        every tag in there { stranded.has(tag) or has_job_at(crew, conveyor, id, tag) }
+      }
+    }
+
     station = place else continue
 
     // A bundle whose set has been broken up is in no job, so it isn't kept.
     var kept = Set<Tag>()
     for job in jobs_among(conveyor, queue) {
-      if should_stay(crew, conveyor, station, job) { kept.extend(job.tags) }
+      invariant every tag: Tag {
+        if kept.has(tag) { has_job_at(crew, conveyor, station, tag) }
+      }
+
+      if should_stay(crew, conveyor, station, job) {
+        prove is_job_at(crew, conveyor, station, job)
+        kept.extend(job.tags)
+      }
     }
 
     stranded.append(queue.filter(tag => not kept.has(tag)))

@@ -133,9 +133,17 @@ fn best_opening(crew: Crew, openings: [Opening], job: Job) -> (Int, Worker)? {
 
 fn seconds_for(job: Job, worker: Worker) -> F64 { job.seconds * 100.0 / F64(worker.pace) }
 
+// Whether these bundles are a whole job, and are all waiting at a station that can sew it now.
+pub spec fn can_start(crew: Crew, conveyor: Conveyor, station: StationId, tags: [Tag]) -> Bool {
+  is_whole_job(conveyor, tags) and every tag in tags {
+    conveyor.place(tag) == :waiting(station) and can_sew(crew, conveyor, station, tag)
+  }
+}
+
 // Returns the most urgent job that a station can start now.
 pub fn next_job(crew: Crew, conveyor: Conveyor, station: StationId) -> Job? {
   proved require conveyor.styles_agree()
+  claim if result is some(job) { can_start(crew, conveyor, station, job.tags) }
 
   // Incoming bundles are matched up too, so that a set isn't broken up by its order of arrival.
   queue = conveyor.carriers.filter_map((tag, carrier) => if carrier.place.station() == station {

@@ -24,6 +24,7 @@ pub data Operation {
 pub type Style { pub readonly id: StyleId, pub readonly operations: List<Operation> }
   claim @operations.size > 0
   claim every operation in @operations { operation.parts.size > 0 }
+  claim every operation in @operations { operation.parts.all_distinct(part => part) }
   // Only the last operation's work leaves the floor.
   claim every step in 0..@operations.size - 1 { is_used_later(@operations, step) }
 
