@@ -41,6 +41,10 @@ pub type Floor {
   claim every method except [finish, fail_inspection, withdraw, scrap] {
     @conveyor.keeps_places(old @conveyor, [])
   }
+  // **Skill.** Only a report about the crew changes it.
+  claim every method except [set_station, set_skill, seat, unseat, set_presence] {
+    identical(@crew, old @crew)
+  }
   // **Refusals.**
   claim every method {
     if fails { identical(self, old self) }
@@ -68,25 +72,67 @@ export fn Floor.set_station(edit self, station: StationId, capacity: u32, machin
       == if succeeds and id == station { some(capacity) } else { (old @conveyor).capacity(id) }
   }
 
+  claim every id: StationId {
+    @crew.operator_at(id) == (old @crew).operator_at(id) and every skill: Skill {
+      @crew.has_machine(id, skill)
+        == if succeeds and id == station {
+          machine.has(skill)
+        } else {
+          (old @crew).has_machine(id, skill)
+        }
+    }
+  }
+
+  claim identical(@crew.operators, old @crew.operators)
+
   @conveyor.set_capacity(station, capacity)
   @crew.set_machine(station, machine)
 }
 
 // Sets how fast an operator does a kind of work. A new operator is working, and has no station.
 export fn Floor.set_skill(edit self, operator: OperatorId, skill: Skill, pace: Percent) {
+  claim every id: OperatorId {
+    @crew.presence(id) == (old @crew).presence(id) and every kind: Skill {
+      @crew.pace(id, kind)
+        == if id == operator and kind == skill { pace } else { (old @crew).pace(id, kind) }
+    }
+  }
+
+  claim identical(@crew.stations, old @crew.stations)
+
   @crew.set_skill(operator, skill, pace)
 }
 
 // Moves an operator to an empty station, from any other that they're at.
 export fn Floor.seat(edit self, operator: OperatorId, station: StationId) fails Refusal {
+  claim if succeeds { @crew.has_moved(old @crew, operator, station) }
+  claim identical(@crew.operators, old @crew.operators)
+
   @crew.seat(operator, station)
 }
 
 // Empties an operator's station, if they have one. They can still be suggested for another.
-export fn Floor.unseat(edit self, operator: OperatorId) fails Refusal { @crew.unseat(operator) }
+export fn Floor.unseat(edit self, operator: OperatorId) fails Refusal {
+  claim if succeeds { @crew.has_moved(old @crew, operator, none) }
+  claim identical(@crew.operators, old @crew.operators)
+
+  @crew.unseat(operator)
+}
 
 // Reports the start or end of a break or a shift. Going off shift empties the operator's station.
 export fn Floor.set_presence(edit self, operator: OperatorId, presence: Presence) fails Refusal {
+  claim every id: OperatorId {
+    @crew.presence(id)
+        == if succeeds and id == operator { presence } else { (old @crew).presence(id) }
+      and every skill: Skill { @crew.pace(id, skill) == (old @crew).pace(id, skill) }
+  }
+
+  claim if succeeds and presence is :off_shift {
+    @crew.has_moved(old @crew, operator, none)
+  } else {
+    identical(@crew.stations, old @crew.stations)
+  }
+
   @crew.set_presence(operator, presence)
 }
 

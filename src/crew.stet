@@ -21,6 +21,50 @@ pub type Crew {
   pub readonly operators: Map<OperatorId, Operator> = Map(),
   pub readonly stations: Map<StationId, Station> = Map(),
 }
+  // Whoever is at a station is on shift, and is at no other.
+  claim every _, station in @stations {
+    if station.operator is some(id) {
+      @operators.get(id) is some(it) and it.presence is not :off_shift
+    }
+  }
+  claim every a, first in @stations {
+    every b, second in @stations {
+      a == b or first.operator is none or first.operator != second.operator
+    }
+  }
+
+pub spec fn Crew.operator_at(self, station: StationId) -> OperatorId? {
+  seat = @stations.get(station) else return none
+  seat.operator
+}
+
+pub spec fn Crew.has_machine(self, station: StationId, skill: Skill) -> Bool {
+  @stations.get(station) is some(seat) and seat.machine.has(skill)
+}
+
+pub spec fn Crew.pace(self, operator: OperatorId, skill: Skill) -> Percent {
+  person = @operators.get(operator) else return 0
+  person.paces.get(skill) else 0
+}
+
+pub spec fn Crew.presence(self, operator: OperatorId) -> Presence {
+  @operators.get(operator)?.presence else :working
+}
+
+// Whether the machines are as they were, and so are the seats, except that an operator is now at
+// `to`, or at no station.
+pub spec fn Crew.has_moved(self, before: Crew, operator: OperatorId, to: StationId?) -> Bool {
+  every id: StationId {
+    identical(@stations.get(id)?.machine, before.stations.get(id)?.machine)
+      and if to == id {
+        @operator_at(id) == operator
+      } else if before.operator_at(id) == operator {
+        @operator_at(id) is none
+      } else {
+        @operator_at(id) == before.operator_at(id)
+      }
+  }
+}
 
 pub fn Crew.new() -> Crew { Crew {} }
 
@@ -39,9 +83,9 @@ pub fn Crew.set_skill(edit self, operator: OperatorId, skill: Skill, pace: Perce
 pub fn Crew.set_presence(edit self, operator: OperatorId, presence: Presence) fails Refusal {
   claim if fails { identical(self, old self) }
 
-  edit person = @operators.get(operator) else fail :unknown_operator
-  person.presence = presence
+  if not @operators.has(operator) { fail :unknown_operator }
   if presence is :off_shift { @vacate(operator) }
+  @operators[operator].presence = presence
 }
 
 // Moves an operator to a station, from any other that they're at.
@@ -65,10 +109,14 @@ pub fn Crew.unseat(edit self, operator: OperatorId) fails Refusal {
 }
 
 fn Crew.vacate(edit self, operator: OperatorId) {
+  claim @has_moved(old self, operator, none) and identical(@operators, old @operators)
+
   if @station_of(operator) is some(station) { @stations[station].operator = none }
 }
 
 pub fn Crew.station_of(self, operator: OperatorId) -> StationId? {
+  claim every id: StationId { (result == id) == (@operator_at(id) == operator) }
+
   for id, station in @stations {
     if station.operator == operator { return id }
   }
