@@ -142,6 +142,7 @@ pub data Ticket { tag: Tag, style: StyleId, part: Part, cloth: Cloth, count: u32
 // Reports that a bundle from the cutting room was scanned onto the loop.
 export fn Floor.add_bundle(edit self, ticket: Ticket) fails Refusal {
   claim if succeeds { @pieces_cut == old @pieces_cut + ticket.count }
+  claim @conveyor.keeps_bundles(old @conveyor, [ticket.tag])
 
   claim every tag, carrier in @conveyor.carriers {
     (succeeds and tag == ticket.tag) or (old @conveyor).had_already(tag, carrier.bundle)
@@ -179,6 +180,8 @@ export fn Floor.dispatch(edit self) -> List<Move> {
     before.place(tag) == :on_loop or @conveyor.place(tag) == before.place(tag)
   }
 
+  claim @conveyor.keeps_bundles(before, [])
+
   // Every bundle that it makes incoming is in the moves, once, and was on the loop.
   claim every tag: Tag {
     @conveyor.place(tag) == before.place(tag) or any move in result { move.tag == tag }
@@ -203,6 +206,11 @@ export fn Floor.dispatch(edit self) -> List<Move> {
 
 // Reports a bundle's scan at a station. If that's refused, the conveyor has to pass it by.
 export fn Floor.arrive(edit self, tag: Tag, station: StationId) fails Refusal {
+  spec place = (old @conveyor).place(tag)
+  claim succeeds == (place == :incoming(station) or place == :waiting(station))
+  claim if succeeds { @conveyor.place(tag) == :waiting(station) }
+  claim @conveyor.keeps_bundles(old @conveyor, [])
+
   @conveyor.arrive(tag, station)
 }
 
@@ -249,6 +257,16 @@ export fn Floor.finish(edit self, station: StationId, tags: [Tag]) -> Sewn fails
   claim if succeeds and result.is_finished {
     every step in 0..before.carriers[tags[0]].bundle.style.operations.size {
       step == before.carriers[tags[0]].bundle.step or any tag in tags { before.has_had(tag, step) }
+    }
+  }
+
+  // A join takes every part that its operation lists, each of them due for it.
+  claim if succeeds and before.carriers[tags[0]].bundle.faults.size == 0 {
+    every part in before.carriers[tags[0]].bundle.operation().parts {
+      any tag in tags {
+        before.carriers[tag].bundle.part == part
+          and before.carriers[tag].bundle.step == before.carriers[tags[0]].bundle.step
+      }
     }
   }
 
@@ -300,6 +318,24 @@ export fn Floor.finish(edit self, station: StationId, tags: [Tag]) -> Sewn fails
         }
   }
 
+  // Each bundle gives the same count, all that the smallest had, and no other is touched.
+  claim @conveyor.keeps_bundles(before, tags)
+  claim if succeeds {
+    tags.has(result.tag) and result.count == before.count(result.tag)
+  }
+
+  claim if succeeds {
+    every tag in tags {
+      before.place(tag) == :waiting(station)
+        and @conveyor.count(tag)
+          == if tag == result.tag and not result.is_finished {
+            Int(result.count)
+          } else {
+            before.count(tag) - result.count
+          }
+    }
+  }
+
   inputs = @conveyor.waiting_bundles(station, tags)
   first = inputs.first() else fail :wrong_parts
   worker = @crew.worker(station, first.operation().skill) else fail :cannot_sew
@@ -310,11 +346,24 @@ export fn Floor.finish(edit self, station: StationId, tags: [Tag]) -> Sewn fails
   }
 
   prove before.would_make(tags, sewn)
+  prove sewn.sewn_by[first.due()] == @crew.stations[station].operator
+  prove every input in inputs {
+    any tag in tags { identical(input, before.carriers[tag].bundle) }
+  }
+
+  prove if first.faults.size == 0 {
+    every part in first.style.operations[first.step].parts {
+      any tag in tags {
+        before.carriers[tag].bundle.part == part and before.carriers[tag].bundle.step == first.step
+      }
+    }
+  }
 
   // The smallest input is used up, so the result can take over its tag.
   smallest = inputs.find_min_by(input => (input.count, input.part != sewn.part, input.serial))
     else panic("there's a first input")
   tag = tags[smallest]
+  prove inputs[smallest].count == sewn.count
 
   @conveyor.use_up(tags, sewn.count)
   outcome = Sewn { tag, count: sewn.count, is_finished: sewn.is_finished() }
@@ -334,6 +383,10 @@ export fn Floor.fail_inspection(edit self, tag: Tag, faults: [Fault]) fails Refu
   claim if succeeds {
     every fault in faults { @conveyor.carriers[tag].bundle.faults.has(fault.step) }
   }
+
+  claim if succeeds { @conveyor.place(tag) == :on_loop }
+  claim @conveyor.keeps_bundles(old @conveyor, [tag])
+    and @conveyor.count(tag) == (old @conveyor).count(tag)
 
   // Each fault is on record with the count that was last reported for it.
   claim if succeeds {
@@ -367,6 +420,13 @@ export fn Floor.recalls(self) -> List<Tag> {
 export fn Floor.withdraw(edit self, tag: Tag) fails Refusal {
   claim @conveyor.keeps_places(old @conveyor, [tag])
 
+  claim @conveyor.keeps_bundles(old @conveyor, [])
+  claim if (old @conveyor).carriers.has(tag) {
+    succeeds and @conveyor.place(tag) == :on_loop
+  } else {
+    fails
+  }
+
   if not @conveyor.carriers.has(tag) { fail :unknown_bundle }
   bundle = @conveyor.remove(tag)
   @conveyor.add(tag, bundle)
@@ -380,6 +440,10 @@ export fn Floor.scrap(edit self, tag: Tag, count: u32) fails Refusal {
     @pieces_scrapped
       == old @pieces_scrapped + count * (old @conveyor).carriers[tag].bundle.pieces_each
   }
+
+  claim succeeds == (0 < count <= (old @conveyor).count(tag))
+  claim if succeeds { @conveyor.count(tag) == (old @conveyor).count(tag) - count }
+  claim @conveyor.keeps_bundles(old @conveyor, [tag])
 
   carrier = @conveyor.carriers.get(tag) else fail :unknown_bundle
   if count == 0 { fail :no_pieces }

@@ -205,6 +205,17 @@ pub fn sew(inputs: [Bundle], operator: OperatorId) -> Bundle fails Refusal {
     }
   }
 
+  // It takes every part that the operation lists, each of them due for it.
+  claim if succeeds {
+    every input in inputs { input.step == inputs[0].step }
+  }
+
+  claim if succeeds {
+    every part in inputs[0].style.operations[inputs[0].step].parts {
+      any input in inputs { input.part == part }
+    }
+  }
+
   // **Repairs.**
   claim if succeeds {
     every input in inputs { not input.needs_repair() }
@@ -218,6 +229,10 @@ pub fn sew(inputs: [Bundle], operator: OperatorId) -> Bundle fails Refusal {
   claim if succeeds { result.pieces_each == inputs.sum(input => input.pieces_each) }
   claim if succeeds {
     every input in inputs { result.count <= input.count }
+  }
+
+  claim if succeeds {
+    any input in inputs { result.count == input.count }
   }
 
   // One of each part is always accepted.

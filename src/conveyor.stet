@@ -65,6 +65,16 @@ pub spec fn Conveyor.pieces_each(self, tag: Tag) -> Int {
   @carriers.get(tag)?.bundle.pieces_each else 0
 }
 
+// Returns how many garments a bundle has its part for, or 0 if it isn't on the floor.
+pub spec fn Conveyor.count(self, tag: Tag) -> Int { @carriers.get(tag)?.bundle.count else 0 }
+
+// Whether the same bundles are on the floor, wherever they are, apart from those with these tags.
+pub spec fn Conveyor.keeps_bundles(self, before: Conveyor, changed: [Tag]) -> Bool {
+  every tag: Tag {
+    changed.has(tag) or identical(@carriers.get(tag)?.bundle, before.carriers.get(tag)?.bundle)
+  }
+}
+
 pub spec fn Conveyor.has_had(self, tag: Tag, step: Int) -> Bool {
   @carriers.get(tag) is some(carrier) and carrier.bundle.has_had(step)
 }
@@ -145,6 +155,11 @@ pub fn Conveyor.remove(edit self, tag: Tag) -> Bundle {
 // Sends a bundle from the loop to a station. Returns false if either isn't free.
 pub fn Conveyor.send(edit self, tag: Tag, station: StationId) -> Bool {
   claim @pieces() == old @pieces() and @has_no_new_work(old self)
+  claim @keeps_bundles(old self, [])
+  claim result
+    == ((old self).place(tag) == :on_loop
+      and (old @rails).get(station) is some(was)
+      and was.used < was.capacity)
   claim if result {
     (old self).place(tag) == :on_loop and @place(tag) == :incoming(station)
   }
@@ -164,8 +179,8 @@ pub fn Conveyor.send(edit self, tag: Tag, station: StationId) -> Bool {
 // A scanner may read a tag twice, so a bundle that's there already is accepted.
 pub fn Conveyor.arrive(edit self, tag: Tag, station: StationId) fails Refusal {
   claim @pieces() == old @pieces() and @has_no_new_work(old self)
-  claim @keeps_places(old self, [])
-  claim if fails { identical(self, old self) }
+  claim @keeps_places(old self, []) and @keeps_bundles(old self, [])
+  claim if fails { identical(self, old self) } else { @place(tag) == :waiting(station) }
 
   edit carrier = @carriers.get(tag) else fail :unknown_bundle
   if carrier.place.station() != station { fail :wrong_station }
@@ -218,11 +233,19 @@ pub fn Conveyor.use_up(edit self, tags: [Tag], count: u32) {
   proved require every tag in tags { @carriers.has(tag) and count <= @carriers[tag].bundle.count }
   spec before = old self
   claim @pieces() == before.pieces() - count * tags.sum(tag => before.pieces_each(tag))
-  claim @has_no_new_work(before) and @keeps_places(before, tags)
+  claim @has_no_new_work(before) and @keeps_places(before, tags) and @keeps_bundles(before, tags)
+  claim every tag in tags {
+    @count(tag) == before.count(tag) - count and (@place(tag) else :on_loop) == :on_loop
+  }
 
   for at, tag in tags {
     invariant @pieces() == before.pieces() - count * tags[..at].sum(it => before.pieces_each(it))
     invariant @has_no_new_work(before) and @keeps_places(before, tags)
+    invariant @keeps_bundles(before, tags)
+    invariant every it in tags[..at] {
+      @count(it) == before.count(it) - count and (@place(it) else :on_loop) == :on_loop
+    }
+
     invariant every later in at..tags.size {
       identical(@carriers.get(tags[later]), before.carriers.get(tags[later]))
     }
