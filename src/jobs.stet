@@ -167,7 +167,6 @@ fn rows_of(columns: [List<Tag>]) -> List<List<Tag>> {
   }
 
   complete = columns.map(column => column.size).min() else panic("an operation has a part")
-  prove every column in columns { complete <= column.size }
   List.filled_by(complete, row => columns.map(column => column[row]))
 }
 

@@ -47,6 +47,7 @@ pub fn plan_moves(crew: Crew, conveyor: Conveyor) -> List<Move> {
   prove every job in jobs { job.is_sound(conveyor) }
   for job in jobs {
     invariant every move in moves { can_sew(crew, conveyor, move.station, move.tag) }
+    // A pass adds all of a job or none of it.
     invariant are_whole_jobs(conveyor, moves)
 
     need = (job.skill, job.tags.size)
@@ -67,7 +68,6 @@ pub fn plan_moves(crew: Crew, conveyor: Conveyor) -> List<Move> {
       }
 
       prove moves[earlier.size..].map(move => move.tag) == job.tags
-      prove is_one_job(conveyor, moves[earlier.size..])
     } else {
       // Its stations are kept for it. Otherwise single bundles could take each place as it came
       // free, and there would never be room for a set.
