@@ -38,13 +38,17 @@ pub spec fn is_whole_job(conveyor: Conveyor, tags: [Tag]) -> Bool {
   }
 }
 
-// Whether a bundle is due for an operation that takes this skill.
-pub spec fn needs_skill(conveyor: Conveyor, tag: Tag, skill: Skill) -> Bool {
-  conveyor.carriers.get(tag) is some(it) and it.bundle.operation().skill == skill
+// Whether it's a whole job, and names the skill that its bundles need.
+pub spec fn Job.is_sound(self, conveyor: Conveyor) -> Bool {
+  is_whole_job(conveyor, @tags) and every tag in @tags {
+    conveyor.carriers.get(tag) is some(it) and it.bundle.operation().skill == @skill
+  }
 }
 
-pub spec fn Job.is_sound(self, conveyor: Conveyor) -> Bool {
-  is_whole_job(conveyor, @tags) and every tag in @tags { needs_skill(conveyor, tag, @skill) }
+pub spec fn are_jobs_among(conveyor: Conveyor, jobs: [Job], tags: [Tag]) -> Bool {
+  every job in jobs {
+    job.is_sound(conveyor) and every tag in job.tags { tags.has(tag) }
+  }
 }
 
 // The bundles that meet here may be joined with each other.
@@ -66,18 +70,11 @@ spec fn is_at(conveyor: Conveyor, tag: Tag, meeting: Meeting) -> Bool {
 // Makes as many jobs as it can. A bundle that has no complete set is in none of them.
 pub fn jobs_among(conveyor: Conveyor, tags: [Tag]) -> List<Job> {
   proved require conveyor.styles_agree()
-  claim every job in result { job.is_sound(conveyor) }
-  claim every job in result {
-    every tag in job.tags { tags.has(tag) }
-  }
+  claim are_jobs_among(conveyor, result, tags)
 
   var jobs = List<Job>(), meetings = Map<Meeting, List<Tag>>()
   for tag in tags {
-    invariant every job in jobs { job.is_sound(conveyor) }
-    invariant every job in jobs {
-      every it in job.tags { tags.has(it) }
-    }
-
+    invariant are_jobs_among(conveyor, jobs, tags)
     invariant every meeting, met in meetings {
       every it in met { tags.has(it) and is_at(conveyor, it, meeting) }
     }
@@ -93,17 +90,11 @@ pub fn jobs_among(conveyor: Conveyor, tags: [Tag]) -> List<Job> {
   }
 
   for meeting, met in meetings {
-    invariant every job in jobs { job.is_sound(conveyor) }
-    invariant every job in jobs {
-      every it in job.tags { tags.has(it) }
-    }
+    invariant are_jobs_among(conveyor, jobs, tags)
 
     prove every it in met { is_at(conveyor, it, meeting) }
     for set in sets_among(conveyor, met) {
-      invariant every job in jobs { job.is_sound(conveyor) }
-      invariant every job in jobs {
-        every it in job.tags { tags.has(it) }
-      }
+      invariant are_jobs_among(conveyor, jobs, tags)
 
       jobs.push(job_of(conveyor, set))
     }

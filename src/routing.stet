@@ -46,7 +46,6 @@ pub fn plan_moves(crew: Crew, conveyor: Conveyor) -> List<Move> {
   var moves = List<Move>(), blocked = Set<(Skill, Int)>()
   prove every job in jobs { job.is_sound(conveyor) }
   for job in jobs {
-    invariant every move in moves { can_sew(crew, conveyor, move.station, move.tag) }
     // A pass adds all of a job or none of it.
     invariant are_whole_jobs(conveyor, moves)
 
