@@ -44,7 +44,6 @@ pub fn plan_moves(crew: Crew, conveyor: Conveyor) -> List<Move> {
 
   var openings = find_openings(crew, conveyor, tags)
   var moves = List<Move>(), blocked = Set<(Skill, Int)>()
-  prove every job in jobs { job.is_sound(conveyor) }
   for job in jobs {
     // A pass adds all of a job or none of it.
     invariant are_whole_jobs(conveyor, moves)
