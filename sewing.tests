@@ -353,6 +353,30 @@ test "a part that awaits repair isn't ready, so another is favored in its place"
   expect floor.moves() == [(2, 1), (5, 1), (4, 1)]
 }
 
+test "a part whose own join has to be redone isn't ready for the next one" {
+  stand: Part = 3
+  var floor = Floor()
+  floor.add_style(1, [
+    Operation { skill: joining, seconds: 5, parts: [collar, stand] },
+    Operation { skill: hemming, seconds: 5, parts: [body] },
+    Operation { skill: stitching, seconds: 5, parts: [body, collar] },
+  ])
+
+  floor.staff(1, 2, [joining])
+  floor.cut(1, collar)
+  floor.cut(2, stand)
+  floor.deliver()
+  _ = floor.finish(1, [1, 2])
+  floor.staff(1, 2, [hemming])
+  floor.cut(3, body, 10, Cloth { ..navy, lot: 8 })
+  floor.cut(4, body)
+
+  // While the collar is sound it waits for body 4, which then goes first.
+  is_faulty = each(false, true)
+  if is_faulty { floor.fail_inspection(1, [Fault { step: 0, count: 1 }]) }
+  expect floor.moves() == if is_faulty { [(3, 1), (4, 1)] } else { [(4, 1), (3, 1)] }
+}
+
 test "a part isn't favored for a garment of another style" {
   var floor = shirt_floor()
   floor.add_style(2, shirt)
