@@ -141,6 +141,12 @@ pub data Ticket { tag: Tag, style: StyleId, part: Part, cloth: Cloth, count: u32
 
 // Reports that a bundle from the cutting room was scanned onto the loop.
 export fn Floor.add_bundle(edit self, ticket: Ticket) fails Refusal {
+  claim succeeds
+    == (ticket.count > 0
+      and not (old @conveyor).carriers.has(ticket.tag)
+      and @styles.get(ticket.style) is some(known)
+      and any operation in known.operations { operation.parts.has(ticket.part) })
+
   claim if succeeds { @pieces_cut == old @pieces_cut + ticket.count }
   claim @conveyor.keeps_bundles(old @conveyor, [ticket.tag])
 
@@ -383,6 +389,12 @@ export fn Floor.fail_inspection(edit self, tag: Tag, faults: [Fault]) fails Refu
   claim if succeeds {
     every fault in faults { @conveyor.carriers[tag].bundle.faults.has(fault.step) }
   }
+
+  // It's accepted just if each fault is in work that the bundle has had, on items that it holds.
+  claim succeeds
+    == (faults.size > 0 and every fault in faults {
+      (old @conveyor).has_had(tag, fault.step) and 0 < fault.count <= (old @conveyor).count(tag)
+    })
 
   claim if succeeds { @conveyor.place(tag) == :on_loop }
   claim @conveyor.keeps_bundles(old @conveyor, [tag])
