@@ -46,6 +46,8 @@ For any sequence of calls:
 - The pieces cut equal those in progress, finished and scrapped.
 - A refused call changes nothing.
 
+sewing.h lists the floor's `every method` claims, such as the last of those, as "not proved". They are proved. Stet's header says that of any claim of that form, which is proved for each call and not for the type. `stet prove --list-claims -v` shows their verdicts, and a release fails if a call breaks one.
+
 ## What's only tested or checked
 
 Tests cover the rest: that valid reports are accepted, that bundles are only sent to stations that can sew them, the order of work, the choice of station, recalls, suggestions, and that the floor never jams. Besides examples, random shifts are compared with a plain model, and must finish every garment that has all its parts. test/hosts.sh runs the C tests, the demo and a large floor.

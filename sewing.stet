@@ -10,6 +10,11 @@ import ./src/refusal { Refusal }
 import ./src/routing { Move, are_whole_jobs, can_sew, can_start, next_job, plan_moves }
 import ./src/style { Operation, Part, Skill, Style, StyleId }
 
+// All that the library knows about one garment floor.
+//
+// The `every method` claims below are proved, though Stet's C header lists them as "not proved". It
+// does that for any claim of this form, which is proved for each call and not for the type. A
+// release fails if a call breaks one, and `stet prove --list-claims -v` shows each one's verdict.
 pub type Floor {
   styles: Map<StyleId, Frozen<Style>> = Map(),
   crew: Crew = Crew(),
@@ -26,6 +31,7 @@ pub type Floor {
   claim every _, carrier in @conveyor.carriers {
     @styles.get(carrier.bundle.style.id) == carrier.bundle.style
   }
+  // **Accounting.** Each total is changed by just one call.
   claim every method except [add_bundle] { @pieces_cut == old @pieces_cut }
   claim every method except [scrap] { @pieces_scrapped == old @pieces_scrapped }
   claim every method except [finish] { @pieces_finished == old @pieces_finished }
@@ -45,7 +51,7 @@ pub type Floor {
   claim every method except [set_station, set_skill, seat, unseat, set_presence] {
     identical(@crew, old @crew)
   }
-  // **Refusals.**
+  // **Refusals.** A refused call changes nothing.
   claim every method {
     if fails { identical(self, old self) }
   }
