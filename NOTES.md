@@ -19,7 +19,9 @@ SPEC.md is a short brief. These are the guesses that its owner should look at fi
 ## Other rules
 - Any bundle on the floor can fail an inspection, wherever it is. A finished one has left, so a style's final inspection should be its last operation.
 - A second report of a fault in the same operation replaces the first one's count.
-- A garment lacks a part when its join has fewer of that part ready than of another, in that style, size and lot. Every bundle that will become that part is then favored, even if fewer would do.
+- A repair is timed by the items that were reported faulty, or by all that the bundle has left if that's fewer. If it fails too, it goes back to whoever made the repair.
+- A set's moves come one after another, in the order of the operation's parts.
+- A garment lacks a part when its join has fewer of that part ready than of another, in that style, size and lot. A part that awaits repair isn't ready. Every bundle that will become that part is then favored, even if fewer would do.
 - Among bundles that could be joined, the largest go together first, so that remnants don't split full bundles.
 - When a job has to wait for room, the stations that could sew it take nothing less urgent.
 - Work at a station stays there through a break only if no other working station could sew it.

@@ -36,22 +36,35 @@ dist/c/sewing.h documents each call. They all begin with `sewing_Floor_`.
 
 ## What's proved
 
-For any sequence of calls:
+For any sequence of calls that return:
 
-- Bundles are joined only if they have the same style, size and cloth lot, and a bundle's size and lot never change.
+- Bundles are joined only if they have the same style, size and cloth lot, and a bundle's size and lot never change. A join takes every part that its operation lists.
 - A station's waiting and incoming bundles never exceed the capacity that you set, and every move that `dispatch` returns counts toward it until you report that the bundle has left.
+- `dispatch` sends a bundle only to a station whose machine can do its next operation or repair, and whose operator has the skill and is working. Work is only accepted from such a station.
+- `dispatch` sends a join's parts as a whole matching set, to one station, and every bundle that it makes incoming is in the moves that it returns.
+- Skills, machines, seats and breaks are on record as you reported them. An operator is at one station at most, and at none when off shift.
+- Each bundle at a station or on its way is either listed by `recalls`, or has all the parts for its operation assigned there too, with a machine and an operator that can do it, at least after a break.
+- If `next_job` gives a job, it's whole and has arrived, and `finish` accepts it if nothing has changed since.
 - A garment is finished only after every operation of its style was reported for it, each after those that it builds on.
-- A bundle with a reported fault isn't joined, taken further or finished until that operation is redone.
-- Work is only accepted from a station whose machine can do it, and whose operator has the skill and is working, by the library's records. Keeping those records of skills, seats and breaks is only tested.
-- The pieces cut equal those in progress, finished and scrapped.
+- A bundle with a reported fault isn't joined, taken further or finished until that operation is redone. A report records each fault's count, and `finish` records who did the operation or the repair.
+- The pieces cut equal those in progress, finished and scrapped. A call changes the counts of just the bundles that it names, by just what was cut, joined, finished or scrapped, and `status` gives a bundle as it's on record.
+- Every valid ticket, scan at a station, inspection report, withdrawal and scrap is accepted.
 - A refused call changes nothing.
 
 sewing.h lists the floor's `every method` claims, such as the last of those, as "not proved". They are proved. Stet's header says that of any claim of that form, which is proved for each call and not for the type. `stet prove --list-claims -v` shows their verdicts, and a release fails if a call breaks one.
 
 ## What's only tested or checked
 
-Tests cover the rest: that valid reports are accepted, that bundles are only sent to stations that can sew them, the order of work, the choice of station, recalls, suggestions, and that the floor never jams. Besides examples, random shifts are compared with a plain model, and must finish every garment that has all its parts. test/hosts.sh runs the C tests, the demo and a large floor.
+The proofs say that the library's advice is safe, and not that there's any, or that it's the best. So these are only tested:
 
-That the planned moves fit is checked on every `dispatch`. A failure of that or another internal check aborts the process, as does running out of memory, a total of over 2^56 pieces, or a value that isn't one of its enum's. `sewing_TRY` can catch those. The library only knows what you report, so the conveyor has to do as it's told.
+- That `dispatch` sends all that it can, and `next_job` finds a job if there is one.
+- The order of work, which bundles make up each set, the times, and the choice of station, including that a repair goes back to whoever did the work.
+- That `recalls` lists a spare second bundle of a part, follows the rule for breaks, and lists nothing else.
+- Suggestions, and that the floor never jams.
+- That valid styles, reports about the crew and stations, and joins whose tags are in another order are accepted, and which reason a refusal gives.
+
+Besides examples, random shifts of up to three styles are compared with a plain model, in tests/. It checks each dispatch, next job, recall and suggestion, and each shift must finish every garment that has all its parts. test/hosts.sh runs the C tests, the demo and a large floor.
+
+That the planned moves fit, and take each bundle from the loop just once, is checked on every `dispatch`. A failure of that or another internal check aborts the process, as does running out of memory, a total of over 2^56 pieces, or a value that isn't one of its enum's. `sewing_TRY` can catch those. The library only knows what you report, so the conveyor has to do as it's told.
 
 With 300 stations and 5,000 bundles of a 49-operation style, `dispatch` took at most 6 ms, `suggest_move` about 1 ms, and `recalls` and `next_job` under 0.5 ms. Those times grow in step with the number of bundles, and hosts/c/load.c measures them.
