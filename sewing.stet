@@ -35,6 +35,10 @@ pub type Floor {
   claim every method except [add_bundle] { @pieces_cut == old @pieces_cut }
   claim every method except [scrap] { @pieces_scrapped == old @pieces_scrapped }
   claim every method except [finish] { @pieces_finished == old @pieces_finished }
+  // The calls that are listed say which bundles they change. No other changes any.
+  claim every method except [add_bundle, finish, fail_inspection, scrap] {
+    @conveyor.keeps_bundles(old @conveyor, [])
+  }
   // **No skipping.** Only `finish` records an operation or a repair.
   claim every method except [add_bundle, finish] { @conveyor.has_no_new_work(old @conveyor) }
   // **Capacity.** The conveyor keeps to it, and only the caller changes it.
@@ -192,8 +196,6 @@ export fn Floor.dispatch(edit self) -> List<Move> {
     before.place(tag) == :on_loop or @conveyor.place(tag) == before.place(tag)
   }
 
-  claim @conveyor.keeps_bundles(before, [])
-
   // Every bundle that it makes incoming is in the moves, once, and was on the loop.
   claim every tag: Tag {
     @conveyor.place(tag) == before.place(tag) or any move in result { move.tag == tag }
@@ -221,7 +223,6 @@ export fn Floor.arrive(edit self, tag: Tag, station: StationId) fails Refusal {
   spec place = (old @conveyor).place(tag)
   claim succeeds == (place == :incoming(station) or place == :waiting(station))
   claim if succeeds { @conveyor.place(tag) == :waiting(station) }
-  claim @conveyor.keeps_bundles(old @conveyor, [])
 
   @conveyor.arrive(tag, station)
 }
@@ -438,7 +439,6 @@ export fn Floor.recalls(self) -> List<Tag> {
 export fn Floor.withdraw(edit self, tag: Tag) fails Refusal {
   claim @conveyor.keeps_places(old @conveyor, [tag])
 
-  claim @conveyor.keeps_bundles(old @conveyor, [])
   claim if (old @conveyor).carriers.has(tag) {
     succeeds and @conveyor.place(tag) == :on_loop
   } else {
