@@ -570,3 +570,21 @@ test "an operator who can't do the work gives up the only machine for it" {
   expect floor.moves() == [(1, 1)]
   expect floor.unseat(9) fails :unknown_operator
 }
+
+test "a join that needs the one large station doesn't make its skill's other work look slow" {
+  var floor = shirt_floor()
+  floor.add_style(2, [Operation { skill: stitching, seconds: 6, parts: [0, 1, 2] }])
+  for station in 1..=9 { floor.staff(u32(station), 2, [stitching]) }
+  floor.staff(10, 3, [stitching])
+  floor.set_station(11, 3, [stitching])
+  floor.set_skill(11, stitching, 100)
+
+  // Ten operators share 6,000 seconds of collars, and one of them has a join of 60.
+  for tag in 1..=20 { floor.cut(u64(tag), collar) }
+  for part in [body, collar, sleeves] {
+    floor.add_bundle(Ticket { tag: 100 + part, style: 2, part, cloth: navy, count: 10 })
+  }
+
+  expect floor.suggest_move(606) is none
+  expect floor.suggest_move(605)?.seconds_before == 606.0
+}
