@@ -6,7 +6,9 @@ import ../src/bundle { Cloth, Fault }
 import ../src/conveyor { Place }
 import ../src/crew { Presence }
 import ../src/style { Operation }
-import ./plan { expect_right_job, expect_right_moves, expect_right_recalls, suggestion_for }
+import ./plan {
+  expect_real_delay, expect_right_job, expect_right_moves, expect_right_recalls, suggestion_for,
+}
 
 // There are few of each thing, so that they often meet.
 const style_count = 3
@@ -296,6 +298,7 @@ fn Shift.follow_suggestions(edit self) -> Bool {
     }
 
     suggestion = @floor.suggest_move(0) else return moves > 0
+    expect_real_delay(self, suggestion)
     expect @seats[suggestion.station].operator == suggestion.replaces
     expect not @absent.has(suggestion.operator)
     expect @paces[(suggestion.operator, suggestion.skill)] > 0

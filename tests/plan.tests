@@ -267,3 +267,32 @@ pub fn suggestion_for(shift: Shift, limit: u32) -> Suggestion? {
 
   none
 }
+
+// Whether the crew, as seated, could do a skill's ready work in some time by sharing it out. The
+// jobs that fewest stations can hold are handed out first. This doesn't use the rule for queues.
+fn could_clear(shift: Shift, skill: u32, seconds: Int) -> Bool {
+  // In hundredths of a standard second.
+  var free = Map<u32, Int>()
+  for station, seat in shift.seats { free[station] = seconds * shift.pace_at(seat, skill) }
+
+  tasks = tasks_among(shift, shift.piles.values()).filter(task => task.skill == skill)
+  for task in tasks.sorted_by(it => -it.kinds.size) {
+    able = shift.seats.keys().filter(station => could_sew(shift, shift.seats[station], task))
+    var left = task.seconds * 100
+    for station in able {
+      share = min(left, free[station])
+      free[station] -= share
+      left -= share
+    }
+
+    if able.is_empty() or left > 0 { return false }
+  }
+
+  true
+}
+
+// Nobody is asked to move on the strength of a delay that the crew wouldn't really have.
+pub fn expect_real_delay(shift: Shift, suggestion: Suggestion) {
+  sooner = suggestion.seconds_before.ceil().to_int_clamped(1, 1_000_000) - 1
+  expect not could_clear(shift, suggestion.skill, sooner)
+}
