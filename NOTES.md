@@ -25,5 +25,5 @@ SPEC.md is a short brief. These are the guesses that its owner should look at fi
 - Among bundles that could be joined, the largest go together first, so that remnants don't split full bundles.
 - When a job has to wait for room, the stations that could sew it take nothing less urgent.
 - Work at a station stays there through a break only if no other working station could sew it.
-- A queue's time is all the work that's ready for its skill, at the pace of everyone who can sew it now. An operator whose station does several kinds of work counts in full toward each, and one on a break counts toward none.
+- A queue's time is all the work that's ready for its skill, at the pace of everyone who can sew it now. Joins that are too large for some of those stations are also timed by themselves, at the pace of the stations that can hold them. An operator whose station does several kinds of work counts in full toward each, and one on a break counts toward none.
 - A suggested move never leaves behind a queue as long as the one that it helps. It's to an empty station if one will do, and otherwise to one whose operator can't sew that queue now.

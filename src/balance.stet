@@ -22,7 +22,7 @@ pub data Suggestion {
 type Queue {
   skill: Skill,
   width: Int,
-  // This covers the skill's jobs of every width, since they compete for the same operators.
+  // This covers the skill's wider jobs too, since they have no other stations to go to.
   standard_seconds: F64,
   // The sum over the stations that can sew it now.
   pace: Int,
@@ -51,22 +51,31 @@ pub fn suggest_move(crew: Crew, conveyor: Conveyor, limit_seconds: u32) -> Sugge
 fn find_queues(crew: Crew, conveyor: Conveyor) -> List<Queue> {
   proved require conveyor.styles_agree()
 
-  var work = Map<Skill, F64>(), needs = Set<(Skill, Int)>()
+  // By skill, and then by width.
+  var work = Map<Skill, Map<Int, F64>>()
   for job in jobs_among(conveyor, conveyor.carriers.keys()) {
-    work.get_or_insert(job.skill, 0.0) += job.seconds
-    needs.add((job.skill, job.tags.size))
+    work.get_or_insert(job.skill, Map()).get_or_insert(job.tags.size, 0.0) += job.seconds
   }
 
-  needs.map(((skill, width)) => {
-    var queue = Queue { skill, width, standard_seconds: work[skill], pace: 0 }
-    for station, seat in crew.stations {
-      if seat.operator is some(operator) {
-        queue.pace += pace_at(crew, conveyor, queue, operator, station)
+  var queues = List<Queue>()
+  for skill, by_width in work {
+    for width, _ in by_width {
+      var queue = Queue { skill, width, standard_seconds: 0.0, pace: 0 }
+      for other, seconds in by_width {
+        if other >= width { queue.standard_seconds += seconds }
       }
-    }
 
-    queue
-  })
+      for station, seat in crew.stations {
+        if seat.operator is some(operator) {
+          queue.pace += pace_at(crew, conveyor, queue, operator, station)
+        }
+      }
+
+      queues.push(queue)
+    }
+  }
+
+  queues
 }
 
 // Returns what an operator would add to a queue's pace, if they were at a station.

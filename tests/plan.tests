@@ -205,7 +205,7 @@ pub fn expect_right_recalls(shift: Shift, tags: [u64]) {
   }
 }
 
-// The jobs of one skill and number of bundles. `work` covers that skill's other jobs too.
+// The jobs of one skill and number of bundles. `work` covers that skill's wider jobs too.
 data Queue { skill: u32, width: Int, work: Int }
 
 fn pace_of(shift: Shift, seats: [Seat], queue: Queue) -> Int {
@@ -221,7 +221,8 @@ fn seconds_of(shift: Shift, seats: [Seat], queue: Queue) -> F64 {
 pub fn suggestion_for(shift: Shift, limit: u32) -> Suggestion? {
   tasks = tasks_among(shift, shift.piles.values())
   queues = tasks.map(task => {
-    work = tasks.sum(it => if it.skill == task.skill { it.seconds } else { 0 })
+    rivals = tasks.filter(it => it.skill == task.skill and it.kinds.size >= task.kinds.size)
+    work = rivals.sum(it => it.seconds)
     Queue { skill: task.skill, width: task.kinds.size, work }
   })
 
