@@ -430,6 +430,49 @@ test "a station has a job only when all of it has arrived, and the operator is t
   expect floor.next_job(9) fails :unknown_station
 }
 
+test "a set that has arrived doesn't wait for a full one that's on its way" {
+  var floor = shirt_floor()
+  floor.staff(1, 4, [joining])
+  floor.cut_pair(1, 2)
+  floor.scrap(2, 1)
+  floor.deliver()
+  floor.cut_pair(3, 4)
+  expect floor.moves() == [(3, 1), (4, 1)]
+  expect floor.next_job(1) == [1, 2]
+}
+
+// Station 1 has bundles 3 and 2 to join. The older bundle 1 is on its way there, with 4.
+fn floor_with_overtaken_part() -> Floor {
+  var floor = shirt_floor()
+  floor.cut_pair(1, 2)
+  floor.cut_pair(3, 4)
+  floor.staff(1, 4, [joining])
+  _ = floor.dispatch()
+  for tag in [u64(3), 2] { floor.arrive(tag, 1) }
+  floor
+}
+
+test "a set that has arrived doesn't wait for an older part that's on its way" {
+  expect floor_with_overtaken_part().next_job(1) == [3, 2]
+}
+
+test "a spare part that's on its way is recalled, and not one just like it that has arrived" {
+  var floor = floor_with_overtaken_part()
+  floor.scrap(4, 10)
+  expect floor.recalls() == [1] and floor.next_job(1) == [3, 2]
+}
+
+test "a remnant that has arrived doesn't split a full bundle whose match is on its way" {
+  var floor = shirt_floor()
+  floor.staff(1, 4, [joining])
+  floor.cut_pair(1, 2)
+  floor.cut_pair(3, 4)
+  for tag in [u64(3), 4] { floor.scrap(tag, 8) }
+  _ = floor.dispatch()
+  for tag in [u64(1), 4] { floor.arrive(tag, 1) }
+  expect floor.next_job(1) == []
+}
+
 test "the rest of a broken set is recalled, and holds its places until it's withdrawn" {
   var floor = floor_at_join()
   floor.set_station(1, 3, [joining])
