@@ -7,7 +7,8 @@ import ../src/conveyor { Place }
 import ../src/crew { Presence }
 import ../src/style { Operation }
 import ./plan {
-  expect_real_delay, expect_right_job, expect_right_moves, expect_right_recalls, suggestion_for,
+  expect_no_needless_wait, expect_real_delay, expect_right_job, expect_right_moves,
+  expect_right_recalls, suggestion_for,
 }
 
 // There are few of each thing, so that they often meet.
@@ -363,10 +364,13 @@ fn Shift.expect_agreement(self) {
     expect status.is_repair == not pile.faulty.is_empty()
   }
 
-  expect_right_recalls(self, @floor.recalls())
+  recalled = @floor.recalls()
+  expect_right_recalls(self, recalled)
   for station, seat in @seats {
     expect @load(station) <= seat.capacity
-    expect_right_job(self, station, @floor.next_job(station))
+    job = @floor.next_job(station)
+    expect_right_job(self, station, job)
+    expect_no_needless_wait(self, station, job, recalled)
   }
 
   tally = @floor.tally()

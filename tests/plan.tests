@@ -183,6 +183,23 @@ pub fn expect_right_job(shift: Shift, station: u32, tags: [u64]) {
   expect startable.all(other => task.rank <= other.rank)
 }
 
+// Whether two bundles differ in nothing that matters to a join.
+fn is_as_good(a: Kind, b: Kind) -> Bool { Kind { ..a, age: b.age } == b }
+
+// An operator is only left idle if each job needs a kind of bundle that hasn't arrived, and is
+// never given one that's being taken back.
+pub fn expect_no_needless_wait(shift: Shift, station: u32, job: [u64], recalled: [u64]) {
+  expect not job.any(tag => recalled.has(tag))
+  if not job.is_empty() { return }
+
+  here = piles_at(shift, station)
+  arrived = here.filter(pile => pile.place is :waiting(_)).map(pile => kind_of(shift, pile))
+  for task in tasks_among(shift, here) {
+    if not could_sew(shift, shift.seats[station], task) { continue }
+    expect task.kinds.any(kind => not arrived.any(it => is_as_good(it, kind)))
+  }
+}
+
 // What isn't recalled is just the whole jobs that their station can sew, or may keep over a break.
 pub fn expect_right_recalls(shift: Shift, tags: [u64]) {
   expect tags == Set.of(tags).keys().sorted()
