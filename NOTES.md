@@ -22,7 +22,7 @@ SPEC.md is a short brief. These are the guesses that its owner should look at fi
 - A repair is timed by the items that were reported faulty, or by all that the bundle has left if that's fewer. If it fails too, it goes back to whoever made the repair.
 - A set's moves come one after another, in the order of the operation's parts.
 - A garment lacks a part when its join has fewer of that part ready than of another, in that style, size and lot. A part that awaits repair isn't ready. Every bundle that will become that part is then favored, even if fewer would do.
-- Among bundles that could be joined, the largest go together first, so that remnants don't split full bundles.
+- Among bundles that could be joined, the largest go together first, and then those that have arrived, and then the oldest. At a station, that includes the bundles on their way, but a set doesn't wait for one if another of the same part and count has arrived.
 - When a job has to wait for room, the stations that could sew it take nothing less urgent.
 - Work at a station stays there through a break only if no other working station could sew it.
 - A queue's time is all the work that's ready for its skill, at the pace of everyone who can sew it now. Joins that are too large for some of those stations are also timed by themselves, at the pace of the stations that can hold them. An operator whose station does several kinds of work counts in full toward each, and one on a break counts toward none.

@@ -267,6 +267,10 @@ pub fn Conveyor.bundle(self, tag: Tag) -> read Bundle {
   (@carriers.get(tag) else panic("the tag came from this conveyor")).bundle
 }
 
+pub fn Conveyor.has_arrived(self, tag: Tag) -> Bool {
+  @carriers.get(tag) is some(carrier) and carrier.place is :waiting(_)
+}
+
 // Returns the tags that are waiting at each station or on their way to it, and under none, those on
 // the loop.
 pub fn Conveyor.tags_by_station(self) -> Map<StationId?, List<Tag>> {

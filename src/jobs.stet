@@ -103,8 +103,54 @@ pub fn jobs_among(conveyor: Conveyor, tags: [Tag]) -> List<Job> {
   jobs
 }
 
+// Returns the jobs that can be started with what has arrived of a station's queue. They may share
+// bundles. Incoming bundles are matched up too, so that a remnant doesn't split a full bundle just
+// because it came first. But a job doesn't wait for a bundle if one of the same kind is there.
+pub fn arrived_jobs(conveyor: Conveyor, queue: [Tag]) -> List<Job> {
+  proved require conveyor.styles_agree()
+  claim are_jobs_among(conveyor, result, queue)
+  claim every job in result {
+    every tag in job.tags { conveyor.has_arrived(tag) }
+  }
+
+  var stand_ins = Map<Kind, Tag>()
+  for tag in queue.sorted_by(it => conveyor.bundle(it).serial) {
+    invariant every _, it in stand_ins { queue.has(it) and conveyor.has_arrived(it) }
+
+    if conveyor.has_arrived(tag) {
+      _ = stand_ins.get_or_insert(kind_of(conveyor.bundle(tag)), tag)
+    }
+  }
+
+  var jobs = List<Job>()
+  for job in jobs_among(conveyor, queue) {
+    invariant are_jobs_among(conveyor, jobs, queue)
+    invariant every found in jobs {
+      every tag in found.tags { conveyor.has_arrived(tag) }
+    }
+
+    here = job.tags.filter_map(tag => {
+      if conveyor.has_arrived(tag) { tag } else { stand_ins.get(kind_of(conveyor.bundle(tag))) }
+    })
+
+    prove every tag in here { queue.has(tag) and conveyor.has_arrived(tag) }
+    jobs.append(jobs_among(conveyor, here))
+  }
+
+  jobs
+}
+
+// In a set, a bundle is as good as any other of its kind.
+data Kind { meeting: Meeting, part: Part, count: u32, needs_repair: Bool }
+
+fn kind_of(bundle: Bundle) -> Kind {
+  meeting = meeting_at(bundle, bundle.step)
+  Kind { meeting, part: bundle.part, count: bundle.count, needs_repair: bundle.needs_repair() }
+}
+
 // Puts the largest bundles of each part together, then the next largest, and so on. By age alone, a
-// remnant would split a full bundle, whose own remnant would split the next.
+// remnant would split a full bundle, whose own remnant would split the next. Of those that are as
+// large, the ones that have arrived at a station come first, and then the oldest.
 fn sets_among(conveyor: Conveyor, met: [Tag]) -> List<List<Tag>> {
   proved require conveyor.styles_agree()
   proved require any meeting: Meeting {
@@ -116,8 +162,11 @@ fn sets_among(conveyor: Conveyor, met: [Tag]) -> List<List<Tag>> {
     every tag in set { met.has(tag) }
   }
 
-  largest_first =
-    met.sorted_by(tag => (-Int(conveyor.bundle(tag).count), conveyor.bundle(tag).serial))
+  largest_first = met.sorted_by(tag => {
+    bundle = conveyor.bundle(tag)
+    (-Int(bundle.count), not conveyor.has_arrived(tag), bundle.serial)
+  })
+
   parts = conveyor.bundle(met[0]).operation().parts
   prove every tag in largest_first { met.has(tag) }
 

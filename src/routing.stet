@@ -2,7 +2,7 @@
 
 import ./conveyor { Conveyor, Tag }
 import ./crew { Crew, StationId, Worker }
-import ./jobs { Job, is_whole_job, jobs_among }
+import ./jobs { Job, arrived_jobs, is_whole_job, jobs_among }
 import ./style { Skill }
 import ./urgency { sort_by_urgency }
 
@@ -143,16 +143,14 @@ pub fn next_job(crew: Crew, conveyor: Conveyor, station: StationId) -> Job? {
   proved require conveyor.styles_agree()
   claim if result is some(job) { can_start(crew, conveyor, station, job.tags) }
 
-  // Incoming bundles are matched up too, so that a set isn't broken up by its order of arrival.
   queue = conveyor.carriers.filter_map((tag, carrier) => if carrier.place.station() == station {
     tag
   } else {
     none
   })
 
-  var jobs = jobs_among(conveyor, queue)
+  var jobs = arrived_jobs(conveyor, queue)
   jobs.retain(job => crew.worker(station, job.skill) is not none)
-  jobs.retain(job => job.tags.all(tag => conveyor.carriers[tag].place is :waiting(_)))
   sort_by_urgency(conveyor, edit jobs)
   jobs.first()
 }

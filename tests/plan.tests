@@ -17,7 +17,7 @@ data Task {
   faulted: u32?,
 }
 
-// Piles of one kind can stand in for each other in a set.
+// Piles of one kind can't be told apart, except by their tags and places.
 data Kind { style: u32, cloth: Cloth, part: u32, step: Int?, is_sound: Bool, count: u32, age: Int }
 
 fn kind_of(shift: Shift, pile: Pile) -> Kind {
@@ -78,9 +78,12 @@ fn width_of(shift: Shift, pile: Pile) -> Int {
   if is_sound(pile) { shift.operation(pile).parts.size } else { 1 }
 }
 
-// The largest of each part go together, and of those that are as large, the oldest.
-fn tasks_among(shift: Shift, piles: [Pile]) -> List<Task> {
-  var tasks = List<Task>(), left = piles.sorted_by(it => (-Int(it.count), it.age))
+fn has_arrived(pile: Pile) -> Bool { pile.place is :waiting(_) }
+
+// The largest of each part go together, then those that have arrived, and then the oldest.
+fn sets_among(shift: Shift, piles: [Pile]) -> List<List<Pile>> {
+  var sets = List<List<Pile>>()
+  var left = piles.sorted_by(it => (-Int(it.count), not has_arrived(it), it.age))
   while left.first() is some(first) {
     pile = copy first
     set = if width_of(shift, pile) == 1 {
@@ -91,10 +94,14 @@ fn tasks_among(shift: Shift, piles: [Pile]) -> List<Task> {
     }
 
     for it in set { left.remove(left.find(it) else panic("it came from there")) }
-    if set.size == width_of(shift, pile) { tasks.push(task_of(shift, set)) }
+    if set.size == width_of(shift, pile) { sets.push(set) }
   }
 
-  tasks
+  sets
+}
+
+fn tasks_among(shift: Shift, piles: [Pile]) -> List<Task> {
+  sets_among(shift, piles).map(set => task_of(shift, set))
 }
 
 // Takes none for the loop.
@@ -167,11 +174,20 @@ pub fn expect_right_moves(shift: Shift, moves: [Move]) {
 
 pub fn expect_right_job(shift: Shift, station: u32, tags: [u64]) {
   here = piles_at(shift, station)
-  tasks = tasks_among(shift, here).filter(task => could_sew(shift, shift.seats[station], task))
+  arrived = here.filter(pile => has_arrived(pile)).sorted_by(pile => pile.age)
+  var startable = List<Task>()
+  for set in sets_among(shift, here) {
+    // The oldest that's as good stands in for a bundle that's still on its way.
+    at_hand = set.filter_map(pile => {
+      if has_arrived(pile) { return some(pile) }
+      arrived.first_where(it => is_as_good(kind_of(shift, it), kind_of(shift, pile)))
+    })
 
-  // If one of a kind is still on its way, a job may be waiting for that one.
-  on_the_way = here.filter(pile => pile.place is :incoming(_)).map(pile => kind_of(shift, pile))
-  startable = tasks.filter(task => not task.kinds.any(kind => on_the_way.has(kind)))
+    if at_hand.size == set.size and could_sew(shift, shift.seats[station], task_of(shift, set)) {
+      startable.push(task_of(shift, at_hand))
+    }
+  }
+
   if tags.is_empty() {
     expect startable.is_empty()
     return
@@ -179,7 +195,7 @@ pub fn expect_right_job(shift: Shift, station: u32, tags: [u64]) {
 
   piles = tags.map(tag => shift.piles[tag])
   task = task_of(shift, piles)
-  expect tasks.has(task) and piles.all(pile => pile.place == :waiting(station))
+  expect startable.has(task) and piles.all(pile => pile.place == :waiting(station))
   expect startable.all(other => task.rank <= other.rank)
 }
 
@@ -193,7 +209,7 @@ pub fn expect_no_needless_wait(shift: Shift, station: u32, job: [u64], recalled:
   if not job.is_empty() { return }
 
   here = piles_at(shift, station)
-  arrived = here.filter(pile => pile.place is :waiting(_)).map(pile => kind_of(shift, pile))
+  arrived = here.filter(pile => has_arrived(pile)).map(pile => kind_of(shift, pile))
   for task in tasks_among(shift, here) {
     if not could_sew(shift, shift.seats[station], task) { continue }
     expect task.kinds.any(kind => not arrived.any(it => is_as_good(it, kind)))
