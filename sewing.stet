@@ -41,6 +41,10 @@ pub type Floor {
   }
   // **No skipping.** Only `finish` records an operation or a repair.
   claim every method except [add_bundle, finish] { @conveyor.has_no_new_work(old @conveyor) }
+  // A style keeps the operations that it was added with.
+  claim every method {
+    every id, style in old @styles { @styles.get(id) == style }
+  }
   // **Capacity.** The conveyor keeps to it, and only the caller changes it.
   claim every method except [set_station] {
     every station: StationId {
@@ -51,6 +55,8 @@ pub type Floor {
   claim every method except [finish, fail_inspection, withdraw, scrap] {
     @conveyor.keeps_places(old @conveyor, [])
   }
+  // A bundle only gets a place from `dispatch`, and has only arrived once it's been scanned.
+  claim every method except [dispatch, arrive] { @conveyor.has_no_new_places(old @conveyor) }
   // **Skill.** Only a report about the crew changes it.
   claim every method except [set_station, set_skill, seat, unseat, set_presence] {
     identical(@crew, old @crew)
@@ -223,6 +229,9 @@ export fn Floor.arrive(edit self, tag: Tag, station: StationId) fails Refusal {
   spec place = (old @conveyor).place(tag)
   claim succeeds == (place == :incoming(station) or place == :waiting(station))
   claim if succeeds { @conveyor.place(tag) == :waiting(station) }
+  claim every other: Tag {
+    other == tag or @conveyor.place(other) == (old @conveyor).place(other)
+  }
 
   @conveyor.arrive(tag, station)
 }

@@ -50,6 +50,11 @@ pub spec fn Conveyor.keeps_places(self, before: Conveyor, left: [Tag]) -> Bool {
   }
 }
 
+// Whether each bundle is on the loop, or else just where it was.
+pub spec fn Conveyor.has_no_new_places(self, before: Conveyor) -> Bool {
+  every tag, now in @carriers { now.place is :on_loop or before.place(tag) == now.place }
+}
+
 // Whether bundles with one style number all have the same operations.
 pub spec fn Conveyor.styles_agree(self) -> Bool {
   every _, a in @carriers {
@@ -234,6 +239,7 @@ pub fn Conveyor.use_up(edit self, tags: [Tag], count: u32) {
   spec before = old self
   claim @pieces() == before.pieces() - count * tags.sum(tag => before.pieces_each(tag))
   claim @has_no_new_work(before) and @keeps_places(before, tags) and @keeps_bundles(before, tags)
+  claim @has_no_new_places(before)
   claim every tag in tags {
     @count(tag) == before.count(tag) - count and (@place(tag) else :on_loop) == :on_loop
   }
@@ -241,7 +247,7 @@ pub fn Conveyor.use_up(edit self, tags: [Tag], count: u32) {
   for at, tag in tags {
     invariant @pieces() == before.pieces() - count * tags[..at].sum(it => before.pieces_each(it))
     invariant @has_no_new_work(before) and @keeps_places(before, tags)
-    invariant @keeps_bundles(before, tags)
+    invariant @keeps_bundles(before, tags) and @has_no_new_places(before)
     invariant every it in tags[..at] {
       @count(it) == before.count(it) - count and (@place(it) else :on_loop) == :on_loop
     }
