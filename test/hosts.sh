@@ -18,3 +18,6 @@ grep -q "Of 720 pieces, 717 are finished, 3 scrapped and 0 in progress" dist/shi
 
 compile load
 dist/load 5000
+
+compile shapes
+dist/shapes
