@@ -63,5 +63,13 @@ static bool is_quick(Shape shape) {
 }
 
 int main(void) {
-  return !is_quick((Shape){100, 33, 5});
+  int slow = 0;
+  uint32_t skills[] = {10, 30, MOST_SKILLS};
+  for (int at = 0; at < 3; at++) {
+    uint32_t per_machine[] = {1, skills[at] / 3, skills[at] / 2}, per_operator[] = {1, 3, 5};
+    for (int m = 0; m < 3; m++) {
+      for (int o = 0; o < 3; o++) slow += !is_quick((Shape){skills[at], per_machine[m], per_operator[o]});
+    }
+  }
+  return slow > 0;
 }
