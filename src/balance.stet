@@ -40,9 +40,10 @@ pub fn suggest_move(crew: Crew, conveyor: Conveyor, limit_seconds: u32) -> Sugge
 
   queues = find_queues(crew, conveyor)
     .sorted_by(it => (-it.seconds(), -it.standard_seconds, it.skill, it.width))
+  served = queues_by_station(crew, conveyor, queues)
   for queue in queues {
     if queue.seconds() <= F64(limit_seconds) { break }
-    if best_move(crew, conveyor, queues, queue) is some(suggestion) { return suggestion }
+    if best_move(crew, conveyor, served, queue) is some(suggestion) { return suggestion }
   }
 
   none
@@ -78,6 +79,20 @@ fn find_queues(crew: Crew, conveyor: Conveyor) -> List<Queue> {
   queues
 }
 
+// The queues that each station is sewing now.
+type Served = Map<StationId, List<Queue>>
+
+fn queues_by_station(crew: Crew, conveyor: Conveyor, queues: [Queue]) -> Served {
+  var served = Served()
+  for id, station in crew.stations {
+    served[id] = queues.filter(queue => {
+      station.operator is some(operator) and pace_at(crew, conveyor, queue, operator, id) > 0
+    })
+  }
+
+  served
+}
+
 // Returns what an operator would add to a queue's pace, if they were at a station.
 fn pace_at(
   crew: Crew,
@@ -100,13 +115,17 @@ type Transfer { operator: OperatorId, from: StationId?, to: StationId, replaces:
 // A move has to leave each queue that it slows shorter than the one that it helps was. Otherwise
 // the next suggestion could be to move back. An empty station is best, and then whichever move
 // leaves the longest of those queues shortest.
-fn best_move(crew: Crew, conveyor: Conveyor, queues: [Queue], queue: Queue) -> Suggestion? {
+fn best_move(crew: Crew, conveyor: Conveyor, served: Served, queue: Queue) -> Suggestion? {
   var options = List<(Transfer, F64)>()
   for move in helpful_transfers(crew, conveyor, queue) {
     var longest = queue.seconds_at(pace_after(crew, conveyor, queue, move))
-    for other in queues {
-      pace = pace_after(crew, conveyor, other, move)
-      if pace < other.pace { longest = max(longest, other.seconds_at(pace)) }
+
+    // It can only slow the queues that are being sewn at its two stations.
+    for station in [move.from else move.to, move.to] {
+      for other in served[station] {
+        pace = pace_after(crew, conveyor, other, move)
+        if pace < other.pace { longest = max(longest, other.seconds_at(pace)) }
+      }
     }
 
     if longest < queue.seconds() { options.push((move, longest)) }
