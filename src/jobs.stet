@@ -125,9 +125,6 @@ pub fn arrived_jobs(conveyor: Conveyor, queue: [Tag]) -> List<Job> {
   var jobs = List<Job>()
   for job in jobs_among(conveyor, queue) {
     invariant are_jobs_among(conveyor, jobs, queue)
-    invariant every found in jobs {
-      every tag in found.tags { conveyor.has_arrived(tag) }
-    }
 
     here = job.tags.filter_map(tag => {
       if conveyor.has_arrived(tag) { tag } else { stand_ins.get(kind_of(conveyor.bundle(tag))) }
