@@ -30,6 +30,7 @@ dist/c/sewing.h documents each call. They all begin with `sewing_Floor_`.
 - **A style** is a list of operations, each with a skill, a standard time and its parts. One that lists several parts joins the others to the first. An inspection is an operation like any other. Tags, parts, skills, sizes and lots are numbers of your choosing.
 - **Bundles wait on the conveyor's loop** until a station has room. The parts for a join wait there until there's a matching set, and then go to one station together, so that station needs a capacity of at least the number of parts.
 - **Repairs go first,** to the operator who did the work if they can take it. Then come parts that a waiting garment lacks, and then the oldest bundles. Each goes to the station that would be done with it soonest.
+- **The library doesn't know what's being sewn.** If `recalls` lists a bundle that's in an operator's hands, leave it there, as the demo does. Report `finish` before that operator's break or move.
 - **Spare parts,** such as a body whose collar was scrapped, stay in progress until you add a recut or scrap them.
 - **A report that doesn't fit is refused,** and `sewing_explain` says why.
 - **Free** the floor and each list that you're given, with its `sewing_drop_` function. Use a floor from one thread at a time. It's only in memory, so to survive a restart, log your calls and make them again, which gives the same answers.
@@ -42,7 +43,8 @@ For any sequence of calls that return:
 - A station's waiting and incoming bundles never exceed the capacity that you set, and every move that `dispatch` returns counts toward it until you report that the bundle has left.
 - `dispatch` sends a bundle only to a station whose machine can do its next operation or repair, and whose operator has the skill and is working. Work is only accepted from such a station.
 - `dispatch` sends a join's parts as a whole matching set, to one station, and every bundle that it makes incoming is in the moves that it returns.
-- Skills, machines, seats and breaks are on record as you reported them. An operator is at one station at most, and at none when off shift.
+- A bundle only gets a place at a station from `dispatch`, and only counts as arrived after its own scan.
+- Styles, skills, machines, seats and breaks are on record as you reported them. An operator is at one station at most, and at none when off shift.
 - Each bundle at a station or on its way is either listed by `recalls`, or has all the parts for its operation assigned there too, with a machine and an operator that can do it, at least after a break.
 - If `next_job` gives a job, it's whole and has arrived, and `finish` accepts it if nothing has changed since.
 - A garment is finished only after every operation of its style was reported for it, each after those that it builds on.
@@ -57,14 +59,14 @@ sewing.h lists the floor's `every method` claims, such as the last of those, as 
 
 The proofs say that the library's advice is safe, and not that there's any, or that it's the best. So these are only tested:
 
-- That `dispatch` sends all that it can, and `next_job` finds a job if there is one.
+- That `dispatch` sends all that it can, and `next_job` finds a job if there is one, unless a better match by count is on its way.
 - The order of work, which bundles make up each set, the times, and the choice of station, including that a repair goes back to whoever did the work.
 - That `recalls` lists a spare second bundle of a part, follows the rule for breaks, and lists nothing else.
 - Suggestions, and that the floor never jams.
 - That valid styles, reports about the crew and stations, and joins whose tags are in another order are accepted, and which reason a refusal gives.
 
-Besides examples, random shifts of up to three styles are compared with a plain model, in tests/. It checks each dispatch, next job, recall and suggestion, and each shift must finish every garment that has all its parts. test/hosts.sh runs the C tests, the demo and a large floor.
+Besides examples, random shifts of up to three styles are compared with a plain model, in tests/. It checks each dispatch, next job, recall and suggestion, and each shift must finish every garment that has all its parts. test/hosts.sh runs the C tests, the demo and large floors.
 
 That the planned moves fit, and take each bundle from the loop just once, is checked on every `dispatch`. A failure of that or another internal check aborts the process, as does running out of memory, a total of over 2^56 pieces, or a value that isn't one of its enum's. `sewing_TRY` can catch those. The library only knows what you report, so the conveyor has to do as it's told.
 
-With 300 stations and 5,000 bundles of a 49-operation style, `dispatch` took at most 6 ms, `suggest_move` about 1 ms, and `recalls` and `next_job` under 0.5 ms. Those times grow in step with the number of bundles, and hosts/c/load.c measures them.
+With 300 stations of one skill each and 5,000 bundles of a 49-operation style, `dispatch` took at most 7 ms, `suggest_move` 2 ms, and `recalls` and `next_job` about 0.5 ms. Those times grow in step with the number of bundles, and hosts/c/load.c measures them. They also depend on the floor. `dispatch` took about 20 ms to fill every station at once, and so did `recalls` with everyone on a break. `suggest_move` may try every operator at every station for each skill, and took up to 70 ms on the floors in hosts/c/shapes.c, whose machines do many kinds of work.
