@@ -8,7 +8,7 @@ SPEC.md is a short brief. These are the guesses that its owner should look at fi
 - **Where does a bundle wait when no station can take it?** On the conveyor's loop, which is taken to have room for all of them.
 - **Should a remnant be held back for a recut?** It isn't. If 2 spare bodies are waiting and 10 collars are ready before their own bodies, they're joined as 2 and then 8. That leaves 2 bodies again, so one scrap can split every later bundle of that size and lot. Holding it would keep bundles whole, and finish those garments later.
 - **Should the program report that a job has started?** It can't, so the library may recall a bundle that's being sewn. If sets of 8 and 10 are at a station and one bundle of 10 is scrapped, it recalls an 8. And `finish` is refused if the operator's break or move was reported first, so that work may be sent to be sewn again.
-- **Should an operator wait for a better match?** They do. With bundles of 10 and 9 in front of them and a 9 and a 10 on the way, they have no job until one of those arrives. Starting at once would save the wait, and leave two remnants.
+- **Should an operator wait so that the largest bundles go together?** They do, even if it saves no remnant. With bundles of 10 and 9 in front of them and a 9 and a 10 on the way, they have no job until one of those arrives. Starting at once would save the wait, but here would leave two remnants.
 - **Should scrapping the faulty items cancel their repair?** It doesn't, since `scrap` doesn't say which items went. The good ones still go back, and a mistaken fault report can't be taken back either.
 - **Should an operator's time be shared among their skills?** It isn't. One who has 1,000 seconds of each of three kinds of work gets no help at a limit of 1,200.
 - **Should a join that no station can hold be reported?** It isn't. Its parts stay on the loop, with no refusal and no suggestion, as does work that nobody has the skill or machine for.

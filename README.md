@@ -59,7 +59,7 @@ sewing.h lists the floor's `every method` claims, such as the last of those, as 
 
 The proofs say that the library's advice is safe, and not that there's any, or that it's the best. So these are only tested:
 
-- That `dispatch` sends all that it can, and `next_job` finds a job if there is one, unless a better match by count is on its way.
+- That `dispatch` sends all that it can, and `next_job` finds a job if there is one, unless matching the largest bundles first calls for a count that's still on its way.
 - The order of work, which bundles make up each set, the times, and the choice of station, including that a repair goes back to whoever did the work.
 - That `recalls` lists a spare second bundle of a part, follows the rule for breaks, and lists nothing else.
 - Suggestions, and that the floor never jams.

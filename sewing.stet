@@ -237,9 +237,9 @@ export fn Floor.arrive(edit self, tag: Tag, station: StationId) fails Refusal {
 }
 
 // Returns the tags of the bundles that a station should sew next, in the order of the operation's
-// parts, or no tags if there's nothing that it should start. A part waits for a match that's on its
-// way, if that's a better fit by count than any that has arrived. This is advice, and reserves
-// nothing.
+// parts, or no tags if there's nothing that it should start. Parts are matched largest first,
+// including those on their way, so one may wait for a match of a count that hasn't arrived. This is
+// advice, and reserves nothing.
 export fn Floor.next_job(self, station: StationId) -> List<Tag> fails Refusal {
   claim fails == not @crew.stations.has(station)
   claim if succeeds and result.size > 0 { can_start(@crew, @conveyor, station, result) }
