@@ -2,9 +2,9 @@
 // scanners, the conveyor and the clock. It reports what happens, and asks where bundles go next.
 
 import ./src/balance { Suggestion, suggest_move }
-import ./src/bundle { Bundle, Cloth, Count, Fault, reported_count, sew }
-import ./src/conveyor { Conveyor, Place, Tag }
-import ./src/crew { Crew, OperatorId, Percent, Presence, StationId }
+import ./src/bundle { Bundle, Cloth, Count, Fault, reported_count, sew_or_repair }
+import ./src/conveyor { Conveyor, InHand, Place, Tag }
+import ./src/crew { Crew, OperatorId, Percent, Presence, StationId, Worker }
 import ./src/recalls { find_stranded, has_job_at }
 import ./src/refusal { Refusal }
 import ./src/routing { Move, are_whole_jobs, can_sew, can_start, next_job, plan_moves }
@@ -248,6 +248,24 @@ export fn Floor.next_job(self, station: StationId) -> List<Tag> fails Refusal {
   next_job(@crew, @conveyor, station)?.tags else []
 }
 
+// Returns who would be on record for sewing these bundles, or else why they can't be sewn.
+fn Floor.sewer_for(self, station: StationId, tags: [Tag], inputs: [Bundle]) -> Worker
+    fails Refusal {
+  first = inputs.first() else fail :wrong_parts
+  if @conveyor.starter_of(station, tags) is some(starter) { return starter }
+  @crew.worker(station, first.operation().skill) else fail :cannot_sew
+}
+
+// Reports that a station has started a job, whose bundles may be in any order. This is optional.
+// It's accepted just when `finish` would be, unless the station has a job in hand already. The job
+// is in hand until it's finished, or any of its bundles leaves the station or is wholly scrapped.
+export fn Floor.start(edit self, station: StationId, tags: [Tag]) fails Refusal {
+  inputs = @conveyor.waiting_bundles(station, tags)
+  starter = @sewer_for(station, tags, inputs)
+  _ = sew_or_repair(inputs, starter.operator)  // This refuses what `finish` would.
+  @conveyor.start(station, InHand { tags, starter })
+}
+
 // What came out of an operation.
 pub data Sewn {
   // The bundle that now holds the work. After a join it's the one that was smallest. In a tie it's
@@ -261,6 +279,9 @@ pub data Sewn {
 // Reports that a station has done the next operation or repair on a bundle, or has joined several,
 // which may be in any order. They all leave the station. A join uses the same count from each. Any
 // that have pieces left go back to the loop for another match, and the others' tags are freed.
+//
+// A job in hand is accepted whatever has since been reported about the crew or the machine, as the
+// work of whoever started it. Its bundles can't be finished apart, or with others.
 export fn Floor.finish(edit self, station: StationId, tags: [Tag]) -> Sewn fails Refusal {
   spec before = old @conveyor
 
@@ -317,17 +338,21 @@ export fn Floor.finish(edit self, station: StationId, tags: [Tag]) -> Sewn fails
     }
   }
 
-  // The work is on record as that of the station's operator.
+  // The work is on record as that of whoever started it, or else of the station's operator.
   claim if succeeds and not result.is_finished {
     @conveyor.carriers[result.tag].bundle.sewn_by[before.carriers[tags[0]].bundle.due()]
-      == @crew.stations[station].operator
+      == if before.is_in_hand(tags[0]) {
+        some(before.in_hand[station].starter.operator)
+      } else {
+        @crew.stations[station].operator
+      }
   }
 
   // **Capacity.**
   claim @conveyor.keeps_places(before, tags)
 
-  // **Skill.**
-  claim if succeeds {
+  // **Skill.** For a job in hand, `start` saw to this.
+  claim if succeeds and not before.is_in_hand(tags[0]) {
     @crew.worker(station, before.carriers[tags[0]].bundle.operation().skill) is not none
   }
 
@@ -361,16 +386,15 @@ export fn Floor.finish(edit self, station: StationId, tags: [Tag]) -> Sewn fails
   }
 
   inputs = @conveyor.waiting_bundles(station, tags)
-  first = inputs.first() else fail :wrong_parts
-  worker = @crew.worker(station, first.operation().skill) else fail :cannot_sew
-  is_repair = inputs.size == 1 and first.needs_repair()
-  sewn = if is_repair { first.repaired(worker.operator) } else { sew(inputs, worker.operator) }
+  worker = @sewer_for(station, tags, inputs)
+  sewn = sew_or_repair(inputs, worker.operator)
+  spec first = inputs[0]
   prove every at, input in inputs {
     every step in 0..sewn.sewn_by.size { input.has_had(step) == before.has_had(tags[at], step) }
   }
 
   prove before.would_make(tags, sewn)
-  prove sewn.sewn_by[first.due()] == @crew.stations[station].operator
+  prove sewn.sewn_by[first.due()] == worker.operator
   prove every input in inputs {
     any tag in tags { identical(input, before.carriers[tag].bundle) }
   }
@@ -513,6 +537,8 @@ pub data Status {
   step: Int,
   // Whether that operation is being redone.
   is_repair: Bool,
+  // Whether it's in a job that its station has started. If so, its place is `waiting`.
+  is_in_hand: Bool,
 }
 
 // Says what and where a bundle is, if one on the floor has that tag.
@@ -527,6 +553,7 @@ export fn Floor.status(self, tag: Tag) -> Status? {
       and status.place == found.place
       and status.step == found.bundle.due()
       and status.is_repair == (found.bundle.faults.size > 0)
+      and status.is_in_hand == @conveyor.is_in_hand(tag)
   }
 
   carrier = try @conveyor.carriers.get(tag)
@@ -539,7 +566,13 @@ export fn Floor.status(self, tag: Tag) -> Status? {
     count: bundle.count,
   }
 
-  Status { ticket, place: carrier.place, step: bundle.due(), is_repair: bundle.needs_repair() }
+  Status {
+    ticket,
+    place: carrier.place,
+    step: bundle.due(),
+    is_repair: bundle.needs_repair(),
+    is_in_hand: @conveyor.is_in_hand(tag),
+  }
 }
 
 // Returns the tag of every bundle on the floor, in ascending order.

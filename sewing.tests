@@ -48,7 +48,8 @@ test "a new bundle is on the loop, due for its part's first operation" {
   floor.cut(8, sleeves)
   floor.cut(5, collar, 12)
   ticket = Ticket { tag: 8, style: 1, part: sleeves, cloth: navy, count: 10 }
-  expect floor.status(8) == Status { ticket, place: :on_loop, step: 1, is_repair: false }
+  expect floor.status(8)
+    == Status { ticket, place: :on_loop, step: 1, is_repair: false, is_in_hand: false }
   expect floor.tags() == [5, 8] and floor.status(9) is none
   expect floor.tally() == Tally { cut: 22, in_progress: 22, finished: 0, scrapped: 0 }
 }

@@ -286,6 +286,12 @@ pub fn sew(inputs: [Bundle], operator: OperatorId) -> Bundle fails Refusal {
   }
 }
 
+// Repairs a faulty bundle that's by itself, and otherwise does the next operation.
+pub fn sew_or_repair(inputs: [Bundle], operator: OperatorId) -> Bundle fails Refusal {
+  if inputs is [only] and only.needs_repair() { return only.repaired(operator) }
+  sew(inputs, operator)
+}
+
 fn sewer_of(inputs: [Bundle], step: Size) -> OperatorId? {
   require every input in inputs { step < input.sewn_by.size }
   claim (result is not none) == any input in inputs { input.sewn_by[step] is not none }

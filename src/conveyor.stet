@@ -1,7 +1,7 @@
 // Where each bundle is, and how full each station is.
 
 import ./bundle { Bundle }
-import ./crew { StationId }
+import ./crew { StationId, Worker }
 import ./refusal { Refusal }
 
 // The number that a scanner reads from a bundle. It may be used again once that bundle is gone.
@@ -20,9 +20,13 @@ pub fn Place.station(self) -> StationId? {
 pub data Carrier { bundle: Bundle, place: Place } where not bundle.is_finished()
 pub data Rail { capacity: u32, used: u32 }
 
+// A job that a station has reported starting, and its operator as they were then.
+pub data InHand { tags: List<Tag>, starter: Worker }
+
 pub type Conveyor {
   pub readonly carriers: Map<Tag, Carrier> = Map(),
   pub readonly rails: Map<StationId, Rail> = Map(),
+  pub readonly in_hand: Map<StationId, InHand> = Map(),
 }
   // **Capacity.**
   claim every station, rail in @rails { load(@carriers, station) == rail.used <= rail.capacity }
@@ -143,7 +147,8 @@ pub fn Conveyor.add(edit self, tag: Tag, take bundle: Bundle) {
   @carriers[tag] = Carrier { bundle, place: :on_loop }
 }
 
-// Takes a bundle off the conveyor, which frees its place at any station.
+// Takes a bundle off the conveyor, which frees its place at any station. If it was in hand, the
+// rest of its job no longer is.
 pub fn Conveyor.remove(edit self, tag: Tag) -> Bundle {
   require @carriers.has(tag)
   claim identical(result, (old @carriers)[tag].bundle) and not @carriers.has(tag)
@@ -153,7 +158,11 @@ pub fn Conveyor.remove(edit self, tag: Tag) -> Bundle {
   }
 
   carrier = @carriers.swap_remove(tag) else panic("the tag is required to be in use")
-  if carrier.place.station() is some(station) { @rails[station].used -= 1 }
+  if carrier.place.station() is some(station) {
+    @rails[station].used -= 1
+    if @has_in_hand(station, tag) { @in_hand.swap_remove(station) }
+  }
+
   carrier.bundle
 }
 
@@ -190,6 +199,12 @@ pub fn Conveyor.arrive(edit self, tag: Tag, station: StationId) fails Refusal {
   edit carrier = @carriers.get(tag) else fail :unknown_bundle
   if carrier.place.station() != station { fail :wrong_station }
   carrier.place = :waiting(station)
+}
+
+// Records that a station has started a job, unless it has one in hand already.
+pub fn Conveyor.start(edit self, station: StationId, take job: InHand) fails Refusal {
+  if @in_hand.has(station) { fail :job_in_hand }
+  @in_hand[station] = job
 }
 
 // Takes some garments' pieces out of a bundle where it is, and removes it if that empties it.
@@ -275,6 +290,23 @@ pub fn Conveyor.bundle(self, tag: Tag) -> read Bundle {
 
 pub fn Conveyor.has_arrived(self, tag: Tag) -> Bool {
   @carriers.get(tag) is some(carrier) and carrier.place is :waiting(_)
+}
+
+pub fn Conveyor.has_in_hand(self, station: StationId, tag: Tag) -> Bool {
+  @in_hand.get(station) is some(job) and job.tags.has(tag)
+}
+
+pub fn Conveyor.is_in_hand(self, tag: Tag) -> Bool {
+  @carriers.get(tag)?.place is some(:waiting(station)) and @has_in_hand(station, tag)
+}
+
+// Returns who started these bundles if they're a station's job in hand, or none if none of them is
+// in it. The tags have to be distinct.
+pub fn Conveyor.starter_of(self, station: StationId, tags: [Tag]) -> Worker? fails Refusal {
+  job = try @in_hand.get(station)
+  if not tags.any(tag => job.tags.has(tag)) { return none }
+  if tags.size != job.tags.size or tags.any(tag => not job.tags.has(tag)) { fail :job_in_hand }
+  job.starter
 }
 
 // Returns the tags that are waiting at each station or on their way to it, and under none, those on

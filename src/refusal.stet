@@ -24,4 +24,5 @@ pub table Refusal  | message: Str {
   cannot_sew       | "the station has no machine or working operator for that operation"
   no_faults        | "the inspection lists no faults"
   not_sewn_yet     | "the bundle hasn't had that operation"
+  job_in_hand      | "the station has a job in hand already"
 }
