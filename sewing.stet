@@ -238,8 +238,8 @@ export fn Floor.arrive(edit self, tag: Tag, station: StationId) fails Refusal {
 
 // Returns the tags of the bundles that a station should sew next, in the order of the operation's
 // parts, or no tags if there's nothing that it should start. Parts are matched largest first,
-// including those on their way, so one may wait for a match of a count that hasn't arrived. This is
-// advice, and reserves nothing.
+// including those on their way, so one may wait for a match of a count that hasn't arrived. A job
+// in hand is left out. This is advice, and reserves nothing.
 export fn Floor.next_job(self, station: StationId) -> List<Tag> fails Refusal {
   claim fails == not @crew.stations.has(station)
   claim if succeeds and result.size > 0 { can_start(@crew, @conveyor, station, result) }
@@ -457,13 +457,16 @@ export fn Floor.fail_inspection(edit self, tag: Tag, faults: [Fault]) fails Refu
 }
 
 // Returns the bundles that the conveyor should take back to the loop, because their station can no
-// longer sew them or their set was broken up. Each keeps its place until it's withdrawn.
+// longer sew them or their set was broken up. Each keeps its place until it's withdrawn. A job
+// in hand is never recalled.
 export fn Floor.recalls(self) -> List<Tag> {
+  claim every tag in result { not @conveyor.is_in_hand(tag) }
+
   // **No jams.** A bundle that's left to hold a place isn't waiting for a match, a machine or a
   // skill.
   claim every tag, carrier in @conveyor.carriers {
     if carrier.place.station() is some(station) {
-      result.has(tag) or has_job_at(@crew, @conveyor, station, tag)
+      @conveyor.is_in_hand(tag) or result.has(tag) or has_job_at(@crew, @conveyor, station, tag)
     }
   }
 

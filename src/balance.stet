@@ -2,7 +2,7 @@
 
 import ./conveyor { Conveyor }
 import ./crew { Crew, OperatorId, StationId }
-import ./jobs { jobs_among }
+import ./jobs { job_in_hand, jobs_among }
 import ./style { Skill }
 
 pub data Suggestion {
@@ -52,9 +52,12 @@ pub fn suggest_move(crew: Crew, conveyor: Conveyor, limit_seconds: u32) -> Sugge
 fn find_queues(crew: Crew, conveyor: Conveyor) -> List<Queue> {
   proved require conveyor.styles_agree()
 
+  var jobs = jobs_among(conveyor, conveyor.unstarted(conveyor.carriers.keys()))
+  for station, _ in conveyor.in_hand { jobs.push(job_in_hand(conveyor, station)) }
+
   // By skill, and then by width.
   var work = Map<Skill, Map<Int, F64>>()
-  for job in jobs_among(conveyor, conveyor.carriers.keys()) {
+  for job in jobs {
     work.get_or_insert(job.skill, Map()).get_or_insert(job.tags.size, 0.0) += job.seconds
   }
 

@@ -300,6 +300,11 @@ pub fn Conveyor.is_in_hand(self, tag: Tag) -> Bool {
   @carriers.get(tag)?.place is some(:waiting(station)) and @has_in_hand(station, tag)
 }
 
+// Returns those of these bundles that aren't in hand, and so are free to be matched.
+pub fn Conveyor.unstarted(self, tags: [Tag]) -> List<Tag> {
+  tags.filter(tag => not @is_in_hand(tag))
+}
+
 // Returns who started these bundles if they're a station's job in hand, or none if none of them is
 // in it. The tags have to be distinct.
 pub fn Conveyor.starter_of(self, station: StationId, tags: [Tag]) -> Worker? fails Refusal {

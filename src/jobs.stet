@@ -3,7 +3,7 @@
 
 import ./bundle { Bundle, Cloth }
 import ./conveyor { Conveyor, Tag }
-import ./crew { OperatorId }
+import ./crew { OperatorId, StationId }
 import ./style { Part, Skill, StyleId }
 
 pub data Job {
@@ -101,6 +101,14 @@ pub fn jobs_among(conveyor: Conveyor, tags: [Tag]) -> List<Job> {
   }
 
   jobs
+}
+
+// Returns the job that a station has in hand. Its bundles are matched with no others.
+pub fn job_in_hand(conveyor: Conveyor, station: StationId) -> Job {
+  proved require conveyor.styles_agree()
+  require conveyor.in_hand.has(station)
+
+  jobs_among(conveyor, conveyor.in_hand[station].tags).first() else panic("it's a whole job")
 }
 
 // Returns the jobs that can be started with what has arrived of a station's queue. They may share

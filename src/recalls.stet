@@ -22,24 +22,29 @@ pub fn find_stranded(crew: Crew, conveyor: Conveyor) -> List<Tag> {
   proved require conveyor.styles_agree()
   claim every tag, it in conveyor.carriers {
     if it.place.station() is some(station) {
-      result.has(tag) or has_job_at(crew, conveyor, station, tag)
+      conveyor.is_in_hand(tag) or result.has(tag) or has_job_at(crew, conveyor, station, tag)
     }
   }
+
+  claim every tag in result { not conveyor.is_in_hand(tag) }
 
   var stranded = List<Tag>()
   queues = conveyor.tags_by_station()
   for place, queue in queues {
     invariant every other, there in queues {
       if not _rest.has(other) and other is some(id) {
-        every tag in there { stranded.has(tag) or has_job_at(crew, conveyor, id, tag) }
+        every tag in there {
+          conveyor.is_in_hand(tag) or stranded.has(tag) or has_job_at(crew, conveyor, id, tag)
+        }
       }
     }
 
     station = place else continue
+    unstarted = conveyor.unstarted(queue)
 
     // A bundle whose set has been broken up is in no job, so it isn't kept.
     var kept = Set<Tag>()
-    for job in jobs_among(conveyor, queue) {
+    for job in jobs_among(conveyor, unstarted) {
       invariant every tag: Tag {
         if kept.has(tag) { has_job_at(crew, conveyor, station, tag) }
       }
@@ -50,7 +55,7 @@ pub fn find_stranded(crew: Crew, conveyor: Conveyor) -> List<Tag> {
       }
     }
 
-    stranded.append(queue.filter(tag => not kept.has(tag)))
+    stranded.append(unstarted.filter(tag => not kept.has(tag)))
   }
 
   stranded.sorted()

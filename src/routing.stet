@@ -2,7 +2,7 @@
 
 import ./conveyor { Conveyor, Tag }
 import ./crew { Crew, StationId, Worker }
-import ./jobs { Job, arrived_jobs, is_whole_job, jobs_among }
+import ./jobs { Job, arrived_jobs, is_whole_job, job_in_hand, jobs_among }
 import ./style { Skill }
 import ./urgency { sort_by_urgency }
 
@@ -93,11 +93,17 @@ fn find_openings(
 
     var backlog_seconds = 0.0
     if tags.get(station) is some(queue) {
-      for job in jobs_among(conveyor, queue) {
+      for job in jobs_among(conveyor, conveyor.unstarted(queue)) {
         if crew.worker(station, job.skill) is some(worker) {
           backlog_seconds += seconds_for(job, worker)
         }
       }
+    }
+
+    // This is never recalled, so it counts even if the station couldn't start it now.
+    if conveyor.in_hand.get(station) is some(started) {
+      job = job_in_hand(conveyor, station)
+      backlog_seconds += seconds_for(job, crew.worker(station, job.skill) else started.starter)
     }
 
     openings.push(Opening { station, capacity: rail.capacity, room, backlog_seconds })
@@ -131,10 +137,13 @@ fn best_opening(crew: Crew, openings: [Opening], job: Job) -> (Int, Worker)? {
 
 fn seconds_for(job: Job, worker: Worker) -> F64 { job.seconds * 100.0 / F64(worker.pace) }
 
-// Whether these bundles are a whole job, and are all waiting at a station that can sew it now.
+// Whether these bundles are a whole job, and are all waiting at a station that can sew it now, and
+// not in hand.
 pub spec fn can_start(crew: Crew, conveyor: Conveyor, station: StationId, tags: [Tag]) -> Bool {
   is_whole_job(conveyor, tags) and every tag in tags {
-    conveyor.place(tag) == :waiting(station) and can_sew(crew, conveyor, station, tag)
+    conveyor.place(tag) == :waiting(station)
+      and not conveyor.is_in_hand(tag)
+      and can_sew(crew, conveyor, station, tag)
   }
 }
 
@@ -149,7 +158,7 @@ pub fn next_job(crew: Crew, conveyor: Conveyor, station: StationId) -> Job? {
     none
   })
 
-  var jobs = arrived_jobs(conveyor, queue)
+  var jobs = arrived_jobs(conveyor, conveyor.unstarted(queue))
   jobs.retain(job => crew.worker(station, job.skill) is not none)
   sort_by_urgency(conveyor, edit jobs)
   jobs.first()

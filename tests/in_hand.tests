@@ -1,10 +1,12 @@
 // Jobs that a station has reported starting.
 
-import ../sewing { Sewn }
+import ../sewing { Floor, Sewn }
 import ../src/bundle { Fault }
-import ./floors { deliver, floor_a, floor_b, in_hand }
+import ../src/samples { body, collar }
+import ../src/style { Operation }
+import ./floors { cut, deliver, floor_a, floor_b, in_hand, staff }
 
-test "a job in hand is finished, whatever has since been reported about the crew or the machine" {
+test "a job in hand stays and is finished, whatever is reported about the crew or the machine" {
   var floor = floor_a()
   floor.start(1, [7])
   match each(0..5) {
@@ -15,6 +17,7 @@ test "a job in hand is finished, whatever has since been reported about the crew
     else => floor.set_station(1, 4, [])
   }
 
+  expect floor.recalls() == []
   expect in_hand(floor) == [7] and floor.status(7)?.place == :waiting(1)
   expect floor.finish(1, [7]) == Sewn { tag: 7, count: 20, is_finished: false }
   expect in_hand(floor) == [] and deliver(edit floor) == [(7, 3)]
@@ -96,4 +99,59 @@ test "a bundle in hand that fails an inspection has to be started again" {
   expect deliver(edit floor) == [(7, 1)]
   _ = floor.finish(1, [7])
   expect deliver(edit floor) == [(7, 3)] and in_hand(floor) == []
+}
+
+test "bundles in hand match no others, and aren't offered or recalled" {
+  var floor = floor_b()
+  floor.start(1, [2, 1])
+  expect floor.next_job(1) == [3, 4]
+  floor.scrap(3, 10)
+  expect floor.recalls() == [4] and floor.next_job(1) == []
+  expect floor.finish(1, [1, 2]) == Sewn { tag: 1, count: 8, is_finished: true }
+}
+
+test "a job in hand counts in its station's backlog, even once the station couldn't start it" {
+  var floor = floor_a()
+  _ = floor.finish(1, [7])
+  cut(edit floor, 8, body, 20)
+  floor.set_station(2, 4, [])
+  expect deliver(edit floor) == [(7, 3), (8, 1)]
+  floor.start(1, [8])
+
+  // Station 1 has 600 seconds in hand, so it would be done with bundle 7 after station 3.
+  floor.withdraw(7)
+  staff(edit floor, 1, each<List<u32>>([1, 2], [2]))
+  floor.set_skill(1, 2, 200)
+  expect deliver(edit floor) == [(7, 3)]
+}
+
+test "a job in hand counts in its skill's queue, as it was matched when it was started" {
+  var floor = floor_b()
+  floor.start(1, [1, 4])
+  floor.unseat(1)
+
+  // They're joined as 8 and 8, where largest first would make 10 and 8.
+  expect floor.suggest_move(0)?.seconds_after == 160.0
+}
+
+test "parts in hand are still ready, when working out what a garment lacks" {
+  var floor = Floor()
+  floor.add_style(1, [
+    Operation { skill: 2, seconds: 10, parts: [collar] },
+    Operation { skill: 3, seconds: 10, parts: [body] },
+    Operation { skill: 1, seconds: 10, parts: [body, collar] },
+  ])
+
+  staff(edit floor, 1, [1, 2, 3])
+  cut(edit floor, 1, body, 10)
+  cut(edit floor, 2, collar, 8)
+  _ = deliver(edit floor)
+  for tag in [u64(1), 2] { _ = floor.finish(1, [tag]) }
+  _ = deliver(edit floor)
+  floor.start(1, [1, 2])
+
+  // Two bodies will be left over, so the collars go first.
+  cut(edit floor, 3, body, 10)
+  cut(edit floor, 4, collar, 10)
+  expect deliver(edit floor) == [(4, 1), (3, 1)]
 }
