@@ -35,7 +35,11 @@ pub data Pile {
   // How many items were reported for each operation that has to be redone.
   faulty: Map<Int, u32> = Map(),
   place: Place = :on_loop,
+  // If it's in hand, who started it.
+  starter: Starter? = none,
 }
+
+pub data Starter { operator: u32, pace: Int }
 
 pub data Seat { capacity: u32, machine: List<u32>, operator: u32? = none }
 
@@ -188,12 +192,27 @@ fn Shift.arrive(edit self, tag: u64) {
   @piles[tag].place = :waiting(station)
 }
 
-fn Shift.withdraw(edit self, tag: u64) {
-  @floor.withdraw(tag)
+pub fn Shift.in_hand(self, station: u32) -> List<u64> {
+  @piles.keys()
+    .filter(tag => @piles[tag].place == :waiting(station) and @piles[tag].starter is not none)
+}
+
+// Takes a pile from any station. If it was in hand, nothing there is now.
+fn Shift.leave(edit self, tag: u64) {
+  if @piles[tag].starter is not none and @piles[tag].place is :waiting(station) {
+    for it in @in_hand(station) { @piles[it].starter = none }
+  }
+
   @piles[tag].place = :on_loop
 }
 
+fn Shift.withdraw(edit self, tag: u64) {
+  @floor.withdraw(tag)
+  @leave(tag)
+}
+
 fn Shift.take_out(edit self, tag: u64, count: u32) {
+  if count == @piles[tag].count { @leave(tag) }
   @piles[tag].count -= count
   if @piles[tag].count == 0 { @piles.swap_remove(tag) }
 }
@@ -220,10 +239,14 @@ fn Shift.fail_inspection(edit self, tag: u64) {
 
   @floor.fail_inspection(tag, [fault])
   @piles[tag].faulty[fault.step] = fault.count
-  @piles[tag].place = :on_loop
+  @leave(tag)
 }
 
-fn Shift.may_sew(self, station: u32, piles: [Pile]) -> Bool {
+fn Shift.may_sew(self, station: u32, tags: [u64]) -> Bool {
+  started = @in_hand(station)
+  if tags.any(tag => started.has(tag)) { return tags.sorted() == started.sorted() }
+
+  piles = tags.map(tag => @piles[tag])
   first = piles.first() else return false
   step = @due(first) else return false
   if not @can_sew(station, first) or piles.any(it => it.place != :waiting(station)) { return false }
@@ -236,14 +259,38 @@ fn Shift.may_sew(self, station: u32, piles: [Pile]) -> Bool {
 }
 
 // Reports whatever it's given, and returns whether that was allowed.
+fn Shift.start(edit self, station: u32, tags: List<u64>) -> Bool {
+  if not @may_sew(station, tags) {
+    _ = @floor.finish(station, tags) catch reason {
+      expect @floor.start(station, tags) fails same and same == reason
+      return false
+    }
+
+    panic("they may not be sewn")
+  }
+
+  if not @in_hand(station).is_empty() {
+    expect @floor.start(station, tags) fails :job_in_hand
+    return false
+  }
+
+  @floor.start(station, tags)
+  seat = @seats[station]
+  operator = seat.operator else panic("it may be sewn")
+  starter = Starter { operator, pace: @pace_at(seat, @operation(@piles[tags[0]]).skill) }
+  for tag in tags { @piles[tag].starter = starter }
+  true
+}
+
+// Reports whatever it's given, and returns whether that was allowed.
 fn Shift.finish(edit self, station: u32, tags: List<u64>) -> Bool {
-  piles = tags.map(tag => @piles[tag])
-  if not @may_sew(station, piles) {
+  if not @may_sew(station, tags) {
     expect @floor.finish(station, tags) fails _
     return false
   }
 
-  var made = Pile { ..piles[0], place: :on_loop }
+  piles = tags.map(tag => @piles[tag])
+  var made = Pile { ..piles[0], place: :on_loop, starter: none }
   step = @due(made) else panic("it may be sewn")
   if made.faulty.swap_remove(step) is none { made.part = @styles[made.style][step].parts[0] }
   for pile in piles {
@@ -253,10 +300,11 @@ fn Shift.finish(edit self, station: u32, tags: List<u64>) -> Bool {
     made.age = min(made.age, pile.age)
   }
 
-  made.done[step] = @seats[station].operator else panic("it may be sewn")
+  made.done[step] =
+    piles[0].starter?.operator else @seats[station].operator else panic("it may be sewn")
 
   for tag in tags {
-    @piles[tag].place = :on_loop
+    @leave(tag)
     @take_out(tag, made.count)
   }
 
@@ -277,15 +325,21 @@ fn Shift.finish(edit self, station: u32, tags: List<u64>) -> Bool {
   true
 }
 
-// Does all that the library asks for, once. Returns whether anything was sewn or moved.
+// Does all that the library asks for, once. Returns whether anything was started, sewn or moved.
 fn Shift.follow_advice(edit self) -> Bool {
   before = copy @piles
   for tag in @floor.recalls() { @withdraw(tag) }
   @dispatch()
   for tag in @piles.keys() { @arrive(tag) }
   for station in @seats.keys() {
+    var started = @in_hand(station)
+    @rng.shuffle(edit started)
+    expect started.is_empty() or @finish(station, started)
+
+    // Reporting a start is optional.
     tags = @floor.next_job(station)
-    expect tags.is_empty() or @finish(station, tags)
+    if tags.is_empty() { continue }
+    expect if @pick(2) == 0 { @start(station, tags) } else { @finish(station, tags) }
   }
 
   @piles != before
@@ -326,7 +380,7 @@ fn Shift.do_something(edit self) {
   station = @pick(station_count)
   operator = @pick(operator_count)
   here = @piles.filter_map((it, pile) => if pile.place == :waiting(station) { it } else { none })
-  match @pick(21) {
+  match @pick(24) {
     0..=3 => @add_bundle(tag, @pick(@styles.size), cloths[@pick(cloths.size)], @pick(part_count))
     4 => @cut_garment()
     5 | 6 => _ = @follow_advice()
@@ -350,6 +404,10 @@ fn Shift.do_something(edit self) {
     16 => @seat(operator, station)
     17 => @set_skill(operator, @pick(skill_count), @pick(4) * 50)
     18 => @set_station(station, @pick(7), [@pick(skill_count), @pick(skill_count)])
+    21 if here.size > 0 =>
+      _ = @start(station, List.filled_by(@pick(4), _ => here[@pick(here.size)]))
+    22 => _ = @start(station, @floor.next_job(station).reversed())
+    23 => _ = @finish(station, @in_hand(station))
     else => _ = @follow_suggestions()
   }
 }
@@ -362,6 +420,7 @@ fn Shift.expect_agreement(self) {
     expect status.ticket
       == Ticket { tag, style: pile.style, part: pile.part, cloth: pile.cloth, count: pile.count }
     expect status.is_repair == not pile.faulty.is_empty()
+    expect status.is_in_hand == (pile.starter is not none)
   }
 
   recalled = @floor.recalls()

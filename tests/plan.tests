@@ -80,10 +80,15 @@ fn width_of(shift: Shift, pile: Pile) -> Int {
 
 fn has_arrived(pile: Pile) -> Bool { pile.place is :waiting(_) }
 
-// The largest of each part go together, then those that have arrived, and then the oldest.
+fn is_in_hand(pile: Pile) -> Bool { pile.starter is not none }
+
+// What a station has in hand is a set by itself. Of the rest, the largest of each part go together,
+// then those that have arrived, and then the oldest.
 fn sets_among(shift: Shift, piles: [Pile]) -> List<List<Pile>> {
-  var sets = List<List<Pile>>()
-  var left = piles.sorted_by(it => (-Int(it.count), not has_arrived(it), it.age))
+  var sets = piles.filter(pile => is_in_hand(pile)).group_by(pile => pile.place).values()
+  var left = piles
+    .filter(pile => not is_in_hand(pile))
+    .sorted_by(it => (-Int(it.count), not has_arrived(it), it.age))
   while left.first() is some(first) {
     pile = copy first
     set = if width_of(shift, pile) == 1 {
@@ -104,11 +109,11 @@ fn tasks_among(shift: Shift, piles: [Pile]) -> List<Task> {
   sets_among(shift, piles).map(set => task_of(shift, set))
 }
 
-// Takes none for the loop.
+// Takes none for the loop, and leaves out what's in hand.
 fn piles_at(shift: Shift, station: u32?) -> List<Pile> {
   shift.piles.values().filter(pile => match pile.place {
     :on_loop => station is none
-    :incoming(at) | :waiting(at) => station == at
+    :incoming(at) | :waiting(at) => station == at and not is_in_hand(pile)
   })
 }
 
@@ -120,6 +125,15 @@ fn could_sew(shift: Shift, seat: Seat, task: Task) -> Bool {
 fn thirds_at(shift: Shift, station: u32, task: Task) -> Int {
   pace = shift.pace_at(shift.seats[station], task.skill)
   if pace == 0 { 0 } else { task.seconds * 300 / pace }
+}
+
+// The same for its job in hand, which goes on at its first pace if the station can't sew it now.
+fn thirds_in_hand(shift: Shift, station: u32) -> Int {
+  piles = shift.in_hand(station).map(tag => shift.piles[tag])
+  starter = piles.first()?.starter else return 0
+  task = task_of(shift, piles)
+  pace = shift.pace_at(shift.seats[station], task.skill)
+  task.seconds * 300 / if pace == 0 { starter.pace } else { pace }
 }
 
 // Takes the shift as it was before the moves.
@@ -140,7 +154,8 @@ pub fn expect_right_moves(shift: Shift, moves: [Move]) {
   for station, seat in shift.seats {
     room[station] = seat.capacity - shift.load(station)
     tasks = tasks_among(shift, piles_at(shift, station))
-    backlog[station] = tasks.sum(task => thirds_at(shift, station, task))
+    backlog[station] =
+      thirds_in_hand(shift, station) + tasks.sum(task => thirds_at(shift, station, task))
   }
 
   for (task, station) in sent {
@@ -196,6 +211,7 @@ pub fn expect_right_job(shift: Shift, station: u32, tags: [u64]) {
   piles = tags.map(tag => shift.piles[tag])
   task = task_of(shift, piles)
   expect startable.has(task) and piles.all(pile => pile.place == :waiting(station))
+  expect not piles.any(pile => is_in_hand(pile))
   expect startable.all(other => task.rank <= other.rank)
 }
 
@@ -216,10 +232,13 @@ pub fn expect_no_needless_wait(shift: Shift, station: u32, job: [u64], recalled:
   }
 }
 
-// What isn't recalled is just the whole jobs that their station can sew, or may keep over a break.
+// What isn't recalled is just the whole jobs that their station has in hand, can sew, or may keep
+// over a break.
 pub fn expect_right_recalls(shift: Shift, tags: [u64]) {
   expect tags == Set.of(tags).keys().sorted()
-  expect tags.all(tag => shift.piles[tag].place is not :on_loop)
+  expect tags.all(
+    tag => shift.piles[tag].place is not :on_loop and not is_in_hand(shift.piles[tag])
+  )
 
   for station, seat in shift.seats {
     here = piles_at(shift, station)
