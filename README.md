@@ -23,14 +23,14 @@ dist/c/sewing.h documents each call. They all begin with `sewing_Floor_`.
 | A bundle comes from the cutting room | `add_bundle` |
 | After any report | `recalls` for the bundles to take back, `withdraw` as each is back, and `dispatch` for the moves to make |
 | A bundle is scanned at a station | `arrive` |
-| An operator is free, and then done | `next_job`, `finish` |
+| An operator is free, begins, and is done | `next_job`, `start`, `finish` |
 | Work is faulty | `fail_inspection`, `scrap` |
 | A supervisor asks | `suggest_move`, `tally`, `status`, `tags` |
 
 - **A style** is a list of operations, each with a skill, a standard time and its parts. One that lists several parts joins the others to the first. An inspection is an operation like any other. Tags, parts, skills, sizes and lots are numbers of your choosing.
 - **Bundles wait on the conveyor's loop** until a station has room. The parts for a join wait there until there's a matching set, and then go to one station together, so that station needs a capacity of at least the number of parts.
 - **Repairs go first,** to the operator who did the work if they can take it. Then come parts that a waiting garment lacks, and then the oldest bundles. Each goes to the station that would be done with it soonest.
-- **The library doesn't know what's being sewn.** If `recalls` lists a bundle that's in an operator's hands, leave it there, as the demo does. Report `finish` before that operator's break or move.
+- **Report each `start`,** as the demo does. The job is then in hand, so it's never recalled, and its `finish` is accepted even if the operator's break, move or going home is reported first. This is optional, but without it `recalls` may list a bundle that's being sewn, and `finish` has to come before that break or move.
 - **Spare parts,** such as a body whose collar was scrapped, stay in progress until you add a recut or scrap them.
 - **A report that doesn't fit is refused,** and `sewing_explain` says why.
 - **Free** the floor and each list that you're given, with its `sewing_drop_` function. Use a floor from one thread at a time. It's only in memory, so to survive a restart, log your calls and make them again, which gives the same answers.

@@ -81,19 +81,9 @@ static void cut_order(uint32_t order) {
   }
 }
 
-static bool is_being_sewn(uint64_t tag) {
-  for (int at = 0; at < STATIONS; at++) {
-    for (size_t i = 0; i < stations[at].job.size; i++) {
-      if (stations[at].job.data[i] == tag) return true;
-    }
-  }
-  return false;
-}
-
 static void run_conveyor(void) {
   sewing_U64List recalls = sewing_Floor_recalls(&router);
   for (size_t i = 0; i < recalls.size; i++) {
-    if (is_being_sewn(recalls.data[i])) continue;
     trips[recalls.data[i]].arrives_at = 0;
     report(sewing_Floor_withdraw(&router, recalls.data[i]));
   }
@@ -121,6 +111,7 @@ static void start_job(uint32_t at) {
     return;
   }
 
+  report(sewing_Floor_start(&router, at, (sewing_U64Slice){next.ok.data, next.ok.size}));
   sewing_Status status = sewing_Floor_status(&router, next.ok.data[0]).value;
   sewing_Operation operation = shirt[status.step];
   uint32_t seconds = operation.seconds * (status.is_repair ? 2 : status.ticket.count);

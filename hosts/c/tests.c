@@ -122,10 +122,26 @@ static void work_is_recalled_and_a_move_suggested(sewing_Floor *floor) {
   EXPECT(!sewing_Floor_suggest_move(floor, 600).is_some);
 }
 
+static void work_in_hand_is_finished_after_its_operator_leaves(sewing_Floor *floor) {
+  ACCEPTED(cut(floor, 1, COLLAR, 5, 10));
+  ACCEPTED(cut(floor, 2, COLLAR, 5, 10));
+  EXPECT(deliver(floor) == 2);
+  ACCEPTED(sewing_Floor_start(floor, STATION, TAGS(1)));
+  REFUSED(sewing_Floor_start(floor, STATION, TAGS(2)), job_in_hand);
+  EXPECT(sewing_Floor_status(floor, 1).value.is_in_hand && !sewing_Floor_status(floor, 2).value.is_in_hand);
+
+  ACCEPTED(sewing_Floor_set_presence(floor, ANN, sewing_Presence_off_shift));
+  sewing_U64List recalls = sewing_Floor_recalls(floor);
+  EXPECT(recalls.size == 1 && recalls.data[0] == 2);
+  sewing_drop_U64List(&recalls);
+  EXPECT(sewing_Floor_finish(floor, STATION, TAGS(1)).kind == sewing_SewnOrRefusal_ok);
+}
+
 static void bad_reports_are_refused_and_do_not_abort(sewing_Floor *floor) {
   REFUSED(cut(floor, 1, COLLAR, 5, 0), no_pieces);
   REFUSED(sewing_Floor_add_style(floor, 2, (sewing_OperationSlice){NULL, 0}), no_operations);
   REFUSED(sewing_Floor_finish(floor, STATION, (sewing_U64Slice){NULL, 0}), wrong_parts);
+  REFUSED(sewing_Floor_start(floor, STATION, (sewing_U64Slice){NULL, 0}), wrong_parts);
   REFUSED(sewing_Floor_arrive(floor, 1, STATION), unknown_bundle);
   REFUSED(sewing_Floor_next_job(floor, UINT32_MAX), unknown_station);
 
@@ -146,6 +162,7 @@ int main(void) {
     shirts_are_joined_repaired_and_counted,
     lots_are_not_mixed,
     work_is_recalled_and_a_move_suggested,
+    work_in_hand_is_finished_after_its_operator_leaves,
     bad_reports_are_refused_and_do_not_abort,
     the_largest_numbers_fit,
   };
