@@ -24,13 +24,14 @@ dist/c/sewing.h documents each call. They all begin with `sewing_Floor_`.
 | After any report | `recalls` for the bundles to take back, `withdraw` as each is back, and `dispatch` for the moves to make |
 | A bundle is scanned at a station | `arrive` |
 | An operator is free, begins, and is done | `next_job`, `start`, `finish` |
-| Work is faulty | `fail_inspection`, `scrap` |
+| Work is faulty, or a repair is called off | `fail_inspection`, `scrap`, `clear_fault` |
 | A supervisor asks | `suggest_move`, `tally`, `status`, `tags` |
 
 - **A style** is a list of operations, each with a skill, a standard time and its parts. One that lists several parts joins the others to the first. An inspection is an operation like any other. Tags, parts, skills, sizes and lots are numbers of your choosing.
 - **Bundles wait on the conveyor's loop** until a station has room. The parts for a join wait there until there's a matching set, and then go to one station together, so that station needs a capacity of at least the number of parts.
 - **Repairs go first,** to the operator who did the work if they can take it. Then come parts that a waiting garment lacks, and then the oldest bundles. Each goes to the station that would be done with it soonest.
 - **Report each `start`,** as the demo does. The job is then in hand, so it's never recalled, and its `finish` is accepted even if the operator's break, move or going home is reported first. This is optional, but without it `recalls` may list a bundle that's being sewn, and `finish` has to come before that break or move.
+- **Scrapping faulty items doesn't call off their repair.** Report `clear_fault` for that, or for a fault that was a mistake.
 - **Spare parts,** such as a body whose collar was scrapped, stay in progress until you add a recut or scrap them.
 - **A report that doesn't fit is refused,** and `sewing_explain` says why.
 - **Free** the floor and each list that you're given, with its `sewing_drop_` function. Use a floor from one thread at a time. It's only in memory, so to survive a restart, log your calls and make them again, which gives the same answers.
@@ -48,7 +49,7 @@ For any sequence of calls that return:
 - Each bundle at a station or on its way is either listed by `recalls`, or has all the parts for its operation assigned there too, with a machine and an operator that can do it, at least after a break.
 - If `next_job` gives a job, it's whole and has arrived, and `finish` accepts it if nothing has changed since.
 - A garment is finished only after every operation of its style was reported for it, each after those that it builds on.
-- A bundle with a reported fault isn't joined, taken further or finished until that operation is redone. A report records each fault's count, and `finish` records who did the operation or the repair.
+- A bundle with a reported fault isn't joined, taken further or finished until that operation is redone or the fault is cleared. A report records each fault's count, and `finish` records who did the operation or the repair.
 - The pieces cut equal those in progress, finished and scrapped. A call changes the counts of just the bundles that it names, by just what was cut, joined, finished or scrapped, and `status` gives a bundle as it's on record.
 - Every valid ticket, scan at a station, inspection report, withdrawal and scrap is accepted.
 - A refused call changes nothing.

@@ -36,11 +36,14 @@ pub type Floor {
   claim every method except [scrap] { @pieces_scrapped == old @pieces_scrapped }
   claim every method except [finish] { @pieces_finished == old @pieces_finished }
   // The calls that are listed say which bundles they change. No other changes any.
-  claim every method except [add_bundle, finish, fail_inspection, scrap] {
+  claim every method except [add_bundle, finish, fail_inspection, clear_fault, scrap] {
     @conveyor.keeps_bundles(old @conveyor, [])
   }
-  // **No skipping.** Only `finish` records an operation or a repair.
-  claim every method except [add_bundle, finish] { @conveyor.has_no_new_work(old @conveyor) }
+  // **No skipping.** Only `finish` records an operation or a repair, and only `clear_fault` calls a
+  // repair off.
+  claim every method except [add_bundle, finish, clear_fault] {
+    @conveyor.has_no_new_work(old @conveyor)
+  }
   // A style keeps the operations that it was added with.
   claim every method {
     every id, style in old @styles { @styles.get(id) == style }
@@ -52,7 +55,7 @@ pub type Floor {
     }
   }
   // A place is only freed by a report that its bundle has left.
-  claim every method except [finish, fail_inspection, withdraw, scrap] {
+  claim every method except [finish, fail_inspection, clear_fault, withdraw, scrap] {
     @conveyor.keeps_places(old @conveyor, [])
   }
   // A bundle only gets a place from `dispatch`, and has only arrived once it's been scanned.
@@ -454,6 +457,33 @@ export fn Floor.fail_inspection(edit self, tag: Tag, faults: [Fault]) fails Refu
   faulty = carrier.bundle.with_faults(faults)
   _ = @conveyor.remove(tag)
   @conveyor.add(tag, faulty)
+}
+
+// Calls off the repair of one operation, as when its faulty items were scrapped or the report was a
+// mistake, and puts the bundle on the loop. `step` is the operation's position in the style's list.
+export fn Floor.clear_fault(edit self, tag: Tag, step: u32) fails Refusal {
+  spec before = old @conveyor
+
+  claim succeeds == (before.carriers.get(tag) is some(was) and was.bundle.faults.has(step))
+  claim if succeeds { @conveyor.place(tag) == :on_loop }
+  claim @conveyor.keeps_places(before, [tag]) and @conveyor.keeps_bundles(before, [tag])
+
+  // **No skipping.** That fault is all that the bundle loses, and it's credited with no work.
+  claim if succeeds {
+    @conveyor.carriers[tag].bundle.is_same_but_for_faults(before.carriers[tag].bundle)
+  }
+
+  claim if succeeds {
+    every other: Size {
+      @conveyor.carriers[tag].bundle.faults.get(other)
+        == if other == step { none } else { before.carriers[tag].bundle.faults.get(other) }
+    }
+  }
+
+  carrier = @conveyor.carriers.get(tag) else fail :unknown_bundle
+  cleared = carrier.bundle.without_fault(step)
+  _ = @conveyor.remove(tag)
+  @conveyor.add(tag, cleared)
 }
 
 // Returns the bundles that the conveyor should take back to the loop, because their station can no

@@ -94,6 +94,10 @@ pub spec fn Bundle.has_had(self, step: Int) -> Bool {
   0 <= step < @sewn_by.size and @sewn_by[step] is not none
 }
 
+pub spec fn Bundle.is_same_but_for_faults(self, other: Bundle) -> Bool {
+  identical(Bundle { ..self, faults: Map() }, Bundle { ..other, faults: Map() })
+}
+
 pub fn Bundle.is_finished(self) -> Bool { @step == @style.operations.size }
 
 pub fn Bundle.needs_repair(self) -> Bool {
@@ -161,6 +165,13 @@ pub fn Bundle.with_faults(self, found: [Fault]) -> Bundle fails Refusal {
     faults[fault.step] = Count.of(fault.count) else fail :no_pieces
   }
 
+  Bundle { ..self, faults }
+}
+
+// Returns the bundle with one operation's fault dropped, and not mended.
+pub fn Bundle.without_fault(self, step: Size) -> Bundle fails Refusal {
+  var faults = copy @faults
+  if faults.swap_remove(step) is none { fail :no_such_fault }
   Bundle { ..self, faults }
 }
 

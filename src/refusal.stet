@@ -25,4 +25,5 @@ pub table Refusal  | message: Str {
   no_faults        | "the inspection lists no faults"
   not_sewn_yet     | "the bundle hasn't had that operation"
   job_in_hand      | "the station has a job in hand already"
+  no_such_fault    | "the bundle has no fault outstanding in that operation"
 }

@@ -242,6 +242,17 @@ fn Shift.fail_inspection(edit self, tag: u64) {
   @leave(tag)
 }
 
+fn Shift.clear_fault(edit self, tag: u64) {
+  step = @pick(@styles[@piles[tag].style].size)
+  if @piles[tag].faulty.swap_remove(step) is none {
+    expect @floor.clear_fault(tag, step) fails :no_such_fault
+    return
+  }
+
+  @floor.clear_fault(tag, step)
+  @leave(tag)
+}
+
 fn Shift.may_sew(self, station: u32, tags: [u64]) -> Bool {
   started = @in_hand(station)
   if tags.any(tag => started.has(tag)) { return tags.sorted() == started.sorted() }
@@ -380,7 +391,7 @@ fn Shift.do_something(edit self) {
   station = @pick(station_count)
   operator = @pick(operator_count)
   here = @piles.filter_map((it, pile) => if pile.place == :waiting(station) { it } else { none })
-  match @pick(24) {
+  match @pick(25) {
     0..=3 => @add_bundle(tag, @pick(@styles.size), cloths[@pick(cloths.size)], @pick(part_count))
     4 => @cut_garment()
     5 | 6 => _ = @follow_advice()
@@ -408,6 +419,7 @@ fn Shift.do_something(edit self) {
       _ = @start(station, List.filled_by(@pick(4), _ => here[@pick(here.size)]))
     22 => _ = @start(station, @floor.next_job(station).reversed())
     23 => _ = @finish(station, @in_hand(station))
+    24 => for it in @piles.keys() { @clear_fault(it) }
     else => _ = @follow_suggestions()
   }
 }

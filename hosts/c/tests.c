@@ -137,6 +137,17 @@ static void work_in_hand_is_finished_after_its_operator_leaves(sewing_Floor *flo
   EXPECT(sewing_Floor_finish(floor, STATION, TAGS(1)).kind == sewing_SewnOrRefusal_ok);
 }
 
+static void a_fault_is_cleared(sewing_Floor *floor) {
+  ACCEPTED(cut(floor, 1, COLLAR, 5, 10));
+  sew_next(floor);
+  sewing_Fault fault = {.step = 0, .count = 2};
+  ACCEPTED(sewing_Floor_fail_inspection(floor, 1, (sewing_FaultSlice){&fault, 1}));
+  REFUSED(sewing_Floor_clear_fault(floor, 1, UINT32_MAX), no_such_fault);
+  ACCEPTED(sewing_Floor_clear_fault(floor, 1, 0));
+  sewing_Status status = sewing_Floor_status(floor, 1).value;
+  EXPECT(!status.is_repair && status.step == 1);
+}
+
 static void bad_reports_are_refused_and_do_not_abort(sewing_Floor *floor) {
   REFUSED(cut(floor, 1, COLLAR, 5, 0), no_pieces);
   REFUSED(sewing_Floor_add_style(floor, 2, (sewing_OperationSlice){NULL, 0}), no_operations);
@@ -163,6 +174,7 @@ int main(void) {
     lots_are_not_mixed,
     work_is_recalled_and_a_move_suggested,
     work_in_hand_is_finished_after_its_operator_leaves,
+    a_fault_is_cleared,
     bad_reports_are_refused_and_do_not_abort,
     the_largest_numbers_fit,
   };
