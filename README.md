@@ -25,7 +25,7 @@ dist/c/sewing.h documents each call. They all begin with `sewing_Floor_`.
 | A bundle is scanned at a station | `arrive` |
 | An operator is free, begins, and is done | `next_job`, `start`, `finish` |
 | Work is faulty, or a repair is called off | `fail_inspection`, `scrap`, `clear_fault` |
-| A supervisor asks | `suggest_move`, `tally`, `status`, `tags` |
+| A supervisor asks | `suggest_move`, `stalled`, `tally`, `status`, `tags` |
 
 - **A style** is a list of operations, each with a skill, a standard time and its parts. One that lists several parts joins the others to the first. An inspection is an operation like any other. Tags, parts, skills, sizes and lots are numbers of your choosing.
 - **Bundles wait on the conveyor's loop** until a station has room. The parts for a join wait there until there's a matching set, and then go to one station together, so that station needs a capacity of at least the number of parts.
@@ -33,6 +33,8 @@ dist/c/sewing.h documents each call. They all begin with `sewing_Floor_`.
 - **Report each `start`,** as the demo does. The job is then in hand, so it's never recalled, and its `finish` is accepted even if the operator's break, move or going home is reported first. This is optional, but without it `recalls` may list a bundle that's being sewn, and `finish` has to come before that break or move.
 - **Scrapping faulty items doesn't call off their repair.** Report `clear_fault` for that, or for a fault that was a mistake.
 - **Spare parts,** such as a body whose collar was scrapped, stay in progress until you add a recut or scrap them.
+- **Ask `stalled` for work that won't move by itself.** It lists each bundle on the loop that no station could take, for lack of a machine, of a large enough station or of an operator, and each bundle in hand whose starter has left that station. To free the station, finish that job or withdraw its bundles.
+- **An operator counts in full toward each of their skills,** when `suggest_move` times the queues. So one who has 1,000 seconds of each of three kinds of work gets no help at a limit of 1,200.
 - **A report that doesn't fit is refused,** and `sewing_explain` says why.
 - **Free** the floor and each list that you're given, with its `sewing_drop_` function. Use a floor from one thread at a time. It's only in memory, so to survive a restart, log your calls and make them again, which gives the same answers.
 

@@ -8,6 +8,7 @@ import ./src/crew { Crew, OperatorId, Percent, Presence, StationId, Worker }
 import ./src/recalls { find_stranded, has_job_at }
 import ./src/refusal { Refusal }
 import ./src/routing { Move, are_whole_jobs, can_sew, can_start, next_job, plan_moves }
+import ./src/stalls { Stall, find_stalled }
 import ./src/style { Operation, Part, Skill, Style, StyleId }
 
 // All that the library knows about one garment floor.
@@ -544,6 +545,11 @@ export fn Floor.scrap(edit self, tag: Tag, count: u32) fails Refusal {
 export fn Floor.suggest_move(self, limit_seconds: u32) -> Suggestion? {
   suggest_move(@crew, @conveyor, limit_seconds)
 }
+
+// Returns the stalled bundles, in ascending order of tag. They're those on the loop, matched or
+// not, whose next operation or repair no station could take, and those in hand whose starter has
+// left.
+export fn Floor.stalled(self) -> List<Stall> { find_stalled(@crew, @conveyor) }
 
 // Counts of cut pieces, so a finished shirt of three parts counts as three.
 pub data Tally { cut: Int, in_progress: Int, finished: Int, scrapped: Int }

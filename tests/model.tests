@@ -8,7 +8,7 @@ import ../src/crew { Presence }
 import ../src/style { Operation }
 import ./plan {
   expect_no_needless_wait, expect_real_delay, expect_right_job, expect_right_moves,
-  expect_right_recalls, suggestion_for,
+  expect_right_recalls, stall_for, suggestion_for,
 }
 
 // There are few of each thing, so that they often meet.
@@ -178,7 +178,9 @@ fn Shift.add_bundle(edit self, tag: u64, style: u32, cloth: Cloth, part: u32) {
 }
 
 fn Shift.dispatch(edit self) {
+  stalled = @floor.stalled()
   moves = @floor.dispatch()
+  expect not stalled.any(stall => moves.any(move => move.tag == stall.tag))
   expect_right_moves(self, moves)
   for move in moves {
     expect @piles[move.tag].place is :on_loop and @can_sew(move.station, @piles[move.tag])
@@ -443,6 +445,8 @@ fn Shift.expect_agreement(self) {
     expect_right_job(self, station, job)
     expect_no_needless_wait(self, station, job, recalled)
   }
+
+  expect @floor.stalled() == @piles.keys().sorted().filter_map(tag => stall_for(self, tag))
 
   tally = @floor.tally()
   expect tally.cut == @cut and tally.scrapped == @scrapped

@@ -4,6 +4,7 @@
 import ../src/balance { Suggestion }
 import ../src/bundle { Cloth }
 import ../src/routing { Move }
+import ../src/stalls { Stall, StallReason }
 import ./model { Pile, Seat, Shift }
 
 // A job, without what couldn't tell it from another that's just as good, such as its tags.
@@ -255,6 +256,25 @@ pub fn expect_right_recalls(shift: Shift, tags: [u64]) {
       expect kinds.count(it => it == kind) == here.count(pile => kind_of(shift, pile) == kind)
     }
   }
+}
+
+pub fn stall_for(shift: Shift, tag: u64) -> Stall? {
+  pile = shift.piles[tag]
+  Stall { tag, skill: shift.operation(pile).skill, reason: try stall_reason(shift, pile) }
+}
+
+fn stall_reason(shift: Shift, pile: Pile) -> StallReason? {
+  if pile.starter is some(starter) and pile.place is :waiting(station) {
+    if shift.seats[station].operator != starter.operator { return :left_unfinished }
+  }
+
+  if pile.place is not :on_loop { return none }
+  skill = shift.operation(pile).skill
+  with_machine = shift.seats.values().filter(seat => seat.machine.has(skill))
+  if with_machine.is_empty() { return :no_machine }
+  large = with_machine.filter(seat => seat.capacity >= width_of(shift, pile))
+  if large.is_empty() { return :too_small }
+  if large.all(seat => shift.skill_at(seat, skill) == 0) { :no_operator } else { none }
 }
 
 // The jobs of one skill and number of bundles. `work` covers that skill's wider jobs too.

@@ -148,6 +148,20 @@ static void a_fault_is_cleared(sewing_Floor *floor) {
   EXPECT(!status.is_repair && status.step == 1);
 }
 
+static void stalled_work_is_listed(sewing_Floor *floor) {
+  ACCEPTED(cut(floor, 2, COLLAR, 5, 10));
+  ACCEPTED(cut(floor, 1, BODY, 5, 10));
+  EXPECT(deliver(floor) == 1);
+  ACCEPTED(sewing_Floor_start(floor, STATION, TAGS(2)));
+  ACCEPTED(sewing_Floor_unseat(floor, ANN));
+
+  sewing_StallList stalls = sewing_Floor_stalled(floor);
+  EXPECT(stalls.size == 2 && stalls.data[0].skill == STITCH);
+  EXPECT(stalls.data[0].tag == 1 && stalls.data[0].reason == sewing_StallReason_no_operator);
+  EXPECT(stalls.data[1].tag == 2 && stalls.data[1].reason == sewing_StallReason_left_unfinished);
+  sewing_drop_StallList(&stalls);
+}
+
 static void bad_reports_are_refused_and_do_not_abort(sewing_Floor *floor) {
   REFUSED(cut(floor, 1, COLLAR, 5, 0), no_pieces);
   REFUSED(sewing_Floor_add_style(floor, 2, (sewing_OperationSlice){NULL, 0}), no_operations);
@@ -175,6 +189,7 @@ int main(void) {
     work_is_recalled_and_a_move_suggested,
     work_in_hand_is_finished_after_its_operator_leaves,
     a_fault_is_cleared,
+    stalled_work_is_listed,
     bad_reports_are_refused_and_do_not_abort,
     the_largest_numbers_fit,
   };

@@ -1,0 +1,63 @@
+// Finds the work that won't move until a station or the crew is changed.
+
+import ./conveyor { Conveyor, Tag }
+import ./crew { Crew, StationId }
+import ./style { Skill }
+
+// Why a bundle is stalled. One on the loop gets the first reason that applies.
+pub type StallReason =
+  // No station has the machine.
+  | no_machine
+  // Every station with the machine is too small for the job's bundles, even when empty.
+  | too_small
+  // None of those that are large enough has an operator with the skill, even one on a break.
+  | no_operator
+  // It's in hand, and whoever started it is no longer seated at that station.
+  | left_unfinished
+
+// A stalled bundle, with the skill that its next operation or repair needs.
+pub data Stall { tag: Tag, skill: Skill, reason: StallReason }
+
+pub fn find_stalled(crew: Crew, conveyor: Conveyor) -> List<Stall> {
+  // Many bundles have the same need, so the stations are searched once for each.
+  var obstacles = Map<(Skill, Int), StallReason?>()
+  var stalls = List<Stall>()
+  for tag, carrier in conveyor.carriers {
+    operation = carrier.bundle.operation()
+    skill = operation.skill
+    if carrier.place is :on_loop {
+      width = if carrier.bundle.needs_repair() { 1 } else { operation.parts.size }
+      if not obstacles.has((skill, width)) {
+        obstacles[(skill, width)] = find_obstacle(crew, conveyor, skill, width)
+      }
+
+      if obstacles[(skill, width)] is some(reason) { stalls.push(Stall { tag, skill, reason }) }
+    } else if carrier.place is :waiting(station) and is_left(crew, conveyor, station, tag) {
+      stalls.push(Stall { tag, skill, reason: :left_unfinished })
+    }
+  }
+
+  stalls.sorted_by(stall => stall.tag)
+}
+
+// Returns why no station could take a job of `width` bundles, or none if one could.
+fn find_obstacle(crew: Crew, conveyor: Conveyor, skill: Skill, width: Int) -> StallReason? {
+  var reason = StallReason.no_machine
+  for id, station in crew.stations {
+    if not station.machine.has(skill) { continue }
+
+    if conveyor.rails[id].capacity >= width {
+      if crew.qualified(id, skill) is not none { return none }
+      reason = :no_operator
+    } else if reason is :no_machine {
+      reason = :too_small
+    }
+  }
+
+  reason
+}
+
+fn is_left(crew: Crew, conveyor: Conveyor, station: StationId, tag: Tag) -> Bool {
+  conveyor.has_in_hand(station, tag)
+    and crew.stations[station].operator != conveyor.in_hand[station].starter.operator
+}
