@@ -302,6 +302,9 @@ pub fn Conveyor.is_in_hand(self, tag: Tag) -> Bool {
 
 // Returns those of these bundles that aren't in hand, and so are free to be matched.
 pub fn Conveyor.unstarted(self, tags: [Tag]) -> List<Tag> {
+  claim every tag in result { tags.has(tag) and not @is_in_hand(tag) }
+  claim every tag in tags { @is_in_hand(tag) or result.has(tag) }
+
   tags.filter(tag => not @is_in_hand(tag))
 }
 

@@ -158,7 +158,12 @@ pub fn next_job(crew: Crew, conveyor: Conveyor, station: StationId) -> Job? {
     none
   })
 
-  var jobs = arrived_jobs(conveyor, conveyor.unstarted(queue))
+  unstarted = conveyor.unstarted(queue)
+  prove every tag in unstarted {
+    conveyor.carriers.get(tag) is some(it) and it.place.station() == station
+  }
+
+  var jobs = arrived_jobs(conveyor, unstarted)
   jobs.retain(job => crew.worker(station, job.skill) is not none)
   sort_by_urgency(conveyor, edit jobs)
   jobs.first()
