@@ -61,6 +61,8 @@ pub type Floor {
   }
   // A bundle only gets a place from `dispatch`, and has only arrived once it's been scanned.
   claim every method except [dispatch, arrive] { @conveyor.has_no_new_places(old @conveyor) }
+  // **In hand.** Only `start` puts a job in hand, and only the loss of a bundle ends that.
+  claim every method except [start] { @conveyor.keeps_jobs(old @conveyor) }
   // **Skill.** Only a report about the crew changes it.
   claim every method except [set_station, set_skill, seat, unseat, set_presence] {
     identical(@crew, old @crew)
@@ -264,6 +266,25 @@ fn Floor.sewer_for(self, station: StationId, tags: [Tag], inputs: [Bundle]) -> W
 // It's accepted just when `finish` would be, unless the station has a job in hand already. The job
 // is in hand until it's finished, or any of its bundles leaves the station or is wholly scrapped.
 export fn Floor.start(edit self, station: StationId, tags: [Tag]) fails Refusal {
+  spec before = old @conveyor
+
+  // **Skill.**
+  claim if succeeds {
+    every tag in tags { can_sew(@crew, before, station, tag) }
+  }
+
+  // The job is on record with the station's operator, and takes no other job's place.
+  claim if succeeds {
+    not before.in_hand.has(station)
+      and @conveyor.in_hand.get(station) is some(job)
+      and job.tags == tags
+      and job.starter.operator == @crew.operator_at(station)
+  }
+
+  claim every other: StationId {
+    other == station or @conveyor.in_hand.get(other) == before.in_hand.get(other)
+  }
+
   inputs = @conveyor.waiting_bundles(station, tags)
   starter = @sewer_for(station, tags, inputs)
   _ = sew_or_repair(inputs, starter.operator)  // This refuses what `finish` would.

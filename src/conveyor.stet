@@ -33,6 +33,7 @@ pub type Conveyor {
   claim every _, carrier in @carriers {
     if carrier.place.station() is some(station) { @rails.has(station) }
   }
+  claim every station, job in @in_hand { are_waiting(@carriers, station, job.tags) }
   claim every method except [set_capacity] {
     every station: StationId { @capacity(station) == (old self).capacity(station) }
   }
@@ -41,6 +42,21 @@ pub spec fn Conveyor.capacity(self, station: StationId) -> u32? { @rails.get(sta
 
 spec fn load(carriers: Map<Tag, Carrier>, station: StationId) -> Int {
   carriers.values().count(it => it.place == :incoming(station) or it.place == :waiting(station))
+}
+
+pub spec fn are_waiting(carriers: Map<Tag, Carrier>, station: StationId, tags: [Tag]) -> Bool {
+  every tag in tags { carriers.get(tag)?.place == :waiting(station) }
+}
+
+// Whether the jobs in hand are just the earlier ones whose bundles are all still at their stations.
+pub spec fn Conveyor.keeps_jobs(self, before: Conveyor) -> Bool {
+  every station: StationId {
+    if before.in_hand.get(station) is some(job) and are_waiting(@carriers, station, job.tags) {
+      @in_hand.get(station) == job
+    } else {
+      not @in_hand.has(station)
+    }
+  }
 }
 
 pub spec fn Conveyor.place(self, tag: Tag) -> Place? { @carriers.get(tag)?.place }
@@ -153,16 +169,17 @@ pub fn Conveyor.remove(edit self, tag: Tag) -> Bundle {
   require @carriers.has(tag)
   claim identical(result, (old @carriers)[tag].bundle) and not @carriers.has(tag)
   claim @pieces() == old @pieces() - result.pieces()
+  claim @keeps_jobs(old self)
   claim every other: Tag {
     other == tag or identical(@carriers.get(other), (old @carriers).get(other))
   }
 
-  carrier = @carriers.swap_remove(tag) else panic("the tag is required to be in use")
-  if carrier.place.station() is some(station) {
-    @rails[station].used -= 1
-    if @has_in_hand(station, tag) { @in_hand.swap_remove(station) }
+  if @carriers[tag].place is :waiting(station) and @has_in_hand(station, tag) {
+    @in_hand.swap_remove(station)
   }
 
+  carrier = @carriers.swap_remove(tag) else panic("the tag is required to be in use")
+  if carrier.place.station() is some(station) { @rails[station].used -= 1 }
   carrier.bundle
 }
 
@@ -203,6 +220,8 @@ pub fn Conveyor.arrive(edit self, tag: Tag, station: StationId) fails Refusal {
 
 // Records that a station has started a job, unless it has one in hand already.
 pub fn Conveyor.start(edit self, station: StationId, take job: InHand) fails Refusal {
+  proved require are_waiting(@carriers, station, job.tags)
+
   if @in_hand.has(station) { fail :job_in_hand }
   @in_hand[station] = job
 }
@@ -254,7 +273,7 @@ pub fn Conveyor.use_up(edit self, tags: [Tag], count: u32) {
   spec before = old self
   claim @pieces() == before.pieces() - count * tags.sum(tag => before.pieces_each(tag))
   claim @has_no_new_work(before) and @keeps_places(before, tags) and @keeps_bundles(before, tags)
-  claim @has_no_new_places(before)
+  claim @has_no_new_places(before) and @keeps_jobs(before)
   claim every tag in tags {
     @count(tag) == before.count(tag) - count and (@place(tag) else :on_loop) == :on_loop
   }
@@ -262,7 +281,7 @@ pub fn Conveyor.use_up(edit self, tags: [Tag], count: u32) {
   for at, tag in tags {
     invariant @pieces() == before.pieces() - count * tags[..at].sum(it => before.pieces_each(it))
     invariant @has_no_new_work(before) and @keeps_places(before, tags)
-    invariant @keeps_bundles(before, tags) and @has_no_new_places(before)
+    invariant @keeps_bundles(before, tags) and @has_no_new_places(before) and @keeps_jobs(before)
     invariant every it in tags[..at] {
       @count(it) == before.count(it) - count and (@place(it) else :on_loop) == :on_loop
     }
