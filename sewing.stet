@@ -3,7 +3,7 @@
 
 import ./src/balance { Suggestion, suggest_move }
 import ./src/bundle { Bundle, Cloth, Count, Fault, reported_count, sew_or_repair }
-import ./src/conveyor { Conveyor, InHand, Place, Tag }
+import ./src/conveyor { Conveyor, InHand, Place, Tag, are_distinct, are_waiting, go_together }
 import ./src/crew { Crew, OperatorId, Percent, Presence, StationId, Worker }
 import ./src/recalls { find_stranded, has_job_at }
 import ./src/refusal { Refusal }
@@ -254,9 +254,37 @@ export fn Floor.next_job(self, station: StationId) -> List<Tag> fails Refusal {
   next_job(@crew, @conveyor, station)?.tags else []
 }
 
+// Whether a station may report these bundles as sewn. They have to be its job in hand, or else a
+// job that has none of those bundles and that its machine and working operator can do.
+spec fn Floor.may_finish(self, station: StationId, tags: [Tag]) -> Bool {
+  opaque
+
+  are_distinct(tags)
+    and are_waiting(@conveyor.carriers, station, tags)
+    and if @conveyor.in_hand.get(station) is some(job) and any tag in tags { job.tags.has(tag) } {
+      tags.size == job.tags.size and every tag: Tag { tags.has(tag) == job.tags.has(tag) }
+    } else {
+      go_together(@conveyor.carriers, tags) and can_sew(@crew, @conveyor, station, tags[0])
+    }
+}
+
 // Returns who would be on record for sewing these bundles, or else why they can't be sewn.
 fn Floor.sewer_for(self, station: StationId, tags: [Tag], inputs: [Bundle]) -> Worker
     fails Refusal {
+  proved require are_distinct(tags), are_waiting(@conveyor.carriers, station, tags)
+  proved require inputs.size == tags.size
+  proved require tags.size == 0 or identical(inputs[0], @conveyor.carriers[tags[0]].bundle)
+  claim @may_finish(station, tags) == (succeeds and go_together(@conveyor.carriers, tags))
+  claim if succeeds {
+    tags.size > 0
+      and if @conveyor.is_in_hand(tags[0]) {
+        @conveyor.in_hand.get(station)?.starter == result
+      } else {
+        @crew.can_do(station, inputs[0].operation().skill)
+          and @crew.operator_at(station) == result.operator
+      }
+  }
+
   first = inputs.first() else fail :wrong_parts
   if @conveyor.starter_of(station, tags) is some(starter) { return starter }
   @crew.worker(station, first.operation().skill) else fail :cannot_sew
@@ -267,6 +295,8 @@ fn Floor.sewer_for(self, station: StationId, tags: [Tag], inputs: [Bundle]) -> W
 // is in hand until it's finished, or any of its bundles leaves the station or is wholly scrapped.
 export fn Floor.start(edit self, station: StationId, tags: [Tag]) fails Refusal {
   spec before = old @conveyor
+
+  claim succeeds == ((old self).may_finish(station, tags) and not before.in_hand.has(station))
 
   // **Skill.**
   claim if succeeds {
@@ -309,6 +339,8 @@ pub data Sewn {
 // work of whoever started it. Its bundles can't be finished apart, or with others.
 export fn Floor.finish(edit self, station: StationId, tags: [Tag]) -> Sewn fails Refusal {
   spec before = old @conveyor
+
+  claim succeeds == (old self).may_finish(station, tags)
 
   // A job that `next_job` gives is accepted.
   claim if can_start(@crew, before, station, tags) { succeeds }
@@ -419,6 +451,11 @@ export fn Floor.finish(edit self, station: StationId, tags: [Tag]) -> Sewn fails
   }
 
   prove before.would_make(tags, sewn)
+  prove if sewn.is_finished() {
+    first.faults.size == 0 and every step in 0..first.style.operations.size { sewn.has_had(step) }
+  }
+
+  prove sewn.pieces_each == tags.sum(tag => before.pieces_each(tag))
   prove sewn.sewn_by[first.due()] == worker.operator
   prove every input in inputs {
     any tag in tags { identical(input, before.carriers[tag].bundle) }
@@ -443,7 +480,15 @@ export fn Floor.finish(edit self, station: StationId, tags: [Tag]) -> Sewn fails
   if outcome.is_finished {
     @pieces_finished += sewn.count * sewn.pieces_each
   } else {
+    spec rest = @conveyor
     @conveyor.add(tag, sewn)
+    prove every other, carrier in @conveyor.carriers {
+      other == tag or identical(rest.carriers.get(other), some(carrier))
+    }
+
+    prove every other, carrier in @conveyor.carriers {
+      other == tag or before.had_already(other, carrier.bundle)
+    }
   }
 
   outcome

@@ -98,6 +98,16 @@ pub spec fn Bundle.is_same_but_for_faults(self, other: Bundle) -> Bool {
   identical(Bundle { ..self, faults: Map() }, Bundle { ..other, faults: Map() })
 }
 
+// Returns how many bundles its next operation or repair takes, or 0 if it's finished.
+pub spec fn Bundle.width(self) -> Int {
+  if @faults.size > 0 { 1 } else { @style.operations.get(@step)?.parts.size else 0 }
+}
+
+// Whether it's due for the same operation as a sound bundle, in the same style, size and lot.
+pub spec fn Bundle.is_level_with(self, other: Bundle) -> Bool {
+  @faults.size == 0 and @step == other.step and @style == other.style and @cloth == other.cloth
+}
+
 pub fn Bundle.is_finished(self) -> Bool { @step == @style.operations.size }
 
 pub fn Bundle.needs_repair(self) -> Bool {
@@ -200,6 +210,20 @@ pub fn Bundle.repaired(self, operator: OperatorId) -> Bundle {
 // Whether these bundles may go into one garment.
 fn Bundle.matches(self, other: Bundle) -> Bool { @cloth == other.cloth and @style == other.style }
 
+// Whether these are one of each part that their next operation needs, in any order.
+spec fn are_one_set(inputs: [Bundle]) -> Bool {
+  inputs.size > 0
+    and inputs.size == inputs[0].width()
+    and every input in inputs { input.is_level_with(inputs[0]) }
+    and every part in inputs[0].style.operations[inputs[0].step].parts {
+      any input in inputs { input.part == part }
+    }
+}
+
+pub spec fn are_one_job(inputs: [Bundle]) -> Bool {
+  (inputs.size == 1 and inputs[0].faults.size > 0) or are_one_set(inputs)
+}
+
 // Does the next operation on a bundle, or on the bundles that it joins, which may be in any order.
 // The result has as many garments as the smallest of them has pieces for.
 pub fn sew(inputs: [Bundle], operator: OperatorId) -> Bundle fails Refusal {
@@ -246,19 +270,8 @@ pub fn sew(inputs: [Bundle], operator: OperatorId) -> Bundle fails Refusal {
     any input in inputs { result.count == input.count }
   }
 
-  // One of each part is always accepted.
-  claim if inputs.size > 0
-      and inputs[0].step < inputs[0].style.operations.size
-      and inputs.size == inputs[0].style.operations[inputs[0].step].parts.size
-      and every at, input in inputs {
-        input.part == inputs[0].style.operations[inputs[0].step].parts[at]
-          and input.step == inputs[0].step
-          and input.faults.size == 0
-          and input.style == inputs[0].style
-          and input.cloth == inputs[0].cloth
-      } {
-    succeeds
-  }
+  // It's accepted just if there's one of each part, in any order.
+  claim succeeds == are_one_set(inputs)
 
   first = inputs.first() else fail :wrong_parts
   if inputs.any(input => not input.matches(first)) { fail :mismatched }
@@ -299,6 +312,24 @@ pub fn sew(inputs: [Bundle], operator: OperatorId) -> Bundle fails Refusal {
 
 // Repairs a faulty bundle that's by itself, and otherwise does the next operation.
 pub fn sew_or_repair(inputs: [Bundle], operator: OperatorId) -> Bundle fails Refusal {
+  claim succeeds == are_one_job(inputs)
+
+  // It gains just the operation that was due, as this operator's work.
+  claim if succeeds {
+    result.sewn_by[inputs[0].due()] == operator and every step in 0..result.sewn_by.size {
+      result.has_had(step)
+        == (step == inputs[0].due() or any input in inputs { input.has_had(step) })
+    }
+  }
+
+  claim if succeeds {
+    every input in inputs {
+      input.cloth == result.cloth and input.style == result.style and result.count <= input.count
+    }
+  }
+
+  claim if succeeds { result.pieces_each == inputs.sum(input => input.pieces_each) }
+
   if inputs is [only] and only.needs_repair() { return only.repaired(operator) }
   sew(inputs, operator)
 }

@@ -1,6 +1,6 @@
 // Where each bundle is, and how full each station is.
 
-import ./bundle { Bundle }
+import ./bundle { Bundle, are_one_job }
 import ./crew { StationId, Worker }
 import ./refusal { Refusal }
 
@@ -34,6 +34,7 @@ pub type Conveyor {
     if carrier.place.station() is some(station) { @rails.has(station) }
   }
   claim every station, job in @in_hand { are_waiting(@carriers, station, job.tags) }
+  claim every _, job in @in_hand { go_together(@carriers, job.tags) }
   claim every method except [set_capacity] {
     every station: StationId { @capacity(station) == (old self).capacity(station) }
   }
@@ -46,6 +47,38 @@ spec fn load(carriers: Map<Tag, Carrier>, station: StationId) -> Int {
 
 pub spec fn are_waiting(carriers: Map<Tag, Carrier>, station: StationId, tags: [Tag]) -> Bool {
   every tag in tags { carriers.get(tag)?.place == :waiting(station) }
+}
+
+// Whether these bundles, in any order, are what one operation takes: a bundle for repair by itself,
+// or else one of each part, all due for that operation and in one style, size and lot.
+pub spec fn go_together(carriers: Map<Tag, Carrier>, tags: [Tag]) -> Bool {
+  opaque
+
+  tags.size > 0 and every tag in tags {
+    carriers.get(tag) is some(it)
+      and tags.size == it.bundle.width()
+      and if it.bundle.faults.size == 0 {
+        every other in tags {
+          carriers.get(other) is some(mate) and mate.bundle.is_level_with(it.bundle)
+        }
+          and every part in it.bundle.style.operations[it.bundle.step].parts {
+            any other in tags { carriers.get(other)?.bundle.part == part }
+          }
+      }
+  }
+}
+
+proof fn go_together_in_any_order(carriers: Map<Tag, Carrier>, first: [Tag], second: [Tag]) {
+  require go_together(carriers, first), first.size == second.size
+  require every tag in first { second.has(tag) }
+  require every tag in second { first.has(tag) }
+  claim go_together(carriers, second)
+}
+
+proof fn still_go_together(before: Map<Tag, Carrier>, now: Map<Tag, Carrier>, tags: [Tag]) {
+  require go_together(before, tags)
+  require every tag in tags { identical(now.get(tag), before.get(tag)) }
+  claim go_together(now, tags)
 }
 
 // Whether the jobs in hand are just the earlier ones whose bundles are all still at their stations.
@@ -180,6 +213,14 @@ pub fn Conveyor.remove(edit self, tag: Tag) -> Bundle {
 
   carrier = @carriers.swap_remove(tag) else panic("the tag is required to be in use")
   if carrier.place.station() is some(station) { @rails[station].used -= 1 }
+  prove every _, job in @in_hand {
+    not job.tags.has(tag) and go_together(old @carriers, job.tags)
+  }
+
+  prove every _, job in @in_hand { go_together(@carriers, job.tags) } by {
+    still_go_together(old @carriers, @carriers, job.tags)
+  }
+
   carrier.bundle
 }
 
@@ -220,7 +261,7 @@ pub fn Conveyor.arrive(edit self, tag: Tag, station: StationId) fails Refusal {
 
 // Records that a station has started a job, unless it has one in hand already.
 pub fn Conveyor.start(edit self, station: StationId, take job: InHand) fails Refusal {
-  proved require are_waiting(@carriers, station, job.tags)
+  proved require are_waiting(@carriers, station, job.tags), go_together(@carriers, job.tags)
 
   if @in_hand.has(station) { fail :job_in_hand }
   @in_hand[station] = job
@@ -248,6 +289,11 @@ pub fn Conveyor.waiting_bundles(self, station: StationId, tags: [Tag]) -> List<B
     fails Refusal {
   claim succeeds == (are_distinct(tags) and every tag in tags { @place(tag) == :waiting(station) })
   claim if succeeds { result.size == tags.size }
+  claim if succeeds { go_together(@carriers, tags) == are_one_job(result) }
+  claim if succeeds {
+    result.sum(it => it.pieces_each) == tags.sum(tag => @pieces_each(tag))
+  }
+
   claim if succeeds {
     every at, tag in tags {
       @carriers.has(tag) and identical(result[at], @carriers[tag].bundle)
@@ -260,7 +306,11 @@ pub fn Conveyor.waiting_bundles(self, station: StationId, tags: [Tag]) -> List<B
   tags.map(tag => @carriers[tag].bundle)
 }
 
-fn are_distinct(tags: [Tag]) -> Bool {
+fn are_same(a: [Tag], b: [Tag]) -> Bool {
+  a.size == b.size and a.all(tag => b.has(tag)) and b.all(tag => a.has(tag))
+}
+
+pub fn are_distinct(tags: [Tag]) -> Bool {
   every later in 0..tags.size {
     every earlier in 0..later { tags[earlier] != tags[later] }
   }
@@ -328,11 +378,14 @@ pub fn Conveyor.unstarted(self, tags: [Tag]) -> List<Tag> {
 }
 
 // Returns who started these bundles if they're a station's job in hand, or none if none of them is
-// in it. The tags have to be distinct.
+// in it.
 pub fn Conveyor.starter_of(self, station: StationId, tags: [Tag]) -> Worker? fails Refusal {
+  claim if succeeds and result is not none { go_together(@carriers, tags) }
+
   job = try @in_hand.get(station)
   if not tags.any(tag => job.tags.has(tag)) { return none }
-  if tags.size != job.tags.size or tags.any(tag => not job.tags.has(tag)) { fail :job_in_hand }
+  if not are_same(tags, job.tags) { fail :job_in_hand }
+  proof go_together_in_any_order(@carriers, job.tags, tags)
   job.starter
 }
 
