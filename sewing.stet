@@ -8,7 +8,7 @@ import ./src/crew { Crew, OperatorId, Percent, Presence, StationId, Worker }
 import ./src/recalls { find_stranded, has_job_at }
 import ./src/refusal { Refusal }
 import ./src/routing { Move, are_whole_jobs, can_sew, can_start, next_job, plan_moves }
-import ./src/stalls { Stall, find_stalled }
+import ./src/stalls { Stall, find_stalled, reason_for }
 import ./src/style { Operation, Part, Skill, Style, StyleId }
 
 // All that the library knows about one garment floor.
@@ -615,7 +615,14 @@ export fn Floor.suggest_move(self, limit_seconds: u32) -> Suggestion? {
 // Returns the stalled bundles, in ascending order of tag. They're those on the loop, matched or
 // not, whose next operation or repair no station could take, and those in hand whose starter has
 // left.
-export fn Floor.stalled(self) -> List<Stall> { find_stalled(@crew, @conveyor) }
+export fn Floor.stalled(self) -> List<Stall> {
+  claim every stall in result { stall.is_right(@crew, @conveyor) }
+  claim every tag, _ in @conveyor.carriers {
+    reason_for(@crew, @conveyor, tag) is none or any stall in result { stall.tag == tag }
+  }
+
+  find_stalled(@crew, @conveyor)
+}
 
 // Counts of cut pieces, so a finished shirt of three parts counts as three.
 pub data Tally { cut: Int, in_progress: Int, finished: Int, scrapped: Int }

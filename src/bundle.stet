@@ -2,7 +2,7 @@
 
 import ./crew { OperatorId }
 import ./refusal { Refusal }
-import ./style { Operation, Part, Style, is_used_later }
+import ./style { Operation, Part, Skill, Style, is_used_later }
 
 // The caller's numbers for a garment size and a cloth lot.
 pub data Cloth { size: u32, lot: u64 }
@@ -97,6 +97,9 @@ pub spec fn Bundle.has_had(self, step: Int) -> Bool {
 pub spec fn Bundle.is_same_but_for_faults(self, other: Bundle) -> Bool {
   identical(Bundle { ..self, faults: Map() }, Bundle { ..other, faults: Map() })
 }
+
+// Returns the skill that its next operation or repair needs, or 0 if it's finished.
+pub spec fn Bundle.skill(self) -> Skill { @style.operations.get(@due())?.skill else 0 }
 
 // Returns how many bundles its next operation or repair takes, or 0 if it's finished.
 pub spec fn Bundle.width(self) -> Int {

@@ -7,8 +7,8 @@ import ../src/conveyor { Place }
 import ../src/crew { Presence }
 import ../src/style { Operation }
 import ./plan {
-  expect_no_needless_wait, expect_real_delay, expect_right_job, expect_right_moves,
-  expect_right_recalls, stall_for, suggestion_for,
+  expect_no_needless_wait, expect_no_silent_stall, expect_real_delay, expect_right_job,
+  expect_right_moves, expect_right_recalls, stall_for, suggestion_for,
 }
 
 // There are few of each thing, so that they often meet.
@@ -461,6 +461,15 @@ test "the floor agrees with the model, and never jams" (seed: u64) {
     shift.do_something()
     shift.expect_agreement()
   }
+
+  // If the breaks ended and nobody moved, all work would be done but what's listed as stalled.
+  var settled = copy shift
+  for operator, presence in shift.absent {
+    if presence is :on_break { settled.set_presence(operator, :working) }
+  }
+
+  while settled.follow_advice() {}
+  expect_no_silent_stall(settled, settled.floor.stalled())
 
   // However the shift went, one able operator can clear the floor. The others stay as they are.
   shift.set_station(9, 3, [0, 1, 2])

@@ -277,6 +277,12 @@ fn stall_reason(shift: Shift, pile: Pile) -> StallReason? {
   if large.all(seat => shift.skill_at(seat, skill) == 0) { :no_operator } else { none }
 }
 
+// Takes a floor that has come to rest. A pile that isn't listed can only be waiting for a match.
+pub fn expect_no_silent_stall(shift: Shift, stalls: [Stall]) {
+  unlisted = shift.piles.keys().filter(tag => not stalls.any(stall => stall.tag == tag))
+  expect tasks_among(shift, unlisted.map(tag => shift.piles[tag])).is_empty()
+}
+
 // The jobs of one skill and number of bundles. `work` covers that skill's wider jobs too.
 data Queue { skill: u32, width: Int, work: Int }
 
