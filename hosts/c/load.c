@@ -7,9 +7,10 @@
 
 // Each part has four operations of its own, and is then joined to part 0.
 enum { STATIONS = 300, SKILLS = 30, PARTS = 10, OWN_STEPS = 4, STEPS = PARTS * (OWN_STEPS + 1) - 1 };
-enum { DISPATCH, NEXT_JOB, RECALLS, SUGGEST_MOVE, CALLS };
-static const char *const call_names[] = {"dispatch", "next_job", "recalls", "suggest_move"};
+enum { DISPATCH, NEXT_JOB, RECALLS, SUGGEST_MOVE, STALLED, CALLS };
+static const char *const call_names[] = {"dispatch", "next_job", "recalls", "suggest_move", "stalled"};
 static double slowest[CALLS];
+static int jobs;
 
 #define TIMED(call, expression) \
   ({ \
@@ -54,8 +55,21 @@ static void open_floor(sewing_Floor *floor) {
   }
 }
 
-// Has each station do one job, and returns how many did.
-static int run_round(sewing_Floor *floor) {
+// Finishes a job, if there is one, and empties its list.
+static void finish(sewing_Floor *floor, uint32_t at, sewing_U64List *job) {
+  if (job->size > 0) {
+    sewing_SewnOrRefusal sewn = sewing_Floor_finish(floor, at, (sewing_U64Slice){job->data, job->size});
+    expect(sewn.kind == sewing_SewnOrRefusal_ok, "the next job can be done");
+    jobs++;
+  }
+  sewing_drop_U64List(job);
+  *job = (sewing_U64List){0};
+}
+
+// Has each station take up one job, and returns whether any had work. Every other station reports
+// its start, and has the job in hand until the next round.
+static bool run_round(sewing_Floor *floor) {
+  static sewing_U64List in_hand[STATIONS];
   sewing_MoveList moves = TIMED(DISPATCH, sewing_Floor_dispatch(floor));
   for (size_t i = 0; i < moves.size; i++) {
     report(sewing_Floor_arrive(floor, moves.data[i].tag, moves.data[i].station));
@@ -66,19 +80,24 @@ static int run_round(sewing_Floor *floor) {
   expect(recalls.size == 0, "nothing is stranded");
   sewing_drop_U64List(&recalls);
   TIMED(SUGGEST_MOVE, sewing_Floor_suggest_move(floor, 600));
+  sewing_StallList stalls = TIMED(STALLED, sewing_Floor_stalled(floor));
+  expect(stalls.size == 0, "nothing is stalled");
+  sewing_drop_StallList(&stalls);
 
-  int jobs = 0;
+  bool had_work = false;
   for (uint32_t at = 0; at < STATIONS; at++) {
     sewing_U64ListOrRefusal job = TIMED(NEXT_JOB, sewing_Floor_next_job(floor, at));
     expect(job.kind == sewing_U64ListOrRefusal_ok, "the station exists");
-    if (job.ok.size > 0) {
-      sewing_SewnOrRefusal sewn = sewing_Floor_finish(floor, at, (sewing_U64Slice){job.ok.data, job.ok.size});
-      expect(sewn.kind == sewing_SewnOrRefusal_ok, "the next job can be done");
-      jobs++;
+    had_work |= job.ok.size > 0 || in_hand[at].size > 0;
+    finish(floor, at, &in_hand[at]);
+    if (at % 2 == 0 && job.ok.size > 0) {
+      report(sewing_Floor_start(floor, at, (sewing_U64Slice){job.ok.data, job.ok.size}));
+      in_hand[at] = job.ok;
+    } else {
+      finish(floor, at, &job.ok);
     }
-    sewing_drop_U64List(&job.ok);
   }
-  return jobs;
+  return had_work;
 }
 
 int main(int argc, char **argv) {
@@ -97,8 +116,7 @@ int main(int argc, char **argv) {
     }
   }
 
-  int jobs = 0;
-  for (int done; (done = run_round(&floor)) > 0;) jobs += done;
+  while (run_round(&floor)) {}
   sewing_Tally tally = sewing_Floor_tally(&floor);
   expect(jobs == sets * STEPS, "each set has each operation once");
   expect(tally.in_progress == 0 && tally.finished == (int64_t)sets * PARTS * 20, "all is finished");
