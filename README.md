@@ -44,14 +44,18 @@ For any sequence of calls that return:
 
 - Bundles are joined only if they have the same style, size and cloth lot, and a bundle's size and lot never change. A join takes every part that its operation lists.
 - A station's waiting and incoming bundles never exceed the capacity that you set, and every move that `dispatch` returns counts toward it until you report that the bundle has left.
-- `dispatch` sends a bundle only to a station whose machine can do its next operation or repair, and whose operator has the skill and is working. Work is only accepted from such a station.
+- `dispatch` sends a bundle only to a station whose machine can do its next operation or repair, and whose operator has the skill and is working. A job is only started at such a station, and only finished at one unless it's in hand.
 - `dispatch` sends a join's parts as a whole matching set, to one station, and every bundle that it makes incoming is in the moves that it returns.
 - A bundle only gets a place at a station from `dispatch`, and only counts as arrived after its own scan.
 - Styles, skills, machines, seats and breaks are on record as you reported them. An operator is at one station at most, and at none when off shift.
-- Each bundle at a station or on its way is either listed by `recalls`, or has all the parts for its operation assigned there too, with a machine and an operator that can do it, at least after a break.
-- If `next_job` gives a job, it's whole and has arrived, and `finish` accepts it if nothing has changed since.
+- Each bundle at a station or on its way is in hand, is listed by `recalls`, or has all the parts for its operation assigned there too, with a machine and an operator that can do it, at least after a break.
+- If `next_job` gives a job, it's whole, has arrived and isn't in hand, and `finish` accepts it if nothing has changed since.
+- `finish` accepts a station's job in hand, whatever has been reported about the crew or the machine, and refuses part of it or a mix with other bundles. Other work is accepted just if it's a whole job that has arrived where it can be sewn now. The tags may be in any order. `start` is accepted just when `finish` would be and the station has nothing in hand.
+- A job is in hand from its `start` until one of its bundles leaves the station or the floor, and is never recalled in that time.
 - A garment is finished only after every operation of its style was reported for it, each after those that it builds on.
-- A bundle with a reported fault isn't joined, taken further or finished until that operation is redone or the fault is cleared. A report records each fault's count, and `finish` records who did the operation or the repair.
+- A bundle with a reported fault isn't joined, taken further or finished until that operation is redone or the fault is cleared. A report records each fault's count, and `finish` records who did the operation or the repair, which for a job in hand is whoever started it.
+- `clear_fault` is accepted just for a fault that's outstanding. It drops that fault and puts the bundle on the loop, and changes nothing else in the bundle.
+- `stalled` lists every bundle on the loop that no station could take, every bundle in hand whose starter isn't seated there, and no others, each with the right skill and reason.
 - The pieces cut equal those in progress, finished and scrapped. A call changes the counts of just the bundles that it names, by just what was cut, joined, finished or scrapped, and `status` gives a bundle as it's on record.
 - Every valid ticket, scan at a station, inspection report, withdrawal and scrap is accepted.
 - A refused call changes nothing.
@@ -63,13 +67,14 @@ sewing.h lists the floor's `every method` claims, such as the last of those, as 
 The proofs say that the library's advice is safe, and not that there's any, or that it's the best. So these are only tested:
 
 - That `dispatch` sends all that it can, and `next_job` finds a job if there is one, unless matching the largest bundles first calls for a count that's still on its way.
-- The order of work, which bundles make up each set, the times, and the choice of station, including that a repair goes back to whoever did the work.
+- The order of work, which bundles make up each set, the times, including those of jobs in hand, and the choice of station, including that a repair goes back to whoever did the work.
 - That `recalls` lists a spare second bundle of a part, follows the rule for breaks, and lists nothing else.
+- That `stalled` is in order of tag, with each bundle once.
 - Suggestions, and that the floor never jams.
-- That valid styles, reports about the crew and stations, and joins whose tags are in another order are accepted, and which reason a refusal gives.
+- That valid styles and reports about the crew and stations are accepted, and which reason a refusal gives.
 
-Besides examples, random shifts of up to three styles are compared with a plain model, in tests/. It checks each dispatch, next job, recall and suggestion, and each shift must finish every garment that has all its parts. test/hosts.sh runs the C tests, the demo and large floors.
+Besides examples, random shifts of up to three styles are compared with a plain model, in tests/. It checks each dispatch, next job, recall, stall and suggestion, and each shift must finish every garment that has all its parts. test/hosts.sh runs the C tests, the demo and large floors.
 
 That the planned moves fit, and take each bundle from the loop just once, is checked on every `dispatch`. A failure of that or another internal check aborts the process, as does running out of memory, a total of over 2^56 pieces, or a value that isn't one of its enum's. `sewing_TRY` can catch those. The library only knows what you report, so the conveyor has to do as it's told.
 
-With 300 stations of one skill each and 5,000 bundles of a 49-operation style, `dispatch` took at most 7 ms, `suggest_move` 2 ms, and `recalls` and `next_job` about 0.5 ms. Those times grow in step with the number of bundles, and hosts/c/load.c measures them. They also depend on the floor. `dispatch` took about 20 ms to fill every station at once, and so did `recalls` with everyone on a break. `suggest_move` may try every operator at every station for each skill, and took up to 70 ms on the floors in hosts/c/shapes.c, whose machines do many kinds of work.
+With 300 stations of one skill each and 5,000 bundles of a 49-operation style, `dispatch` took at most 7 ms, `suggest_move` 2 ms, and `recalls`, `next_job` and `stalled` about 0.5 ms or less. Those times grow in step with the number of bundles, and hosts/c/load.c measures them. They also depend on the floor. `dispatch` took about 20 ms to fill every station at once, and so did `recalls` with everyone on a break. `suggest_move` may try every operator at every station for each skill, and took up to 70 ms on the floors in hosts/c/shapes.c, whose machines do many kinds of work.
