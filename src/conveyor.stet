@@ -366,6 +366,8 @@ pub fn Conveyor.has_in_hand(self, station: StationId, tag: Tag) -> Bool {
 }
 
 pub fn Conveyor.is_in_hand(self, tag: Tag) -> Bool {
+  claim result == any _, job in @in_hand { job.tags.has(tag) }
+
   @carriers.get(tag)?.place is some(:waiting(station)) and @has_in_hand(station, tag)
 }
 
