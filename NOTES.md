@@ -1,11 +1,11 @@
 # Notes
 
 ## Open questions
-- **Should a station be sent work while its job is left unfinished?** It is, if it has room and a new operator. They can't report a start until that job is finished or one of its bundles is withdrawn. If they finish it, the work is on record as the starter's, so withdraw it to have it count as theirs.
-- **How long does a job in hand take, once its station can't sew it?** In that station's backlog, it's then timed at the pace that its starter had when they started. Until then it's timed like any other job there.
+- **Is a due time signed?** The ticket says "any 64-bit number". It's an `int64_t`, as `time_t` is, so a negative one is sooner than 0, and `INT64_MAX` is the latest. A caller that passes `UINT64_MAX` for "no hurry" would get -1.
+- **May `explain` say something new to a program that reports no order?** Its text for `mismatched` now names the order too, since the old one would mislead an operator who mixed two orders. Every other answer to such a program is as it was.
 
 ## Rules that must always hold
-1. Parts are joined only with parts of the same style, size and cloth lot.
+1. Parts are joined only with parts of the same style, size and cloth lot, and of the same order or else of none.
 2. A station's waiting and incoming bundles never exceed its capacity.
 3. No operation is skipped, and no garment is finished with a reported fault that was neither repaired nor cleared.
 4. Every piece is accounted for as in progress, finished or scrapped.
@@ -13,14 +13,35 @@
 6. A report that's refused changes nothing.
 7. The floor doesn't jam: parts that wait for a match never keep a station from other work.
 8. A job is only started where the machine and a working operator can do it, and once in hand it's never recalled.
+9. Each finished garment counts toward its own order and no other.
+10. Cutting just what `recuts` lists leaves the order short of nothing, and no list of fewer pieces would.
+11. A program that reports no order gets the answers that it got before there were orders.
 
 ## Other rules
+
+### Orders
+- An order has a number, a style, a due time and a quantity for each of some sizes, or of none. A quantity may be 0, and that size is still listed.
+- Reporting it again replaces the due time and the quantities of the sizes named, and keeps its other sizes and its progress. It's refused for an unknown style, a change of style or a size named twice, in that order.
+- A bundle that names an order is refused if the order is unknown, is for another style, or doesn't list that size. Cutting more than is wanted is allowed. Joined work and remnants keep their order.
+- A start or finish that mixes orders, or work with an order and work with none, is refused as `mismatched`.
+- Closing an order, finished or not, leaves its bundles where they are, with no order, and a job in hand stays in hand. They then match any others that have none. The order is then unknown, and its number can be used afresh.
+- Asking about an unknown order, or closing one, is refused.
+- On the loop and at a station, repairs go first. Within repairs, and within other work, the sooner due time goes first, and work with no order goes last. Then come parts that a waiting garment lacks, and then the oldest, even between two orders that are due together. Urgency never causes a recall.
+
+### Progress and recuts
+- Progress is given for each of an order's sizes, in ascending order. Finished garments count even beyond those wanted. Short is wanted less finished and coming, and never below 0.
+- Coming is the garments that the order's bundles on the floor can still make, lot by lot. A piece counts wherever it is, whether it's joined to others, faulty or stalled.
+- Recuts use up spare pieces first. Each garment that's short comes from the lot in which one more needs the fewest new pieces, and in a tie the lowest lot. Once a size has no spare pieces left, whole garments are listed with no lot, and all of those have to be cut from one lot.
+- There's one line for each size, lot and part as the cutting room cuts it, sorted that way, with no lot last. Each count is above 0.
+- Neither question takes longer for larger quantities.
 
 ### Jobs in hand
 - A start names its bundles in any order. It's refused for whatever reason `finish` of them would be, and otherwise as `job_in_hand` if the station has a job in hand, even that same one.
 - Bundles in hand keep their places and match no others, and `recalls` and `next_job` leave them out. Their job counts in backlogs and queues, and they still count as ready when working out what a garment lacks.
 - `finish` of just those bundles is accepted whatever has since been reported about operators, skills or the machine, and is on record as the starter's work. One that names only some of them, or mixes them with others, is refused as `job_in_hand`. One that names none of them is treated as usual, and leaves the job in hand.
 - A job stops being in hand when it's finished, or when any of its bundles leaves the station or is wholly scrapped. Its other bundles are then waiting as usual. Scrapping part of a bundle, or scanning it again, leaves it in hand.
+- A station whose job is left unfinished is still sent work, if it has room and a new operator. They can't report a start until that job is finished or one of its bundles is withdrawn. If they finish it, the work is on record as the starter's, so withdraw it to have it count as theirs.
+- Once a station can't sew its job in hand, its backlog times that job at the pace that its starter had when they started. Until then it's timed like any other job there.
 
 ### Faults
 - Any bundle on the floor can fail an inspection, wherever it is, which frees its place at once. A finished one has left, so a style's final inspection should be its last operation.
@@ -34,7 +55,7 @@
 - If the bundles of a join hold different counts, as many are joined as the smallest holds. The joined work goes on under that bundle's tag, and the rest wait under their own tags for another match.
 - A remnant isn't held back for a recut. If 2 spare bodies are waiting and 10 collars are ready before their own bodies, they're joined as 2 and then 8. That leaves 2 bodies again, so one scrap can split every later bundle of that size and lot.
 - A set's moves come one after another, in the order of the operation's parts.
-- A garment lacks a part when its join has fewer of that part ready than of another, in that style, size and lot. A part that awaits repair isn't ready. Every bundle that will become that part is then favored, even if fewer would do.
+- A garment lacks a part when its join has fewer of that part ready than of another, in that order, style, size and lot. A part that awaits repair isn't ready. Every bundle that will become that part is then favored, even if fewer would do.
 - Among bundles that could be joined, the largest go together first, and then those that have arrived, and then the oldest. At a station, that includes the bundles on their way, but a set doesn't wait for one if another of the same part and count has arrived.
 - An operator waits so that the largest bundles go together, even if it saves no remnant. With bundles of 10 and 9 in front of them and a 9 and a 10 on the way, they have no job until one of those arrives.
 - When a job has to wait for room, the stations that could sew it take nothing less urgent.
