@@ -5,6 +5,7 @@ import ./src/balance { Suggestion, suggest_move }
 import ./src/bundle { Bundle, Cloth, Count, Fault, reported_count, sew_or_repair }
 import ./src/conveyor { Conveyor, InHand, Place, Tag, are_distinct, are_waiting, go_together }
 import ./src/crew { Crew, OperatorId, Percent, Presence, StationId, Worker }
+import ./src/orders { Order, OrderId, Orders, Quantity, may_be_for }
 import ./src/recalls { find_stranded, has_job_at }
 import ./src/refusal { Refusal }
 import ./src/routing { Move, are_whole_jobs, can_sew, can_start, next_job, plan_moves }
@@ -18,6 +19,7 @@ import ./src/style { Operation, Part, Skill, Style, StyleId }
 // release fails if a call breaks one, and `stet prove --list-claims -v` shows each one's verdict.
 pub type Floor {
   styles: Map<StyleId, Frozen<Style>> = Map(),
+  orders: Orders = Map(),
   crew: Crew = Crew(),
   conveyor: Conveyor = Conveyor(),
   bundles_cut: Size = 0,
@@ -32,6 +34,12 @@ pub type Floor {
   claim every _, carrier in @conveyor.carriers {
     @styles.get(carrier.bundle.style.id) == carrier.bundle.style
   }
+  // **Orders.** A bundle's order is open, is for its style and lists its size.
+  claim every _, order in @orders { @styles.has(order.style) }
+  claim every _, it in @conveyor.carriers {
+    may_be_for(@orders, it.bundle.order, it.bundle.style.id, it.bundle.cloth.size)
+  }
+  claim every method except [set_order] { identical(@orders, old @orders) }
   // **Accounting.** Each total is changed by just one call.
   claim every method except [add_bundle] { @pieces_cut == old @pieces_cut }
   claim every method except [scrap] { @pieces_scrapped == old @pieces_scrapped }
@@ -158,14 +166,51 @@ export fn Floor.set_presence(edit self, operator: OperatorId, presence: Presence
   @crew.set_presence(operator, presence)
 }
 
+// Adds an order, or changes its due time and the quantities of the sizes that are named. It keeps
+// its other sizes and its progress. `due` is on your own clock, and smaller is sooner.
+export fn Floor.set_order(
+  edit self,
+  order: OrderId,
+  style: StyleId,
+  due: Int,
+  quantities: [Quantity],
+) fails Refusal {
+  spec was = (old @orders).get(order) else Order { style, due }
+
+  claim succeeds
+    == (@styles.has(style) and style == was.style and quantities.all_distinct(it => it.size))
+
+  claim if succeeds {
+    @orders.get(order) is some(now)
+      and identical(now, Order { ..was, due, wanted: now.wanted })
+      and now.wants(quantities, was.wanted)
+  }
+
+  claim every other: OrderId {
+    other == order or identical(@orders.get(other), (old @orders).get(other))
+  }
+
+  if not @styles.has(style) { fail :unknown_style }
+  @orders[order] = (@orders.get(order) else Order { style, due }).revised(style, due, quantities)
+}
+
 // What the cutting room says about a bundle.
-pub data Ticket { tag: Tag, style: StyleId, part: Part, cloth: Cloth, count: u32 }
+pub data Ticket {
+  tag: Tag,
+  style: StyleId,
+  part: Part,
+  cloth: Cloth,
+  count: u32,
+  // The order that it's for, if any.
+  order: OrderId? = none,
+}
 
 // Reports that a bundle from the cutting room was scanned onto the loop.
 export fn Floor.add_bundle(edit self, ticket: Ticket) fails Refusal {
   claim succeeds
     == (ticket.count > 0
       and not (old @conveyor).carriers.has(ticket.tag)
+      and may_be_for(@orders, ticket.order, ticket.style, ticket.cloth.size)
       and @styles.get(ticket.style) is some(known)
       and any operation in known.operations { operation.parts.has(ticket.part) })
 
@@ -179,6 +224,7 @@ export fn Floor.add_bundle(edit self, ticket: Ticket) fails Refusal {
   claim if succeeds {
     @conveyor.carriers.get(ticket.tag) is some(carrier)
       and carrier.bundle.cloth == ticket.cloth
+      and carrier.bundle.order == ticket.order
       and carrier.bundle.style == @styles[ticket.style]
       and carrier.bundle.style.id == ticket.style
       and carrier.bundle.part == ticket.part
@@ -190,7 +236,14 @@ export fn Floor.add_bundle(edit self, ticket: Ticket) fails Refusal {
   if @conveyor.carriers.has(ticket.tag) { fail :tag_in_use }
   style = @styles.get(ticket.style) else fail :unknown_style
   count = Count.of(ticket.count) else fail :no_pieces
-  @conveyor.add(ticket.tag, Bundle.cut(style, ticket.cloth, ticket.part, count, @bundles_cut))
+  if ticket.order is some(id) {
+    order = @orders.get(id) else fail :unknown_order
+    if order.style != ticket.style { fail :wrong_style }
+    if not order.wanted.has(ticket.cloth.size) { fail :unknown_size }
+  }
+
+  bundle = Bundle.cut(style, ticket.cloth, ticket.part, count, @bundles_cut, ticket.order)
+  @conveyor.add(ticket.tag, bundle)
   @bundles_cut += 1
   @pieces_cut += count
 }
@@ -662,6 +715,7 @@ export fn Floor.status(self, tag: Tag) -> Status? {
       and status.ticket.part == found.bundle.part
       and status.ticket.cloth == found.bundle.cloth
       and status.ticket.count == found.bundle.count
+      and status.ticket.order == found.bundle.order
       and status.place == found.place
       and status.step == found.bundle.due()
       and status.is_repair == (found.bundle.faults.size > 0)
@@ -676,6 +730,7 @@ export fn Floor.status(self, tag: Tag) -> Status? {
     part: bundle.part,
     cloth: bundle.cloth,
     count: bundle.count,
+    order: bundle.order,
   }
 
   Status {

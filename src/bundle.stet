@@ -1,6 +1,7 @@
 // One bundle's way through its style's operations.
 
 import ./crew { OperatorId }
+import ./orders { OrderId }
 import ./refusal { Refusal }
 import ./style { Operation, Part, Skill, Style, is_used_later }
 
@@ -20,6 +21,7 @@ pub data Fault {
 pub type Bundle {
   pub readonly style: Frozen<Style>,
   pub readonly cloth: Cloth,
+  pub readonly order: OrderId?,
   pub readonly part: Part,
   // How many garments it has the part for.
   pub readonly count: Count,
@@ -70,13 +72,17 @@ pub fn Bundle.cut(
   part: Part,
   count: Count,
   serial: Int,
+  order: OrderId? = none,
 ) -> Bundle fails Refusal {
   claim if succeeds {
     result.pieces() == count and result.cloth == cloth and not result.is_finished()
   }
 
   claim if succeeds {
-    result.style == style and result.part == part and result.serial == serial
+    result.style == style
+      and result.part == part
+      and result.serial == serial
+      and result.order == order
   }
 
   claim if succeeds {
@@ -85,7 +91,7 @@ pub fn Bundle.cut(
 
   step = style.next_step(part, 0) else fail :unknown_part
   sewn_by = List<OperatorId?>.filled(style.operations.size, none)
-  Bundle { style, cloth, part, count, pieces_each: 1, serial, step, sewn_by }
+  Bundle { style, cloth, order, part, count, pieces_each: 1, serial, step, sewn_by }
 }
 
 pub spec fn Bundle.pieces(self) -> Int { @count * @pieces_each }
@@ -304,6 +310,7 @@ pub fn sew(inputs: [Bundle], operator: OperatorId) -> Bundle fails Refusal {
   Bundle {
     style: first.style,
     cloth: first.cloth,
+    order: first.order,
     part,
     count,
     pieces_each,

@@ -26,4 +26,8 @@ pub table Refusal  | message: Str {
   not_sewn_yet     | "the bundle hasn't had that operation"
   job_in_hand      | "the station has a job in hand already"
   no_such_fault    | "the bundle has no fault outstanding in that operation"
+  unknown_order    | "there's no such order"
+  wrong_style      | "the order is for another style"
+  repeated_size    | "the order names a size twice"
+  unknown_size     | "the order doesn't list that size"
 }

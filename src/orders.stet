@@ -1,0 +1,51 @@
+// What has been ordered, and by when.
+
+import ./refusal { Refusal }
+import ./style { StyleId }
+
+// The caller's number for an order. It may be used again once that order is closed.
+pub type OrderId = u64
+
+// How many garments an order wants in one size.
+pub data Quantity { size: u32, count: u32 }
+
+pub data Order {
+  style: StyleId,
+  // On the caller's clock. Smaller is sooner.
+  due: Int,
+  // How many garments it wants, by size.
+  wanted: Map<u32, u32> = Map(),
+}
+
+pub type Orders = Map<OrderId, Order>
+
+// Returns the order as it is after another report of it.
+pub fn Order.revised(self, style: StyleId, due: Int, quantities: [Quantity]) -> Order
+    fails Refusal {
+  claim succeeds == (style == @style and quantities.all_distinct(it => it.size))
+  claim if succeeds {
+    identical(result, Order { ..self, due, wanted: result.wanted })
+  }
+
+  claim if succeeds { result.wants(quantities, @wanted) }
+
+  if style != @style { fail :wrong_style }
+  if Set.of(quantities.map(it => it.size)).size < quantities.size { fail :repeated_size }
+
+  var wanted = copy @wanted
+  for quantity in quantities { wanted[quantity.size] = quantity.count }
+  Order { ..self, due, wanted }
+}
+
+// Whether it wants these quantities, and in every other size just what it did before.
+pub spec fn Order.wants(self, quantities: [Quantity], before: Map<u32, u32>) -> Bool {
+  every it in quantities { @wanted.get(it.size) == it.count } and every size: u32 {
+    @wanted.get(size) == before.get(size) or any it in quantities { it.size == size }
+  }
+}
+
+// Whether a bundle of this style and size may be for this order, or for none.
+pub spec fn may_be_for(orders: Orders, id: OrderId?, style: StyleId, size: u32) -> Bool {
+  number = id else return true
+  orders.get(number) is some(order) and order.style == style and order.wanted.has(size)
+}

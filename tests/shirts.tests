@@ -1,0 +1,55 @@
+// A shirt line with two orders, and shorthand for working on it.
+
+import ../sewing { Floor, Ticket }
+import ../src/bundle { Cloth }
+import ../src/orders { Quantity }
+import ../src/style { Operation }
+import ./floors { deliver, staff }
+
+pub const body: u32 = 1
+pub const collar: u32 = 2
+pub const sleeves: u32 = 3
+
+pub const shirt: List<Operation> = [
+  Operation { skill: 1, seconds: 10, parts: [collar] },
+  Operation { skill: 2, seconds: 10, parts: [body, collar] },
+  Operation { skill: 2, seconds: 10, parts: [body, sleeves] },
+]
+
+// Station 1 sews collars, and station 2 joins. Order 1 is due at 500 and order 2 at 200, and each
+// wants 10 in size 40.
+pub fn shirt_line() -> Floor {
+  var floor = Floor()
+  floor.add_style(1, shirt)
+  staff(edit floor, 1, [1])
+  staff(edit floor, 2, [2])
+  floor.set_order(1, 1, 500, wanting(10))
+  floor.set_order(2, 1, 200, wanting(10))
+  floor
+}
+
+pub fn wanting(count: u32, size: u32 = 40) -> List<Quantity> { [Quantity { size, count }] }
+
+pub fn cut(
+  edit floor: Floor,
+  tag: u64,
+  part: u32,
+  order: u64?,
+  count: u32 = 10,
+  lot: u64 = 7,
+  size: u32 = 40,
+) {
+  floor.add_bundle(Ticket { tag, style: 1, part, cloth: Cloth { size, lot }, count, order })
+}
+
+// Adds collars, and has station 1 sew them.
+pub fn cut_sewn_collars(edit floor: Floor, tag: u64, order: u64?, count: u32 = 10) {
+  cut(edit floor, tag, collar, order, count)
+  expect deliver(edit floor) == [(tag, 1)]
+  _ = floor.finish(1, [tag])
+}
+
+// Returns the order of each bundle on the floor, by ascending tag.
+pub fn orders_of(floor: Floor) -> List<u64?> {
+  floor.tags().map(tag => (floor.status(tag) else panic("its tag is listed")).ticket.order)
+}
