@@ -272,7 +272,8 @@ export fn Floor.dispatch(edit self) -> List<Move> {
   // **Skill.** Each goes to a station whose machine and working operator can do its operation.
   claim every move in result { can_sew(@crew, before, move.station, move.tag) }
 
-  // **Matching.** A join's parts go as a whole set of one style, size and lot, to one station.
+  // **Matching.** A join's parts go as a whole set of one order, style, size and lot, to one
+  // station.
   claim are_whole_jobs(before, result)
 
   moves = plan_moves(@crew, @conveyor)
@@ -403,6 +404,7 @@ export fn Floor.finish(edit self, station: StationId, tags: [Tag]) -> Sewn fails
     every a in tags {
       every b in tags {
         before.carriers[a].bundle.cloth == before.carriers[b].bundle.cloth
+          and before.carriers[a].bundle.order == before.carriers[b].bundle.order
           and before.carriers[a].bundle.style == before.carriers[b].bundle.style
       }
     }
@@ -425,7 +427,8 @@ export fn Floor.finish(edit self, station: StationId, tags: [Tag]) -> Sewn fails
     }
   }
 
-  // The result keeps its inputs' cloth and gains just this operation. No other bundle gains any.
+  // The result keeps its inputs' cloth and order, and gains just this operation. No other bundle
+  // gains any.
   claim if succeeds {
     every tag, carrier in @conveyor.carriers {
       if tag == result.tag and not result.is_finished {

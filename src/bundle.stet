@@ -112,9 +112,14 @@ pub spec fn Bundle.width(self) -> Int {
   if @faults.size > 0 { 1 } else { @style.operations.get(@step)?.parts.size else 0 }
 }
 
-// Whether it's due for the same operation as a sound bundle, in the same style, size and lot.
+// Whether it's due for the same operation as a sound bundle, in the same order, style, size and
+// lot.
 pub spec fn Bundle.is_level_with(self, other: Bundle) -> Bool {
-  @faults.size == 0 and @step == other.step and @style == other.style and @cloth == other.cloth
+  @faults.size == 0
+    and @step == other.step
+    and @style == other.style
+    and @cloth == other.cloth
+    and @order == other.order
 }
 
 pub fn Bundle.is_finished(self) -> Bool { @step == @style.operations.size }
@@ -217,7 +222,9 @@ pub fn Bundle.repaired(self, operator: OperatorId) -> Bundle {
 }
 
 // Whether these bundles may go into one garment.
-fn Bundle.matches(self, other: Bundle) -> Bool { @cloth == other.cloth and @style == other.style }
+fn Bundle.matches(self, other: Bundle) -> Bool {
+  @cloth == other.cloth and @order == other.order and @style == other.style
+}
 
 // Whether these are one of each part that their next operation needs, in any order.
 spec fn are_one_set(inputs: [Bundle]) -> Bool {
@@ -239,6 +246,10 @@ pub fn sew(inputs: [Bundle], operator: OperatorId) -> Bundle fails Refusal {
   // **Matching.**
   claim if succeeds {
     every input in inputs { input.cloth == result.cloth and input.style == result.style }
+  }
+
+  claim if succeeds {
+    every input in inputs { input.order == result.order }
   }
 
   // **No skipping.** An operation is only recorded if it's this one, or an input had had it.
@@ -334,7 +345,10 @@ pub fn sew_or_repair(inputs: [Bundle], operator: OperatorId) -> Bundle fails Ref
 
   claim if succeeds {
     every input in inputs {
-      input.cloth == result.cloth and input.style == result.style and result.count <= input.count
+      input.cloth == result.cloth
+        and input.style == result.style
+        and input.order == result.order
+        and result.count <= input.count
     }
   }
 

@@ -50,7 +50,7 @@ pub spec fn are_waiting(carriers: Map<Tag, Carrier>, station: StationId, tags: [
 }
 
 // Whether these bundles, in any order, are what one operation takes: a bundle for repair by itself,
-// or else one of each part, all due for that operation and in one style, size and lot.
+// or else one of each part, all due for that operation and in one order, style, size and lot.
 pub spec fn go_together(carriers: Map<Tag, Carrier>, tags: [Tag]) -> Bool {
   opaque
 
@@ -137,11 +137,12 @@ pub spec fn Conveyor.has_had(self, tag: Tag, step: Int) -> Bool {
   @carriers.get(tag) is some(carrier) and carrier.bundle.has_had(step)
 }
 
-// Whether a bundle was there before, in the same cloth, with the same operations done, and with no
-// fault that it has since lost.
+// Whether a bundle was there before, in the same cloth and order, with the same operations done,
+// and with no fault that it has since lost.
 pub spec fn Conveyor.had_already(self, tag: Tag, bundle: Bundle) -> Bool {
   @carriers.get(tag) is some(was)
     and was.bundle.cloth == bundle.cloth
+    and was.bundle.order == bundle.order
     and was.bundle.style == bundle.style
     and was.bundle.sewn_by == bundle.sewn_by
     and every step, _ in was.bundle.faults { bundle.faults.has(step) }
@@ -153,12 +154,13 @@ pub spec fn Conveyor.has_no_new_work(self, before: Conveyor) -> Bool {
   every tag, carrier in @carriers { before.had_already(tag, carrier.bundle) }
 }
 
-// Whether a bundle is in the cloth of those with these tags, and has had just the operations that
-// they had, and the one that they were due for.
+// Whether a bundle is in the cloth and order of those with these tags, and has had just the
+// operations that they had, and the one that they were due for.
 pub spec fn Conveyor.would_make(self, tags: [Tag], made: Bundle) -> Bool {
   tags.size > 0
     and @carriers.get(tags[0]) is some(first)
     and made.cloth == first.bundle.cloth
+    and made.order == first.bundle.order
     and made.style == first.bundle.style
     and every step in 0..made.sewn_by.size {
       made.has_had(step) == (step == first.bundle.due() or any tag in tags { @has_had(tag, step) })

@@ -4,6 +4,7 @@
 import ./bundle { Bundle, Cloth }
 import ./conveyor { Conveyor, Tag }
 import ./crew { OperatorId, StationId }
+import ./orders { OrderId }
 import ./style { Part, Skill, StyleId }
 
 pub data Job {
@@ -20,7 +21,7 @@ pub data Job {
 }
 
 // Whether these bundles are what one operation takes: a bundle for repair by itself, or else one of
-// each part in order, all due for that operation and in one style, size and lot.
+// each part in turn, all due for that operation and in one order, style, size and lot.
 pub spec fn is_whole_job(conveyor: Conveyor, tags: [Tag]) -> Bool {
   if tags.size == 0 { return false }
   carrier = conveyor.carriers.get(tags[0]) else return false
@@ -35,6 +36,7 @@ pub spec fn is_whole_job(conveyor: Conveyor, tags: [Tag]) -> Bool {
       and it.bundle.faults.size == 0
       and it.bundle.style == first.style
       and it.bundle.cloth == first.cloth
+      and it.bundle.order == first.order
   }
 }
 
@@ -52,10 +54,10 @@ pub spec fn are_jobs_among(conveyor: Conveyor, jobs: [Job], tags: [Tag]) -> Bool
 }
 
 // The bundles that meet here may be joined with each other.
-pub data Meeting { style: StyleId, cloth: Cloth, step: Size }
+pub data Meeting { style: StyleId, cloth: Cloth, order: OrderId?, step: Size }
 
 pub fn meeting_at(bundle: Bundle, step: Size) -> Meeting {
-  Meeting { style: bundle.style.id, cloth: bundle.cloth, step }
+  Meeting { style: bundle.style.id, cloth: bundle.cloth, order: bundle.order, step }
 }
 
 // Whether a bundle is ready for the join that's made at a meeting.
@@ -64,6 +66,7 @@ spec fn is_at(conveyor: Conveyor, tag: Tag, meeting: Meeting) -> Bool {
     and it.bundle.faults.size == 0
     and it.bundle.style.id == meeting.style
     and it.bundle.cloth == meeting.cloth
+    and it.bundle.order == meeting.order
     and it.bundle.step == meeting.step
 }
 

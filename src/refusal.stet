@@ -12,7 +12,7 @@ pub table Refusal  | message: Str {
   unknown_part     | "the style has no such part"
   no_pieces        | "the count is 0"
   wrong_parts      | "the bundles aren't one of each part that their next operation needs"
-  mismatched       | "the bundles differ in style, size or cloth lot"
+  mismatched       | "the bundles differ in order, style, size or cloth lot"
   unknown_bundle   | "no bundle on the floor has that tag"
   wrong_station    | "the bundle wasn't sent to that station"
   over_capacity    | "the station has more bundles than that, waiting or incoming"

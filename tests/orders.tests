@@ -1,6 +1,6 @@
 // Orders, and the bundles that are cut for them.
 
-import ../sewing { Ticket }
+import ../sewing { Floor, Ticket }
 import ../src/bundle { Cloth }
 import ./floors { deliver }
 import ./shirts { body, collar, cut, cut_sewn_collars, orders_of, shirt, shirt_line, wanting }
@@ -45,4 +45,45 @@ test "an order or a bundle that doesn't fit is refused, and changes nothing" {
   expect floor.add_bundle(other_style) fails :wrong_style
   expect cut(edit floor, 1, collar, 1, size: 42) fails :unknown_size
   expect floor == before
+}
+
+// Collars 1 and 2 are sewn, and each has the order with its number.
+fn line_with_collars() -> Floor {
+  var floor = shirt_line()
+  cut_sewn_collars(edit floor, 1, 1)
+  cut_sewn_collars(edit floor, 2, 2)
+  floor
+}
+
+test "parts match only within one order" {
+  var floor = line_with_collars()
+  cut(edit floor, 3, body, none)
+  expect deliver(edit floor) == []
+  cut(edit floor, 4, body, 1)
+  cut(edit floor, 5, body, 2)
+  expect deliver(edit floor) == [(4, 2), (1, 2), (5, 2), (2, 2)]
+  expect floor.start(2, [4, 2]) fails :mismatched
+  expect floor.finish(2, [4, 2]) fails :mismatched
+  expect floor.finish(2, [4, 1]).tag == 4 and floor.status(4)?.ticket.order == 1
+}
+
+test "a part with no order isn't joined to one that has an order" {
+  var floor = line_with_collars()
+  cut_sewn_collars(edit floor, 3, none)
+  cut(edit floor, 4, body, 1)
+  cut(edit floor, 5, body, none)
+  expect deliver(edit floor).size == 4
+  (first, second) = each<(u64, u64)>((4, 3), (3, 4), (5, 1), (1, 5))
+  expect floor.start(2, [first, second]) fails :mismatched
+  expect floor.finish(2, [first, second]) fails :mismatched
+}
+
+test "a part that's left at a station isn't matched with another order's" {
+  var floor = line_with_collars()
+  cut(edit floor, 4, body, 1)
+  cut(edit floor, 5, body, 2)
+  _ = deliver(edit floor)
+  floor.withdraw(1)
+  floor.withdraw(5)
+  expect floor.next_job(2) == [] and floor.recalls() == [2, 4]
 }
