@@ -276,7 +276,7 @@ export fn Floor.dispatch(edit self) -> List<Move> {
   // station.
   claim are_whole_jobs(before, result)
 
-  moves = plan_moves(@crew, @conveyor)
+  moves = plan_moves(@crew, @conveyor, @orders)
   for move in moves {
     if not @conveyor.send(move.tag, move.station) { panic("a plan only uses free places") }
   }
@@ -305,7 +305,7 @@ export fn Floor.next_job(self, station: StationId) -> List<Tag> fails Refusal {
   claim if succeeds and result.size > 0 { can_start(@crew, @conveyor, station, result) }
 
   if not @crew.stations.has(station) { fail :unknown_station }
-  next_job(@crew, @conveyor, station)?.tags else []
+  next_job(@crew, @conveyor, @orders, station)?.tags else []
 }
 
 // Whether a station may report these bundles as sewn. They have to be its job in hand, or else a

@@ -3,6 +3,7 @@
 import ./conveyor { Conveyor, Tag }
 import ./crew { Crew, StationId, Worker }
 import ./jobs { Job, arrived_jobs, is_whole_job, job_in_hand, jobs_among }
+import ./orders { Orders }
 import ./style { Skill }
 import ./urgency { sort_by_urgency }
 
@@ -32,7 +33,7 @@ type Opening { station: StationId, capacity: u32, room: Int, backlog_seconds: F6
 
 // A join's bundles all go to one station at once or stay on the loop, so a station never fills up
 // with parts that can't be sewn.
-pub fn plan_moves(crew: Crew, conveyor: Conveyor) -> List<Move> {
+pub fn plan_moves(crew: Crew, conveyor: Conveyor, orders: Orders) -> List<Move> {
   proved require conveyor.styles_agree()
   claim every move in result { can_sew(crew, conveyor, move.station, move.tag) }
   claim are_whole_jobs(conveyor, result)
@@ -40,7 +41,7 @@ pub fn plan_moves(crew: Crew, conveyor: Conveyor) -> List<Move> {
   tags = conveyor.tags_by_station()
   on_loop = tags.get(none) else return []
   var jobs = jobs_among(conveyor, on_loop)
-  sort_by_urgency(conveyor, edit jobs)
+  sort_by_urgency(conveyor, orders, edit jobs)
 
   var openings = find_openings(crew, conveyor, tags)
   var moves = List<Move>(), blocked = Set<(Skill, Int)>()
@@ -148,7 +149,7 @@ pub spec fn can_start(crew: Crew, conveyor: Conveyor, station: StationId, tags: 
 }
 
 // Returns the most urgent job that a station can start now.
-pub fn next_job(crew: Crew, conveyor: Conveyor, station: StationId) -> Job? {
+pub fn next_job(crew: Crew, conveyor: Conveyor, orders: Orders, station: StationId) -> Job? {
   proved require conveyor.styles_agree()
   claim if result is some(job) { can_start(crew, conveyor, station, job.tags) }
 
@@ -165,6 +166,6 @@ pub fn next_job(crew: Crew, conveyor: Conveyor, station: StationId) -> Job? {
 
   var jobs = arrived_jobs(conveyor, unstarted)
   jobs.retain(job => crew.worker(station, job.skill) is not none)
-  sort_by_urgency(conveyor, edit jobs)
+  sort_by_urgency(conveyor, orders, edit jobs)
   jobs.first()
 }

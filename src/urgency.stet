@@ -3,10 +3,12 @@
 import ./bundle { Bundle }
 import ./conveyor { Conveyor }
 import ./jobs { Job, Meeting, meeting_at }
+import ./orders { Orders }
 import ./style { Part }
 
-// Puts repairs first, then parts that a waiting garment lacks, and otherwise the oldest.
-pub fn sort_by_urgency(conveyor: Conveyor, edit jobs: List<Job>) {
+// Puts repairs first. Within those and within the rest, it goes by due time, with work that has no
+// order last. Then come parts that a waiting garment lacks, and otherwise the oldest.
+pub fn sort_by_urgency(conveyor: Conveyor, orders: Orders, edit jobs: List<Job>) {
   claim every job in jobs {
     any was in old jobs { identical(job, was) }
   }
@@ -14,11 +16,19 @@ pub fn sort_by_urgency(conveyor: Conveyor, edit jobs: List<Job>) {
   if jobs.size <= 1 { return }
 
   ready = count_ready(conveyor)
-  keys = jobs.map(
-    job => (job.faulted is none, not is_lacked(ready, conveyor.bundle(job.tags[0])), job.serial)
-  )
+  keys = jobs.map(job => {
+    bundle = conveyor.bundle(job.tags[0])
+    (job.faulted is none, due_rank(orders, bundle), not is_lacked(ready, bundle), job.serial)
+  })
+
   order = keys.sorted_indexes((a, b) => a < b)
   jobs = order.map(at => jobs[at])
+}
+
+// Any number can be a due time, so none is free to stand for having no order.
+fn due_rank(orders: Orders, bundle: Bundle) -> (Bool, Int) {
+  id = bundle.order else return (true, 0)
+  (false, (orders.get(id) else panic("a bundle's order is open")).due)
 }
 
 // How many of each part are ready for each join.

@@ -61,7 +61,7 @@ test "parts match only within one order" {
   expect deliver(edit floor) == []
   cut(edit floor, 4, body, 1)
   cut(edit floor, 5, body, 2)
-  expect deliver(edit floor) == [(4, 2), (1, 2), (5, 2), (2, 2)]
+  expect deliver(edit floor) == [(5, 2), (2, 2), (4, 2), (1, 2)]
   expect floor.start(2, [4, 2]) fails :mismatched
   expect floor.finish(2, [4, 2]) fails :mismatched
   expect floor.finish(2, [4, 1]).tag == 4 and floor.status(4)?.ticket.order == 1
