@@ -39,18 +39,18 @@ pub type Floor {
   claim every _, it in @conveyor.carriers {
     may_be_for(@orders, it.bundle.order, it.bundle.style.id, it.bundle.cloth.size)
   }
-  claim every method except [set_order] { identical(@orders, old @orders) }
+  claim every method except [set_order, close_order] { identical(@orders, old @orders) }
   // **Accounting.** Each total is changed by just one call.
   claim every method except [add_bundle] { @pieces_cut == old @pieces_cut }
   claim every method except [scrap] { @pieces_scrapped == old @pieces_scrapped }
   claim every method except [finish] { @pieces_finished == old @pieces_finished }
   // The calls that are listed say which bundles they change. No other changes any.
-  claim every method except [add_bundle, finish, fail_inspection, clear_fault, scrap] {
+  claim every method except [add_bundle, finish, fail_inspection, clear_fault, scrap, close_order] {
     @conveyor.keeps_bundles(old @conveyor, [])
   }
   // **No skipping.** Only `finish` records an operation or a repair, and only `clear_fault` calls a
-  // repair off.
-  claim every method except [add_bundle, finish, clear_fault] {
+  // repair off. Only `close_order` changes a bundle's order.
+  claim every method except [add_bundle, finish, clear_fault, close_order] {
     @conveyor.has_no_new_work(old @conveyor)
   }
   // A style keeps the operations that it was added with.
@@ -192,6 +192,20 @@ export fn Floor.set_order(
 
   if not @styles.has(style) { fail :unknown_style }
   @orders[order] = (@orders.get(order) else Order { style, due }).revised(style, due, quantities)
+}
+
+// Closes an order, finished or not, which frees its number. Its bundles stay where they are, with
+// no order, and a job in hand stays in hand.
+export fn Floor.close_order(edit self, order: OrderId) fails Refusal {
+  claim succeeds == (old @orders).has(order)
+  claim not @orders.has(order) and @conveyor.has_released(old @conveyor, order)
+  claim every other: OrderId {
+    other == order or identical(@orders.get(other), (old @orders).get(other))
+  }
+
+  if not @orders.has(order) { fail :unknown_order }
+  @conveyor.release(order)
+  @orders.swap_remove(order)
 }
 
 // What the cutting room says about a bundle.

@@ -104,6 +104,10 @@ pub spec fn Bundle.is_same_but_for_faults(self, other: Bundle) -> Bool {
   identical(Bundle { ..self, faults: Map() }, Bundle { ..other, faults: Map() })
 }
 
+pub spec fn Bundle.is_same_but_for_order(self, other: Bundle) -> Bool {
+  identical(Bundle { ..self, order: none }, Bundle { ..other, order: none })
+}
+
 // Returns the skill that its next operation or repair needs, or 0 if it's finished.
 pub spec fn Bundle.skill(self) -> Skill { @style.operations.get(@due())?.skill else 0 }
 
@@ -153,6 +157,8 @@ pub fn Bundle.without(self, taken: u32) -> Bundle? {
 
   if taken == @count { none } else { Bundle { ..self, count: @count - taken } }
 }
+
+pub fn Bundle.leave_order(edit self) { @order = none }
 
 // Returns the count in the last of these reports that's about an operation.
 pub spec fn reported_count(found: [Fault], step: Int) -> u32? {

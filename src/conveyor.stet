@@ -2,6 +2,7 @@
 
 import ./bundle { Bundle, are_one_job }
 import ./crew { StationId, Worker }
+import ./orders { OrderId }
 import ./refusal { Refusal }
 
 // The number that a scanner reads from a bundle. It may be used again once that bundle is gone.
@@ -283,6 +284,28 @@ pub fn Conveyor.take_out(edit self, tag: Tag, count: u32) {
   match @carriers[tag].bundle.without(count) {
     some(rest) => @carriers[tag].bundle = rest
     none => _ = @remove(tag)
+  }
+}
+
+// Leaves an order's bundles where they are, with no order.
+pub fn Conveyor.release(edit self, order: OrderId) {
+  claim @pieces() == old @pieces() and @has_released(old self, order)
+
+  for _, edit carrier in @carriers {
+    if carrier.bundle.order == order { carrier.bundle.leave_order() }
+  }
+}
+
+// Whether an order's bundles have lost it, and nothing else about any bundle has changed.
+pub spec fn Conveyor.has_released(self, before: Conveyor, order: OrderId) -> Bool {
+  every tag: Tag {
+    match before.carriers.get(tag) {
+      some(was) => @carriers.get(tag) is some(now)
+        and now.place == was.place
+        and now.bundle.is_same_but_for_order(was.bundle)
+        and now.bundle.order == if was.bundle.order == order { none } else { was.bundle.order }
+      none => not @carriers.has(tag)
+    }
   }
 }
 

@@ -1,9 +1,11 @@
 // Orders, and the bundles that are cut for them.
 
-import ../sewing { Floor, Ticket }
+import ../sewing { Floor, Sewn, Ticket }
 import ../src/bundle { Cloth }
-import ./floors { deliver }
-import ./shirts { body, collar, cut, cut_sewn_collars, orders_of, shirt, shirt_line, wanting }
+import ./floors { deliver, in_hand }
+import ./shirts {
+  body, collar, cut, cut_sewn_collars, orders_of, shirt, shirt_line, sleeves, wanting,
+}
 
 test "a bundle may name an order, even beyond what it wants" {
   var floor = shirt_line()
@@ -44,6 +46,7 @@ test "an order or a bundle that doesn't fit is refused, and changes nothing" {
   other_style = Ticket { tag: 1, style: 2, part: collar, cloth, count: 10, order: 1 }
   expect floor.add_bundle(other_style) fails :wrong_style
   expect cut(edit floor, 1, collar, 1, size: 42) fails :unknown_size
+  expect floor.close_order(3) fails :unknown_order
   expect floor == before
 }
 
@@ -86,4 +89,32 @@ test "a part that's left at a station isn't matched with another order's" {
   floor.withdraw(1)
   floor.withdraw(5)
   expect floor.next_job(2) == [] and floor.recalls() == [2, 4]
+}
+
+test "a closed order's job stays in hand, and its work then matches work with no order" {
+  var floor = shirt_line()
+  cut_sewn_collars(edit floor, 1, 1)
+  cut(edit floor, 2, body, 1)
+  _ = deliver(edit floor)
+  floor.start(2, [1, 2])
+  cut(edit floor, 3, sleeves, none)
+
+  floor.close_order(1)
+  expect in_hand(floor) == [1, 2] and orders_of(floor) == [none, none, none]
+  expect floor.close_order(1) fails :unknown_order
+  _ = floor.finish(2, [1, 2])
+  expect deliver(edit floor) == [(2, 2), (3, 2)]
+  expect floor.finish(2, [2, 3]) == Sewn { tag: 2, count: 10, is_finished: true }
+}
+
+test "a closed order's number is used afresh, and other orders keep their bundles" {
+  var floor = line_with_collars()
+  floor.close_order(1)
+  floor.set_order(1, 1, 500, wanting(10, size: 42))
+  expect cut(edit floor, 3, body, 1, size: 40) fails :unknown_size
+  expect orders_of(floor) == [none, 2]
+
+  floor.close_order(1)
+  floor.add_style(2, shirt)
+  floor.set_order(1, 2, 500, [])
 }
