@@ -5,7 +5,8 @@ import ./src/balance { Suggestion, suggest_move }
 import ./src/bundle { Bundle, Cloth, Count, Fault, reported_count, sew_or_repair }
 import ./src/conveyor { Conveyor, InHand, Place, Tag, are_distinct, are_waiting, go_together }
 import ./src/crew { Crew, OperatorId, Percent, Presence, StationId, Worker }
-import ./src/orders { Order, OrderId, Orders, Quantity, may_be_for }
+import ./src/orders { Order, OrderId, Orders, Quantity, has_gained, may_be_for }
+import ./src/progress { Progress, find_progress, take_stock }
 import ./src/recalls { find_stranded, has_job_at }
 import ./src/refusal { Refusal }
 import ./src/routing { Move, are_whole_jobs, can_sew, can_start, next_job, plan_moves }
@@ -39,7 +40,7 @@ pub type Floor {
   claim every _, it in @conveyor.carriers {
     may_be_for(@orders, it.bundle.order, it.bundle.style.id, it.bundle.cloth.size)
   }
-  claim every method except [set_order, close_order] { identical(@orders, old @orders) }
+  claim every method except [set_order, close_order, finish] { identical(@orders, old @orders) }
   // **Accounting.** Each total is changed by just one call.
   claim every method except [add_bundle] { @pieces_cut == old @pieces_cut }
   claim every method except [scrap] { @pieces_scrapped == old @pieces_scrapped }
@@ -494,6 +495,13 @@ export fn Floor.finish(edit self, station: StationId, tags: [Tag]) -> Sewn fails
         }
   }
 
+  // **Orders.** Finished garments count toward their own order and size, and no other.
+  claim if succeeds and result.is_finished and before.carriers[tags[0]].bundle.order is some(id) {
+    has_gained(@orders, old @orders, id, before.carriers[tags[0]].bundle.cloth.size, result.count)
+  } else {
+    identical(@orders, old @orders)
+  }
+
   // Each bundle gives the same count, all that the smallest had, and no other is touched.
   claim @conveyor.keeps_bundles(before, tags)
   claim if succeeds {
@@ -549,6 +557,9 @@ export fn Floor.finish(edit self, station: StationId, tags: [Tag]) -> Sewn fails
   outcome = Sewn { tag, count: sewn.count, is_finished: sewn.is_finished() }
   if outcome.is_finished {
     @pieces_finished += sewn.count * sewn.pieces_each
+    if sewn.order is some(id) {
+      @orders[id].finished.get_or_insert(sewn.cloth.size, 0) += sewn.count
+    }
   } else {
     spec rest = @conveyor
     @conveyor.add(tag, sewn)
@@ -692,6 +703,14 @@ export fn Floor.stalled(self) -> List<Stall> {
   }
 
   find_stalled(@crew, @conveyor)
+}
+
+// Returns how an order stands in each of its sizes, in ascending order.
+export fn Floor.progress(self, order: OrderId) -> List<Progress> fails Refusal {
+  claim succeeds == @orders.has(order)
+
+  known = @orders.get(order) else fail :unknown_order
+  find_progress(known, take_stock(@conveyor, order, @styles[known.style].parts()))
 }
 
 // Counts of cut pieces, so a finished shirt of three parts counts as three.

@@ -149,6 +149,16 @@ pub fn Bundle.operation(self) -> read Operation {
   @style.operations.get(@due()) else panic("a finished bundle doesn't stay on the floor")
 }
 
+// Returns the parts, as the cutting room cut them, that each of its items is made of.
+pub fn Bundle.cut_parts(self) -> Set<Part> {
+  var parts = Set.of([@part])
+  for step, sewer in @sewn_by {
+    if sewer is not none { parts.extend(@style.operations[step].parts) }
+  }
+
+  parts
+}
+
 // Returns what's left when the pieces for some garments are taken out.
 pub fn Bundle.without(self, taken: u32) -> Bundle? {
   require taken <= @count

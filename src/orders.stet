@@ -1,4 +1,4 @@
-// What has been ordered, and by when.
+// What has been ordered, by when, and how much of it is finished.
 
 import ./refusal { Refusal }
 import ./style { StyleId }
@@ -15,7 +15,11 @@ pub data Order {
   due: Int,
   // How many garments it wants, by size.
   wanted: Map<u32, u32> = Map(),
+  // How many it has had, in each size that has had any.
+  finished: Map<u32, Size> = Map(),
 }
+
+pub fn Order.finished_in(self, size: u32) -> Size { @finished.get(size) else 0 }
 
 pub type Orders = Map<OrderId, Order>
 
@@ -48,4 +52,15 @@ pub spec fn Order.wants(self, quantities: [Quantity], before: Map<u32, u32>) -> 
 pub spec fn may_be_for(orders: Orders, id: OrderId?, style: StyleId, size: u32) -> Bool {
   number = id else return true
   orders.get(number) is some(order) and order.style == style and order.wanted.has(size)
+}
+
+// Whether one order has had more garments finished in one size, and nothing else has changed.
+pub spec fn has_gained(now: Orders, before: Orders, id: OrderId, size: u32, count: Int) -> Bool {
+  now.get(id) is some(order)
+    and before.get(id) is some(was)
+    and identical(order, Order { ..was, finished: order.finished })
+    and every it: u32 {
+      order.finished_in(it) == was.finished_in(it) + if it == size { count } else { 0 }
+    }
+    and every other: OrderId { other == id or identical(now.get(other), before.get(other)) }
 }

@@ -53,6 +53,11 @@ pub fn Style.new(id: StyleId, operations: [Operation]) -> Style fails Refusal {
   Style { id, operations }
 }
 
+// Returns the parts that the cutting room cuts for one garment, in ascending order.
+pub fn Style.parts(self) -> List<Part> {
+  Set.of(@operations.flat_map(operation => operation.parts)).keys().sorted()
+}
+
 // Returns the first step at or after `start` that works on a part.
 pub fn Style.next_step(self, part: Part, start: Size) -> Size? {
   claim if result is some(step) {

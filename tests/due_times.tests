@@ -14,6 +14,7 @@ test "the sooner order goes first, on the loop and at a station, and nothing is 
   expect floor.next_job(1) == [3]
   floor.set_order(1, 1, 100, [])
   expect floor.next_job(1) == [2] and floor.recalls() == []
+  expect floor.progress(1)[0].wanted == 10
 }
 
 test "a rush waits for room at a station that's full of other work" {

@@ -4,7 +4,7 @@ import ../sewing { Floor, Sewn, Ticket }
 import ../src/bundle { Cloth }
 import ./floors { deliver, in_hand }
 import ./shirts {
-  body, collar, cut, cut_sewn_collars, orders_of, shirt, shirt_line, sleeves, wanting,
+  body, collar, cut, cut_sewn_collars, orders_of, progress_of, shirt, shirt_line, sleeves, wanting,
 }
 
 test "a bundle may name an order, even beyond what it wants" {
@@ -102,9 +102,12 @@ test "a closed order's job stays in hand, and its work then matches work with no
   floor.close_order(1)
   expect in_hand(floor) == [1, 2] and orders_of(floor) == [none, none, none]
   expect floor.close_order(1) fails :unknown_order
+  expect floor.progress(1) fails :unknown_order
   _ = floor.finish(2, [1, 2])
   expect deliver(edit floor) == [(2, 2), (3, 2)]
   expect floor.finish(2, [2, 3]) == Sewn { tag: 2, count: 10, is_finished: true }
+  floor.set_order(1, 1, 500, wanting(10))
+  expect progress_of(floor, 1) == [(10, 0, 0, 10)]
 }
 
 test "a closed order's number is used afresh, and other orders keep their bundles" {

@@ -53,3 +53,24 @@ pub fn cut_sewn_collars(edit floor: Floor, tag: u64, order: u64?, count: u32 = 1
 pub fn orders_of(floor: Floor) -> List<u64?> {
   floor.tags().map(tag => (floor.status(tag) else panic("its tag is listed")).ticket.order)
 }
+
+// Follows the library's advice until there's nothing left to sew.
+pub fn sew_all(edit floor: Floor) {
+  loop {
+    _ = deliver(edit floor)
+    station = [u32(1), 2].first_where(it => not floor.next_job(it).is_empty()) else return
+    _ = floor.finish(station, floor.next_job(station))
+  }
+}
+
+// Returns what's wanted, finished, coming and short in each size.
+pub fn progress_of(floor: Floor, order: u64) -> List<(Int, Int, Int, Int)> {
+  floor.progress(order).map(it => (Int(it.wanted), it.finished, it.coming, Int(it.short)))
+}
+
+// Adds a bundle of each part, under three tags in a row.
+pub fn cut_shirts(edit floor: Floor, tag: u64, order: u64?, count: u32, size: u32 = 40) {
+  for part in [body, collar, sleeves] {
+    cut(edit floor, tag + part - body, part, order, count, size: size)
+  }
+}
