@@ -8,6 +8,7 @@ import ./src/crew { Crew, OperatorId, Percent, Presence, StationId, Worker }
 import ./src/orders { Order, OrderId, Orders, Quantity, has_gained, may_be_for }
 import ./src/progress { Progress, find_progress, take_stock }
 import ./src/recalls { find_stranded, has_job_at }
+import ./src/recuts { Recut, find_recuts }
 import ./src/refusal { Refusal }
 import ./src/routing { Move, are_whole_jobs, can_sew, can_start, next_job, plan_moves }
 import ./src/stalls { Stall, find_stalled, reason_for }
@@ -711,6 +712,16 @@ export fn Floor.progress(self, order: OrderId) -> List<Progress> fails Refusal {
 
   known = @orders.get(order) else fail :unknown_order
   find_progress(known, take_stock(@conveyor, order, @styles[known.style].parts()))
+}
+
+// Returns the fewest pieces to cut so that an order is short of nothing, by size, lot and part.
+// Spare pieces are used up first. Whole garments come last in their size, and have no lot.
+export fn Floor.recuts(self, order: OrderId) -> List<Recut> fails Refusal {
+  claim succeeds == @orders.has(order)
+
+  known = @orders.get(order) else fail :unknown_order
+  parts = @styles[known.style].parts()
+  find_recuts(known, take_stock(@conveyor, order, parts), parts)
 }
 
 // Counts of cut pieces, so a finished shirt of three parts counts as three.
