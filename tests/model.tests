@@ -5,6 +5,7 @@ import ../sewing { Floor, Ticket }
 import ../src/bundle { Cloth, Fault }
 import ../src/conveyor { Place }
 import ../src/crew { Presence }
+import ../src/orders { Quantity }
 import ../src/style { Operation }
 import ./plan {
   expect_no_needless_wait, expect_no_silent_stall, expect_real_delay, expect_right_job,
@@ -17,12 +18,14 @@ const part_count = 4
 const skill_count = 3
 const station_count = 4
 const operator_count = 4
+const order_count = 3
 const tag_count = 40
 const cloths = [Cloth { size: 1, lot: 1 }, Cloth { size: 1, lot: 2 }, Cloth { size: 2, lot: 1 }]
 
 pub data Pile {
   style: u32,
   cloth: Cloth,
+  order: u64?,
   // The cut parts that have been sewn together in each item.
   parts: Set<u32>,
   // The one that it's known as.
@@ -43,6 +46,13 @@ pub data Starter { operator: u32, pace: Int }
 
 pub data Seat { capacity: u32, machine: List<u32>, operator: u32? = none }
 
+pub data Booking { style: u32, due: Int, wanted: Map<u32, u32> = Map() }
+
+// Pieces of one batch may go into one garment.
+pub data Batch { order: u64?, style: u32, cloth: Cloth }
+
+pub fn Pile.batch(self) -> Batch { Batch { order: @order, style: @style, cloth: @cloth } }
+
 pub data Shift {
   floor: Floor,
   rng: random.Rng,
@@ -52,9 +62,12 @@ pub data Shift {
   // By operator and skill.
   paces: Map<(u32, u32), u32> = Map(),
   absent: Map<u32, Presence> = Map(),
-  // For each style, cloth and part, the pieces that were cut and not scrapped.
-  good: Map<(u32, Cloth, u32), Int> = Map(),
-  garments: Map<(u32, Cloth), Int> = Map(),
+  // Some shifts never report an order.
+  has_orders: Bool = false,
+  orders: Map<u64, Booking> = Map(),
+  // For each batch and part, the pieces that were cut and not scrapped.
+  good: Map<(Batch, u32), Int> = Map(),
+  garments: Map<Batch, Int> = Map(),
   cut: Int = 0,
   scrapped: Int = 0,
 }
@@ -92,6 +105,8 @@ fn Shift.new(seed: u64) -> Shift {
     if operator > 0 { shift.seat(u32(operator), u32(operator)) }
   }
 
+  shift.has_orders = shift.pick(3) > 0
+  for order in 0..order_count { shift.set_order(u64(order)) }
   shift
 }
 
@@ -164,17 +179,76 @@ fn Shift.set_presence(edit self, operator: u32, presence: Presence) {
   if presence is :off_shift { @vacate(operator) }
 }
 
-fn Shift.add_bundle(edit self, tag: u64, style: u32, cloth: Cloth, part: u32) {
-  ticket = Ticket { tag, style, part, cloth, count: 1 + @pick(4) }
+fn Shift.set_order(edit self, order: u64) {
+  if not @has_orders { return }
+
+  (style, due) = (@pick(@styles.size), Int(@pick(3)) - 1)
+  quantities = List.filled_by(@pick(3), _ => Quantity { size: 1 + @pick(2), count: @pick(16) })
+  if @orders.get(order) is some(known) and known.style != style {
+    expect @floor.set_order(order, style, due, quantities) fails :wrong_style
+  } else if quantities is [a, b] and a.size == b.size {
+    expect @floor.set_order(order, style, due, quantities) fails :repeated_size
+  } else {
+    @floor.set_order(order, style, due, quantities)
+    edit booking = @orders.get_or_insert(order, Booking { style, due })
+    booking.due = due
+    for quantity in quantities { booking.wanted[quantity.size] = quantity.count }
+  }
+}
+
+fn Shift.close_order(edit self, order: u64) {
+  if @orders.swap_remove(order) is none {
+    expect @floor.close_order(order) fails :unknown_order
+    return
+  }
+
+  @floor.close_order(order)
+  for _, edit pile in @piles {
+    if pile.order == order { pile.order = none }
+  }
+
+  for (batch, part) in @good.keys().filter(key => key.0.order == order) {
+    pieces = @good.swap_remove((batch, part)) else panic("it's a key")
+    @good.get_or_insert((Batch { ..batch, order: none }, part), 0) += pieces
+  }
+
+  for batch in @garments.keys().filter(it => it.order == order) {
+    made = @garments.swap_remove(batch) else panic("it's a key")
+    @garments.get_or_insert(Batch { ..batch, order: none }, 0) += made
+  }
+}
+
+fn Shift.may_cut(self, batch: Batch) -> Bool {
+  order = batch.order else return true
+  @orders.get(order) is some(it) and it.style == batch.style and it.wanted.has(batch.cloth.size)
+}
+
+// Picks a few times, since most picks that name an order would be refused.
+fn Shift.pick_batch(edit self) -> Batch {
+  loop {
+    order = if @has_orders and @pick(8) > 0 { some(u64(@pick(order_count))) } else { none }
+    batch = Batch { order, style: @pick(@styles.size), cloth: cloths[@pick(cloths.size)] }
+    if @may_cut(batch) or @pick(30) == 0 { return batch }
+  }
+}
+
+fn Shift.add_bundle(edit self, tag: u64, batch: Batch, part: u32, count: u32) {
+  Batch { order, style, cloth } = batch
+  ticket = Ticket { tag, style, part, cloth, count, order }
   if @piles.has(tag) {
     expect @floor.add_bundle(ticket) fails :tag_in_use
     return
   }
 
+  if not @may_cut(batch) {
+    expect @floor.add_bundle(ticket) fails :unknown_order | :wrong_style | :unknown_size
+    return
+  }
+
   @floor.add_bundle(ticket)
-  @piles[tag] = Pile { style, cloth, parts: Set.of([part]), part, count: ticket.count, age: @cut }
-  @good.get_or_insert((style, cloth, ticket.part), 0) += ticket.count
-  @cut += ticket.count
+  @piles[tag] = Pile { style, cloth, order, parts: Set.of([part]), part, count, age: @cut }
+  @good.get_or_insert((batch, part), 0) += count
+  @cut += count
 }
 
 fn Shift.dispatch(edit self) {
@@ -223,7 +297,7 @@ fn Shift.scrap(edit self, tag: u64) {
   pile = @piles[tag]
   count = 1 + @pick(pile.count)
   @floor.scrap(tag, count)
-  for part in pile.parts { @good[(pile.style, pile.cloth, part)] -= count }
+  for part in pile.parts { @good[(pile.batch(), part)] -= count }
   @scrapped += count * pile.parts.size
   @take_out(tag, count)
 }
@@ -267,7 +341,7 @@ fn Shift.may_sew(self, station: u32, tags: [u64]) -> Bool {
 
   parts = @styles[first.style][step].parts
   piles.size == parts.size
-    and piles.all(it => it.style == first.style and it.cloth == first.cloth and @due(it) == step)
+    and piles.all(it => it.batch() == first.batch() and @due(it) == step)
     and parts.all(part => piles.any(it => it.parts.has(part)))
 }
 
@@ -330,7 +404,7 @@ fn Shift.finish(edit self, station: u32, tags: List<u64>) -> Bool {
   expect sewn.is_finished == (made.done.size == @styles[made.style].size)
   if sewn.is_finished {
     expect made.parts.size == part_count and made.faulty.is_empty()
-    @garments.get_or_insert((made.style, made.cloth), 0) += made.count
+    @garments.get_or_insert(made.batch(), 0) += made.count
   } else {
     @piles[sewn.tag] = made
   }
@@ -382,10 +456,12 @@ fn Shift.follow_suggestions(edit self) -> Bool {
   panic("the suggestions go around in circles")
 }
 
-// Cuts each part of one style and cloth, since bundles that are cut one by one seldom make a set.
+// Cuts each part of one batch, since bundles that are cut one by one seldom make a set.
 fn Shift.cut_garment(edit self) {
-  (style, cloth) = (@pick(@styles.size), cloths[@pick(cloths.size)])
-  for part in 0..part_count { @add_bundle(u64(@pick(tag_count)), style, cloth, u32(part)) }
+  batch = @pick_batch()
+  for part in 0..part_count {
+    @add_bundle(u64(@pick(tag_count)), batch, u32(part), 1 + @pick(4))
+  }
 }
 
 fn Shift.do_something(edit self) {
@@ -393,8 +469,8 @@ fn Shift.do_something(edit self) {
   station = @pick(station_count)
   operator = @pick(operator_count)
   here = @piles.filter_map((it, pile) => if pile.place == :waiting(station) { it } else { none })
-  match @pick(25) {
-    0..=3 => @add_bundle(tag, @pick(@styles.size), cloths[@pick(cloths.size)], @pick(part_count))
+  match @pick(if @has_orders { 27 } else { 25 }) {
+    0..=3 => @add_bundle(tag, @pick_batch(), @pick(part_count), 1 + @pick(4))
     4 => @cut_garment()
     5 | 6 => _ = @follow_advice()
     7 => @dispatch()
@@ -422,6 +498,8 @@ fn Shift.do_something(edit self) {
     22 => _ = @start(station, @floor.next_job(station).reversed())
     23 => _ = @finish(station, @in_hand(station))
     24 => for it in @piles.keys() { @clear_fault(it) }
+    26 if @pick(3) == 0 => @close_order(u64(@pick(order_count)))
+    25 | 26 => @set_order(u64(@pick(order_count)))
     else => _ = @follow_suggestions()
   }
 }
@@ -431,8 +509,8 @@ fn Shift.expect_agreement(self) {
   for tag, pile in @piles {
     status = @floor.status(tag) else panic("its tag is listed")
     expect status.place == pile.place and status.step == @due(pile)
-    expect status.ticket
-      == Ticket { tag, style: pile.style, part: pile.part, cloth: pile.cloth, count: pile.count }
+    Pile { style, part, cloth, count, order, .. } = pile
+    expect status.ticket == Ticket { tag, style, part, cloth, count, order }
     expect status.is_repair == not pile.faulty.is_empty()
     expect status.is_in_hand == (pile.starter is not none)
   }
@@ -477,9 +555,9 @@ test "the floor agrees with the model, and never jams" (seed: u64) {
   while shift.follow_advice() or shift.follow_suggestions() { shift.expect_agreement() }
 
   // Every garment that had all of its parts is finished, and the spare parts are out of the way.
-  for (style, cloth, _) in shift.good.keys() {
-    pieces = List.filled_by(part_count, part => shift.good.get((style, cloth, u32(part))) else 0)
-    expect (shift.garments.get((style, cloth)) else 0) == pieces.min()
+  for (batch, _) in shift.good.keys() {
+    pieces = List.filled_by(part_count, part => shift.good.get((batch, u32(part))) else 0)
+    expect (shift.garments.get(batch) else 0) == pieces.min()
   }
 
   expect shift.piles.all((_, pile) => pile.place is :on_loop)

@@ -2,10 +2,9 @@
 // NOTES.md. Where those leave a tie, any of the tied answers is right.
 
 import ../src/balance { Suggestion }
-import ../src/bundle { Cloth }
 import ../src/routing { Move }
 import ../src/stalls { Stall, StallReason }
-import ./model { Pile, Seat, Shift }
+import ./model { Batch, Pile, Seat, Shift }
 
 // A job, without what couldn't tell it from another that's just as good, such as its tags.
 data Task {
@@ -13,17 +12,17 @@ data Task {
   skill: u32,
   seconds: Int,
   // The lowest goes first.
-  rank: (Bool, Bool, Int),
+  rank: (Bool, Int, Bool, Int),
   // For a repair, whose work it was.
   faulted: u32?,
 }
 
 // Piles of one kind can't be told apart, except by their tags and places.
-data Kind { style: u32, cloth: Cloth, part: u32, step: Int?, is_sound: Bool, count: u32, age: Int }
+data Kind { batch: Batch, part: u32, step: Int?, is_sound: Bool, count: u32, age: Int }
 
 fn kind_of(shift: Shift, pile: Pile) -> Kind {
-  Pile { style, cloth, part, count, age, .. } = pile
-  Kind { style, cloth, part, step: shift.due(pile), is_sound: is_sound(pile), count, age }
+  Pile { part, count, age, .. } = pile
+  Kind { batch: pile.batch(), part, step: shift.due(pile), is_sound: is_sound(pile), count, age }
 }
 
 fn is_sound(pile: Pile) -> Bool { pile.faulty.is_empty() }
@@ -31,11 +30,7 @@ fn is_sound(pile: Pile) -> Bool { pile.faulty.is_empty() }
 // Returns the piles that are ready to be this part at this step of a garment like `garment`.
 fn ready_for(shift: Shift, piles: [Pile], garment: Pile, step: Int?, part: u32) -> List<Pile> {
   piles.filter(it => {
-    it.part == part
-      and it.style == garment.style
-      and it.cloth == garment.cloth
-      and is_sound(it)
-      and shift.due(it) == step
+    it.part == part and it.batch() == garment.batch() and is_sound(it) and shift.due(it) == step
   })
 }
 
@@ -66,11 +61,14 @@ fn task_of(shift: Shift, piles: [Pile]) -> Task {
   first = piles[0]
   step = shift.due(first) else panic("finished piles leave")
   counts = piles.map(it => min(it.count, it.faulty.get(step) else it.count))
+
+  // No order in a random shift is due that late.
+  due = if first.order is some(order) { shift.orders[order].due } else { 1000 }
   Task {
     kinds: piles.map(it => kind_of(shift, it)),
     skill: shift.operation(first).skill,
     seconds: Int(counts.sorted()[0]) * shift.operation(first).seconds,
-    rank: (is_sound(first), not is_lacked(shift, first), piles.map(it => it.age).sorted()[0]),
+    rank: (is_sound(first), due, not is_lacked(shift, first), piles.map(it => it.age).sorted()[0]),
     faulted: first.done.get(step),
   }
 }
