@@ -7,6 +7,7 @@ import ../src/conveyor { Place }
 import ../src/crew { Presence }
 import ../src/orders { Quantity }
 import ../src/style { Operation }
+import ./cutting { expect_just_enough, progress_for, recuts_for }
 import ./plan {
   expect_no_needless_wait, expect_no_silent_stall, expect_real_delay, expect_right_job,
   expect_right_moves, expect_right_recalls, stall_for, suggestion_for,
@@ -14,7 +15,7 @@ import ./plan {
 
 // There are few of each thing, so that they often meet.
 const style_count = 3
-const part_count = 4
+pub const part_count = 4
 const skill_count = 3
 const station_count = 4
 const operator_count = 4
@@ -464,6 +465,15 @@ fn Shift.cut_garment(edit self) {
   }
 }
 
+// Cuts what the library lists, under tags that no other bundle has had.
+fn Shift.recut(edit self, order: u64) {
+  for it in @floor.recuts(order) {
+    cloth = Cloth { size: it.size, lot: it.lot else 1 }
+    batch = Batch { order, style: @orders[order].style, cloth }
+    @add_bundle(u64(tag_count + @cut), batch, it.part, it.count)
+  }
+}
+
 fn Shift.do_something(edit self) {
   tag = u64(@pick(tag_count))
   station = @pick(station_count)
@@ -526,6 +536,13 @@ fn Shift.expect_agreement(self) {
 
   expect @floor.stalled() == @piles.keys().sorted().filter_map(tag => stall_for(self, tag))
 
+  for order, _ in @orders {
+    expect @floor.progress(order) == progress_for(self, order)
+    recuts = @floor.recuts(order)
+    expect recuts == recuts_for(self, order)
+    expect_just_enough(self, order, recuts, any_lot: u64(@cut % 3))
+  }
+
   tally = @floor.tally()
   expect tally.cut == @cut and tally.scrapped == @scrapped
   expect tally.finished == @garments.values().sum() * part_count
@@ -561,4 +578,12 @@ test "the floor agrees with the model, and never jams" (seed: u64) {
   }
 
   expect shift.piles.all((_, pile) => pile.place is :on_loop)
+
+  // Once the recuts are sewn too, each order has had all that it wants.
+  for order in shift.orders.keys() { shift.recut(order) }
+  while shift.follow_advice() or shift.follow_suggestions() {}
+  shift.expect_agreement()
+  for order, _ in shift.orders {
+    expect progress_for(shift, order).all(line => line.finished >= line.wanted)
+  }
 }
