@@ -8,9 +8,10 @@ A library for a garment floor's conveyor program, which is written in C. The pro
     cc -O2 -Idist/c hosts/c/conveyor.c dist/c/libsewing.a -pthread -lm -o dist/conveyor
     dist/conveyor
 
-The demo, hosts/c/conveyor.c, simulates a morning on a shirt line, and is the place to start your own program from. It ends with:
+The demo, hosts/c/conveyor.c, simulates a morning on a shirt line, and is the place to start your own program from. It sews four orders, rushes one, recuts a torn shirt and prints their progress. It ends with:
 
-    10:03  Of 720 pieces, 717 are finished, 3 scrapped and 0 in progress.
+    10:02  Order 4, size 42: 20 wanted, 20 finished, 0 coming, 0 short.
+    10:02  Of 723 pieces, 720 are finished, 3 scrapped and 0 in progress.
 
 ## Calling it
 

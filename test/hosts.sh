@@ -14,7 +14,11 @@ dist/tests
 compile conveyor
 dist/conveyor >dist/shift.txt
 grep -q "Bao moves to overlock" dist/shift.txt
-grep -q "Of 720 pieces, 717 are finished, 3 scrapped and 0 in progress" dist/shift.txt
+grep -q "Order 4 is rushed" dist/shift.txt
+grep -q "Order 4, size 38: 20 wanted, 0 finished, 19 coming, 1 short" dist/shift.txt
+test "$(grep -c "Recut for order 4: 1 [a-z]* in size 38" dist/shift.txt)" = 3
+test "$(tail -n 13 dist/shift.txt | grep -c "20 wanted, 20 finished, 0 coming, 0 short")" = 12
+grep -q "Of 723 pieces, 720 are finished, 3 scrapped and 0 in progress" dist/shift.txt
 
 compile load
 dist/load 5000

@@ -8,7 +8,11 @@
 
 enum { BODY, SLEEVES, COLLAR, PART_COUNT };
 enum { LOCKSTITCH, OVERLOCK, BUTTONS, INSPECT, SKILL_COUNT };
-enum { SHIRT = 1, ORDERS = 24, BUNDLE_SIZE = 10, CAPACITY = 4, STATIONS = 7, TAGS = ORDERS * PART_COUNT };
+enum { SHIRT = 1, BUNDLE_SIZE = 10, CAPACITY = 4, STATIONS = 7 };
+
+// A cut is a bundle of each part, and each order takes two cuts in each size. One more is for the recut.
+enum { ORDERS = 4, RUSHED = 4, SIZES = 3, CUTS_EACH = 2 * SIZES, CUTS = ORDERS * CUTS_EACH };
+enum { TAGS = (CUTS + 1) * PART_COUNT };
 enum { MINUTE = 60, HOUR = 3600, TRAVEL = 40, QUEUE_LIMIT = 20 * MINUTE, NOBODY = -1 };
 
 static const sewing_Operation shirt[] = {
@@ -21,6 +25,8 @@ static const sewing_Operation shirt[] = {
   {.skill = INSPECT, .seconds = 15, .parts = PARTS(BODY)},
 };
 
+static const uint32_t sizes[SIZES] = {38, 40, 42};
+static const char *const part_names[] = {"body", "sleeves", "collar"};
 static const char *const skill_names[] = {"lockstitch", "overlock", "buttons", "inspection"};
 static const uint32_t machines[STATIONS] = {
   LOCKSTITCH, LOCKSTITCH, OVERLOCK, OVERLOCK, BUTTONS, INSPECT, OVERLOCK,
@@ -38,6 +44,7 @@ static const struct { const char *name; uint32_t pace[SKILL_COUNT]; } operators[
 
 static sewing_Floor router;
 static int now;
+static uint64_t next_tag;
 static struct { int operator, done_at; sewing_U64List job; } stations[STATIONS];
 static struct { uint32_t station; int arrives_at; } trips[TAGS];  // Zero means it isn't traveling.
 
@@ -71,13 +78,58 @@ static void open_floor(void) {
   }
 }
 
-static void cut_order(uint32_t order) {
-  sewing_Cloth cloth = {.size = 38 + order % 3 * 2, .lot = 501 + order / 12};
-  for (uint32_t part = 0; part < PART_COUNT; part++) {
-    sewing_Ticket ticket = {
-      .tag = order * PART_COUNT + part, .style = SHIRT, .part = part, .cloth = cloth, .count = BUNDLE_SIZE,
-    };
-    report(sewing_Floor_add_bundle(&router, &ticket));
+// They're numbered from 1, and due an hour apart.
+static void take_orders(void) {
+  sewing_Quantity wanted[SIZES];
+  for (int i = 0; i < SIZES; i++) wanted[i] = (sewing_Quantity){.size = sizes[i], .count = 2 * BUNDLE_SIZE};
+  for (int order = 1; order <= ORDERS; order++) {
+    report(sewing_Floor_set_order(&router, order, SHIRT, (1 + order) * HOUR, (sewing_QuantitySlice){wanted, SIZES}));
+  }
+}
+
+// A report that names no sizes changes just the due time.
+static void rush(int order) {
+  SAY("Order %d is rushed.\n", order);
+  report(sewing_Floor_set_order(&router, order, SHIRT, now, (sewing_QuantitySlice){NULL, 0}));
+}
+
+static void add_bundle(uint64_t order, sewing_Cloth cloth, uint32_t part, uint32_t count) {
+  sewing_Ticket ticket = {
+    .tag = next_tag++, .style = SHIRT, .part = part, .cloth = cloth, .count = count,
+    .order = {.is_some = true, .value = order},
+  };
+  report(sewing_Floor_add_bundle(&router, &ticket));
+}
+
+static void make_cut(uint32_t cut) {
+  sewing_Cloth cloth = {.size = sizes[cut % SIZES], .lot = 501 + cut / 12};
+  for (uint32_t part = 0; part < PART_COUNT; part++) add_bundle(1 + cut / CUTS_EACH, cloth, part, BUNDLE_SIZE);
+}
+
+// The list includes whatever hasn't been cut yet, so this waits until the order's own cuts are made.
+static void recut(int order) {
+  sewing_RecutListOrRefusal list = sewing_Floor_recuts(&router, order);
+  if (list.kind == sewing_RecutListOrRefusal_failed) refused(list.failed);
+  for (size_t i = 0; i < list.ok.size; i++) {
+    sewing_Recut line = list.ok.data[i];
+    sewing_Cloth cloth = {.size = line.size, .lot = line.lot.is_some ? line.lot.value : 503};
+    SAY("Recut for order %d: %u %s in size %u, lot %d.\n", order, line.count, part_names[line.part], line.size,
+        (int)cloth.lot);
+    add_bundle(order, cloth, line.part, line.count);
+  }
+  sewing_drop_RecutList(&list.ok);
+}
+
+static void print_progress(void) {
+  for (int order = 1; order <= ORDERS; order++) {
+    sewing_ProgressListOrRefusal list = sewing_Floor_progress(&router, order);
+    if (list.kind == sewing_ProgressListOrRefusal_failed) refused(list.failed);
+    for (size_t i = 0; i < list.ok.size; i++) {
+      sewing_Progress line = list.ok.data[i];
+      SAY("Order %d, size %u: %u wanted, %d finished, %d coming, %u short.\n", order, line.size, line.wanted,
+          (int)line.finished, (int)line.coming, line.short_);
+    }
+    sewing_drop_ProgressList(&list.ok);
   }
 }
 
@@ -121,6 +173,7 @@ static void start_job(uint32_t at) {
 
 static void end_job(uint32_t at) {
   static int inspections;
+  static bool has_torn;
   sewing_U64List job = stations[at].job;
   stations[at].job = (sewing_U64List){0};
 
@@ -129,9 +182,13 @@ static void end_job(uint32_t at) {
     sewing_Fault fault = {.step = 4, .count = 2};
     report(sewing_Floor_fail_inspection(&router, job.data[0], (sewing_FaultSlice){&fault, 1}));
   } else {
-    if (machines[at] == INSPECT && inspections == 5) {
+    uint64_t order = sewing_Floor_status(&router, job.data[0]).value.ticket.order.value;
+    if (machines[at] == INSPECT && order == RUSHED && !has_torn) {
+      has_torn = true;
       SAY("A torn shirt in bundle %d is scrapped.\n", (int)job.data[0]);
       report(sewing_Floor_scrap(&router, job.data[0], 1));
+      print_progress();
+      recut(RUSHED);
     }
     sewing_SewnOrRefusal sewn = sewing_Floor_finish(&router, at, (sewing_U64Slice){job.data, job.size});
     if (sewn.kind == sewing_SewnOrRefusal_failed) refused(sewn.failed);
@@ -163,10 +220,12 @@ static void between_jobs(uint32_t at) {
 
 int main(void) {
   open_floor();
-  uint32_t orders = 0;
+  take_orders();
+  uint32_t cuts = 0;
   sewing_Tally tally;
   do {
-    if (orders < ORDERS && now % (6 * MINUTE) == 0) cut_order(orders++);
+    if (cuts < CUTS && now % (6 * MINUTE) == 0) make_cut(cuts++);
+    if (now == 2 * HOUR) rush(RUSHED);
     run_conveyor();
     for (uint32_t at = 0; at < STATIONS; at++) {
       if (stations[at].job.size && now >= stations[at].done_at) end_job(at);
@@ -175,8 +234,9 @@ int main(void) {
       start_job(at);
     }
     tally = sewing_Floor_tally(&router);
-  } while ((orders < ORDERS || tally.in_progress > 0) && ++now < 10 * HOUR);
+  } while ((cuts < CUTS || tally.in_progress > 0) && ++now < 10 * HOUR);
 
+  print_progress();
   SAY("Of %d pieces, %d are finished, %d scrapped and %d in progress.\n", (int)tally.cut,
       (int)tally.finished, (int)tally.scrapped, (int)tally.in_progress);
   sewing_drop_Floor(&router);
