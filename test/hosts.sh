@@ -22,6 +22,8 @@ grep -q "Of 723 pieces, 720 are finished, 3 scrapped and 0 in progress" dist/shi
 
 compile load
 dist/load 5000
+dist/load 5000 1
+dist/load 5000 100
 
 compile shapes
 dist/shapes

@@ -1,5 +1,6 @@
 // Runs a large floor until it's empty, and prints the slowest time of each call that looks at all
-// of it. The argument is the number of bundles, which all come onto the floor at the start.
+// of it. The first argument is the number of bundles, which all come onto the floor at the start. The
+// second, if any, is how many orders they're for. Each of those wants as much as it can.
 #include <stdio.h>
 #include <stdlib.h>
 #include <time.h>
@@ -7,10 +8,13 @@
 
 // Each part has four operations of its own, and is then joined to part 0.
 enum { STATIONS = 300, SKILLS = 30, PARTS = 10, OWN_STEPS = 4, STEPS = PARTS * (OWN_STEPS + 1) - 1 };
-enum { DISPATCH, NEXT_JOB, RECALLS, SUGGEST_MOVE, STALLED, CALLS };
-static const char *const call_names[] = {"dispatch", "next_job", "recalls", "suggest_move", "stalled"};
+enum { DISPATCH, NEXT_JOB, RECALLS, SUGGEST_MOVE, STALLED, PROGRESS, RECUTS, CALLS };
+enum { SIZES = 6 };
+static const char *const call_names[] = {
+  "dispatch", "next_job", "recalls", "suggest_move", "stalled", "progress", "recuts",
+};
 static double slowest[CALLS];
-static int jobs;
+static int jobs, orders;
 
 #define TIMED(call, expression) \
   ({ \
@@ -55,6 +59,28 @@ static void open_floor(sewing_Floor *floor) {
   }
 }
 
+static void take_orders(sewing_Floor *floor) {
+  sewing_Quantity wanted[SIZES];
+  for (uint32_t size = 0; size < SIZES; size++) wanted[size] = (sewing_Quantity){.size = size, .count = UINT32_MAX};
+  for (int order = 0; order < orders; order++) {
+    report(sewing_Floor_set_order(floor, order, 1, -order, (sewing_QuantitySlice){wanted, SIZES}));
+  }
+}
+
+// Asks both questions about an order, and returns how many garments it has had.
+static int64_t review(sewing_Floor *floor, int order) {
+  sewing_ProgressListOrRefusal progress = TIMED(PROGRESS, sewing_Floor_progress(floor, order));
+  sewing_RecutListOrRefusal recuts = TIMED(RECUTS, sewing_Floor_recuts(floor, order));
+  expect(progress.kind == sewing_ProgressListOrRefusal_ok && recuts.kind == sewing_RecutListOrRefusal_ok,
+         "the order is known");
+  expect(recuts.ok.size == SIZES * PARTS, "no piece is spare");
+  int64_t finished = 0;
+  for (size_t i = 0; i < progress.ok.size; i++) finished += progress.ok.data[i].finished;
+  sewing_drop_ProgressList(&progress.ok);
+  sewing_drop_RecutList(&recuts.ok);
+  return finished;
+}
+
 // Finishes a job, if there is one, and empties its list.
 static void finish(sewing_Floor *floor, uint32_t at, sewing_U64List *job) {
   if (job->size > 0) {
@@ -83,6 +109,7 @@ static bool run_round(sewing_Floor *floor) {
   sewing_StallList stalls = TIMED(STALLED, sewing_Floor_stalled(floor));
   expect(stalls.size == 0, "nothing is stalled");
   sewing_drop_StallList(&stalls);
+  if (orders > 0) review(floor, 0);
 
   bool had_work = false;
   for (uint32_t at = 0; at < STATIONS; at++) {
@@ -101,16 +128,19 @@ static bool run_round(sewing_Floor *floor) {
 }
 
 int main(int argc, char **argv) {
-  int sets = argc == 2 ? atoi(argv[1]) / PARTS : 0;
-  expect(sets > 0, "the argument is a number of bundles, at least 10");
+  int sets = argc >= 2 ? atoi(argv[1]) / PARTS : 0;
+  orders = argc >= 3 ? atoi(argv[2]) : 0;
+  expect(sets > 0, "the first argument is a number of bundles, at least 10");
 
   sewing_Floor floor;
   open_floor(&floor);
+  take_orders(&floor);
   for (int set = 0; set < sets; set++) {
     for (uint32_t part = 0; part < PARTS; part++) {
       sewing_Ticket ticket = {
         .tag = (uint64_t)set * PARTS + part, .style = 1, .part = part, .count = 20,
-        .cloth = {.size = set % 6, .lot = set / 30},
+        .cloth = {.size = set % SIZES, .lot = set / 30},
+        .order = {.is_some = orders > 0, .value = orders > 0 ? set % orders : 0},
       };
       report(sewing_Floor_add_bundle(&floor, &ticket));
     }
@@ -120,8 +150,13 @@ int main(int argc, char **argv) {
   sewing_Tally tally = sewing_Floor_tally(&floor);
   expect(jobs == sets * STEPS, "each set has each operation once");
   expect(tally.in_progress == 0 && tally.finished == (int64_t)sets * PARTS * 20, "all is finished");
+  int64_t garments = 0;
+  for (int order = 0; order < orders; order++) garments += review(&floor, order);
+  expect(orders == 0 || garments == (int64_t)sets * 20, "each garment counts toward one order");
   sewing_drop_Floor(&floor);
 
-  printf("%d bundles took %d jobs at %d stations.\n", sets * PARTS, jobs, STATIONS);
-  for (int call = 0; call < CALLS; call++) printf("%s: at most %.2f ms\n", call_names[call], slowest[call]);
+  printf("%d bundles for %d orders took %d jobs at %d stations.\n", sets * PARTS, orders, jobs, STATIONS);
+  for (int call = 0; call < (orders > 0 ? CALLS : PROGRESS); call++) {
+    printf("%s: at most %.2f ms\n", call_names[call], slowest[call]);
+  }
 }

@@ -162,6 +162,41 @@ static void stalled_work_is_listed(sewing_Floor *floor) {
   sewing_drop_StallList(&stalls);
 }
 
+static void an_order_is_sewn_recut_and_closed(sewing_Floor *floor) {
+  uint64_t order = UINT64_MAX;
+  sewing_Quantity wanted[] = {{.size = 40, .count = 10}, {.size = 38, .count = UINT32_MAX}};
+  ACCEPTED(sewing_Floor_set_order(floor, order, SHIRT, INT64_MIN, (sewing_QuantitySlice){wanted, 2}));
+  ACCEPTED(sewing_Floor_set_order(floor, order, SHIRT, INT64_MAX, (sewing_QuantitySlice){NULL, 0}));
+  for (uint32_t part = BODY; part <= COLLAR; part++) {
+    sewing_Ticket ticket = {
+      .tag = part, .style = SHIRT, .part = part, .cloth = {.size = 40, .lot = 5}, .count = 10 - part,
+      .order = {.is_some = true, .value = order},
+    };
+    ACCEPTED(sewing_Floor_add_bundle(floor, &ticket));
+  }
+  while (!sew_next(floor).is_finished) {}
+
+  sewing_ProgressListOrRefusal progress = sewing_Floor_progress(floor, order);
+  EXPECT(progress.kind == sewing_ProgressListOrRefusal_ok && progress.ok.size == 2);
+  sewing_Progress line = progress.ok.data[1];
+  EXPECT(line.size == 40 && line.wanted == 10 && line.finished == 9 && line.coming == 0 && line.short_ == 1);
+  sewing_drop_ProgressList(&progress.ok);
+
+  sewing_RecutListOrRefusal recuts = sewing_Floor_recuts(floor, order);
+  EXPECT(recuts.kind == sewing_RecutListOrRefusal_ok && recuts.ok.size == 3);
+  sewing_Recut whole = recuts.ok.data[0], spare = recuts.ok.data[2];
+  EXPECT(whole.size == 38 && !whole.lot.is_some && whole.part == BODY && whole.count == UINT32_MAX);
+  EXPECT(spare.size == 40 && spare.lot.is_some && spare.lot.value == 5 && spare.part == COLLAR && spare.count == 1);
+  sewing_drop_RecutList(&recuts.ok);
+
+  sewing_Ticket remnant = sewing_Floor_status(floor, BODY).value.ticket;
+  EXPECT(remnant.order.is_some && remnant.order.value == order);
+  ACCEPTED(sewing_Floor_close_order(floor, order));
+  EXPECT(!sewing_Floor_status(floor, BODY).value.ticket.order.is_some);
+  REFUSED(sewing_Floor_progress(floor, order), unknown_order);
+  REFUSED(sewing_Floor_recuts(floor, order), unknown_order);
+}
+
 static void bad_reports_are_refused_and_do_not_abort(sewing_Floor *floor) {
   REFUSED(cut(floor, 1, COLLAR, 5, 0), no_pieces);
   REFUSED(sewing_Floor_add_style(floor, 2, (sewing_OperationSlice){NULL, 0}), no_operations);
@@ -190,6 +225,7 @@ int main(void) {
     work_in_hand_is_finished_after_its_operator_leaves,
     a_fault_is_cleared,
     stalled_work_is_listed,
+    an_order_is_sewn_recut_and_closed,
     bad_reports_are_refused_and_do_not_abort,
     the_largest_numbers_fit,
   };
