@@ -3,7 +3,9 @@
 
 import ./src/balance { Suggestion, suggest_move }
 import ./src/bundle { Bundle, Cloth, Count, Fault, reported_count, sew_or_repair }
-import ./src/conveyor { Conveyor, InHand, Place, Tag, are_distinct, are_waiting, go_together }
+import ./src/conveyor {
+  Conveyor, InHand, Place, Tag, are_distinct, are_released, are_waiting, go_together,
+}
 import ./src/crew { Crew, OperatorId, Percent, Presence, StationId, Worker }
 import ./src/orders { Order, OrderId, Orders, Quantity, has_gained, may_be_for }
 import ./src/progress { Progress, find_progress, take_stock }
@@ -200,7 +202,7 @@ export fn Floor.set_order(
 // no order, and a job in hand stays in hand.
 export fn Floor.close_order(edit self, order: OrderId) fails Refusal {
   claim succeeds == (old @orders).has(order)
-  claim not @orders.has(order) and @conveyor.has_released(old @conveyor, order)
+  claim not @orders.has(order) and are_released(@conveyor.carriers, (old @conveyor).carriers, order)
   claim every other: OrderId {
     other == order or identical(@orders.get(other), (old @orders).get(other))
   }

@@ -289,24 +289,57 @@ pub fn Conveyor.take_out(edit self, tag: Tag, count: u32) {
 
 // Leaves an order's bundles where they are, with no order.
 pub fn Conveyor.release(edit self, order: OrderId) {
-  claim @pieces() == old @pieces() and @has_released(old self, order)
+  claim @pieces() == old @pieces() and are_released(@carriers, old @carriers, order)
 
-  for _, edit carrier in @carriers {
-    if carrier.bundle.order == order { carrier.bundle.leave_order() }
+  spec before = old self
+  tags = @carriers.keys()
+  for at, tag in tags {
+    invariant @pieces() == before.pieces()
+    invariant every station, rail in @rails { load(@carriers, station) == rail.used }
+    invariant every it: Tag { @carriers.has(it) == before.carriers.has(it) }
+    invariant every done in 0..at {
+      @carriers[tags[done]].is_released(before.carriers[tags[done]], order)
+    }
+
+    invariant every later in at..tags.size {
+      identical(@carriers[tags[later]], before.carriers[tags[later]])
+    }
+
+    edit bundle = @carriers[tag].bundle
+    if bundle.order == order { bundle.leave_order() }
+  }
+
+  prove are_released(@carriers, before.carriers, order)
+  prove every _, job in @in_hand { go_together(@carriers, job.tags) } by {
+    go_together_once_released(before.carriers, @carriers, order, job.tags)
   }
 }
 
 // Whether an order's bundles have lost it, and nothing else about any bundle has changed.
-pub spec fn Conveyor.has_released(self, before: Conveyor, order: OrderId) -> Bool {
+pub spec fn are_released(
+  now: Map<Tag, Carrier>,
+  before: Map<Tag, Carrier>,
+  order: OrderId,
+) -> Bool {
   every tag: Tag {
-    match before.carriers.get(tag) {
-      some(was) => @carriers.get(tag) is some(now)
-        and now.place == was.place
-        and now.bundle.is_same_but_for_order(was.bundle)
-        and now.bundle.order == if was.bundle.order == order { none } else { was.bundle.order }
-      none => not @carriers.has(tag)
-    }
+    now.has(tag) == before.has(tag) and if now.has(tag) { now[tag].is_released(before[tag], order) }
   }
+}
+
+spec fn Carrier.is_released(self, was: Carrier, order: OrderId) -> Bool {
+  @place == was.place
+    and @bundle.is_same_but_for_order(was.bundle)
+    and @bundle.order == if was.bundle.order == order { none } else { was.bundle.order }
+}
+
+proof fn go_together_once_released(
+  before: Map<Tag, Carrier>,
+  now: Map<Tag, Carrier>,
+  order: OrderId,
+  tags: [Tag],
+) {
+  require go_together(before, tags), are_released(now, before, order)
+  claim go_together(now, tags)
 }
 
 // Returns copies of the bundles that a station says it has sewn together.
