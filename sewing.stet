@@ -8,7 +8,7 @@ import ./src/conveyor {
 }
 import ./src/crew { Crew, OperatorId, Percent, Presence, StationId, Worker }
 import ./src/orders { Order, OrderId, Orders, Quantity, has_gained, may_be_for }
-import ./src/progress { Progress, find_progress, take_stock }
+import ./src/progress { Progress, Stock, find_progress, is_progress, is_stock, take_stock }
 import ./src/recalls { find_stranded, has_job_at }
 import ./src/recuts { Recut, find_recuts }
 import ./src/refusal { Refusal }
@@ -711,6 +711,12 @@ export fn Floor.stalled(self) -> List<Stall> {
 // Returns how an order stands in each of its sizes, in ascending order.
 export fn Floor.progress(self, order: OrderId) -> List<Progress> fails Refusal {
   claim succeeds == @orders.has(order)
+  claim if succeeds {
+    any stock: Stock {
+      is_stock(stock, @conveyor, order, @styles[@orders[order].style].parts())
+        and is_progress(result, @orders[order], stock)
+    }
+  }
 
   known = @orders.get(order) else fail :unknown_order
   find_progress(known, take_stock(@conveyor, order, @styles[known.style].parts()))

@@ -100,6 +100,12 @@ pub spec fn Bundle.has_had(self, step: Int) -> Bool {
   0 <= step < @sewn_by.size and @sewn_by[step] is not none
 }
 
+// Whether each of its items has a piece that was cut as this part.
+pub spec fn Bundle.is_made_with(self, part: Part) -> Bool {
+  part == @part
+    or any step in 0..@sewn_by.size { @has_had(step) and @style.operations[step].parts.has(part) }
+}
+
 pub spec fn Bundle.is_same_but_for_faults(self, other: Bundle) -> Bool {
   identical(Bundle { ..self, faults: Map() }, Bundle { ..other, faults: Map() })
 }
@@ -151,8 +157,16 @@ pub fn Bundle.operation(self) -> read Operation {
 
 // Returns the parts, as the cutting room cut them, that each of its items is made of.
 pub fn Bundle.cut_parts(self) -> Set<Part> {
+  claim every part: Part { result.has(part) == @is_made_with(part) }
+
   var parts = Set.of([@part])
   for step, sewer in @sewn_by {
+    invariant every part: Part {
+      parts.has(part)
+        == (part == @part
+          or any done in 0..step { @has_had(done) and @style.operations[done].parts.has(part) })
+    }
+
     if sewer is not none { parts.extend(@style.operations[step].parts) }
   }
 

@@ -55,6 +55,12 @@ pub fn Style.new(id: StyleId, operations: [Operation]) -> Style fails Refusal {
 
 // Returns the parts that the cutting room cuts for one garment, in ascending order.
 pub fn Style.parts(self) -> List<Part> {
+  claim every part: Part {
+    result.has(part) == any operation in @operations { operation.parts.has(part) }
+  }
+
+  claim result.size > 0 and result.is_sorted() and result.all_distinct(part => part)
+
   Set.of(@operations.flat_map(operation => operation.parts)).keys().sorted()
 }
 
