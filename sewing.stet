@@ -10,7 +10,7 @@ import ./src/crew { Crew, OperatorId, Percent, Presence, StationId, Worker }
 import ./src/orders { Order, OrderId, Orders, Quantity, has_gained, may_be_for }
 import ./src/progress { Progress, Stock, find_progress, is_progress, is_stock, take_stock }
 import ./src/recalls { find_stranded, has_job_at }
-import ./src/recuts { Recut, find_recuts }
+import ./src/recuts { Recut, are_just_enough, find_recuts }
 import ./src/refusal { Refusal }
 import ./src/routing { Move, are_whole_jobs, can_sew, can_start, next_job, plan_moves }
 import ./src/stalls { Stall, find_stalled, reason_for }
@@ -726,6 +726,17 @@ export fn Floor.progress(self, order: OrderId) -> List<Progress> fails Refusal {
 // Spare pieces are used up first. Whole garments come last in their size, and have no lot.
 export fn Floor.recuts(self, order: OrderId) -> List<Recut> fails Refusal {
   claim succeeds == @orders.has(order)
+  claim if succeeds {
+    any stock: Stock {
+      is_stock(stock, @conveyor, order, @styles[@orders[order].style].parts())
+        and are_just_enough(
+          result,
+          find_progress(@orders[order], stock),
+          stock,
+          @styles[@orders[order].style].parts(),
+        )
+    }
+  }
 
   known = @orders.get(order) else fail :unknown_order
   parts = @styles[known.style].parts()
