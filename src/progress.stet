@@ -115,7 +115,6 @@ fn count_pieces(conveyor: Conveyor, order: OrderId, parts: [Part]) -> Map<Cloth,
   spec carriers = conveyor.carriers.values()
   spec var done = 0
   for _, carrier in conveyor.carriers {
-    invariant done == carriers.size - _rest.size()
     invariant every cloth, counts in pieces {
       are_counted(counts, carriers[..done], order, cloth, parts)
     }

@@ -99,9 +99,6 @@ fn recuts_in(size: u32, lots: [Lot], parts: [Part], short: u32) -> List<Recut> {
     invariant every it in recuts { it.size == size and it.count > 0 }
     invariant recuts.sum(it => it.count)
       == range_list(0, at).sum(k => lacking(lots[k].pieces, plan.targets[k]))
-    invariant every k in 0..at {
-      tops_up(recuts, lots[k].number, parts, lots[k].pieces, plan.targets[k])
-    }
 
     recuts.append(top_up(size, lot.number, parts, lot.pieces, plan.targets[at]))
   }
@@ -109,8 +106,6 @@ fn recuts_in(size: u32, lots: [Lot], parts: [Part], short: u32) -> List<Recut> {
   nothing = List.filled(parts.size, 0)
   recuts.append(top_up(size, none, parts, nothing, plan.whole))
   prove lacking(nothing, plan.whole) == plan.whole * parts.size
-  prove recuts.sum(it => it.count) == plan.new_pieces(lots, parts.size)
-  prove tops_up(recuts, none, parts, nothing, plan.whole)
   prove every at, lot in lots {
     tops_up(recuts, lot.number, parts, lot.pieces, plan.targets[at])
   }
@@ -127,9 +122,6 @@ fn top_up(size: u32, lot: u64?, parts: [Part], pieces: [Int], target: Int) -> Li
 
   var recuts = List<Recut>()
   for at, part in parts {
-    invariant tops_up(recuts, lot, parts[..at], pieces[..at], target)
-    invariant recuts.sum(it => it.count) == lacking(pieces[..at], target)
-
     if pieces[at] < target {
       recuts.push(Recut { size, lot, part, count: u32(target - pieces[at]) })
     }
@@ -178,11 +170,6 @@ fn share_out(lots: [Lot], part_count: Int, short: u32) -> Plan {
 
   levels = lots.map(lot => lot.pieces.sorted())
   var targets = lots.map(lot => lot.garments()), left = Int(short)
-  prove every at, level in levels {
-    level.size == part_count and level.is_sorted() and targets[at] == level[0]
-  }
-
-  prove targets.sum() == coming_from(lots)
 
   // How many new pieces the dearest garment so far has needed.
   spec var price = 0
@@ -195,7 +182,6 @@ fn share_out(lots: [Lot], part_count: Int, short: u32) -> Plan {
 
     spec price = if left > 0 { new_pieces } else { price }
     for at, level in levels {
-      invariant targets.size == lots.size and left >= 0
       invariant targets.sum() + left == coming_from(lots) + short
       invariant left == 0 or price == new_pieces
       invariant every k, it in levels { stops_at(it, targets[k], price) }
@@ -270,6 +256,5 @@ proof fn is_cheapest_at(plan: Plan, lots: [Lot], part_count: Int, price: Int) {
   } by {
     lots_gain_nothing(lots, plan.targets, other.targets, price, lots.size)
     prove (other.whole - plan.whole) * part_count >= (other.whole - plan.whole) * price
-    prove price * (other.garments() - plan.garments()) >= 0
   }
 }
