@@ -106,7 +106,7 @@ static void make_cut(uint32_t cut) {
   for (uint32_t part = 0; part < PART_COUNT; part++) add_bundle(1 + cut / CUTS_EACH, cloth, part, BUNDLE_SIZE);
 }
 
-// The list includes whatever hasn't been cut yet, so this waits until the order's own cuts are made.
+// The list includes whatever hasn't been cut yet, so ask only once the order's own cuts are made.
 static void recut(int order) {
   sewing_RecutListOrRefusal list = sewing_Floor_recuts(&router, order);
   if (list.kind == sewing_RecutListOrRefusal_failed) refused(list.failed);
