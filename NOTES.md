@@ -1,8 +1,7 @@
 # Notes
 
 ## Open questions
-- **Is a due time signed?** The ticket says "any 64-bit number". It's an `int64_t`, as `time_t` is, so a negative one is sooner than 0, and `INT64_MAX` is the latest. A caller that passes `UINT64_MAX` for "no hurry" would get -1.
-- **May `explain` say something new to a program that reports no order?** Its text for `mismatched` now names the order too, since the old one would mislead an operator who mixed two orders. Every other answer to such a program is as it was.
+- **May one bundle of a join in hand be given to another order?** The ticket says that any bundle can be given, but this one is refused as `job_in_hand`. Its parts are being sewn together, so finishing the job would mix two orders (rule 1), ending it would get its bundles recalled (rule 8), and keeping it unfinishable would block the station (rule 7). Finish the join or withdraw one of its bundles, and then give them. If the join is the style's last operation, finishing it counts the garments toward the old order. Should there be a report that gives a whole job in hand at once?
 
 ## Rules that must always hold
 1. Parts are joined only with parts of the same style, size and cloth lot, and of the same order or else of none.
@@ -13,20 +12,30 @@
 6. A report that's refused changes nothing.
 7. The floor doesn't jam: parts that wait for a match never keep a station from other work.
 8. A job is only started where the machine and a working operator can do it, and once in hand it's never recalled.
-9. Each finished garment counts toward its own order and no other.
+9. Each finished garment counts toward the order that it was finished for, and never toward another.
 10. Cutting just what `recuts` lists leaves the order short of nothing, and no list of fewer pieces would.
-11. A program that reports no order gets the answers that it got before there were orders.
+11. A program that reports no order gets the answers that it got before there were orders, except that `explain`'s text for `mismatched` names the order for every program.
+12. A bundle's order is always open, is for its style and lists its size.
+13. Giving a bundle changes nothing but that bundle's order, so the tally stays as it was.
 
 ## Other rules
 
 ### Orders
 - An order has a number, a style, a due time and a quantity for each of some sizes, or of none. A quantity may be 0, and that size is still listed.
+- A due time is a signed 64-bit number, as `time_t` is, so a negative one is sooner than 0, and `INT64_MAX` is the latest.
 - Reporting it again replaces the due time and the quantities of the sizes named, and keeps its other sizes and its progress. It's refused for an unknown style, a change of style or a size named twice, in that order.
 - A bundle that names an order is refused if the order is unknown, is for another style, or doesn't list that size. Cutting more than is wanted is allowed. Joined work and remnants keep their order.
 - A start or finish that mixes orders, or work with an order and work with none, is refused as `mismatched`.
 - Closing an order, finished or not, leaves its bundles where they are, with no order, and a job in hand stays in hand. They then match any others that have none. The order is then unknown, and its number can be used afresh.
 - Asking about an unknown order, or closing one, is refused.
 - On the loop and at a station, repairs go first. Within repairs, and within other work, the sooner due time goes first, and work with no order goes last. Then come parts that a waiting garment lacks, and then the oldest, even between two orders that are due together. Urgency never causes a recall.
+
+### Giving a bundle
+- A whole bundle can be given to an order or to none, whether it's loose or joined, faulty or not, and with an order or without. It stays where it is, and keeps its tag, count, age, faults and the work done on it.
+- From then on it's treated as if it had been cut for that order. The new order may get more than it wants, and the old one may be left short.
+- Giving a bundle to the order that it has, or to none when it has none, is accepted and changes nothing, even in a join in hand.
+- It's refused for the first of these that applies: the bundle is unknown, the order is unknown, is for another style or doesn't list that size, or the bundle is in hand with others for a join. One that's in hand by itself can be given, and stays in hand.
+- Giving away part of a set that's at a station or on its way, and isn't in hand, breaks up that set. Its bundles keep their places, and `recalls` lists those that are left without a match there.
 
 ### Progress and recuts
 - Progress is given for each of an order's sizes, in ascending order. Finished garments count even beyond those wanted. Short is wanted less finished and coming, and never below 0.
