@@ -7,7 +7,7 @@ import ./src/conveyor {
   Conveyor, InHand, Place, Tag, are_distinct, are_released, are_waiting, go_together,
 }
 import ./src/crew { Crew, OperatorId, Percent, Presence, StationId, Worker }
-import ./src/orders { Order, OrderId, Orders, Quantity, has_gained, may_be_for }
+import ./src/orders { Order, OrderId, Orders, Quantity, check_order, has_gained, may_be_for }
 import ./src/progress { Progress, Stock, find_progress, is_progress, is_stock, take_stock }
 import ./src/recalls { find_stranded, has_job_at }
 import ./src/recuts { Recut, are_just_enough, find_recuts }
@@ -254,11 +254,7 @@ export fn Floor.add_bundle(edit self, ticket: Ticket) fails Refusal {
   if @conveyor.carriers.has(ticket.tag) { fail :tag_in_use }
   style = @styles.get(ticket.style) else fail :unknown_style
   count = Count.of(ticket.count) else fail :no_pieces
-  if ticket.order is some(id) {
-    order = @orders.get(id) else fail :unknown_order
-    if order.style != ticket.style { fail :wrong_style }
-    if not order.wanted.has(ticket.cloth.size) { fail :unknown_size }
-  }
+  check_order(@orders, ticket.order, ticket.style, ticket.cloth.size)
 
   bundle = Bundle.cut(style, ticket.cloth, ticket.part, count, @bundles_cut, ticket.order)
   @conveyor.add(ticket.tag, bundle)

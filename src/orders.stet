@@ -54,6 +54,16 @@ pub spec fn may_be_for(orders: Orders, id: OrderId?, style: StyleId, size: u32) 
   orders.get(number) is some(order) and order.style == style and order.wanted.has(size)
 }
 
+// Refuses an order that a bundle of this style and size can't be for.
+pub fn check_order(orders: Orders, id: OrderId?, style: StyleId, size: u32) fails Refusal {
+  claim succeeds == may_be_for(orders, id, style, size)
+
+  number = id else return
+  order = orders.get(number) else fail :unknown_order
+  if order.style != style { fail :wrong_style }
+  if not order.wanted.has(size) { fail :unknown_size }
+}
+
 // Whether one order has had more garments finished in one size, and nothing else has changed.
 pub spec fn has_gained(now: Orders, before: Orders, id: OrderId, size: u32, count: Int) -> Bool {
   now.get(id) is some(order)
