@@ -262,6 +262,15 @@ export fn Floor.add_bundle(edit self, ticket: Ticket) fails Refusal {
   @pieces_cut += count
 }
 
+// Gives a whole bundle to an order, or to none, as if it had been cut for that. It stays where it
+// is, and nothing else changes. While it's in hand with others for a join, a change of order is
+// refused as `job_in_hand`, so finish that job or withdraw one of its bundles first.
+export fn Floor.give_bundle(edit self, tag: Tag, order: OrderId?) fails Refusal {
+  carrier = @conveyor.carriers.get(tag) else fail :unknown_bundle
+  check_order(@orders, order, carrier.bundle.style.id, carrier.bundle.cloth.size)
+  @conveyor.give(tag, order)
+}
+
 // Picks stations for the bundles on the loop, and returns the moves that the conveyor has to make.
 // Each bundle holds a place at its station from now on. Call it after any report.
 export fn Floor.dispatch(edit self) -> List<Move> {

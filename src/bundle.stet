@@ -182,7 +182,7 @@ pub fn Bundle.without(self, taken: u32) -> Bundle? {
   if taken == @count { none } else { Bundle { ..self, count: @count - taken } }
 }
 
-pub fn Bundle.leave_order(edit self) { @order = none }
+pub fn Bundle.give_to(edit self, order: OrderId?) { @order = order }
 
 // Returns the count in the last of these reports that's about an operation.
 pub spec fn reported_count(found: [Fault], step: Int) -> u32? {

@@ -287,6 +287,16 @@ pub fn Conveyor.take_out(edit self, tag: Tag, count: u32) {
   }
 }
 
+// Changes a bundle's order, where it is. That's refused while it's being joined to others, since
+// their job could then be neither finished nor recalled.
+pub fn Conveyor.give(edit self, tag: Tag, order: OrderId?) fails Refusal {
+  require @carriers.has(tag)
+
+  if @carriers[tag].bundle.order == order { return }
+  if @is_being_joined(tag) { fail :job_in_hand }
+  @carriers[tag].bundle.give_to(order)
+}
+
 // Leaves an order's bundles where they are, with no order.
 pub fn Conveyor.release(edit self, order: OrderId) {
   claim @pieces() == old @pieces() and are_released(@carriers, old @carriers, order)
@@ -306,7 +316,7 @@ pub fn Conveyor.release(edit self, order: OrderId) {
     }
 
     edit bundle = @carriers[tag].bundle
-    if bundle.order == order { bundle.leave_order() }
+    if bundle.order == order { bundle.give_to(none) }
   }
 
   prove are_released(@carriers, before.carriers, order)
@@ -427,6 +437,13 @@ pub fn Conveyor.is_in_hand(self, tag: Tag) -> Bool {
   claim result == any _, job in @in_hand { job.tags.has(tag) }
 
   @carriers.get(tag)?.place is some(:waiting(station)) and @has_in_hand(station, tag)
+}
+
+// Whether a bundle is in hand with others.
+pub fn Conveyor.is_being_joined(self, tag: Tag) -> Bool {
+  @carriers.get(tag)?.place is some(:waiting(station))
+    and @has_in_hand(station, tag)
+    and @in_hand[station].tags.size > 1
 }
 
 // Returns those of these bundles that aren't in hand, and so are free to be matched.

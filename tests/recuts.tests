@@ -1,14 +1,9 @@
 // What to cut for an order that's short.
 
-import ../sewing { Floor, Tally }
+import ../sewing { Tally }
 import ./floors { deliver }
 import ./shirts {
-  body, collar, cut, cut_shirts, progress_of, sew_all, shirt_line, sleeves, wanting,
-}
-
-// Returns each line's size, lot, part and count.
-fn recuts_of(floor: Floor, order: u64) -> List<(u32, u64?, u32, u32)> {
-  floor.recuts(order).map(it => (it.size, it.lot, it.part, it.count))
+  body, collar, cut, cut_shirts, progress_of, recuts_of, sew_all, shirt_line, sleeves, wanting,
 }
 
 test "scrapped pieces are recut, and the order is then finished with nothing left over" {

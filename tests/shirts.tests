@@ -68,6 +68,11 @@ pub fn progress_of(floor: Floor, order: u64) -> List<(Int, Int, Int, Int)> {
   floor.progress(order).map(it => (Int(it.wanted), it.finished, it.coming, Int(it.short)))
 }
 
+// Returns each line's size, lot, part and count.
+pub fn recuts_of(floor: Floor, order: u64) -> List<(u32, u64?, u32, u32)> {
+  floor.recuts(order).map(it => (it.size, it.lot, it.part, it.count))
+}
+
 // Adds a bundle of each part, under three tags in a row.
 pub fn cut_shirts(edit floor: Floor, tag: u64, order: u64?, count: u32, size: u32 = 40) {
   for part in [body, collar, sleeves] {
