@@ -6,6 +6,7 @@ import ../src/bundle { Cloth, Fault }
 import ../src/conveyor { Place }
 import ../src/crew { Presence }
 import ../src/orders { Quantity }
+import ../src/refusal { Refusal }
 import ../src/style { Operation }
 import ./cutting { expect_just_enough, progress_for, recuts_for }
 import ./plan {
@@ -66,7 +67,8 @@ pub data Shift {
   // Some shifts never report an order.
   has_orders: Bool = false,
   orders: Map<u64, Booking> = Map(),
-  // For each batch and part, the pieces that were cut and not scrapped.
+  // For each batch and part, the pieces that were cut or given to it, and not scrapped or given
+  // away.
   good: Map<(Batch, u32), Int> = Map(),
   garments: Map<Batch, Int> = Map(),
   cut: Int = 0,
@@ -250,6 +252,50 @@ fn Shift.add_bundle(edit self, tag: u64, batch: Batch, part: u32, count: u32) {
   @piles[tag] = Pile { style, cloth, order, parts: Set.of([part]), part, count, age: @cut }
   @good.get_or_insert((batch, part), 0) += count
   @cut += count
+}
+
+fn Shift.give_bundle(edit self, tag: u64, order: u64?) {
+  if @refusal_to_give(tag, order) is some(reason) {
+    expect @floor.give_bundle(tag, order) fails same and same == reason
+    return
+  }
+
+  @floor.give_bundle(tag, order)
+  pile = @piles[tag]
+  for part in pile.parts {
+    @good[(pile.batch(), part)] -= pile.count
+    @good.get_or_insert((Batch { ..pile.batch(), order }, part), 0) += pile.count
+  }
+
+  @piles[tag].order = order
+}
+
+fn Shift.refusal_to_give(self, tag: u64, order: u64?) -> Refusal? {
+  pile = @piles.get(tag) else return :unknown_bundle
+  if order is some(id) {
+    booking = @orders.get(id) else return :unknown_order
+    if booking.style != pile.style { return :wrong_style }
+    if not booking.wanted.has(pile.cloth.size) { return :unknown_size }
+  }
+
+  // What's being sewn together has to stay of one order.
+  mates = @piles.filter((other, it) => {
+    other != tag and it.place == pile.place and it.starter is not none and pile.starter is not none
+  })
+
+  if mates.any((_, it) => it.order != order) { :job_in_hand } else { none }
+}
+
+fn Shift.pick_order(edit self) -> u64? {
+  if @pick(4) > 0 { u64(@pick(order_count)) } else { none }
+}
+
+// Tries to give all of one order's bundles to another. Either may be none.
+fn Shift.pass_on(edit self) {
+  (from, to) = (@pick_order(), @pick_order())
+  for tag in @piles.keys() {
+    if @piles[tag].order == from { @give_bundle(tag, to) }
+  }
 }
 
 fn Shift.dispatch(edit self) {
@@ -479,7 +525,7 @@ fn Shift.do_something(edit self) {
   station = @pick(station_count)
   operator = @pick(operator_count)
   here = @piles.filter_map((it, pile) => if pile.place == :waiting(station) { it } else { none })
-  match @pick(if @has_orders { 27 } else { 25 }) {
+  match @pick(if @has_orders { 30 } else { 25 }) {
     0..=3 => @add_bundle(tag, @pick_batch(), @pick(part_count), 1 + @pick(4))
     4 => @cut_garment()
     5 | 6 => _ = @follow_advice()
@@ -510,6 +556,11 @@ fn Shift.do_something(edit self) {
     24 => for it in @piles.keys() { @clear_fault(it) }
     26 if @pick(3) == 0 => @close_order(u64(@pick(order_count)))
     25 | 26 => @set_order(u64(@pick(order_count)))
+    27 => @give_bundle(tag, @pick_order())
+    28 => for it in @piles.keys() {
+      if @piles[it].place is not :on_loop and @pick(3) == 0 { @give_bundle(it, @pick_order()) }
+    }
+    29 => @pass_on()
     else => _ = @follow_suggestions()
   }
 }
