@@ -1,6 +1,7 @@
 // Runs a large floor until it's empty, and prints the slowest time of each call that looks at all
 // of it. The first argument is the number of bundles, which all come onto the floor at the start. The
-// second, if any, is how many orders they're for. Each of those wants as much as it can.
+// second, if any, is how many orders they're for. Each of those wants as much as it can, and
+// has its bundles given away and back before they're sewn.
 #include <stdio.h>
 #include <stdlib.h>
 #include <time.h>
@@ -81,6 +82,17 @@ static int64_t review(sewing_Floor *floor, int order) {
   return finished;
 }
 
+// Gives each bundle to no order, and then back to its own.
+static void give_away_and_back(sewing_Floor *floor, int bundles) {
+  clock_t start = clock();
+  for (int tag = 0; tag < bundles; tag++) report(sewing_Floor_give_bundle(floor, tag, (sewing_U64OrNone){0}));
+  for (int tag = 0; tag < bundles; tag++) {
+    expect(!sewing_Floor_status(floor, tag).value.ticket.order.is_some, "it has no order");
+    report(sewing_Floor_give_bundle(floor, tag, (sewing_U64OrNone){.is_some = true, .value = tag / PARTS % orders}));
+  }
+  printf("Giving %d bundles away and back took %.2f ms.\n", bundles, 1000.0 * (double)(clock() - start) / CLOCKS_PER_SEC);
+}
+
 // Finishes a job, if there is one, and empties its list.
 static void finish(sewing_Floor *floor, uint32_t at, sewing_U64List *job) {
   if (job->size > 0) {
@@ -146,6 +158,7 @@ int main(int argc, char **argv) {
     }
   }
 
+  if (orders > 0) give_away_and_back(&floor, sets * PARTS);
   while (run_round(&floor)) {}
   sewing_Tally tally = sewing_Floor_tally(&floor);
   expect(jobs == sets * STEPS, "each set has each operation once");

@@ -197,6 +197,28 @@ static void an_order_is_sewn_recut_and_closed(sewing_Floor *floor) {
   REFUSED(sewing_Floor_recuts(floor, order), unknown_order);
 }
 
+static void bundles_are_given_to_an_order_and_to_none(sewing_Floor *floor) {
+  sewing_U64OrNone order = {.is_some = true, .value = UINT64_MAX}, none = {0};
+  sewing_Quantity wanted = {.size = 40, .count = 10};
+  ACCEPTED(cut(floor, 1, BODY, 5, 10));
+  ACCEPTED(cut(floor, 2, COLLAR, 5, 10));
+  REFUSED(sewing_Floor_give_bundle(floor, 9, order), unknown_bundle);
+  REFUSED(sewing_Floor_give_bundle(floor, 1, order), unknown_order);
+  ACCEPTED(sewing_Floor_set_order(floor, order.value, SHIRT, 0, (sewing_QuantitySlice){&wanted, 1}));
+  for (uint64_t tag = 1; tag <= 2; tag++) ACCEPTED(sewing_Floor_give_bundle(floor, tag, order));
+
+  sew_next(floor);
+  EXPECT(deliver(floor) == 2);
+  ACCEPTED(sewing_Floor_start(floor, STATION, TAGS(1, 2)));
+  REFUSED(sewing_Floor_give_bundle(floor, 1, none), job_in_hand);
+  EXPECT(sewing_Floor_finish(floor, STATION, TAGS(1, 2)).kind == sewing_SewnOrRefusal_ok);
+
+  sewing_Ticket joined = sewing_Floor_status(floor, 1).value.ticket;
+  EXPECT(joined.order.is_some && joined.order.value == order.value);
+  ACCEPTED(sewing_Floor_give_bundle(floor, 1, none));
+  EXPECT(!sewing_Floor_status(floor, 1).value.ticket.order.is_some);
+}
+
 static void bad_reports_are_refused_and_do_not_abort(sewing_Floor *floor) {
   REFUSED(cut(floor, 1, COLLAR, 5, 0), no_pieces);
   REFUSED(sewing_Floor_add_style(floor, 2, (sewing_OperationSlice){NULL, 0}), no_operations);
@@ -226,6 +248,7 @@ int main(void) {
     a_fault_is_cleared,
     stalled_work_is_listed,
     an_order_is_sewn_recut_and_closed,
+    bundles_are_given_to_an_order_and_to_none,
     bad_reports_are_refused_and_do_not_abort,
     the_largest_numbers_fit,
   };
