@@ -49,12 +49,18 @@ pub type Floor {
   claim every method except [scrap] { @pieces_scrapped == old @pieces_scrapped }
   claim every method except [finish] { @pieces_finished == old @pieces_finished }
   // The calls that are listed say which bundles they change. No other changes any.
-  claim every method except [add_bundle, finish, fail_inspection, clear_fault, scrap, close_order] {
-    @conveyor.keeps_bundles(old @conveyor, [])
-  }
+  claim every method except [
+    add_bundle,
+    finish,
+    fail_inspection,
+    clear_fault,
+    scrap,
+    close_order,
+    give_bundle,
+  ] { @conveyor.keeps_bundles(old @conveyor, []) }
   // **No skipping.** Only `finish` records an operation or a repair, and only `clear_fault` calls a
-  // repair off. Only `close_order` changes a bundle's order.
-  claim every method except [add_bundle, finish, clear_fault, close_order] {
+  // repair off. Only `close_order` and `give_bundle` change a bundle's order.
+  claim every method except [add_bundle, finish, clear_fault, close_order, give_bundle] {
     @conveyor.has_no_new_work(old @conveyor)
   }
   // A style keeps the operations that it was added with.
@@ -266,6 +272,23 @@ export fn Floor.add_bundle(edit self, ticket: Ticket) fails Refusal {
 // is, and nothing else changes. While it's in hand with others for a join, a change of order is
 // refused as `job_in_hand`, so finish that job or withdraw one of its bundles first.
 export fn Floor.give_bundle(edit self, tag: Tag, order: OrderId?) fails Refusal {
+  spec before = old @conveyor
+
+  claim succeeds
+    == (before.carriers.get(tag) is some(was)
+      and may_be_for(@orders, order, was.bundle.style.id, was.bundle.cloth.size)
+      and (was.bundle.order == order or not before.is_being_joined(tag)))
+
+  // That bundle's order is all that changes, so the tally and the finished garments stay.
+  claim if succeeds { @conveyor.has_given(before, tag, order) }
+  claim identical(self, Floor { ..old self, conveyor: @conveyor })
+  claim if succeeds and before.carriers[tag].bundle.order == order { identical(self, old self) }
+
+  // **In hand.** It never leaves a station with a job that it can't finish.
+  claim every station, job in before.in_hand {
+    @conveyor.in_hand.get(station) == job and go_together(@conveyor.carriers, job.tags)
+  }
+
   carrier = @conveyor.carriers.get(tag) else fail :unknown_bundle
   check_order(@orders, order, carrier.bundle.style.id, carrier.bundle.cloth.size)
   @conveyor.give(tag, order)

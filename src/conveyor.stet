@@ -291,10 +291,29 @@ pub fn Conveyor.take_out(edit self, tag: Tag, count: u32) {
 // their job could then be neither finished nor recalled.
 pub fn Conveyor.give(edit self, tag: Tag, order: OrderId?) fails Refusal {
   require @carriers.has(tag)
+  spec is_same = (old @carriers)[tag].bundle.order == order
+  claim succeeds == (is_same or not (old self).is_being_joined(tag))
+  claim if fails or is_same { identical(self, old self) }
+  claim if succeeds { @has_given(old self, tag, order) }
+  claim @pieces() == old @pieces()
 
   if @carriers[tag].bundle.order == order { return }
   if @is_being_joined(tag) { fail :job_in_hand }
   @carriers[tag].bundle.give_to(order)
+}
+
+// Whether one bundle has this order now, and nothing else has changed.
+pub spec fn Conveyor.has_given(self, before: Conveyor, tag: Tag, order: OrderId?) -> Bool {
+  @carriers.get(tag) is some(now)
+    and before.carriers.get(tag) is some(was)
+    and now.bundle.order == order
+    and now.bundle.is_same_but_for_order(was.bundle)
+    and now.place == was.place
+    and identical(@rails, before.rails)
+    and identical(@in_hand, before.in_hand)
+    and every other: Tag {
+      other == tag or identical(@carriers.get(other), before.carriers.get(other))
+    }
 }
 
 // Leaves an order's bundles where they are, with no order.
@@ -441,6 +460,8 @@ pub fn Conveyor.is_in_hand(self, tag: Tag) -> Bool {
 
 // Whether a bundle is in hand with others.
 pub fn Conveyor.is_being_joined(self, tag: Tag) -> Bool {
+  claim result == any _, job in @in_hand { job.tags.has(tag) and job.tags.size > 1 }
+
   @carriers.get(tag)?.place is some(:waiting(station))
     and @has_in_hand(station, tag)
     and @in_hand[station].tags.size > 1
