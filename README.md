@@ -23,6 +23,7 @@ dist/c/sewing.h documents each call. They all begin with `sewing_Floor_`.
 | An operator moves, takes a break or goes home | `seat`, `unseat`, `set_presence` |
 | An order comes in, changes or is over | `set_order`, `close_order` |
 | A bundle comes from the cutting room | `add_bundle` |
+| A bundle is wanted for another order, or has the wrong one | `give_bundle` |
 | After any report | `recalls` for the bundles to take back, `withdraw` as each is back, and `dispatch` for the moves to make |
 | A bundle is scanned at a station | `arrive` |
 | An operator is free, begins, and is done | `next_job`, `start`, `finish` |
@@ -30,7 +31,8 @@ dist/c/sewing.h documents each call. They all begin with `sewing_Floor_`.
 | A supervisor asks | `progress`, `recuts`, `suggest_move`, `stalled`, `tally`, `status`, `tags` |
 
 - **A style** is a list of operations, each with a skill, a standard time and its parts. One that lists several parts joins the others to the first. An inspection is an operation like any other. Tags, orders, parts, skills, sizes and lots are numbers of your choosing.
-- **An order** has a style, a due time on your own clock, and a quantity for each of its sizes. To rush it, report it again with a sooner time and no sizes. A bundle's ticket may name an order, and its parts then match only that order's. Closing the order leaves its bundles on the floor with none. If you have no orders, leave the ticket's `order` zeroed.
+- **An order** has a style, a due time on your own clock, which is signed, and a quantity for each of its sizes. To rush it, report it again with a sooner time and no sizes. A bundle's ticket may name an order, and its parts then match only that order's. Closing the order leaves its bundles on the floor with none. If you have no orders, leave the ticket's `order` zeroed.
+- **`give_bundle` gives a whole bundle to an order, or to none,** as if it had been cut for that. The order has to be open, be for its style and list its size. The bundle stays where it is, and keeps its tag, count, age, faults and the work done on it. While it's in hand with others for a join, a change of order is refused as `job_in_hand`.
 - **Bundles wait on the conveyor's loop** until a station has room. The parts for a join wait there until there's a matching set, and then go to one station together, so that station needs a capacity of at least the number of parts.
 - **Repairs go first,** to the operator who did the work if they can take it. Within repairs, and within other work, the sooner due time goes first, and work with no order last. Then come parts that a waiting garment lacks, and then the oldest bundles. Nothing is recalled to make way. Each goes to the station that would be done with it soonest.
 - **Report each `start`,** as the demo does. The job is then in hand, so it's never recalled, and its `finish` is accepted even if the operator's break, move or going home is reported first. This is optional, but without it `recalls` may list a bundle that's being sewn, and `finish` has to come before that break or move.
@@ -42,11 +44,21 @@ dist/c/sewing.h documents each call. They all begin with `sewing_Floor_`.
 - **A report that doesn't fit is refused,** and `sewing_explain` says why.
 - **Free** the floor and each list that you're given, with its `sewing_drop_` function. Use a floor from one thread at a time. It's only in memory, so to survive a restart, log your calls and make them again, which gives the same answers.
 
+## Passing a cancelled order's work on to another
+
+1. Report the new order with `set_order`, for the same style and with each size that it's to take over.
+2. Go through `tags`, and call `give_bundle` with the new order for each bundle whose `status` has the cancelled one. Give them all before you next ask for `recalls` or `dispatch`, since the parts of a half-given set don't match, and would be recalled.
+3. If one is refused as `job_in_hand`, it's being joined. Report that job's `finish`, or `withdraw` one of its bundles, and then give what's left of them. If that join is the style's last operation, finishing it counts those garments toward the cancelled order.
+4. Call `close_order` for the cancelled order. Garments that were finished for it aren't passed on, so lower the new order's quantities if you'll use them for it.
+5. Ask `recuts` for what the new order still needs.
+
+If you've closed the order already, its bundles have none and can be given in the same way, but `status` no longer tells them from other bundles that have none. If you don't report starts, don't give a bundle that's being joined without the others, or their `finish` will be refused as `mismatched`.
+
 ## What's proved
 
 For any sequence of calls that return:
 
-- Bundles are joined only if they have the same style, size and cloth lot, and the same order or none. A bundle's size and lot never change, and it keeps its order until that's closed. A join takes every part that its operation lists.
+- Bundles are joined only if they have the same style, size and cloth lot, and the same order or none. A bundle's size and lot never change, and it keeps its order until that's closed or the bundle is given to another, or to none. A join takes every part that its operation lists.
 - A station's waiting and incoming bundles never exceed the capacity that you set, and every move that `dispatch` returns counts toward it until you report that the bundle has left.
 - `dispatch` sends a bundle only to a station whose machine can do its next operation or repair, and whose operator has the skill and is working. A job is only started at such a station, and only finished at one unless it's in hand.
 - `dispatch` sends a join's parts as a whole matching set, to one station, and every bundle that it makes incoming is in the moves that it returns.
@@ -63,7 +75,8 @@ For any sequence of calls that return:
 - The pieces cut equal those in progress, finished and scrapped. A call changes the counts of just the bundles that it names, by just what was cut, joined, finished or scrapped, and `status` gives a bundle as it's on record.
 - An order's style, due time and quantities are on record as you reported them, and another report keeps its other sizes and its progress. A bundle's order is open, is for its style and lists its size.
 - Closing an order takes it from its bundles, and changes nothing else about them, their places or the jobs in hand.
-- Each finished garment counts toward its own order and size, and no other.
+- `give_bundle` is accepted just for a bundle on the floor and an order that it could have been cut for, or none, unless that would change the order of a bundle that's in hand with others. The bundle then has that order, and nothing else changes, including its place, the jobs in hand, the tally and each order's finished garments.
+- Each finished garment counts toward the order that it had when it was finished, in its own size, and no other.
 - `progress` has a line for each of the order's sizes, in ascending order. What's coming is the count of the scarcest part in each lot, among that order's bundles, and what's short is the rest of what's wanted and not finished. A bundle counts as holding every part of the operations that it has had.
 - `recuts` shares out each size's short garments among its lots and whole new garments, and lists just the pieces that those lack. No other way of sharing them out needs fewer pieces.
 - Every valid order, ticket, scan at a station, inspection report, withdrawal and scrap is accepted.
@@ -88,4 +101,4 @@ Besides examples, random shifts of up to three styles and three orders are compa
 
 That the planned moves fit, and take each bundle from the loop just once, is checked on every `dispatch`. A failure of that or another internal check aborts the process, as does running out of memory, a total of over 2^56 pieces, or a value that isn't one of its enum's. `sewing_TRY` can catch those. The library only knows what you report, so the conveyor has to do as it's told.
 
-With 300 stations of one skill each and 5,000 bundles of a 49-operation style, `dispatch` took at most 7 ms, `suggest_move` 2 ms, and `recalls`, `next_job` and `stalled` about 0.5 ms or less. With all of those bundles in one order, `progress` and `recuts` took about 2 ms, whatever its quantities. Those times grow in step with the number of bundles, and hosts/c/load.c measures them. They also depend on the floor. `dispatch` took about 20 ms to fill every station at once, and so did `recalls` with everyone on a break. `suggest_move` may try every operator at every station for each skill, and took up to 70 ms on the floors in hosts/c/shapes.c, whose machines do many kinds of work.
+With 300 stations of one skill each and 5,000 bundles of a 49-operation style, `dispatch` took at most 7 ms, `suggest_move` 2 ms, and `recalls`, `next_job` and `stalled` about 0.5 ms or less. With all of those bundles in one order, `progress` and `recuts` took about 2 ms, whatever its quantities. Those times grow in step with the number of bundles, and hosts/c/load.c measures them. They also depend on the floor. `dispatch` took about 20 ms to fill every station at once, and so did `recalls` with everyone on a break. `suggest_move` may try every operator at every station for each skill, and took up to 70 ms on the floors in hosts/c/shapes.c, whose machines do many kinds of work. `give_bundle` looks at just its own bundle and job, and giving all 5,000 took under 1 ms.
