@@ -56,49 +56,64 @@ If you've closed the order already, its bundles have none and can be given in th
 
 ## What's proved
 
-For any sequence of calls that return:
+These hold after any sequence of calls. They're about what you've reported, so the conveyor has to do as it's told. It isn't proved that every call returns, and the next section says when one aborts.
 
-- Bundles are joined only if they have the same style, size and cloth lot, and the same order or none. A bundle's size and lot never change, and it keeps its order until that's closed or the bundle is given to another, or to none. A join takes every part that its operation lists.
-- A station's waiting and incoming bundles never exceed the capacity that you set, and every move that `dispatch` returns counts toward it until you report that the bundle has left.
-- `dispatch` sends a bundle only to a station whose machine can do its next operation or repair, and whose operator has the skill and is working. A job is only started at such a station, and only finished at one unless it's in hand.
-- `dispatch` sends a join's parts as a whole matching set, to one station, and every bundle that it makes incoming is in the moves that it returns.
-- A bundle only gets a place at a station from `dispatch`, and only counts as arrived after its own scan.
-- Styles, skills, machines, seats and breaks are on record as you reported them. An operator is at one station at most, and at none when off shift.
-- Each bundle at a station or on its way is in hand, is listed by `recalls`, or has all the parts for its operation assigned there too, with a machine and an operator that can do it, at least after a break.
-- If `next_job` gives a job, it's whole, has arrived and isn't in hand, and `finish` accepts it if nothing has changed since.
-- `finish` accepts a station's job in hand, whatever has been reported about the crew or the machine, and refuses part of it or a mix with other bundles. Other work is accepted just if it's a whole job that has arrived where it can be sewn now. The tags may be in any order. `start` is accepted just when `finish` would be and the station has nothing in hand.
-- A job is in hand from its `start` until one of its bundles leaves the station or the floor, and is never recalled in that time.
-- A garment is finished only after every operation of its style was reported for it, each after those that it builds on.
-- A bundle with a reported fault isn't joined, taken further or finished until that operation is redone or the fault is cleared. A report records each fault's count, and `finish` records who did the operation or the repair, which for a job in hand is whoever started it.
-- `clear_fault` is accepted just for a fault that's outstanding. It drops that fault and puts the bundle on the loop, and changes nothing else in the bundle.
-- `stalled` lists every bundle on the loop that no station could take, every bundle in hand whose starter isn't seated there, and no others, each with the right skill and reason.
-- The pieces cut equal those in progress, finished and scrapped. A call changes the counts of just the bundles that it names, by just what was cut, joined, finished or scrapped, and `status` gives a bundle as it's on record.
-- An order's style, due time and quantities are on record as you reported them, and another report keeps its other sizes and its progress. A bundle's order is open, is for its style and lists its size.
-- Closing an order takes it from its bundles, and changes nothing else about them, their places or the jobs in hand.
-- `give_bundle` is accepted just for a bundle on the floor and an order that it could have been cut for, or none, unless that would change the order of a bundle that's in hand with others. The bundle then has that order, and nothing else changes, including its place, the jobs in hand, the tally and each order's finished garments.
-- Each finished garment counts toward the order that it had when it was finished, in its own size, and no other.
-- `progress` has a line for each of the order's sizes, in ascending order. What's coming is the count of the scarcest part in each lot, among that order's bundles, and what's short is the rest of what's wanted and not finished. A bundle counts as holding every part of the operations that it has had.
-- `recuts` shares out each size's short garments among its lots and whole new garments, and lists just the pieces that those lack. No other way of sharing them out needs fewer pieces.
-- Every valid order, ticket, scan at a station, inspection report, withdrawal and scrap is accepted.
+**Reports**
 - A refused call changes nothing.
+- Every valid order, ticket, scan at a station, inspection report, withdrawal and scrap is accepted.
+- Styles, skills, machines, seats and breaks are on record as you reported them. An operator is at one station at most, and at none when off shift.
+- The pieces cut equal those in progress, finished and scrapped. A call changes the counts of only the bundles that it names, and only by what was cut, joined, finished or scrapped.
+- `status` gives a bundle as it's on record.
 
-sewing.h lists the floor's `every method` claims, such as the last of those, as "not proved". They are proved. Stet's header says that of any claim of that form, which is proved for each call and not for the type. `stet prove --list-claims -v` shows their verdicts, and a release fails if a call breaks one.
+**Stations**
+- A station's waiting and incoming bundles never exceed its capacity. That `dispatch`'s moves fit, and take each bundle from the loop just once, is checked on every call.
+- A bundle gets a place at a station only from a move that `dispatch` returns, and has arrived only after its own scan.
+- It keeps that place until you report `finish`, `withdraw`, `fail_inspection` or `clear_fault` for it, or scrap all of it. `fail_inspection` and `clear_fault` free the place at once, so take the bundle off the station when you report them.
+- `dispatch` sends a bundle only where the machine can do its next operation or repair, and the operator has the skill and is working. It sends a join's parts to one station, as a whole matching set.
+- `recalls` lists each bundle, at a station or on its way, that lacks a matching part there, or the machine, or an operator with the skill. It never lists one that's in hand.
+- `stalled` lists just the bundles on the loop that lack a machine, a large enough station or a seated operator with the skill, and those in hand whose starter is no longer seated there. Each has the right skill and reason. A break, or the lack of a matching part, doesn't make a bundle stalled.
+
+**Sewing**
+- Bundles are joined only if they have the same style, size and cloth lot, and either all have the same order or all have none. A join takes every part that its operation lists. A bundle's size and lot never change.
+- A garment is finished only after every operation of its style was reported for it, each after those that it builds on.
+- `finish` accepts the station's job in hand, whatever has since been reported about the crew or the machine. It refuses part of that job, or a mix of it with other bundles.
+- `finish` accepts other work just when it's a whole job that has arrived, and the machine and a working operator can do it. The tags may be in any order.
+- `start` is accepted just when `finish` would be and the station has nothing in hand. The job is then in hand until one of its bundles leaves the station or the floor.
+- A job that `next_job` gives isn't in hand, and `finish` accepts it if nothing has changed since.
+- `finish` records the work as that of whoever started it, or else of the station's operator.
+
+**Faults**
+- Each fault is on record with its count. The bundle isn't joined, taken further or finished until that operation is redone or the fault is cleared.
+- `clear_fault` is accepted just for an outstanding fault. It drops that fault and puts the bundle on the loop, and changes nothing else in the bundle.
+
+**Orders**
+- An order's style, due time and quantities are on record as you reported them. Reporting it again keeps its other sizes and its progress.
+- A bundle's order is open, is for its style and lists its size. Only `close_order` and `give_bundle` change it.
+- Closing an order takes it from its bundles, and changes nothing else about them, their places or the jobs in hand.
+- `give_bundle` accepts any bundle on the floor, for an order that it could have been cut for, or for none. The one exception is that a bundle in a join in hand can't change its order.
+- Giving changes that bundle's order and nothing else, so places, jobs in hand, the tally and finished garments all stay.
+- A garment counts only toward the order that it had when it was finished, in its own size.
+- `progress` has a line for each of the order's sizes, in ascending order. What's coming is the count of the order's scarcest part in each lot, added up over the lots. What's short is what's wanted beyond the finished and the coming.
+- `recuts` lists just the pieces that would make up what's short, and no other choice of lots needs fewer.
+- Those last two take a joined bundle to hold every part that's named in the operations it has had. That these are the parts which were sewn into it is only tested.
+
+sewing.h lists some of these, such as that a refused call changes nothing, as "not proved". They are proved, but for each call separately (as `every method` claims), which Stet's header doesn't count. `stet prove --list-claims -v` shows their verdicts, and a release fails if a call breaks one.
 
 ## What's only tested or checked
 
-The proofs say that the library's advice is safe, and not that there's any, or that it's the best. So these are only tested:
+The proofs say that the moves and jobs which the library picks are allowed, and not that it picks any, or the best. They say nothing about `suggest_move`. So these are only tested:
 
 - That `dispatch` sends all that it can, and `next_job` finds a job if there is one, unless matching the largest bundles first calls for a count that's still on its way.
 - The order of work, including by due time, which bundles make up each set, the times, including those of jobs in hand, and the choice of station, including that a repair goes back to whoever did the work.
-- That `recalls` lists a spare second bundle of a part, follows the rule for breaks, and lists nothing else.
+- That `recalls` lists a bundle whose only match is taken by another bundle, that it follows the rule for breaks, and that it lists nothing else.
 - That `stalled` is in order of tag, with each bundle once.
 - Which lot `recuts` takes in a tie, and that its lines are sorted, with one for each size, lot and part.
-- That the parts which a bundle counts as holding are those that were sewn into it, and that once the recuts are added and sewn, the order has all that it wants.
+- That once the recuts are added and sewn, the order has all that it wants.
 - Suggestions, and that the floor never jams.
 - That valid styles and reports about the crew and stations are accepted, and which reason a refusal gives.
 
 Besides examples, random shifts of up to three styles and three orders are compared with a plain model, in tests/. It checks each dispatch, next job, recall, stall, suggestion, progress and list of recuts. Each shift must finish every garment that has all its parts, and then fill its orders from the recuts. test/hosts.sh runs the C tests, the demo and large floors.
 
-That the planned moves fit, and take each bundle from the loop just once, is checked on every `dispatch`. A failure of that or another internal check aborts the process, as does running out of memory, a total of over 2^56 pieces, or a value that isn't one of its enum's. `sewing_TRY` can catch those. The library only knows what you report, so the conveyor has to do as it's told.
+A failure of `dispatch`'s check or another internal one aborts the process, as does running out of memory, a total of over 2^56 pieces, or a value that isn't one of its enum's. `sewing_TRY` can catch those, but the floor may then be lost.
 
-With 300 stations of one skill each and 5,000 bundles of a 49-operation style, `dispatch` took at most 7 ms, `suggest_move` 2 ms, and `recalls`, `next_job` and `stalled` about 0.5 ms or less. With all of those bundles in one order, `progress` and `recuts` took about 2 ms, whatever its quantities. Those times grow in step with the number of bundles, and hosts/c/load.c measures them. They also depend on the floor. `dispatch` took about 20 ms to fill every station at once, and so did `recalls` with everyone on a break. `suggest_move` may try every operator at every station for each skill, and took up to 70 ms on the floors in hosts/c/shapes.c, whose machines do many kinds of work. `give_bundle` looks at just its own bundle and job, and giving all 5,000 took under 1 ms.
+With 300 stations of one skill each and 5,000 bundles of a 49-operation style, `dispatch` took at most 7 ms, `suggest_move` 2 ms, and `recalls`, `next_job` and `stalled` about 0.5 ms or less. With all of those bundles in one order, `progress` and `recuts` took about 2 ms, whatever its quantities. Those times grow in step with the number of bundles, and hosts/c/load.c measures them. They also depend on the floor. `dispatch` took about 20 ms to fill every station at once, and so did `recalls` with everyone on a break. `suggest_move` may try every operator at every station for each skill, and took up to 70 ms on the floors in hosts/c/shapes.c, whose machines do many kinds of work. It's slower where each operator can also do many of their own machine's kinds: 0.1 s with 5 each, and 3 s with 25. `give_bundle` looks at just its own bundle and job, and giving all 5,000 took under 1 ms.
