@@ -31,3 +31,44 @@ Each of these was seen, follows README.md or NOTES.md, and could hurt a user.
 7. **Is `suggest_move` quick enough where operators can each do many kinds of work at their own station?** hosts/c/shapes.c gives each just one. Take 300 stations, 5,000 bundles, and long queues that no move helps. With 30 skills, 10 to a machine and 10 to an operator, half of them in common, a call took 0.1 s. With 100, 50 and 50 it took 3 s, and with a random half of 200 skills for each, 15 s.
 
 The other named gaps behave as they're described: a remnant splits the next bundle, scrapping leaves the repair due, an operator counts in full toward each skill, and a `finish` with no `start` is refused once the operator has gone home.
+
+## 2027-01-07, of 4f2e6d7
+
+The code is as it was for the review above, so that bug and those questions still stand. This one looked at what happens over time.
+
+### What was tried
+All of it went through the released C library, from callers that aren't committed.
+
+- A conveyor with a clock, on which moves and recalls take time, with joins of 2 and 3 parts, capacities of 2 to 8, and five ways of handling a recall. The demo always withdraws a recalled bundle at once. This found the bug below.
+- About 5,000 random timed shifts with too few operators or just enough, in which recalls were instant and suggestions were followed between jobs. Every garment was finished, and nobody was moved back and forth without end.
+- 300,000 orders, each opened, sewn and closed on one floor. Neither memory nor the time for each grew.
+- The demo as C99, and under the address and undefined-behavior sanitizers. Both were clean.
+
+### Bug: one broken set can jam a station for good, if recalled bundles take time to get back
+**Input.** Style 1 has one 60-second operation, which joins parts 1, 2 and 3. Station 1 holds 5, and has a working operator with the skill at pace 100. Add bundles 1 to 9, as parts 1, 2, 3, 1, 2, 3, 1, 2, 3, each of 10 in one size and lot. Do as README.md says: after each report, ask for `recalls`, `withdraw` each bundle as it's back, and `dispatch`. A move takes 40 s, and so does a recall. Withdrawals that fall in the same second as scans are reported first. `dispatch` sends 1, 2 and 3. At 5 s, scrap all of bundle 2.
+
+**Right answer.** Bundles 1 and 3 are recalled once, and the two whole sets are sewn, for 20 garments in about 22 minutes. Rule 7 says that the floor doesn't jam, and that parts which wait for a match never keep a station from other work.
+
+**What it did.** In eight hours it recalled a bundle 1,080 times, and nothing was sewn. At the end, `stalled` was empty and there was no suggestion. It recalls part of each whole set that it has just sent:
+
+| At | Report | `recalls` newly lists | `dispatch` sends |
+|-|-|-|-|
+| 5 s | scrap 2 | 1, 3 | 4, 5, 6 |
+| 45 s | withdraw 1 | 6 | |
+| 45 s | withdraw 3, and scan 4 and 5 | | |
+| 85 s | withdraw 6 | 4, 5 | 1, 8, 3 |
+| 125 s | withdraw 4 | 8 | |
+| 125 s | withdraw 5, and scan 1 and 3 | | |
+| 165 s | withdraw 8 | 1, 3 | 4, 5, 6 |
+
+That repeats every 160 s. Nothing was sewn with recalls of 1, 10, 30 or 60 s either, or with 20 sets. With each trip's time drawn within 10% of 40 s, 35 of 100 shifts sewed nothing, and within 25%, 25 did. This floor cleared with times within 50%. It also cleared if the caller held `dispatch` until all recalls were back, withdrew at once a bundle that hadn't arrived, or turned such a bundle round when it was no longer listed. README.md asks for none of those.
+
+**`next_job` also gives a bundle that the conveyor was told to take away.** Make the operation a join of parts 1 and 2, and the capacity 3. Add bundles 1 to 4, as parts 1, 2, 1, 2. Dispatch, scan in 1 and 2, and scrap all of 2. `recalls` lists 1. While it's on its way back, `dispatch` sends 3 and 4. Scan them in. The job should be 3 and 4, which are both there. Instead `recalls` lists just 3, `next_job` gives 1 and 4, and a `start` of those is accepted. On a shirt like TICKET.md's, with stations that hold 5, five failed inspections and times within 25%, `next_job` named a bundle that had left in 21 of 40 shifts. Those shifts did finish, but with up to 57 recalls, where instant withdrawals needed at most 5.
+
+### For the owner to decide
+Each of these was seen, and could hurt a user, but an owner could have wanted it. Operations take 60 seconds, and bundles hold 10 and paces are 100 unless it says otherwise.
+
+1. **Should a rushed bundle go where it would really be done soonest?** README.md says that each bundle does, but a station's whole backlog is counted, even the work that this bundle would go ahead of. Station 1 had just started a bundle of 25. Station 2 had just started one of 10, and had two more waiting, all with no order. A bundle with an order went to station 1, to be done in 2,100 s. Station 2 would have sewn it next, and been done in 1,200 s.
+2. **Should a bundle wait for a fast station that's full?** Only stations with room are compared, which README.md doesn't say. A station that holds 2 had two bundles, so a rushed one went to a trainee at pace 10, for 6,000 s. Waiting would have taken at most 1,800 s. It wasn't recalled when the fast station went idle.
+3. **Should a suggestion avoid a station that's blocked by an unfinished job?** Stations 1 and 2 are alike, each holds 2, and neither has an operator. Station 1 is full with a join whose starter went home, and nine more sets are on the loop. `suggest_move(1200)` sent the free operator to station 1, where they got no moves and no next job, and it suggested nothing more. They have to finish or withdraw that join, which `stalled` does list. Station 2 could have taken work at once.
+4. **Should a suggestion prefer an idle operator to one in mid-job?** Operators 1 and 2 have the same skills and machines. Operator 1 has a job in hand, and operator 2 has nothing. It moved operator 1 to another skill's queue. Doing so at once left that job unfinished, and operator 2 still idle.
