@@ -42,6 +42,8 @@ pub data Pile {
   place: Place = :on_loop,
   // If it's in hand, who started it.
   starter: Starter? = none,
+  // Whether the conveyor has been told to take it from the station that it's at.
+  is_recalled: Bool = false,
 }
 
 pub data Starter { operator: u32, pace: Int }
@@ -327,6 +329,21 @@ fn Shift.leave(edit self, tag: u64) {
   }
 
   @piles[tag].place = :on_loop
+  @piles[tag].is_recalled = false
+}
+
+// Tells the conveyor what to take back, which it may be slow to do.
+fn Shift.recall(edit self) -> List<u64> {
+  tags = @floor.recalls()
+  expect_right_recalls(self, tags)
+  for tag in tags { @piles[tag].is_recalled = true }
+  tags
+}
+
+// Returns what would be recalled, without telling the conveyor.
+pub fn Shift.peek_at_recalls(self) -> List<u64> {
+  var floor = copy @floor
+  floor.recalls()
 }
 
 fn Shift.withdraw(edit self, tag: u64) {
@@ -412,7 +429,10 @@ fn Shift.start(edit self, station: u32, tags: List<u64>) -> Bool {
   seat = @seats[station]
   operator = seat.operator else panic("it may be sewn")
   starter = Starter { operator, pace: @pace_at(seat, @operation(@piles[tags[0]]).skill) }
-  for tag in tags { @piles[tag].starter = starter }
+  for tag in tags {
+    @piles[tag] = Pile { ..@piles[tag], starter, is_recalled: false }
+  }
+
   true
 }
 
@@ -424,7 +444,7 @@ fn Shift.finish(edit self, station: u32, tags: List<u64>) -> Bool {
   }
 
   piles = tags.map(tag => @piles[tag])
-  var made = Pile { ..piles[0], place: :on_loop, starter: none }
+  var made = Pile { ..piles[0], place: :on_loop, starter: none, is_recalled: false }
   step = @due(made) else panic("it may be sewn")
   if made.faulty.swap_remove(step) is none { made.part = @styles[made.style][step].parts[0] }
   for pile in piles {
@@ -462,7 +482,7 @@ fn Shift.finish(edit self, station: u32, tags: List<u64>) -> Bool {
 // Does all that the library asks for, once. Returns whether anything was started, sewn or moved.
 fn Shift.follow_advice(edit self) -> Bool {
   before = copy @piles
-  for tag in @floor.recalls() { @withdraw(tag) }
+  for tag in @recall() { @withdraw(tag) }
   @dispatch()
   for tag in @piles.keys() { @arrive(tag) }
   for station in @seats.keys() {
@@ -525,7 +545,7 @@ fn Shift.do_something(edit self) {
   station = @pick(station_count)
   operator = @pick(operator_count)
   here = @piles.filter_map((it, pile) => if pile.place == :waiting(station) { it } else { none })
-  match @pick(if @has_orders { 30 } else { 25 }) {
+  match @pick(if @has_orders { 33 } else { 28 }) {
     0..=3 => @add_bundle(tag, @pick_batch(), @pick(part_count), 1 + @pick(4))
     4 => @cut_garment()
     5 | 6 => _ = @follow_advice()
@@ -554,13 +574,17 @@ fn Shift.do_something(edit self) {
     22 => _ = @start(station, @floor.next_job(station).reversed())
     23 => _ = @finish(station, @in_hand(station))
     24 => for it in @piles.keys() { @clear_fault(it) }
-    26 if @pick(3) == 0 => @close_order(u64(@pick(order_count)))
-    25 | 26 => @set_order(u64(@pick(order_count)))
-    27 => @give_bundle(tag, @pick_order())
-    28 => for it in @piles.keys() {
+    25 | 26 => _ = @recall()
+    27 => for it in @recall() {
+      if @pick(2) == 0 { @withdraw(it) }
+    }
+    29 if @pick(3) == 0 => @close_order(u64(@pick(order_count)))
+    28 | 29 => @set_order(u64(@pick(order_count)))
+    30 => @give_bundle(tag, @pick_order())
+    31 => for it in @piles.keys() {
       if @piles[it].place is not :on_loop and @pick(3) == 0 { @give_bundle(it, @pick_order()) }
     }
-    29 => @pass_on()
+    32 => @pass_on()
     else => _ = @follow_suggestions()
   }
 }
@@ -576,7 +600,7 @@ fn Shift.expect_agreement(self) {
     expect status.is_in_hand == (pile.starter is not none)
   }
 
-  recalled = @floor.recalls()
+  recalled = @peek_at_recalls()
   expect_right_recalls(self, recalled)
   for station, seat in @seats {
     expect @load(station) <= seat.capacity

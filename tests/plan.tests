@@ -108,11 +108,11 @@ fn tasks_among(shift: Shift, piles: [Pile]) -> List<Task> {
   sets_among(shift, piles).map(set => task_of(shift, set))
 }
 
-// Takes none for the loop, and leaves out what's in hand.
+// Takes none for the loop, and leaves out what's in hand or recalled.
 fn piles_at(shift: Shift, station: u32?) -> List<Pile> {
   shift.piles.values().filter(pile => match pile.place {
     :on_loop => station is none
-    :incoming(at) | :waiting(at) => station == at and not is_in_hand(pile)
+    :incoming(at) | :waiting(at) => station == at and not is_in_hand(pile) and not pile.is_recalled
   })
 }
 
@@ -231,10 +231,11 @@ pub fn expect_no_needless_wait(shift: Shift, station: u32, job: [u64], recalled:
   }
 }
 
-// What isn't recalled is just the whole jobs that their station has in hand, can sew, or may keep
-// over a break.
+// Earlier recalls stand. Of the rest, what isn't recalled is just the whole jobs that their station
+// has in hand, can sew, or may keep over a break.
 pub fn expect_right_recalls(shift: Shift, tags: [u64]) {
   expect tags == Set.of(tags).keys().sorted()
+  expect shift.piles.all((tag, pile) => tags.has(tag) or not pile.is_recalled)
   expect tags.all(
     tag => shift.piles[tag].place is not :on_loop and not is_in_hand(shift.piles[tag])
   )

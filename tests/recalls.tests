@@ -1,5 +1,6 @@
 // A recall stands until its bundle leaves the station or is started.
 
+import random
 import ./floors { deliver }
 import ./timed { Line }
 import ./workshop { add_bundles, workshop }
@@ -42,4 +43,39 @@ test "a recall outlasts its reason and a scan, but not a start or a finish" {
   expect floor.recalls() == [2, 3]
   _ = floor.finish(1, [2])
   expect floor.recalls() == [3]
+}
+
+test "however long trips take, only a mishap causes recalls, and every set is sewn" (seed: u64) {
+  var rng = random.new(seed)
+  (style, width) = [(u32(1), 1), (3, 2), (4, 3)][rng.below(3)]
+  (stations, sets, capacity) = (1 + rng.below(3), 2 + rng.below(6), u32(width + rng.below(5)))
+  var floor = workshop(List.filled(stations, 1), List.filled(stations, [1]), capacity)
+  add_bundles(edit floor, style, 1, sets * width)
+
+  (move, recall, spread) = (rng.below(100), rng.below(1000), rng.below(3) * 50)
+  var line = Line(floor, stations, (move, move + spread), (recall, recall + spread), seed)
+  var now = 0, sets_left = List.filled(width, sets)
+  for _ in 0..6 {
+    (tag, operator) = (1 + rng.below(sets * width), u32(1 + rng.below(stations)))
+    if line.floor.status(u64(tag))?.is_in_hand == false and rng.below(2) == 0 {
+      earlier = line.recalled.size
+      line.scrap(u64(tag))
+      sets_left[(tag - 1) % width] -= 1
+      expect line.recalled.size - earlier < width
+    } else {
+      line.floor.set_presence(operator, if rng.below(2) == 0 { :on_break } else { :working })
+      line.react()
+    }
+
+    recalls = line.recalled.size
+    now += rng.below(200)
+    line.run_until(now)
+    expect line.recalled.size == recalls
+  }
+
+  for operator in 1..=stations { line.floor.set_presence(u32(operator), :working) }
+  line.react()
+  recalls = line.recalled.size
+  line.run_until(eight_hours)
+  expect line.recalled.size == recalls and line.garments == sets_left.sorted()[0] * 10
 }
