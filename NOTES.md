@@ -10,13 +10,14 @@
 4. Every piece is accounted for as in progress, finished or scrapped.
 5. Work goes only to a station whose machine and operator can do it.
 6. A report that's refused changes nothing.
-7. The floor doesn't jam: parts that wait for a match never keep a station from other work.
+7. The floor doesn't jam, however long moves and recalls take. Parts that wait for a match never keep a station from other work, and a whole set isn't recalled from a station that can sew it on account of bundles that are already leaving.
 8. A job is only started where the machine and a working operator can do it, and once in hand it's never recalled.
 9. Each finished garment counts toward the order that it was finished for, and never toward another.
 10. Cutting just what `recuts` lists leaves the order short of nothing, and no list of fewer pieces would.
-11. A program that reports no order gets the answers that it got before there were orders, except that `explain`'s text for `mismatched` names the order for every program.
+11. A program that reports no order gets the answers that it got before there were orders, except that `explain`'s text for `mismatched` names the order for every program, and that the rules for recalls and suggestions are the same with or without orders.
 12. A bundle's order is always open, is for its style and lists its size.
 13. Giving a bundle changes nothing but that bundle's order, so the tally stays as it was.
+14. Once `recalls` has named a bundle, it stays listed until it leaves its station or is started, and meanwhile no next job names it.
 
 ## Other rules
 
@@ -69,6 +70,11 @@
 - An operator waits so that the largest bundles go together, even if it saves no remnant. With bundles of 10 and 9 in front of them and a 9 and a 10 on the way, they have no job until one of those arrives.
 - When a job has to wait for room, the stations that could sew it take nothing less urgent.
 - Work at a station stays there through a break only if no other working station could sew it.
+
+### Recalls
+- A recall stands from when `recalls` first lists the bundle. A reason that comes and goes between two calls recalls nothing.
+- Scanning a recalled bundle, scrapping part of it or changing its order leaves it recalled. Withdrawing it, finishing it, failing its inspection, clearing a fault in it or scrapping all of it ends the recall, as starting it does.
+- A recalled bundle is only left out at its own station. It still counts in its skill's queue, and as ready when working out what a garment lacks.
 
 ### Stalled work
 - A bundle on the loop is stalled, matched or not, if no station could take its next operation or repair. The reason is the first that applies: no station has the machine, each that has it is too small for the job's bundles even when empty, or none that's large enough has an operator seated who has the skill. One on a break counts as seated. A repair is a job of one bundle.

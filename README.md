@@ -35,6 +35,7 @@ dist/c/sewing.h documents each call. They all begin with `sewing_Floor_`.
 - **`give_bundle` gives a whole bundle to an order, or to none,** as if it had been cut for that. The order has to be open, be for its style and list its size. The bundle stays where it is, and keeps its tag, count, age, faults and the work done on it. While it's in hand with others for a join, a change of order is refused as `job_in_hand`.
 - **Bundles wait on the conveyor's loop** until a station has room. The parts for a join wait there until there's a matching set, and then go to one station together, so that station needs a capacity of at least the number of parts.
 - **Repairs go first,** to the operator who did the work if they can take it. Within repairs, and within other work, the sooner due time goes first, and work with no order last. Then come parts that a waiting garment lacks, and then the oldest bundles. Nothing is recalled to make way. Each goes to the station that would be done with it soonest.
+- **A recall stands,** so the conveyor can take its time. Once `recalls` has listed a bundle, it stays listed until it leaves its station or is started, even if the reason passes or it's scanned in. Meanwhile it keeps its place, but there it matches nothing, adds nothing to the backlog and is in no next job. A `start` or `finish` that names it is accepted or refused as for any other, since it may be under the needle already. So `recalls` changes the floor: only call it if the conveyor will act on the list.
 - **Report each `start`,** as the demo does. The job is then in hand, so it's never recalled, and its `finish` is accepted even if the operator's break, move or going home is reported first. This is optional, but without it `recalls` may list a bundle that's being sewn, and `finish` has to come before that break or move.
 - **Scrapping faulty items doesn't call off their repair.** Report `clear_fault` for that, or for a fault that was a mistake.
 - **Spare parts,** such as a body whose collar was scrapped, stay in progress until you add a recut or scrap them.
@@ -42,7 +43,7 @@ dist/c/sewing.h documents each call. They all begin with `sewing_Floor_`.
 - **Ask `stalled` for work that won't move by itself.** It lists each bundle on the loop that no station could take, for lack of a machine, of a large enough station or of an operator, and each bundle in hand whose starter has left that station. To free the station, finish that job or withdraw its bundles.
 - **An operator counts in full toward each of their skills,** when `suggest_move` times the queues. So one who has 1,000 seconds of each of three kinds of work gets no help at a limit of 1,200.
 - **A report that doesn't fit is refused,** and `sewing_explain` says why.
-- **Free** the floor and each list that you're given, with its `sewing_drop_` function. Use a floor from one thread at a time. It's only in memory, so to survive a restart, log your calls and make them again, which gives the same answers.
+- **Free** the floor and each list that you're given, with its `sewing_drop_` function. Use a floor from one thread at a time. It's only in memory, so to survive a restart, log your calls, including `recalls` and `dispatch`, and make them again, which gives the same answers.
 
 ## Passing a cancelled order's work on to another
 

@@ -345,7 +345,7 @@ export fn Floor.arrive(edit self, tag: Tag, station: StationId) fails Refusal {
 // Returns the tags of the bundles that a station should sew next, in the order of the operation's
 // parts, or no tags if there's nothing that it should start. Parts are matched largest first,
 // including those on their way, so one may wait for a match of a count that hasn't arrived. A job
-// in hand is left out. This is advice, and reserves nothing.
+// in hand is left out, and so is a recalled bundle. This is advice, and reserves nothing.
 export fn Floor.next_job(self, station: StationId) -> List<Tag> fails Refusal {
   claim fails == not @crew.stations.has(station)
   claim if succeeds and result.size > 0 { can_start(@crew, @conveyor, station, result) }
@@ -666,9 +666,12 @@ export fn Floor.clear_fault(edit self, tag: Tag, step: u32) fails Refusal {
 }
 
 // Returns the bundles that the conveyor should take back to the loop, because their station can no
-// longer sew them or their set was broken up. Each keeps its place until it's withdrawn. A job
-// in hand is never recalled.
-export fn Floor.recalls(self) -> List<Tag> {
+// longer sew them or their set was broken up. A job in hand is never recalled.
+//
+// This changes the floor, since a recall stands. A bundle that has been listed stays listed until
+// it leaves its station or is started, even if the reason passes. Meanwhile it keeps its place, but
+// there it matches nothing, adds nothing to the backlog and is in no next job.
+export fn Floor.recalls(edit self) -> List<Tag> {
   claim every tag in result { not @conveyor.is_in_hand(tag) }
 
   // **No jams.** A bundle that's left to hold a place isn't waiting for a match, a machine or a
@@ -679,7 +682,9 @@ export fn Floor.recalls(self) -> List<Tag> {
     }
   }
 
-  find_stranded(@crew, @conveyor)
+  tags = find_stranded(@crew, @conveyor)
+  @conveyor.recall(tags)
+  tags
 }
 
 // Reports that a bundle is back on the loop without having been sewn. Any bundle can be withdrawn.

@@ -517,9 +517,9 @@ test "work waits through a break unless someone else could do it" {
   floor.staff(2, 2, [joining])
   expect floor.recalls() == []
   floor.set_station(2, 3, [joining])
-  expect floor.recalls() == [1, 2, 3]
-  floor.set_presence(2, :on_break)
-  expect floor.recalls() == []
+  is_at_lunch = each(false, true)
+  if is_at_lunch { floor.set_presence(2, :on_break) }
+  expect floor.recalls() == if is_at_lunch { [] } else { [1, 2, 3] }
 }
 
 // Operator 1 has 1,200 seconds of collars to stitch. Operators 2 and 3 hem, and 3 could also

@@ -28,6 +28,8 @@ pub type Conveyor {
   pub readonly carriers: Map<Tag, Carrier> = Map(),
   pub readonly rails: Map<StationId, Rail> = Map(),
   pub readonly in_hand: Map<StationId, InHand> = Map(),
+  // The bundles that the conveyor has been told to take back, and that still hold their places.
+  pub readonly recalled: Set<Tag> = Set(),
 }
   // **Capacity.**
   claim every station, rail in @rails { load(@carriers, station) == rail.used <= rail.capacity }
@@ -199,8 +201,8 @@ pub fn Conveyor.add(edit self, tag: Tag, take bundle: Bundle) {
   @carriers[tag] = Carrier { bundle, place: :on_loop }
 }
 
-// Takes a bundle off the conveyor, which frees its place at any station. If it was in hand, the
-// rest of its job no longer is.
+// Takes a bundle off the conveyor, which frees its place at any station and ends any recall. If it
+// was in hand, the rest of its job no longer is.
 pub fn Conveyor.remove(edit self, tag: Tag) -> Bundle {
   require @carriers.has(tag)
   claim identical(result, (old @carriers)[tag].bundle) and not @carriers.has(tag)
@@ -214,6 +216,7 @@ pub fn Conveyor.remove(edit self, tag: Tag) -> Bundle {
     @in_hand.swap_remove(station)
   }
 
+  @recalled.swap_remove(tag)
   carrier = @carriers.swap_remove(tag) else panic("the tag is required to be in use")
   if carrier.place.station() is some(station) { @rails[station].used -= 1 }
   prove every _, job in @in_hand {
@@ -262,13 +265,18 @@ pub fn Conveyor.arrive(edit self, tag: Tag, station: StationId) fails Refusal {
   carrier.place = :waiting(station)
 }
 
-// Records that a station has started a job, unless it has one in hand already.
+// Records that a station has started a job, unless it has one in hand already. That ends any recall
+// of its bundles.
 pub fn Conveyor.start(edit self, station: StationId, take job: InHand) fails Refusal {
   proved require are_waiting(@carriers, station, job.tags), go_together(@carriers, job.tags)
 
   if @in_hand.has(station) { fail :job_in_hand }
+  for tag in job.tags { @recalled.swap_remove(tag) }
   @in_hand[station] = job
 }
+
+// Records that the conveyor has been told to take these bundles back from their stations.
+pub fn Conveyor.recall(edit self, tags: [Tag]) { @recalled.extend(tags) }
 
 // Takes some garments' pieces out of a bundle where it is, and removes it if that empties it.
 pub fn Conveyor.take_out(edit self, tag: Tag, count: u32) {
@@ -467,12 +475,18 @@ pub fn Conveyor.is_being_joined(self, tag: Tag) -> Bool {
     and @in_hand[station].tags.size > 1
 }
 
-// Returns those of these bundles that aren't in hand, and so are free to be matched.
+// Returns those of these bundles that aren't in hand.
 pub fn Conveyor.unstarted(self, tags: [Tag]) -> List<Tag> {
   claim every tag in result { tags.has(tag) and not @is_in_hand(tag) }
   claim every tag in tags { @is_in_hand(tag) or result.has(tag) }
 
   tags.filter(tag => not @is_in_hand(tag))
+}
+
+// Returns those of a station's bundles that are free to be matched there, being neither in hand nor
+// recalled.
+pub fn Conveyor.matchable(self, queue: [Tag]) -> List<Tag> {
+  queue.filter(tag => not @is_in_hand(tag) and not @recalled.has(tag))
 }
 
 // Returns who started these bundles if they're a station's job in hand, or none if none of them is

@@ -40,11 +40,11 @@ pub fn find_stranded(crew: Crew, conveyor: Conveyor) -> List<Tag> {
     }
 
     station = place else continue
-    unstarted = conveyor.unstarted(queue)
 
-    // A bundle whose set has been broken up is in no job, so it isn't kept.
+    // A bundle that's recalled already, or whose set has been broken up, is in no job, so it isn't
+    // kept.
     var kept = Set<Tag>()
-    for job in jobs_among(conveyor, unstarted) {
+    for job in jobs_among(conveyor, conveyor.matchable(queue)) {
       invariant every tag: Tag {
         if kept.has(tag) { has_job_at(crew, conveyor, station, tag) }
       }
@@ -55,7 +55,7 @@ pub fn find_stranded(crew: Crew, conveyor: Conveyor) -> List<Tag> {
       }
     }
 
-    stranded.append(unstarted.filter(tag => not kept.has(tag)))
+    stranded.append(conveyor.unstarted(queue).filter(tag => not kept.has(tag)))
   }
 
   stranded.sorted()

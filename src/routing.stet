@@ -94,7 +94,7 @@ fn find_openings(
 
     var backlog_seconds = 0.0
     if tags.get(station) is some(queue) {
-      for job in jobs_among(conveyor, conveyor.unstarted(queue)) {
+      for job in jobs_among(conveyor, conveyor.matchable(queue)) {
         if crew.worker(station, job.skill) is some(worker) {
           backlog_seconds += seconds_for(job, worker)
         }
@@ -159,12 +159,12 @@ pub fn next_job(crew: Crew, conveyor: Conveyor, orders: Orders, station: Station
     none
   })
 
-  unstarted = conveyor.unstarted(queue)
-  prove every tag in unstarted {
+  matchable = conveyor.matchable(queue)
+  prove every tag in matchable {
     conveyor.carriers.get(tag) is some(it) and it.place.station() == station
   }
 
-  var jobs = arrived_jobs(conveyor, unstarted)
+  var jobs = arrived_jobs(conveyor, matchable)
   jobs.retain(job => crew.worker(station, job.skill) is not none)
   sort_by_urgency(conveyor, orders, edit jobs)
   jobs.first()

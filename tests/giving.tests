@@ -107,12 +107,18 @@ test "giving a bundle the order that it has, or none when it has none, changes n
   expect floor == before
 }
 
-test "a set at a station is recalled if part of it is given, but not once the rest is" {
+test "a half-given set at a station is recalled, and giving the rest doesn't call that off" {
   var floor = line_at_join()
   floor.give_bundle(1, 2)
   expect floor.recalls() == [1, 2] and floor.next_job(2) == []
   expect floor.finish(2, [1, 2]) fails :mismatched
   floor.give_bundle(2, 2)
+  expect floor.recalls() == [1, 2] and floor.next_job(2) == []
+}
+
+test "a set stays at its station if it's all given before recalls are asked for" {
+  var floor = line_at_join()
+  give_all(edit floor, 2)
   expect floor.recalls() == [] and floor.next_job(2) == [1, 2]
 }
 

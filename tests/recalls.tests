@@ -45,6 +45,35 @@ test "a recall outlasts its reason and a scan, but not a start or a finish" {
   expect floor.recalls() == [3]
 }
 
+test "a recalled bundle adds nothing to its station's backlog" {
+  var floor = workshop([1, 1], [[1], [1]])
+  add_bundles(edit floor, 1, 1, 3)
+  expect deliver(edit floor) == [(1, 1), (2, 2), (3, 1)]
+  floor.unseat(1)
+  expect floor.recalls() == [1, 3]
+  floor.seat(1, 1)
+  add_bundles(edit floor, 1, 4, 4)
+  expect deliver(edit floor) == [(4, 1)]
+}
+
+test "a recall doesn't follow a bundle that's sent again, or a tag that's used again" {
+  var floor = workshop([1], [[1]])
+  add_bundles(edit floor, 1, 1, 1)
+  _ = deliver(edit floor)
+  floor.unseat(1)
+  expect floor.recalls() == [1]
+  floor.seat(1, 1)
+  if each(false, true) {
+    floor.withdraw(1)
+  } else {
+    floor.scrap(1, 10)
+    add_bundles(edit floor, 1, 1, 1)
+  }
+
+  expect deliver(edit floor) == [(1, 1)]
+  expect floor.recalls() == [] and floor.next_job(1) == [1]
+}
+
 test "however long trips take, only a mishap causes recalls, and every set is sewn" (seed: u64) {
   var rng = random.new(seed)
   (style, width) = [(u32(1), 1), (3, 2), (4, 3)][rng.below(3)]

@@ -122,6 +122,18 @@ static void work_is_recalled_and_a_move_suggested(sewing_Floor *floor) {
   EXPECT(!sewing_Floor_suggest_move(floor, 600).is_some);
 }
 
+static void a_recall_stands_after_its_reason_passes(sewing_Floor *floor) {
+  ACCEPTED(cut(floor, 1, COLLAR, 5, 10));
+  EXPECT(deliver(floor) == 1);
+  ACCEPTED(sewing_Floor_unseat(floor, ANN));
+  for (int asked = 0; asked < 2; asked++) {
+    sewing_U64List recalls = sewing_Floor_recalls(floor);
+    EXPECT(recalls.size == 1 && recalls.data[0] == 1);
+    sewing_drop_U64List(&recalls);
+    ACCEPTED(sewing_Floor_seat(floor, ANN, STATION));
+  }
+}
+
 static void work_in_hand_is_finished_after_its_operator_leaves(sewing_Floor *floor) {
   ACCEPTED(cut(floor, 1, COLLAR, 5, 10));
   ACCEPTED(cut(floor, 2, COLLAR, 5, 10));
@@ -244,6 +256,7 @@ int main(void) {
     shirts_are_joined_repaired_and_counted,
     lots_are_not_mixed,
     work_is_recalled_and_a_move_suggested,
+    a_recall_stands_after_its_reason_passes,
     work_in_hand_is_finished_after_its_operator_leaves,
     a_fault_is_cleared,
     stalled_work_is_listed,
