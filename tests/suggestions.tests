@@ -1,0 +1,40 @@
+// Suggestions that have to be of real help.
+
+import ../src/balance { Suggestion }
+import ./floors { deliver }
+import ./workshop { add_bundles, workshop }
+
+const limit = 1200
+
+// A move to an empty station, for work that nobody can sew now.
+fn rescue(operator: u32, station: u32, skill: u32, seconds_after: F64) -> Suggestion {
+  Suggestion {
+    operator,
+    station,
+    replaces: none,
+    skill,
+    seconds_before: F64.infinity(),
+    seconds_after,
+  }
+}
+
+test "no help is sent for a job in hand whose starter is on a break" {
+  var floor = workshop([1, 2, 2, 1], [[1], [2], [1, 2]])
+  add_bundles(edit floor, 1, 1, 1)
+  add_bundles(edit floor, 2, 2, 25)
+  _ = deliver(edit floor)
+  floor.start(1, [1])
+  floor.set_presence(1, :on_break)
+  expect floor.suggest_move(limit) is none
+}
+
+test "a job that was left unfinished doesn't hold back a move that's needed" {
+  var floor = workshop([1, 2, 1], [[1], [1, 2]])
+  floor.seat(2, 3)
+  add_bundles(edit floor, 1, 1, 1)
+  add_bundles(edit floor, 2, 2, 2)
+  _ = deliver(edit floor)
+  floor.start(1, [1])
+  floor.set_presence(1, :off_shift)
+  expect floor.suggest_move(limit) == rescue(2, 2, 2, 600.0)
+}
