@@ -11,7 +11,7 @@ import ../src/style { Operation }
 import ./cutting { expect_just_enough, progress_for, recuts_for }
 import ./plan {
   expect_no_needless_wait, expect_no_silent_stall, expect_real_delay, expect_right_job,
-  expect_right_moves, expect_right_recalls, stall_for, suggestion_for,
+  expect_right_moves, expect_right_recalls, is_put_down, stall_for, suggestion_for,
 }
 
 // There are few of each thing, so that they often meet.
@@ -137,7 +137,7 @@ pub fn Shift.pace_at(self, seat: Seat, skill: u32) -> Int {
   if seat.operator is some(operator) and @absent.has(operator) { 0 } else { @skill_at(seat, skill) }
 }
 
-fn Shift.can_sew(self, station: u32, pile: Pile) -> Bool {
+pub fn Shift.can_sew(self, station: u32, pile: Pile) -> Bool {
   @pace_at(@seats[station], @operation(pile).skill) > 0
 }
 
@@ -499,9 +499,21 @@ fn Shift.follow_advice(edit self) -> Bool {
   @piles != before
 }
 
+// A job that's been put down can't be helped, so the same queue is helped as if it weren't there.
+fn Shift.expect_no_pull_from_jobs_put_down(self) {
+  var without = copy @floor
+  for tag, pile in @piles {
+    if is_put_down(self, pile) { without.scrap(tag, pile.count) }
+  }
+
+  expect @floor.suggest_move(0).map(it => (it.skill, it.seconds_before))
+    == without.suggest_move(0).map(it => (it.skill, it.seconds_before))
+}
+
 // Following suggestions has to come to an end, or operators would be sent back and forth.
 fn Shift.follow_suggestions(edit self) -> Bool {
   for moves in 0..100 {
+    @expect_no_pull_from_jobs_put_down()
     for limit in [0, @pick(100)] {
       expect @floor.suggest_move(limit) == suggestion_for(self, limit)
     }

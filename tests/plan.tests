@@ -285,6 +285,15 @@ pub fn expect_no_silent_stall(shift: Shift, stalls: [Stall]) {
 // The jobs of one skill and number of bundles. `work` covers that skill's wider jobs too.
 data Queue { skill: u32, width: Int, work: Int }
 
+// Whether a pile is in hand at a station that can't sew it now.
+pub fn is_put_down(shift: Shift, pile: Pile) -> Bool {
+  is_in_hand(pile) and pile.place is :waiting(station) and not shift.can_sew(station, pile)
+}
+
+fn queued_tasks(shift: Shift) -> List<Task> {
+  tasks_among(shift, shift.piles.values().filter(pile => not is_put_down(shift, pile)))
+}
+
 fn pace_of(shift: Shift, seats: [Seat], queue: Queue) -> Int {
   seats.sum(seat => if seat.capacity >= queue.width { shift.pace_at(seat, queue.skill) } else { 0 })
 }
@@ -296,7 +305,7 @@ fn seconds_of(shift: Shift, seats: [Seat], queue: Queue) -> F64 {
 
 // Tries every operator at every station. Ties go as in the library, by the lowest numbers.
 pub fn suggestion_for(shift: Shift, limit: u32) -> Suggestion? {
-  tasks = tasks_among(shift, shift.piles.values())
+  tasks = queued_tasks(shift)
   queues = tasks.map(task => {
     rivals = tasks.filter(it => it.skill == task.skill and it.kinds.size >= task.kinds.size)
     work = rivals.sum(it => it.seconds)
@@ -353,7 +362,7 @@ fn could_clear(shift: Shift, skill: u32, seconds: Int) -> Bool {
   var free = Map<u32, Int>()
   for station, seat in shift.seats { free[station] = seconds * shift.pace_at(seat, skill) }
 
-  tasks = tasks_among(shift, shift.piles.values()).filter(task => task.skill == skill)
+  tasks = queued_tasks(shift).filter(task => task.skill == skill)
   for task in tasks.sorted_by(it => -it.kinds.size) {
     able = shift.seats.keys().filter(station => could_sew(shift, shift.seats[station], task))
     var left = task.seconds * 100
