@@ -47,7 +47,7 @@
 
 ### Jobs in hand
 - A start names its bundles in any order. It's refused for whatever reason `finish` of them would be, and otherwise as `job_in_hand` if the station has a job in hand, even that same one.
-- Bundles in hand keep their places and match no others, and `recalls` and `next_job` leave them out. Their job counts in backlogs and queues, and they still count as ready when working out what a garment lacks.
+- Bundles in hand keep their places and match no others, and `recalls` and `next_job` leave them out. Their job counts in its station's backlog, and in a queue only while that station can sew it now. They still count as ready when working out what a garment lacks.
 - `finish` of just those bundles is accepted whatever has since been reported about operators, skills or the machine, and is on record as the starter's work. One that names only some of them, or mixes them with others, is refused as `job_in_hand`. One that names none of them is treated as usual, and leaves the job in hand.
 - A job stops being in hand when it's finished, or when any of its bundles leaves the station or is wholly scrapped. Its other bundles are then waiting as usual. Scrapping part of a bundle, or scanning it again, leaves it in hand.
 - A station whose job is left unfinished is still sent work, if it has room and a new operator. They can't report a start until that job is finished or one of its bundles is withdrawn. If they finish it, the work is on record as the starter's, so withdraw it to have it count as theirs.

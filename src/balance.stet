@@ -53,7 +53,11 @@ fn find_queues(crew: Crew, conveyor: Conveyor) -> List<Queue> {
   proved require conveyor.styles_agree()
 
   var jobs = jobs_among(conveyor, conveyor.unstarted(conveyor.carriers.keys()))
-  for station, _ in conveyor.in_hand { jobs.push(job_in_hand(conveyor, station)) }
+  for station, _ in conveyor.in_hand {
+    // If its own station can't sew it, it takes none of the other stations' time.
+    job = job_in_hand(conveyor, station)
+    if crew.worker(station, job.skill) is not none { jobs.push(job) }
+  }
 
   // By skill, and then by width.
   var work = Map<Skill, Map<Int, F64>>()

@@ -125,13 +125,18 @@ test "a job in hand counts in its station's backlog, even once the station could
   expect deliver(edit floor) == [(7, 3)]
 }
 
-test "a job in hand counts in its skill's queue, as it was matched when it was started" {
+test "a job in hand counts in its skill's queue, as it was matched, while its station can sew it" {
   var floor = floor_b()
   floor.start(1, [1, 4])
-  floor.unseat(1)
+  cut(edit floor, 5, body, 1)
+  cut(edit floor, 6, collar, 1)
+  floor.set_station(2, 4, [1])
+  floor.set_skill(2, 1, 100)
 
-  // They're joined as 8 and 8, where largest first would make 10 and 8.
-  expect floor.suggest_move(0)?.seconds_after == 160.0
+  // They're joined as 8, 8 and 1, where largest first would make 10, 8 and 1.
+  expect floor.suggest_move(0)?.seconds_before == 170.0
+  floor.set_presence(1, :on_break)
+  expect floor.suggest_move(0)?.seconds_after == 90.0
 }
 
 test "parts in hand are still ready, when working out what a garment lacks" {
