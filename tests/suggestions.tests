@@ -38,3 +38,15 @@ test "a job that was left unfinished doesn't hold back a move that's needed" {
   floor.set_presence(1, :off_shift)
   expect floor.suggest_move(limit) == rescue(2, 2, 2, 600.0)
 }
+
+test "no help is sent for work that's all staying at another station, or on its way there" {
+  var floor = workshop([1, 1], [[1], [1]])
+  floor.unseat(2)
+  add_bundles(edit floor, 1, 1, 4)
+  if each(true, false) { _ = deliver(edit floor) } else { _ = floor.dispatch() }
+  expect floor.suggest_move(limit) is none
+
+  add_bundles(edit floor, 1, 5, 5)
+  expect floor.suggest_move(limit)
+    == Suggestion { ..rescue(2, 2, 1, 1500.0), seconds_before: 3000.0 }
+}
