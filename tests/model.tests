@@ -11,7 +11,8 @@ import ../src/style { Operation }
 import ./cutting { expect_just_enough, progress_for, recuts_for }
 import ./plan {
   expect_no_needless_wait, expect_no_silent_stall, expect_real_delay, expect_right_job,
-  expect_right_moves, expect_right_recalls, is_put_down, stall_for, suggestion_for,
+  expect_right_moves, expect_right_recalls, expect_work_for_helper, is_put_down, stall_for,
+  suggestion_for,
 }
 
 // There are few of each thing, so that they often meet.
@@ -530,6 +531,9 @@ fn Shift.follow_suggestions(edit self) -> Bool {
     }
 
     @seat(suggestion.operator, suggestion.station)
+    var later = copy self
+    for tag in later.recall() { later.withdraw(tag) }
+    expect_work_for_helper(later, suggestion)
   }
 
   panic("the suggestions go around in circles")

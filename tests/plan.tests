@@ -303,6 +303,21 @@ fn seconds_of(shift: Shift, seats: [Seat], queue: Queue) -> F64 {
   if pace == 0 { F64.infinity() } else { F64(queue.work * 100) / F64(pace) }
 }
 
+// Returns the jobs that can be made of piles that are neither in hand nor staying at a station that
+// can sew them now.
+fn free_tasks(shift: Shift) -> List<Task> {
+  recalled = shift.peek_at_recalls()
+  free = shift.piles.filter_map((tag, pile) => {
+    is_staying = pile.place is :incoming(station) | :waiting(station)
+      and not recalled.has(tag)
+      and shift.can_sew(station, pile)
+
+    if is_in_hand(pile) or is_staying { none } else { some(pile) }
+  })
+
+  tasks_among(shift, free)
+}
+
 // Tries every operator at every station. Ties go as in the library, by the lowest numbers.
 pub fn suggestion_for(shift: Shift, limit: u32) -> Suggestion? {
   tasks = queued_tasks(shift)
@@ -312,6 +327,7 @@ pub fn suggestion_for(shift: Shift, limit: u32) -> Suggestion? {
     Queue { skill: task.skill, width: task.kinds.size, work }
   })
 
+  free = free_tasks(shift)
   now = shift.seats.values()
   for queue in queues.sorted_by(it => (-seconds_of(shift, now, it), -it.work, it.skill, it.width)) {
     seconds_before = seconds_of(shift, now, queue)
@@ -320,6 +336,9 @@ pub fn suggestion_for(shift: Shift, limit: u32) -> Suggestion? {
       own_seats = now.filter(seat => seat.operator == operator)
       for station, seat in shift.seats {
         if pace_of(shift, own_seats + [seat], queue) > 0 { continue }
+        if not free.any(it => it.skill == queue.skill and queue.width <= it.kinds.size <= seat.capacity) {
+          continue
+        }
 
         after = shift.seats.map((id, it) => {
           if id == station { return Seat { ..it, operator } }
@@ -382,4 +401,12 @@ fn could_clear(shift: Shift, skill: u32, seconds: Int) -> Bool {
 pub fn expect_real_delay(shift: Shift, suggestion: Suggestion) {
   sooner = suggestion.seconds_before.ceil().to_int_clamped(1, 1_000_000) - 1
   expect not could_clear(shift, suggestion.skill, sooner)
+}
+
+// Takes the shift once the helper has moved, and the recalls are back. There's a job for them at
+// their station or on the loop. This doesn't use the rule for what's staying.
+pub fn expect_work_for_helper(shift: Shift, suggestion: Suggestion) {
+  station = suggestion.station
+  tasks = tasks_among(shift, piles_at(shift, station)) + tasks_among(shift, piles_at(shift, none))
+  expect tasks.any(it => it.skill == suggestion.skill and could_sew(shift, shift.seats[station], it))
 }
