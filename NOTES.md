@@ -18,6 +18,7 @@
 12. A bundle's order is always open, is for its style and lists its size.
 13. Giving a bundle changes nothing but that bundle's order, so the tally stays as it was.
 14. Once `recalls` has named a bundle, it stays listed until it leaves its station or is started, and meanwhile no next job names it.
+15. A suggested operator always has work that they could get.
 
 ## Other rules
 
@@ -82,4 +83,5 @@
 
 ### Suggestions
 - A queue's time is all the work that's ready for its skill, at the pace of everyone who can sew it now. Joins that are too large for some of those stations are also timed by themselves, at the pace of the stations that can hold them. An operator whose station does several kinds of work counts in full toward each, and one on a break counts toward none.
+- A job that a helper could get is one of that queue's, fits their new station when it's empty, and is made of bundles that are neither in hand nor staying at a station that can sew them now. A bundle on its way to a station counts as there. One that `recalls` would list isn't staying, whether or not it has been asked yet.
 - A suggested move never leaves behind a queue as long as the one that it helps. It's to an empty station if one will do, and otherwise to one whose operator can't sew that queue now.

@@ -724,7 +724,8 @@ export fn Floor.scrap(edit self, tag: Tag, count: u32) fails Refusal {
 }
 
 // Suggests moving an operator, if the work that's ready for some skill would take more than
-// `limit_seconds` to clear. Call `seat` if they do move.
+// `limit_seconds` to clear, and it includes a job that they could get. Call `seat` if they do move.
+// The times are estimates, since they share out even the work that's staying at its station.
 export fn Floor.suggest_move(self, limit_seconds: u32) -> Suggestion? {
   suggest_move(@crew, @conveyor, limit_seconds)
 }

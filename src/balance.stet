@@ -2,7 +2,8 @@
 
 import ./conveyor { Conveyor }
 import ./crew { Crew, OperatorId, StationId }
-import ./jobs { job_in_hand, jobs_among }
+import ./jobs { Job, job_in_hand, jobs_among }
+import ./recalls { find_stranded }
 import ./style { Skill }
 
 pub data Suggestion {
@@ -28,6 +29,8 @@ type Queue {
   pace: Int,
 }
 
+fn Queue.has(self, job: Job) -> Bool { job.skill == @skill and job.tags.size >= @width }
+
 fn Queue.seconds_at(self, pace: Int) -> F64 {
   if pace == 0 { F64.infinity() } else { @standard_seconds * 100.0 / F64(pace) }
 }
@@ -41,12 +44,32 @@ pub fn suggest_move(crew: Crew, conveyor: Conveyor, limit_seconds: u32) -> Sugge
   queues = find_queues(crew, conveyor)
     .sorted_by(it => (-it.seconds(), -it.standard_seconds, it.skill, it.width))
   served = queues_by_station(crew, conveyor, queues)
+  free = find_free_jobs(crew, conveyor)
   for queue in queues {
     if queue.seconds() <= F64(limit_seconds) { break }
-    if best_move(crew, conveyor, served, queue) is some(suggestion) { return suggestion }
+
+    // The helper's station has to hold at least one of the queue's jobs that they could get.
+    widths = free.filter_map(job => if queue.has(job) { job.tags.size } else { none })
+    room = widths.min() else continue
+    if best_move(crew, conveyor, served, queue, room) is some(suggestion) { return suggestion }
   }
 
   none
+}
+
+// Returns the jobs that a helper could get. Their bundles are neither in hand nor staying at a
+// station that can sew them now.
+fn find_free_jobs(crew: Crew, conveyor: Conveyor) -> List<Job> {
+  proved require conveyor.styles_agree()
+
+  leaving = Set.of(find_stranded(crew, conveyor))
+  free = conveyor.unstarted(conveyor.carriers.keys()).filter(tag => {
+    carrier = conveyor.carriers[tag]
+    station = carrier.place.station() else return true
+    leaving.has(tag) or crew.worker(station, carrier.bundle.operation().skill) is none
+  })
+
+  jobs_among(conveyor, free)
 }
 
 fn find_queues(crew: Crew, conveyor: Conveyor) -> List<Queue> {
@@ -122,9 +145,15 @@ type Transfer { operator: OperatorId, from: StationId?, to: StationId, replaces:
 // A move has to leave each queue that it slows shorter than the one that it helps was. Otherwise
 // the next suggestion could be to move back. An empty station is best, and then whichever move
 // leaves the longest of those queues shortest.
-fn best_move(crew: Crew, conveyor: Conveyor, served: Served, queue: Queue) -> Suggestion? {
+fn best_move(
+  crew: Crew,
+  conveyor: Conveyor,
+  served: Served,
+  queue: Queue,
+  room: Int,
+) -> Suggestion? {
   var options = List<(Transfer, F64)>()
-  for move in helpful_transfers(crew, conveyor, queue) {
+  for move in helpful_transfers(crew, conveyor, queue, room) {
     var longest = queue.seconds_at(pace_after(crew, conveyor, queue, move))
 
     // It can only slow the queues that are being sewn at its two stations.
@@ -152,13 +181,13 @@ fn best_move(crew: Crew, conveyor: Conveyor, served: Served, queue: Queue) -> Su
   }
 }
 
-// Returns each way to put one more operator on a queue.
-fn helpful_transfers(crew: Crew, conveyor: Conveyor, queue: Queue) -> List<Transfer> {
+// Returns each way to put one more operator on a queue, at a station that holds `room` bundles.
+fn helpful_transfers(crew: Crew, conveyor: Conveyor, queue: Queue, room: Int) -> List<Transfer> {
   var idle_machines = List<StationId>(), already_sewing = Set<OperatorId>()
   for id, station in crew.stations {
     if station.operator is some(operator) and pace_at(crew, conveyor, queue, operator, id) > 0 {
       already_sewing.add(operator)
-    } else if station.machine.has(queue.skill) {
+    } else if station.machine.has(queue.skill) and conveyor.rails[id].capacity >= room {
       idle_machines.push(id)
     }
   }

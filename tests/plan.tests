@@ -336,7 +336,9 @@ pub fn suggestion_for(shift: Shift, limit: u32) -> Suggestion? {
       own_seats = now.filter(seat => seat.operator == operator)
       for station, seat in shift.seats {
         if pace_of(shift, own_seats + [seat], queue) > 0 { continue }
-        if not free.any(it => it.skill == queue.skill and queue.width <= it.kinds.size <= seat.capacity) {
+        if not free.any(
+          it => it.skill == queue.skill and queue.width <= it.kinds.size <= seat.capacity
+        ) {
           continue
         }
 
@@ -408,5 +410,7 @@ pub fn expect_real_delay(shift: Shift, suggestion: Suggestion) {
 pub fn expect_work_for_helper(shift: Shift, suggestion: Suggestion) {
   station = suggestion.station
   tasks = tasks_among(shift, piles_at(shift, station)) + tasks_among(shift, piles_at(shift, none))
-  expect tasks.any(it => it.skill == suggestion.skill and could_sew(shift, shift.seats[station], it))
+  expect tasks.any(
+    it => it.skill == suggestion.skill and could_sew(shift, shift.seats[station], it)
+  )
 }

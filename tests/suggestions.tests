@@ -1,6 +1,8 @@
 // Suggestions that have to be of real help.
 
+import ../sewing { Ticket }
 import ../src/balance { Suggestion }
+import ../src/bundle { Cloth }
 import ./floors { deliver }
 import ./workshop { add_bundles, workshop }
 
@@ -47,6 +49,49 @@ test "no help is sent for work that's all staying at another station, or on its 
   expect floor.suggest_move(limit) is none
 
   add_bundles(edit floor, 1, 5, 5)
+  expect floor.suggest_move(limit)
+    == Suggestion { ..rescue(2, 2, 1, 1500.0), seconds_before: 3000.0 }
+}
+
+test "a recalled bundle is work that a helper could get, even if its station can sew it again" {
+  var floor = workshop([1, 1], [[1], [1]])
+  floor.unseat(2)
+  add_bundles(edit floor, 1, 1, 4)
+  _ = deliver(edit floor)
+  floor.unseat(1)
+  expect floor.recalls() == [1, 2, 3, 4]
+  floor.seat(1, 1)
+  expect floor.suggest_move(limit)
+    == Suggestion { ..rescue(2, 2, 1, 1200.0), seconds_before: 2400.0 }
+}
+
+test "the rest of a broken set isn't staying, even before it's listed as recalled" {
+  var floor = workshop([1, 1], [[1], [1]])
+  floor.unseat(2)
+  add_bundles(edit floor, 3, 1, 4)
+  _ = deliver(edit floor)
+  floor.scrap(4, 10)
+  expect floor.suggest_move(0) is none
+  floor.add_bundle(Ticket {
+    tag: 5,
+    style: 3,
+    part: 2,
+    cloth: Cloth { size: 40, lot: 7 },
+    count: 10,
+  })
+
+  expect floor.suggest_move(0)?.operator == 2
+}
+
+test "the job that a helper could get has to fit their station" {
+  var floor = workshop([1, 1], [[1], [1]])
+  floor.unseat(2)
+  add_bundles(edit floor, 1, 1, 4)
+  add_bundles(edit floor, 4, 5, 7)
+  expect deliver(edit floor).size == 4
+  floor.set_station(2, 2, [1])
+  expect floor.suggest_move(limit) is none
+  floor.set_station(2, 3, [1])
   expect floor.suggest_move(limit)
     == Suggestion { ..rescue(2, 2, 1, 1500.0), seconds_before: 3000.0 }
 }
