@@ -95,3 +95,24 @@ test "the job that a helper could get has to fit their station" {
   expect floor.suggest_move(limit)
     == Suggestion { ..rescue(2, 2, 1, 1500.0), seconds_before: 3000.0 }
 }
+
+test "a helper is sent to a station that's blocked by an unfinished job only if no other will do" {
+  var floor = workshop([1, 1], [[1], [1]], capacity: 2)
+  floor.unseat(2)
+  add_bundles(edit floor, 3, 1, 20)
+  _ = deliver(edit floor)
+  floor.start(1, [1, 2])
+  floor.set_presence(1, :off_shift)
+  expect floor.suggest_move(limit) == rescue(2, 2, 1, 5400.0)
+  floor.set_station(2, 2, [2])
+  expect floor.suggest_move(limit) == rescue(2, 1, 1, 5400.0)
+}
+
+test "an idle operator is moved before one who is in mid-job" {
+  var floor = workshop([1, 1, 2], [[1, 2], [1, 2]])
+  add_bundles(edit floor, 1, 1, 1)
+  add_bundles(edit floor, 2, 2, 7)
+  _ = deliver(edit floor)
+  floor.start(1, [1])
+  expect floor.suggest_move(limit) == rescue(2, 3, 2, 3600.0)
+}
