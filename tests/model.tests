@@ -2,6 +2,7 @@
 
 import random
 import ../sewing { Floor, Ticket }
+import ../src/balance { Suggestion }
 import ../src/bundle { Cloth, Fault }
 import ../src/conveyor { Place }
 import ../src/crew { Presence }
@@ -323,6 +324,15 @@ pub fn Shift.in_hand(self, station: u32) -> List<u64> {
     .filter(tag => @piles[tag].place == :waiting(station) and @piles[tag].starter is not none)
 }
 
+// Returns an operator's seat, if its station has a job in hand.
+pub fn Shift.busy_seat(self, operator: u32) -> Seat? {
+  for station, seat in @seats {
+    if seat.operator == operator and not @in_hand(station).is_empty() { return seat }
+  }
+
+  none
+}
+
 // Takes a pile from any station. If it was in hand, nothing there is now.
 fn Shift.leave(edit self, tag: u64) {
   if @piles[tag].starter is not none and @piles[tag].place is :waiting(station) {
@@ -511,6 +521,32 @@ fn Shift.expect_no_pull_from_jobs_put_down(self) {
     == without.suggest_move(0).map(it => (it.skill, it.seconds_before))
 }
 
+// Nobody is sent to a blocked station if one just like it is free, or taken from a job if someone
+// just like them is idle. The doubles have the highest number, so they'd lose a tie.
+fn Shift.expect_idle_doubles_to_be_used(self, suggestion: Suggestion) {
+  double: u32 = 99
+  if not @in_hand(suggestion.station).is_empty() {
+    var floor = copy @floor
+    floor.set_station(
+      double,
+      @seats[suggestion.station].capacity,
+      @seats[suggestion.station].machine,
+    )
+    expect floor.suggest_move(0) is some(it) and it.station != suggestion.station
+  }
+
+  if @busy_seat(suggestion.operator) is some(seat) {
+    var floor = copy @floor
+    floor.set_station(double, seat.capacity, seat.machine)
+    for (operator, skill), pace in @paces {
+      if operator == suggestion.operator { floor.set_skill(double, skill, pace) }
+    }
+
+    floor.seat(double, double)
+    expect floor.suggest_move(0)?.operator != suggestion.operator
+  }
+}
+
 // Following suggestions has to come to an end, or operators would be sent back and forth.
 fn Shift.follow_suggestions(edit self) -> Bool {
   for moves in 0..100 {
@@ -521,6 +557,7 @@ fn Shift.follow_suggestions(edit self) -> Bool {
 
     suggestion = @floor.suggest_move(0) else return moves > 0
     expect_real_delay(self, suggestion)
+    @expect_idle_doubles_to_be_used(suggestion)
     expect @seats[suggestion.station].operator == suggestion.replaces
     expect not @absent.has(suggestion.operator)
     expect @paces[(suggestion.operator, suggestion.skill)] > 0
@@ -537,6 +574,17 @@ fn Shift.follow_suggestions(edit self) -> Bool {
   }
 
   panic("the suggestions go around in circles")
+}
+
+// Gets the stations sewing and then has an operator walk away, since suggestions are otherwise
+// seldom asked for in mid-job.
+fn Shift.interrupt(edit self, operator: u32) {
+  @dispatch()
+  for tag in @piles.keys() { @arrive(tag) }
+  for station in @seats.keys() { _ = @start(station, @floor.next_job(station)) }
+  @floor.unseat(operator)
+  @vacate(operator)
+  _ = @follow_suggestions()
 }
 
 // Cuts each part of one batch, since bundles that are cut one by one seldom make a set.
@@ -585,6 +633,7 @@ fn Shift.do_something(edit self) {
     16 => @seat(operator, station)
     17 => @set_skill(operator, @pick(skill_count), @pick(4) * 50)
     18 => @set_station(station, @pick(7), [@pick(skill_count), @pick(skill_count)])
+    19 => @interrupt(operator)
     21 if here.size > 0 =>
       _ = @start(station, List.filled_by(@pick(4), _ => here[@pick(here.size)]))
     22 => _ = @start(station, @floor.next_job(station).reversed())

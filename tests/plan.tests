@@ -331,7 +331,7 @@ pub fn suggestion_for(shift: Shift, limit: u32) -> Suggestion? {
   now = shift.seats.values()
   for queue in queues.sorted_by(it => (-seconds_of(shift, now, it), -it.work, it.skill, it.width)) {
     seconds_before = seconds_of(shift, now, queue)
-    var options = List<((Bool, F64, Bool, u32, u32), Suggestion)>()
+    var options = List<((Bool, Bool, Bool, F64, Bool, u32, u32), Suggestion)>()
     for operator in Set.of(shift.paces.keys().map(key => key.0)) {
       own_seats = now.filter(seat => seat.operator == operator)
       for station, seat in shift.seats {
@@ -354,9 +354,11 @@ pub fn suggestion_for(shift: Shift, limit: u32) -> Suggestion? {
         if seconds_before <= F64(limit) or longest >= seconds_before { continue }
 
         replaces = seat.operator
+        is_blocked = not shift.in_hand(station).is_empty()
+        is_busy = shift.busy_seat(operator) is not none
         options.push(
           (
-            (replaces is not none, longest, own_seats.size > 0, operator, station),
+            (replaces is not none, is_blocked, is_busy, longest, own_seats.size > 0, operator, station),
             Suggestion {
               operator,
               station,
