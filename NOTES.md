@@ -84,4 +84,4 @@
 ### Suggestions
 - A queue's time is all the work that's ready for its skill, at the pace of everyone who can sew it now. Joins that are too large for some of those stations are also timed by themselves, at the pace of the stations that can hold them. An operator whose station does several kinds of work counts in full toward each, and one on a break counts toward none.
 - A job that a helper could get is one of that queue's, fits their new station when it's empty, and is made of bundles that are neither in hand nor staying at a station that can sew them now. A bundle on its way to a station counts as there. One that `recalls` would list isn't staying, whether or not it has been asked yet.
-- A suggested move never leaves behind a queue as long as the one that it helps. It's to an empty station if one will do, and otherwise to one whose operator can't sew that queue now.
+- A suggested move never leaves behind a queue as long as the one that it helps. It's to an empty station if one will do, and otherwise to one whose operator can't sew that queue now. Next it prefers a station with no job in hand, then an operator who isn't seated at a station with one, and then the move that leaves the shortest queues.

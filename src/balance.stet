@@ -143,8 +143,9 @@ fn pace_at(
 type Transfer { operator: OperatorId, from: StationId?, to: StationId, replaces: OperatorId? }
 
 // A move has to leave each queue that it slows shorter than the one that it helps was. Otherwise
-// the next suggestion could be to move back. An empty station is best, and then whichever move
-// leaves the longest of those queues shortest.
+// the next suggestion could be to move back. An empty station is best, then one with no job in
+// hand, then an operator who leaves none behind, and then whichever move leaves the longest of
+// those queues shortest.
 fn best_move(
   crew: Crew,
   conveyor: Conveyor,
@@ -168,7 +169,17 @@ fn best_move(
   }
 
   (best, _) = try options.min_by(((move, longest)) => {
-    (move.replaces is not none, longest, move.from is not none, move.operator, move.to)
+    is_blocked = conveyor.in_hand.has(move.to)
+    is_mid_job = move.from is some(seat) and conveyor.in_hand.has(seat)
+    (
+      move.replaces is not none,
+      is_blocked,
+      is_mid_job,
+      longest,
+      move.from is not none,
+      move.operator,
+      move.to,
+    )
   })
 
   Suggestion {

@@ -358,7 +358,15 @@ pub fn suggestion_for(shift: Shift, limit: u32) -> Suggestion? {
         is_busy = shift.busy_seat(operator) is not none
         options.push(
           (
-            (replaces is not none, is_blocked, is_busy, longest, own_seats.size > 0, operator, station),
+            (
+              replaces is not none,
+              is_blocked,
+              is_busy,
+              longest,
+              own_seats.size > 0,
+              operator,
+              station,
+            ),
             Suggestion {
               operator,
               station,
