@@ -81,6 +81,8 @@ pub type Floor {
   claim every method except [dispatch, arrive] { @conveyor.has_no_new_places(old @conveyor) }
   // **In hand.** Only `start` puts a job in hand, and only the loss of a bundle ends that.
   claim every method except [start] { @conveyor.keeps_jobs(old @conveyor) }
+  // **Recalls.** Only `recalls` makes one, and it stands until its bundle leaves or is started.
+  claim every method except [recalls] { @conveyor.keeps_recalls(old @conveyor) }
   // **Skill.** Only a report about the crew changes it.
   claim every method except [set_station, set_skill, seat, unseat, set_presence] {
     identical(@crew, old @crew)
@@ -349,6 +351,9 @@ export fn Floor.arrive(edit self, tag: Tag, station: StationId) fails Refusal {
 export fn Floor.next_job(self, station: StationId) -> List<Tag> fails Refusal {
   claim fails == not @crew.stations.has(station)
   claim if succeeds and result.size > 0 { can_start(@crew, @conveyor, station, result) }
+  claim if succeeds {
+    every tag in result { not @conveyor.recalled.has(tag) }
+  }
 
   if not @crew.stations.has(station) { fail :unknown_station }
   next_job(@crew, @conveyor, @orders, station)?.tags else []
@@ -672,13 +677,20 @@ export fn Floor.clear_fault(edit self, tag: Tag, step: u32) fails Refusal {
 // it leaves its station or is started, even if the reason passes. Meanwhile it keeps its place, but
 // there it matches nothing, adds nothing to the backlog and is in no next job.
 export fn Floor.recalls(edit self) -> List<Tag> {
+  spec before = old @conveyor
+
   claim every tag in result { not @conveyor.is_in_hand(tag) }
 
+  // **Recalls.** It lists each one that stands, and each one that it lists stands from now on.
+  claim every tag in before.recalled { result.has(tag) }
+  claim every tag: Tag { @conveyor.recalled.has(tag) == result.has(tag) }
+  claim identical(@conveyor.carriers, before.carriers)
+
   // **No jams.** A bundle that's left to hold a place isn't waiting for a match, a machine or a
-  // skill.
+  // skill, and isn't counting on a match that was already leaving.
   claim every tag, carrier in @conveyor.carriers {
     if carrier.place.station() is some(station) {
-      @conveyor.is_in_hand(tag) or result.has(tag) or has_job_at(@crew, @conveyor, station, tag)
+      @conveyor.is_in_hand(tag) or result.has(tag) or has_job_at(@crew, before, station, tag)
     }
   }
 

@@ -38,6 +38,7 @@ pub type Conveyor {
   }
   claim every station, job in @in_hand { are_waiting(@carriers, station, job.tags) }
   claim every _, job in @in_hand { go_together(@carriers, job.tags) }
+  claim every tag in @recalled { @is_unstarted_at_station(tag) }
   claim every method except [set_capacity] {
     every station: StationId { @capacity(station) == (old self).capacity(station) }
   }
@@ -93,6 +94,20 @@ pub spec fn Conveyor.keeps_jobs(self, before: Conveyor) -> Bool {
       not @in_hand.has(station)
     }
   }
+}
+
+// Whether the recalls that stand are just the earlier ones whose bundles have neither left their
+// stations nor been started.
+pub spec fn Conveyor.keeps_recalls(self, before: Conveyor) -> Bool {
+  every tag: Tag {
+    @recalled.has(tag) == (before.recalled.has(tag) and @is_unstarted_at_station(tag))
+  }
+}
+
+pub spec fn Conveyor.is_unstarted_at_station(self, tag: Tag) -> Bool {
+  @carriers.get(tag) is some(it)
+    and it.place.station() is some(station)
+    and not (@in_hand.get(station) is some(job) and job.tags.has(tag))
 }
 
 pub spec fn Conveyor.place(self, tag: Tag) -> Place? { @carriers.get(tag)?.place }
@@ -207,7 +222,7 @@ pub fn Conveyor.remove(edit self, tag: Tag) -> Bundle {
   require @carriers.has(tag)
   claim identical(result, (old @carriers)[tag].bundle) and not @carriers.has(tag)
   claim @pieces() == old @pieces() - result.pieces()
-  claim @keeps_jobs(old self)
+  claim @keeps_jobs(old self) and @keeps_recalls(old self)
   claim every other: Tag {
     other == tag or identical(@carriers.get(other), (old @carriers).get(other))
   }
@@ -269,14 +284,26 @@ pub fn Conveyor.arrive(edit self, tag: Tag, station: StationId) fails Refusal {
 // of its bundles.
 pub fn Conveyor.start(edit self, station: StationId, take job: InHand) fails Refusal {
   proved require are_waiting(@carriers, station, job.tags), go_together(@carriers, job.tags)
+  claim @keeps_recalls(old self)
 
   if @in_hand.has(station) { fail :job_in_hand }
-  for tag in job.tags { @recalled.swap_remove(tag) }
+  for at, tag in job.tags {
+    invariant every it: Tag {
+      @recalled.has(it) == ((old @recalled).has(it) and not job.tags[..at].has(it))
+    }
+
+    @recalled.swap_remove(tag)
+  }
+
   @in_hand[station] = job
 }
 
 // Records that the conveyor has been told to take these bundles back from their stations.
-pub fn Conveyor.recall(edit self, tags: [Tag]) { @recalled.extend(tags) }
+pub fn Conveyor.recall(edit self, tags: [Tag]) {
+  proved require every tag in tags { @is_unstarted_at_station(tag) }
+
+  @recalled.extend(tags)
+}
 
 // Takes some garments' pieces out of a bundle where it is, and removes it if that empties it.
 pub fn Conveyor.take_out(edit self, tag: Tag, count: u32) {
@@ -319,6 +346,7 @@ pub spec fn Conveyor.has_given(self, before: Conveyor, tag: Tag, order: OrderId?
     and now.place == was.place
     and identical(@rails, before.rails)
     and identical(@in_hand, before.in_hand)
+    and identical(@recalled, before.recalled)
     and every other: Tag {
       other == tag or identical(@carriers.get(other), before.carriers.get(other))
     }
@@ -418,7 +446,7 @@ pub fn Conveyor.use_up(edit self, tags: [Tag], count: u32) {
   spec before = old self
   claim @pieces() == before.pieces() - count * tags.sum(tag => before.pieces_each(tag))
   claim @has_no_new_work(before) and @keeps_places(before, tags) and @keeps_bundles(before, tags)
-  claim @has_no_new_places(before) and @keeps_jobs(before)
+  claim @has_no_new_places(before) and @keeps_jobs(before) and @keeps_recalls(before)
   claim every tag in tags {
     @count(tag) == before.count(tag) - count and (@place(tag) else :on_loop) == :on_loop
   }
@@ -427,6 +455,7 @@ pub fn Conveyor.use_up(edit self, tags: [Tag], count: u32) {
     invariant @pieces() == before.pieces() - count * tags[..at].sum(it => before.pieces_each(it))
     invariant @has_no_new_work(before) and @keeps_places(before, tags)
     invariant @keeps_bundles(before, tags) and @has_no_new_places(before) and @keeps_jobs(before)
+    invariant @keeps_recalls(before)
     invariant every it in tags[..at] {
       @count(it) == before.count(it) - count and (@place(it) else :on_loop) == :on_loop
     }
@@ -486,6 +515,10 @@ pub fn Conveyor.unstarted(self, tags: [Tag]) -> List<Tag> {
 // Returns those of a station's bundles that are free to be matched there, being neither in hand nor
 // recalled.
 pub fn Conveyor.matchable(self, queue: [Tag]) -> List<Tag> {
+  claim every tag in result {
+    queue.has(tag) and not @is_in_hand(tag) and not @recalled.has(tag)
+  }
+
   queue.filter(tag => not @is_in_hand(tag) and not @recalled.has(tag))
 }
 

@@ -5,7 +5,7 @@ import ./crew { Crew, StationId }
 import ./jobs { Job, jobs_among }
 
 // Whether a bundle is in a whole job that's all at one station, where the machine and the operator
-// can do it, at least after a break.
+// can do it, at least after a break. None of that job is in hand or recalled already.
 pub spec fn has_job_at(crew: Crew, conveyor: Conveyor, station: StationId, tag: Tag) -> Bool {
   any job: Job {
     job.tags.has(tag) and is_job_at(crew, conveyor, station, job)
@@ -13,9 +13,11 @@ pub spec fn has_job_at(crew: Crew, conveyor: Conveyor, station: StationId, tag: 
 }
 
 spec fn is_job_at(crew: Crew, conveyor: Conveyor, station: StationId, job: Job) -> Bool {
-  job.is_sound(conveyor)
-    and crew.is_equipped(station, job.skill)
-    and every tag in job.tags { conveyor.carriers[tag].place.station() == station }
+  job.is_sound(conveyor) and crew.is_equipped(station, job.skill) and every tag in job.tags {
+    conveyor.carriers[tag].place.station() == station
+      and conveyor.is_unstarted_at_station(tag)
+      and not conveyor.recalled.has(tag)
+  }
 }
 
 pub fn find_stranded(crew: Crew, conveyor: Conveyor) -> List<Tag> {
@@ -26,7 +28,7 @@ pub fn find_stranded(crew: Crew, conveyor: Conveyor) -> List<Tag> {
     }
   }
 
-  claim every tag in result { not conveyor.is_in_hand(tag) }
+  claim every tag in result { conveyor.is_unstarted_at_station(tag) }
 
   var stranded = List<Tag>()
   queues = conveyor.tags_by_station()

@@ -152,6 +152,9 @@ pub spec fn can_start(crew: Crew, conveyor: Conveyor, station: StationId, tags: 
 pub fn next_job(crew: Crew, conveyor: Conveyor, orders: Orders, station: StationId) -> Job? {
   proved require conveyor.styles_agree()
   claim if result is some(job) { can_start(crew, conveyor, station, job.tags) }
+  claim if result is some(job) {
+    every tag in job.tags { not conveyor.recalled.has(tag) }
+  }
 
   queue = conveyor.carriers.filter_map((tag, carrier) => if carrier.place.station() == station {
     tag
