@@ -739,6 +739,11 @@ export fn Floor.scrap(edit self, tag: Tag, count: u32) fails Refusal {
 // `limit_seconds` to clear, and it includes a job that they could get. Call `seat` if they do move.
 // The times are estimates, since they share out even the work that's staying at its station.
 export fn Floor.suggest_move(self, limit_seconds: u32) -> Suggestion? {
+  // **Help.** A suggested operator always has work that they could get.
+  claim if result is some(it) {
+    it.has_work(@crew, @conveyor, find_stranded(@crew, @conveyor))
+  }
+
   suggest_move(@crew, @conveyor, limit_seconds)
 }
 

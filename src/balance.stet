@@ -1,9 +1,10 @@
 // Suggests moving an operator to where work is piling up.
 
-import ./conveyor { Conveyor }
+import ./conveyor { Conveyor, Tag }
 import ./crew { Crew, OperatorId, StationId }
 import ./jobs { Job, job_in_hand, jobs_among }
 import ./recalls { find_stranded }
+import ./stalls { holds }
 import ./style { Skill }
 
 pub data Suggestion {
@@ -17,6 +18,32 @@ pub data Suggestion {
   // How long that queue would take to clear without the move. It's infinite if nobody can sew it.
   seconds_before: F64,
   seconds_after: F64,
+}
+
+// Whether the operator could sew a job of that skill at their new station, and could get it.
+// `leaving` is what `recalls` would list.
+pub spec fn Suggestion.has_work(self, crew: Crew, conveyor: Conveyor, leaving: [Tag]) -> Bool {
+  can_work_at(crew, @operator, @station, @skill) and any job: Job {
+    job.skill == @skill
+      and is_free(crew, conveyor, leaving, job)
+      and holds(conveyor, @station, job.tags.size)
+  }
+}
+
+spec fn can_work_at(crew: Crew, operator: OperatorId, station: StationId, skill: Skill) -> Bool {
+  crew.presence(operator) is :working
+    and crew.pace(operator, skill) > 0
+    and crew.has_machine(station, skill)
+}
+
+// Whether it's a whole job, with no bundle that's in hand or staying at a station that can sew it.
+spec fn is_free(crew: Crew, conveyor: Conveyor, leaving: [Tag], job: Job) -> Bool {
+  job.is_sound(conveyor) and every tag in job.tags {
+    not conveyor.is_in_hand(tag)
+      and if conveyor.carriers[tag].place.station() is some(station) {
+        leaving.has(tag) or not crew.can_do(station, job.skill)
+      }
+  }
 }
 
 // The jobs that need one skill, and a station with room for `width` bundles.
@@ -40,6 +67,7 @@ fn Queue.seconds(self) -> F64 { @seconds_at(@pace) }
 // Helps the longest queue that's over the limit and can be helped.
 pub fn suggest_move(crew: Crew, conveyor: Conveyor, limit_seconds: u32) -> Suggestion? {
   proved require conveyor.styles_agree()
+  claim if result is some(it) { it.has_work(crew, conveyor, find_stranded(crew, conveyor)) }
 
   queues = find_queues(crew, conveyor)
     .sorted_by(it => (-it.seconds(), -it.standard_seconds, it.skill, it.width))
@@ -61,6 +89,7 @@ pub fn suggest_move(crew: Crew, conveyor: Conveyor, limit_seconds: u32) -> Sugge
 // station that can sew them now.
 fn find_free_jobs(crew: Crew, conveyor: Conveyor) -> List<Job> {
   proved require conveyor.styles_agree()
+  claim every job in result { is_free(crew, conveyor, find_stranded(crew, conveyor), job) }
 
   leaving = Set.of(find_stranded(crew, conveyor))
   free = conveyor.unstarted(conveyor.carriers.keys()).filter(tag => {
@@ -153,6 +182,12 @@ fn best_move(
   queue: Queue,
   room: Int,
 ) -> Suggestion? {
+  claim if result is some(it) {
+    it.skill == queue.skill
+      and can_work_at(crew, it.operator, it.station, it.skill)
+      and holds(conveyor, it.station, room)
+  }
+
   var options = List<(Transfer, F64)>()
   for move in helpful_transfers(crew, conveyor, queue, room) {
     var longest = queue.seconds_at(pace_after(crew, conveyor, queue, move))
@@ -194,8 +229,14 @@ fn best_move(
 
 // Returns each way to put one more operator on a queue, at a station that holds `room` bundles.
 fn helpful_transfers(crew: Crew, conveyor: Conveyor, queue: Queue, room: Int) -> List<Transfer> {
+  claim every it in result {
+    can_work_at(crew, it.operator, it.to, queue.skill) and holds(conveyor, it.to, room)
+  }
+
   var idle_machines = List<StationId>(), already_sewing = Set<OperatorId>()
   for id, station in crew.stations {
+    invariant every it in idle_machines { holds(conveyor, it, room) }
+
     if station.operator is some(operator) and pace_at(crew, conveyor, queue, operator, id) > 0 {
       already_sewing.add(operator)
     } else if station.machine.has(queue.skill) and conveyor.rails[id].capacity >= room {
@@ -205,10 +246,18 @@ fn helpful_transfers(crew: Crew, conveyor: Conveyor, queue: Queue, room: Int) ->
 
   var transfers = List<Transfer>()
   for operator, person in crew.operators {
+    invariant every it in transfers {
+      can_work_at(crew, it.operator, it.to, queue.skill) and holds(conveyor, it.to, room)
+    }
+
     if person.pace(queue.skill) == 0 or already_sewing.has(operator) { continue }
 
     from = crew.station_of(operator)
     for to in idle_machines {
+      invariant every it in transfers {
+        can_work_at(crew, it.operator, it.to, queue.skill) and holds(conveyor, it.to, room)
+      }
+
       if pace_at(crew, conveyor, queue, operator, to) == 0 { continue }
       transfers.push(Transfer { operator, from, to, replaces: crew.stations[to].operator })
     }

@@ -45,7 +45,7 @@ spec fn obstacle(crew: Crew, conveyor: Conveyor, skill: Skill, width: Int) -> St
   none
 }
 
-spec fn holds(conveyor: Conveyor, station: StationId, width: Int) -> Bool {
+pub spec fn holds(conveyor: Conveyor, station: StationId, width: Int) -> Bool {
   conveyor.capacity(station) is some(capacity) and capacity >= width
 }
 
