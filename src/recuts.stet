@@ -176,6 +176,8 @@ fn share_out(lots: [Lot], part_count: Int, short: u32) -> Plan {
   for new_pieces in 1..part_count {
     invariant targets.size == lots.size and left >= 0 and 0 <= price < new_pieces
     invariant targets.sum() + left == coming_from(lots) + short
+
+    // While any garments are left to give out, each lot has had all of its cheaper runs.
     invariant every at, level in levels {
       stops_at(level, targets[at], price) and (left == 0 or targets[at] == level[new_pieces - 1])
     }
