@@ -1,7 +1,7 @@
 # Notes
 
 ## Open questions
-- **May one bundle of a join in hand be given to another order?** The ticket says that any bundle can be given, but this one is refused as `job_in_hand`. Its parts are being sewn together, so finishing the job would mix two orders (rule 1), ending it would get its bundles recalled (rule 8), and keeping it unfinishable would block the station (rule 7). Finish the join or withdraw one of its bundles, and then give them. If the join is the style's last operation, finishing it counts the garments toward the old order. Should there be a report that gives a whole job in hand at once?
+- **Should a move to a blocked station be judged with its unfinished job counted?** It isn't, as in the ticket's "from infinite to 5,400", but that job joins its queue once the helper sits down. So if nobody finishes or withdraws it, suggestions can go round in a circle. Say that skills 1, 2 and 3 have 4,200, 600 and 6,000 seconds on the loop, and one operator each. The only other station for skill 1 also does skill 2, and has 7,200 seconds of that left unfinished. A and B are also on skill 3. A has skill 1 too, and skill 2 at a pace of 10, and B has skill 2. A is sent to the blocked station, B to help with skill 2, and then A and B back to skill 3, over and over. Each has work that they could get, and `stalled` lists that job. Counting it would stop this, but would withhold some moves that the ticket allows.
 
 ## Rules that must always hold
 1. Parts are joined only with parts of the same style, size and cloth lot, and of the same order or else of none.
@@ -14,11 +14,12 @@
 8. A job is only started where the machine and a working operator can do it, and once in hand it's never recalled.
 9. Each finished garment counts toward the order that it was finished for, and never toward another.
 10. Cutting just what `recuts` lists leaves the order short of nothing, and no list of fewer pieces would.
-11. A program that reports no order gets the answers that it got before there were orders, except that `explain`'s text for `mismatched` names the order for every program, and that the rules for recalls and suggestions are the same with or without orders.
+11. A program that reports no order gets the answers that it got before there were orders, with two exceptions. `explain`'s text for `mismatched` names the order, and the rules here for standing recalls and for suggestions apply to every program.
 12. A bundle's order is always open, is for its style and lists its size.
 13. Giving a bundle changes nothing but that bundle's order, so the tally stays as it was.
 14. Once `recalls` has named a bundle, it stays listed until it leaves its station or is started, and meanwhile no next job names it.
 15. A suggested operator always has work that they could get.
+16. A bundle of a join in hand can't change its order. Only closing the order takes it from them, and then from all of them at once.
 
 ## Other rules
 
@@ -69,7 +70,7 @@
 - A garment lacks a part when its join has fewer of that part ready than of another, in that order, style, size and lot. A part that awaits repair isn't ready. Every bundle that will become that part is then favored, even if fewer would do.
 - Among bundles that could be joined, the largest go together first, and then those that have arrived, and then the oldest. At a station, that includes the bundles on their way, but a set doesn't wait for one if another of the same part and count has arrived.
 - An operator waits so that the largest bundles go together, even if it saves no remnant. With bundles of 10 and 9 in front of them and a 9 and a 10 on the way, they have no job until one of those arrives.
-- When a job has to wait for room, the stations that could sew it take nothing less urgent.
+- When a job has to wait for room, the stations that could sew it take nothing less urgent. That includes one whose job is left unfinished, even if the set can't fit until that's ended.
 - Work at a station stays there through a break only if no other working station could sew it.
 
 ### Recalls

@@ -34,7 +34,8 @@ dist/c/sewing.h documents each call. They all begin with `sewing_Floor_`.
 - **An order** has a style, a due time on your own clock, which is signed, and a quantity for each of its sizes. To rush it, report it again with a sooner time and no sizes. A bundle's ticket may name an order, and its parts then match only that order's. Closing the order leaves its bundles on the floor with none. If you have no orders, leave the ticket's `order` zeroed.
 - **`give_bundle` gives a whole bundle to an order, or to none,** as if it had been cut for that. The order has to be open, be for its style and list its size. The bundle stays where it is, and keeps its tag, count, age, faults and the work done on it. While it's in hand with others for a join, a change of order is refused as `job_in_hand`.
 - **Bundles wait on the conveyor's loop** until a station has room. The parts for a join wait there until there's a matching set, and then go to one station together, so that station needs a capacity of at least the number of parts.
-- **Repairs go first,** to the operator who did the work if they can take it. Within repairs, and within other work, the sooner due time goes first, and work with no order last. Then come parts that a waiting garment lacks, and then the oldest bundles. Nothing is recalled to make way. Each goes to the station that would be done with it soonest.
+- **Repairs go first,** to the operator who did the work if they can take it. Within repairs, and within other work, the sooner due time goes first, and work with no order last. Then come parts that a waiting garment lacks, and then the oldest bundles. Nothing is recalled to make way.
+- **Each job goes to the station with room that would be done with it soonest, after its whole backlog.** A full station isn't compared, however fast it is. The whole backlog counts even for a rushed bundle, which would really go ahead of some of it.
 - **A recall stands,** so the conveyor can take its time. Once `recalls` has listed a bundle, it stays listed until it leaves its station or is started, even if the reason passes or it's scanned in. Meanwhile it keeps its place, but there it matches nothing, adds nothing to the backlog and is in no next job. A `start` or `finish` that names it is accepted or refused as for any other, since it may be under the needle already. So `recalls` changes the floor: only call it if the conveyor will act on the list.
 - **Report each `start`,** as the demo does. The job is then in hand, so it's never recalled, and its `finish` is accepted even if the operator's break, move or going home is reported first. This is optional, but without it `recalls` may list a bundle that's being sewn, and `finish` has to come before that break or move.
 - **Scrapping faulty items doesn't call off their repair.** Report `clear_fault` for that, or for a fault that was a mistake.
@@ -72,7 +73,8 @@ These hold after any sequence of calls. They're about what you've reported, so t
 - A bundle gets a place at a station only from a move that `dispatch` returns, and has arrived only after its own scan.
 - It keeps that place until you report `finish`, `withdraw`, `fail_inspection` or `clear_fault` for it, or scrap all of it. `fail_inspection` and `clear_fault` free the place at once, so take the bundle off the station when you report them.
 - `dispatch` sends a bundle only where the machine can do its next operation or repair, and the operator has the skill and is working. It sends a join's parts to one station, as a whole matching set.
-- `recalls` lists each bundle, at a station or on its way, that lacks a matching part there, or the machine, or an operator with the skill. It never lists one that's in hand.
+- `recalls` lists each bundle, at a station or on its way, that lacks a matching part there, or the machine, or an operator with the skill. It never lists one that's in hand. A bundle that's in hand or recalled already doesn't count as a match.
+- Once `recalls` has listed a bundle, it lists it every time until that bundle leaves its station or is started. Either of those ends the recall.
 - `stalled` lists just the bundles on the loop that lack a machine, a large enough station or a seated operator with the skill, and those in hand whose starter is no longer seated there. Each has the right skill and reason. A break, or the lack of a matching part, doesn't make a bundle stalled.
 
 **Sewing**
@@ -81,8 +83,12 @@ These hold after any sequence of calls. They're about what you've reported, so t
 - `finish` accepts the station's job in hand, whatever has since been reported about the crew or the machine. It refuses part of that job, or a mix of it with other bundles.
 - `finish` accepts other work just when it's a whole job that has arrived, and the machine and a working operator can do it. The tags may be in any order.
 - `start` is accepted just when `finish` would be and the station has nothing in hand. The job is then in hand until one of its bundles leaves the station or the floor.
-- A job that `next_job` gives isn't in hand, and `finish` accepts it if nothing has changed since.
+- A job that `next_job` gives isn't in hand, has no bundle whose recall stands, and `finish` accepts it if nothing has changed since.
 - `finish` records the work as that of whoever started it, or else of the station's operator.
+
+**Suggestions**
+- A suggested operator is working and has the skill, and their new station has the machine.
+- There's a whole job of that skill which fits that station when it's empty, and which they could get. None of its bundles is in hand, and each is on the loop, or would be listed by `recalls`, or has its place at a station that can't sew it now.
 
 **Faults**
 - Each fault is on record with its count. The bundle isn't joined, taken further or finished until that operation is redone or the fault is cleared.
@@ -103,19 +109,20 @@ sewing.h lists some of these, such as that a refused call changes nothing, as "n
 
 ## What's only tested or checked
 
-The proofs say that the moves and jobs which the library picks are allowed, and not that it picks any, or the best. They say nothing about `suggest_move`. So these are only tested:
+The proofs say that the moves, jobs and suggestions which the library picks are allowed, and not that it picks any, or the best. So these are only tested:
 
 - That `dispatch` sends all that it can, and `next_job` finds a job if there is one, unless matching the largest bundles first calls for a count that's still on its way.
-- The order of work, including by due time, which bundles make up each set, the times, including those of jobs in hand, and the choice of station, including that a repair goes back to whoever did the work.
-- That `recalls` lists a bundle whose only match is taken by another bundle, that it follows the rule for breaks, and that it lists nothing else.
+- The order of work, including by due time, which bundles make up each set, the times, including those of jobs in hand and that a recalled bundle adds none, and the choice of station, including that a repair goes back to whoever did the work.
+- That `recalls` lists a bundle whose only match is taken by another bundle, that it follows the rule for breaks, and that it lists nothing else, such as part of a whole set on account of a bundle that's leaving.
 - That `stalled` is in order of tag, with each bundle once.
 - Which lot `recuts` takes in a tie, and that its lines are sorted, with one for each size, lot and part.
 - That once the recuts are added and sewn, the order has all that it wants.
-- Suggestions, and that the floor never jams.
+- That a move is suggested when one would help, which one it is, and its times.
+- That the floor never jams, however long moves and recalls take.
 - That valid styles and reports about the crew and stations are accepted, and which reason a refusal gives.
 
-Besides examples, random shifts of up to three styles and three orders are compared with a plain model, in tests/. It checks each dispatch, next job, recall, stall, suggestion, progress and list of recuts. Each shift must finish every garment that has all its parts, and then fill its orders from the recuts. test/hosts.sh runs the C tests, the demo and large floors.
+Besides examples, random shifts of up to three styles and three orders are compared with a plain model, in tests/. It checks each dispatch, next job, recall, stall, suggestion, progress and list of recuts. Each shift must finish every garment that has all its parts, and then fill its orders from the recuts. Other random floors run on a clock, with slow moves and recalls, and must sew every whole set with no recall but for a scrap or a break. test/hosts.sh runs the C tests, the demo and large floors.
 
 A failure of `dispatch`'s check or another internal one aborts the process, as does running out of memory, a total of over 2^56 pieces, or a value that isn't one of its enum's. `sewing_TRY` can catch those, but the floor may then be lost.
 
-With 300 stations of one skill each and 5,000 bundles of a 49-operation style, `dispatch` took at most 7 ms, `suggest_move` 2 ms, and `recalls`, `next_job` and `stalled` about 0.5 ms or less. With all of those bundles in one order, `progress` and `recuts` took about 2 ms, whatever its quantities. Those times grow in step with the number of bundles, and hosts/c/load.c measures them. They also depend on the floor. `dispatch` took about 20 ms to fill every station at once, and so did `recalls` with everyone on a break. `suggest_move` may try every operator at every station for each skill, and took up to 70 ms on the floors in hosts/c/shapes.c, whose machines do many kinds of work. It's slower where each operator can also do many of their own machine's kinds: 0.1 s with 5 each, and 3 s with 25. `give_bundle` looks at just its own bundle and job, and giving all 5,000 took under 1 ms.
+With 300 stations of one skill each and 5,000 bundles of a 49-operation style, `dispatch` took at most 7 ms, `suggest_move` 4 ms, and `recalls`, `next_job` and `stalled` under 1 ms. With all of those bundles in one order, `progress` and `recuts` took about 2 ms, whatever its quantities. Those times grow in step with the number of bundles, and hosts/c/load.c measures them. They also depend on the floor. `dispatch` took about 20 ms to fill every station at once, and so did `recalls` and `suggest_move` with everyone on a break. `suggest_move` may try every operator at every station for each skill, and took up to 70 ms on the floors in hosts/c/shapes.c, whose machines do many kinds of work. It's slower where each operator can also do many of their own machine's kinds: 0.1 s with 5 each, and 3 s with 25. `give_bundle` looks at just its own bundle and job, and giving all 5,000 took under 1 ms.

@@ -1,5 +1,7 @@
 # Reviews
 
+The bugs in both reviews below have since been fixed, and the owner has settled their questions. README.md and NOTES.md say what holds now.
+
 ## 2027-01-07, of 8b04681
 
 ### What was tried
