@@ -1,8 +1,5 @@
 # Notes
 
-## Open questions
-- **Should a move to a blocked station be judged with its unfinished job counted?** It isn't, as in the ticket's "from infinite to 5,400", but that job joins its queue once the helper sits down. So if nobody finishes or withdraws it, suggestions can go round in a circle. Say that skills 1, 2 and 3 have 4,200, 600 and 6,000 seconds on the loop, and one operator each. The only other station for skill 1 also does skill 2, and has 7,200 seconds of that left unfinished. A and B are also on skill 3. A has skill 1 too, and skill 2 at a pace of 10, and B has skill 2. A is sent to the blocked station, B to help with skill 2, and then A and B back to skill 3, over and over. Each has work that they could get, and `stalled` lists that job. Counting it would stop this, but would withhold some moves that the ticket allows.
-
 ## Rules that must always hold
 1. Parts are joined only with parts of the same style, size and cloth lot, and of the same order or else of none.
 2. A station's waiting and incoming bundles never exceed its capacity.

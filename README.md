@@ -43,6 +43,7 @@ dist/c/sewing.h documents each call. They all begin with `sewing_Floor_`.
 - **Ask `recuts` what an order still needs cut.** It uses up spare parts first, and lists all that's short, including what was never cut. Cut a size's lines that have no lot from any one lot. `progress` gives each size's garments: wanted, finished, coming from what's on the floor, and short.
 - **Ask `stalled` for work that won't move by itself.** It lists each bundle on the loop that no station could take, for lack of a machine, of a large enough station or of an operator, and each bundle in hand whose starter has left that station. To free the station, finish that job or withdraw its bundles.
 - **A move is only suggested if the helper could get a job,** and not for work that's in hand or staying at a station that can sew it. That work still counts in the queue's time as if it could be shared out, so **the times are estimates.** A job in hand only counts while its own station can sew it.
+- **Suggestions can go round in a circle while a job is left unfinished,** so finish or withdraw the jobs that `stalled` lists.
 - **An operator counts in full toward each of their skills,** when `suggest_move` times the queues. So one who has 1,000 seconds of each of three kinds of work gets no help at a limit of 1,200.
 - **A report that doesn't fit is refused,** and `sewing_explain` says why.
 - **Free** the floor and each list that you're given, with its `sewing_drop_` function. Use a floor from one thread at a time. It's only in memory, so to survive a restart, log your calls, including `recalls` and `dispatch`, and make them again, which gives the same answers.
