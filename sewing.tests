@@ -205,7 +205,7 @@ test "scrapping a joined garment scraps each of its pieces" {
 test "an operator who picks up a collar from another lot is stopped" {
   var floor = floor_at_join()
   other = Cloth { ..navy, lot: 8 }
-  for part in [body, collar, sleeves] { floor.cut(11 + part, part, 10, other) }
+  for part in [body, collar, sleeves] { floor.cut(10 + part, part, 10, other) }
   floor.deliver()
   for tag in [u64(11), 12, 13] { _ = floor.finish(1, [tag]) }
   floor.deliver()
@@ -355,7 +355,7 @@ test "a part that awaits repair isn't ready, so another is favored in its place"
 }
 
 test "a part whose own join has to be redone isn't ready for the next one" {
-  stand: Part = 3
+  stand: Part = 4
   var floor = Floor()
   floor.add_style(1, [
     Operation { skill: joining, seconds: 5, parts: [collar, stand] },
@@ -390,7 +390,7 @@ test "a part isn't favored for a garment of another style" {
 }
 
 test "a part is favored for a garment that waits two joins ahead" {
-  stand: Part = 3
+  stand: Part = 4
   var floor = Floor()
   floor.add_style(1, [
     Operation { skill: stitching, seconds: 5, parts: [stand] },
@@ -617,7 +617,7 @@ test "an operator who can't do the work gives up the only machine for it" {
 
 test "a join that needs the one large station doesn't make its skill's other work look slow" {
   var floor = shirt_floor()
-  floor.add_style(2, [Operation { skill: stitching, seconds: 6, parts: [0, 1, 2] }])
+  floor.add_style(2, [Operation { skill: stitching, seconds: 6, parts: [body, collar, sleeves] }])
   for station in 1..=9 { floor.staff(u32(station), 2, [stitching]) }
   floor.staff(10, 3, [stitching])
   floor.set_station(11, 3, [stitching])

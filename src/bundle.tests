@@ -14,10 +14,10 @@ fn ready(part: Part, count: Count = 10, cloth: Cloth = navy, style: u32 = 1) -> 
 test "three parts become a shirt that has had every operation" {
   joined = sew([ready(sleeves), ready(body), ready(collar)], 5)
   expect joined.part == body and joined.step == 4 and joined.pieces_each == 3
-  expect joined.serial == 0 and not joined.is_finished()
+  expect joined.serial == 1 and not joined.is_finished()
 
   shirts = sew([joined], 6)
-  expect shirts.is_finished() and shirts.sewn_by == [101, 102, 100, 5, 6]
+  expect shirts.is_finished() and shirts.sewn_by == [102, 103, 101, 5, 6]
   expect sew([shirts], 6) fails :wrong_parts
 }
 

@@ -1,12 +1,13 @@
 // Which order's work goes first.
 
 import ../src/bundle { Fault }
+import ../src/samples { body, collar, stitching }
 import ./floors { deliver }
-import ./shirts { body, collar, cut, cut_sewn_collars, shirt_line, wanting }
+import ./shirts { cut, cut_sewn_collars, blouse_line, wanting }
 
 test "the sooner order goes first, on the loop and at a station, and nothing is recalled for it" {
-  var floor = shirt_line()
-  floor.set_station(1, 2, [1])
+  var floor = blouse_line()
+  floor.set_station(1, 2, [stitching])
   cut(edit floor, 1, collar, none)
   cut(edit floor, 2, collar, 1)
   cut(edit floor, 3, collar, 2)
@@ -18,8 +19,8 @@ test "the sooner order goes first, on the loop and at a station, and nothing is 
 }
 
 test "a rush waits for room at a station that's full of other work" {
-  var floor = shirt_line()
-  floor.set_station(1, 1, [1])
+  var floor = blouse_line()
+  floor.set_station(1, 1, [stitching])
   cut(edit floor, 1, collar, none)
   _ = deliver(edit floor)
   cut(edit floor, 2, collar, 2)
@@ -27,7 +28,7 @@ test "a rush waits for room at a station that's full of other work" {
 }
 
 test "a repair goes before a sooner order, and within an order what's lacked goes first" {
-  var floor = shirt_line()
+  var floor = blouse_line()
   cut_sewn_collars(edit floor, 1, 1)
   floor.fail_inspection(1, [Fault { step: 0, count: 1 }])
   cut(edit floor, 2, collar, none)
@@ -41,7 +42,7 @@ test "a repair goes before a sooner order, and within an order what's lacked goe
 }
 
 test "repairs go by due time too" {
-  var floor = shirt_line()
+  var floor = blouse_line()
   cut_sewn_collars(edit floor, 1, none)
   cut_sewn_collars(edit floor, 2, 1)
   cut_sewn_collars(edit floor, 3, 2)
@@ -51,7 +52,7 @@ test "repairs go by due time too" {
 }
 
 test "orders that are due together go by what's lacked, and then by age" {
-  var floor = shirt_line()
+  var floor = blouse_line()
   floor.set_order(2, 1, 500, [])
   cut(edit floor, 1, collar, 2)
   cut(edit floor, 2, collar, 1)
@@ -62,7 +63,7 @@ test "orders that are due together go by what's lacked, and then by age" {
 }
 
 test "even the latest due time goes before work with no order" {
-  var floor = shirt_line()
+  var floor = blouse_line()
   for at, due in [Int.max_value(), 0, Int.min_value()] {
     floor.set_order(u64(at), 1, due, wanting(10))
   }

@@ -2,10 +2,11 @@
 
 import ../sewing { Floor, Tally }
 import ../src/bundle { Fault }
+import ../src/samples { blouse, body, collar, sleeves }
 import ./floors { deliver, in_hand }
 import ./shirts {
-  body, collar, cut, cut_sewn_collars, cut_shirts, orders_of, progress_of, recuts_of, sew_all,
-  shirt, shirt_line, sleeves, wanting,
+  cut, cut_sewn_collars, cut_blouses, orders_of, progress_of, recuts_of, sew_all, blouse_line,
+  wanting,
 }
 
 fn give_all(edit floor: Floor, order: u64?) {
@@ -13,8 +14,8 @@ fn give_all(edit floor: Floor, order: u64?) {
 }
 
 test "a closed order's work is passed on to another, which needs no recuts" {
-  var floor = shirt_line()
-  cut_shirts(edit floor, 1, 1, 10)
+  var floor = blouse_line()
+  cut_blouses(edit floor, 1, 1, 10)
   floor.close_order(1)
   expect progress_of(floor, 2) == [(10, 0, 0, 10)]
   give_all(edit floor, 2)
@@ -25,7 +26,7 @@ test "a closed order's work is passed on to another, which needs no recuts" {
 }
 
 test "one order's collars fill another's shortage" {
-  var floor = shirt_line()
+  var floor = blouse_line()
   cut(edit floor, 1, body, 1)
   cut(edit floor, 2, sleeves, 1)
   cut(edit floor, 3, collar, 2)
@@ -37,7 +38,7 @@ test "one order's collars fill another's shortage" {
 }
 
 test "a bundle at a station keeps its place and its age, and goes by its new order's due time" {
-  var floor = shirt_line()
+  var floor = blouse_line()
   cut(edit floor, 1, collar, 1)
   cut(edit floor, 2, collar, none)
   _ = deliver(edit floor)
@@ -53,7 +54,7 @@ test "a bundle at a station keeps its place and its age, and goes by its new ord
 
 // Bodies 1 and sewn collars 2, both of order 1, have arrived at station 2.
 fn line_at_join() -> Floor {
-  var floor = shirt_line()
+  var floor = blouse_line()
   cut(edit floor, 1, body, 1)
   cut_sewn_collars(edit floor, 2, 1)
   expect deliver(edit floor) == [(1, 2), (2, 2)]
@@ -73,10 +74,10 @@ test "joined work is given with all of its parts, and is still due for its repai
 }
 
 test "finished garments stay with their order, and the new one may get more than it wants" {
-  var floor = shirt_line()
-  cut_shirts(edit floor, 1, 1, 10)
+  var floor = blouse_line()
+  cut_blouses(edit floor, 1, 1, 10)
   sew_all(edit floor)
-  cut_shirts(edit floor, 4, 1, 15)
+  cut_blouses(edit floor, 4, 1, 15)
   expect progress_of(floor, 1) == [(10, 10, 15, 0)]
   give_all(edit floor, 2)
   expect progress_of(floor, 1) == [(10, 10, 0, 0)] and progress_of(floor, 2) == [(10, 0, 15, 0)]
@@ -84,8 +85,8 @@ test "finished garments stay with their order, and the new one may get more than
 }
 
 test "a bundle isn't given to an order that it couldn't be cut for, and nothing changes" {
-  var floor = shirt_line()
-  floor.add_style(2, shirt)
+  var floor = blouse_line()
+  floor.add_style(2, blouse)
   floor.set_order(3, 2, 500, wanting(10, size: 42))
   floor.set_order(4, 1, 500, wanting(10, size: 42))
   cut(edit floor, 1, body, 1)
@@ -98,7 +99,7 @@ test "a bundle isn't given to an order that it couldn't be cut for, and nothing 
 }
 
 test "giving a bundle the order that it has, or none when it has none, changes nothing" {
-  var floor = shirt_line()
+  var floor = blouse_line()
   cut(edit floor, 1, body, 1)
   cut(edit floor, 2, body, none)
   before = copy floor
@@ -123,7 +124,7 @@ test "a set stays at its station if it's all given before recalls are asked for"
 }
 
 test "a bundle that's in hand by itself is given, and stays in hand" {
-  var floor = shirt_line()
+  var floor = blouse_line()
   cut(edit floor, 1, collar, 1)
   _ = deliver(edit floor)
   floor.start(1, [1])

@@ -2,13 +2,12 @@
 
 import ../sewing { Floor, Sewn, Ticket }
 import ../src/bundle { Cloth }
+import ../src/samples { blouse, body, collar, sleeves }
 import ./floors { deliver, in_hand }
-import ./shirts {
-  body, collar, cut, cut_sewn_collars, orders_of, progress_of, shirt, shirt_line, sleeves, wanting,
-}
+import ./shirts { cut, cut_sewn_collars, orders_of, progress_of, blouse_line, wanting }
 
 test "a bundle may name an order, even beyond what it wants" {
-  var floor = shirt_line()
+  var floor = blouse_line()
   floor.set_order(0, 1, 0, wanting(0))
   cut(edit floor, 1, body, 1, count: 99)
   cut(edit floor, 2, body, none)
@@ -17,7 +16,7 @@ test "a bundle may name an order, even beyond what it wants" {
 }
 
 test "an order that's reported again gains the sizes named, and keeps its others" {
-  var floor = shirt_line()
+  var floor = blouse_line()
   floor.set_order(1, 1, 500, wanting(5, size: 42))
   cut(edit floor, 1, body, 1, size: 40)
   cut(edit floor, 2, body, 1, size: 42)
@@ -25,7 +24,7 @@ test "an order that's reported again gains the sizes named, and keeps its others
 }
 
 test "joined work and remnants keep their order" {
-  var floor = shirt_line()
+  var floor = blouse_line()
   cut_sewn_collars(edit floor, 1, 2, count: 8)
   cut(edit floor, 2, body, 2)
   _ = deliver(edit floor)
@@ -34,8 +33,8 @@ test "joined work and remnants keep their order" {
 }
 
 test "an order or a bundle that doesn't fit is refused, and changes nothing" {
-  var floor = shirt_line()
-  floor.add_style(2, shirt)
+  var floor = blouse_line()
+  floor.add_style(2, blouse)
   before = copy floor
   expect floor.set_order(3, 9, 500, wanting(10)) fails :unknown_style
   expect floor.set_order(1, 2, 500, wanting(10)) fails :wrong_style
@@ -52,7 +51,7 @@ test "an order or a bundle that doesn't fit is refused, and changes nothing" {
 
 // Collars 1 and 2 are sewn, and each has the order with its number.
 fn line_with_collars() -> Floor {
-  var floor = shirt_line()
+  var floor = blouse_line()
   cut_sewn_collars(edit floor, 1, 1)
   cut_sewn_collars(edit floor, 2, 2)
   floor
@@ -92,7 +91,7 @@ test "a part that's left at a station isn't matched with another order's" {
 }
 
 test "a closed order's job stays in hand, and its work then matches work with no order" {
-  var floor = shirt_line()
+  var floor = blouse_line()
   cut_sewn_collars(edit floor, 1, 1)
   cut(edit floor, 2, body, 1)
   _ = deliver(edit floor)
@@ -118,6 +117,6 @@ test "a closed order's number is used afresh, and other orders keep their bundle
   expect orders_of(floor) == [none, 2]
 
   floor.close_order(1)
-  floor.add_style(2, shirt)
+  floor.add_style(2, blouse)
   floor.set_order(1, 2, 500, [])
 }

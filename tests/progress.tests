@@ -1,18 +1,16 @@
 // How an order stands.
 
 import ../src/bundle { Fault }
+import ../src/samples { body, collar, sleeves }
 import ./floors { deliver }
-import ./shirts {
-  body, collar, cut, cut_sewn_collars, cut_shirts, progress_of, sew_all, shirt_line, sleeves,
-  wanting,
-}
+import ./shirts { cut, cut_sewn_collars, cut_blouses, progress_of, sew_all, blouse_line, wanting }
 
 test "finished garments count toward their own order and size, even beyond those wanted" {
-  var floor = shirt_line()
+  var floor = blouse_line()
   floor.set_order(1, 1, 500, wanting(5, size: 38))
-  cut_shirts(edit floor, 1, 1, 12)
-  cut_shirts(edit floor, 4, 1, 2, size: 38)
-  cut_shirts(edit floor, 7, none, 3)
+  cut_blouses(edit floor, 1, 1, 12)
+  cut_blouses(edit floor, 4, 1, 2, size: 38)
+  cut_blouses(edit floor, 7, none, 3)
   expect progress_of(floor, 1) == [(5, 0, 2, 3), (10, 0, 12, 0)]
   sew_all(edit floor)
   expect progress_of(floor, 1) == [(5, 2, 0, 3), (10, 12, 0, 0)]
@@ -20,10 +18,10 @@ test "finished garments count toward their own order and size, even beyond those
 }
 
 test "an order keeps its progress when it's reported again, and loses it when it's closed" {
-  var floor = shirt_line()
-  cut_shirts(edit floor, 1, 1, 4)
+  var floor = blouse_line()
+  cut_blouses(edit floor, 1, 1, 4)
   sew_all(edit floor)
-  cut_shirts(edit floor, 1, 1, 3)
+  cut_blouses(edit floor, 1, 1, 3)
   floor.set_order(1, 1, 9, wanting(0))
   expect progress_of(floor, 1) == [(0, 4, 3, 0)]
   floor.close_order(1)
@@ -33,7 +31,7 @@ test "an order keeps its progress when it's reported again, and loses it when it
 }
 
 test "parts of different lots or orders don't add up to a garment" {
-  var floor = shirt_line()
+  var floor = blouse_line()
   cut(edit floor, 1, body, 1)
   cut(edit floor, 2, collar, 1)
   cut(edit floor, 3, sleeves, 1, lot: 8)
@@ -43,7 +41,7 @@ test "parts of different lots or orders don't add up to a garment" {
 }
 
 test "a piece counts whether it's in hand, joined, faulty or stalled" {
-  var floor = shirt_line()
+  var floor = blouse_line()
   cut_sewn_collars(edit floor, 1, 1, count: 6)
   cut(edit floor, 2, body, 1)
   _ = deliver(edit floor)
@@ -58,7 +56,7 @@ test "a piece counts whether it's in hand, joined, faulty or stalled" {
 }
 
 test "an order with no sizes has no lines, and an unknown one is refused" {
-  var floor = shirt_line()
+  var floor = blouse_line()
   expect floor.progress(3) fails :unknown_order
   floor.set_order(3, 1, 0, [])
   expect floor.progress(3) == []

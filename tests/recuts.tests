@@ -1,15 +1,14 @@
 // What to cut for an order that's short.
 
 import ../sewing { Tally }
+import ../src/samples { body, collar, sleeves }
 import ./floors { deliver }
-import ./shirts {
-  body, collar, cut, cut_shirts, progress_of, recuts_of, sew_all, shirt_line, sleeves, wanting,
-}
+import ./shirts { cut, cut_blouses, progress_of, recuts_of, sew_all, blouse_line, wanting }
 
 test "scrapped pieces are recut, and the order is then finished with nothing left over" {
-  var floor = shirt_line()
+  var floor = blouse_line()
   floor.set_order(1, 1, 500, wanting(20))
-  cut_shirts(edit floor, 1, 1, 20)
+  cut_blouses(edit floor, 1, 1, 20)
   expect progress_of(floor, 1) == [(20, 0, 20, 0)]
 
   floor.scrap(2, 2)
@@ -31,7 +30,7 @@ test "scrapped pieces are recut, and the order is then finished with nothing lef
 }
 
 test "spare pieces are used up first, where they save the most, and then in the lowest lot" {
-  var floor = shirt_line()
+  var floor = blouse_line()
   for part in [body, collar, sleeves] { cut(edit floor, part, part, 1, count: 1, lot: 9) }
   cut(edit floor, 4, body, 1, count: 3, lot: 8)
   cut(edit floor, 5, collar, 1, count: 2, lot: 8)
@@ -52,7 +51,7 @@ test "spare pieces are used up first, where they save the most, and then in the 
 }
 
 test "billions of garments are listed at once, with the smallest size first" {
-  var floor = shirt_line()
+  var floor = blouse_line()
   many: u32 = 4_000_000_000
   floor.set_order(1, 1, 500, wanting(many, size: 38))
   expect floor.progress(1).map(it => it.size) == [38, 40]
@@ -67,16 +66,16 @@ test "billions of garments are listed at once, with the smallest size first" {
 }
 
 test "a lot may hold more pieces than one bundle can" {
-  var floor = shirt_line()
+  var floor = blouse_line()
   most = u32.max_value()
   floor.set_order(1, 1, 500, wanting(most))
   for tag in [u64(1), 2] { cut(edit floor, tag, body, 1, count: most) }
   expect recuts_of(floor, 1) == [(40, 7, collar, most), (40, 7, sleeves, most)]
-  cut_shirts(edit floor, 3, 1, most)
-  cut_shirts(edit floor, 6, 1, most)
+  cut_blouses(edit floor, 3, 1, most)
+  cut_blouses(edit floor, 6, 1, most)
   expect progress_of(floor, 1) == [(most, 0, 2 * Int(most), 0)] and floor.recuts(1) == []
 }
 
 test "an unknown order has no recuts to ask for" {
-  expect shirt_line().recuts(3) fails :unknown_order
+  expect blouse_line().recuts(3) fails :unknown_order
 }

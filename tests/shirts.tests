@@ -1,28 +1,18 @@
-// A shirt line with two orders, and shorthand for working on it.
+// A blouse line with two orders, and shorthand for working on it.
 
 import ../sewing { Floor, Ticket }
 import ../src/bundle { Cloth }
 import ../src/orders { Quantity }
-import ../src/style { Operation }
+import ../src/samples { blouse, body, collar, joining, sleeves, stitching }
 import ./floors { deliver, staff }
-
-pub const body: u32 = 1
-pub const collar: u32 = 2
-pub const sleeves: u32 = 3
-
-pub const shirt: List<Operation> = [
-  Operation { skill: 1, seconds: 10, parts: [collar] },
-  Operation { skill: 2, seconds: 10, parts: [body, collar] },
-  Operation { skill: 2, seconds: 10, parts: [body, sleeves] },
-]
 
 // Station 1 sews collars, and station 2 joins. Order 1 is due at 500 and order 2 at 200, and each
 // wants 10 in size 40.
-pub fn shirt_line() -> Floor {
+pub fn blouse_line() -> Floor {
   var floor = Floor()
-  floor.add_style(1, shirt)
-  staff(edit floor, 1, [1])
-  staff(edit floor, 2, [2])
+  floor.add_style(1, blouse)
+  staff(edit floor, 1, [stitching])
+  staff(edit floor, 2, [joining])
   floor.set_order(1, 1, 500, wanting(10))
   floor.set_order(2, 1, 200, wanting(10))
   floor
@@ -74,7 +64,7 @@ pub fn recuts_of(floor: Floor, order: u64) -> List<(u32, u64?, u32, u32)> {
 }
 
 // Adds a bundle of each part, under three tags in a row.
-pub fn cut_shirts(edit floor: Floor, tag: u64, order: u64?, count: u32, size: u32 = 40) {
+pub fn cut_blouses(edit floor: Floor, tag: u64, order: u64?, count: u32, size: u32 = 40) {
   for part in [body, collar, sleeves] {
     cut(edit floor, tag + part - body, part, order, count, size: size)
   }
