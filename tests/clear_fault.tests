@@ -2,12 +2,13 @@
 
 import ../sewing { Floor, Tally }
 import ../src/bundle { Fault }
-import ../src/samples { body }
+import ../src/samples { body, hemming }
 import ../src/style { Operation }
-import ./floors { deliver, floor_a, in_hand }
+import ./helpers/floors { floor_with_one_bundle }
+import ./helpers/shorthand { deliver, in_hand }
 
 test "the good items go on once the faulty ones are scrapped and their fault is cleared" {
-  var floor = floor_a()
+  var floor = floor_with_one_bundle()
   _ = floor.finish(1, [7])
   floor.fail_inspection(7, [Fault { step: 0, count: 2 }])
   floor.scrap(7, 2)
@@ -23,7 +24,7 @@ test "the good items go on once the faulty ones are scrapped and their fault is 
 // Bundle 7 has had two of its three operations, and is in hand at station 1 for the first of two
 // repairs.
 fn floor_with_two_faults() -> Floor {
-  var floor = floor_a([Operation { skill: 2, seconds: 10, parts: [body] }])
+  var floor = floor_with_one_bundle([Operation { skill: hemming, seconds: 10, parts: [body] }])
   _ = floor.finish(1, [7])
   _ = deliver(edit floor)
   _ = floor.finish(3, [7])

@@ -1,19 +1,20 @@
 // Jobs that a station has reported starting.
 
-import ../sewing { Floor, Sewn }
+import ../sewing { Sewn }
 import ../src/bundle { Fault }
-import ../src/samples { body, collar }
-import ../src/style { Operation }
-import ./floors { cut, deliver, floor_a, floor_b, in_hand, staff }
+import ../src/samples { body, collar, hemming, joining, stitching }
+import ../src/style { Operation, Skill }
+import ./helpers/floors { floor_for, floor_with_one_bundle, floor_with_two_sets }
+import ./helpers/shorthand { cut, deliver, in_hand, staff }
 
 test "a job in hand stays and is finished, whatever is reported about the crew or the machine" {
-  var floor = floor_a()
+  var floor = floor_with_one_bundle()
   floor.start(1, [7])
   match each(0..5) {
     0 => floor.set_presence(1, :on_break)
     1 => floor.set_presence(1, :off_shift)
     2 => floor.unseat(1)
-    3 => floor.set_skill(1, 1, 0)
+    3 => floor.set_skill(1, stitching, 0)
     else => floor.set_station(1, 4, [])
   }
 
@@ -24,7 +25,7 @@ test "a job in hand stays and is finished, whatever is reported about the crew o
 }
 
 test "a job can't be started after the operator's break was reported" {
-  var floor = floor_a()
+  var floor = floor_with_one_bundle()
   floor.set_presence(1, :on_break)
   expect floor.start(1, [7]) fails :cannot_sew
   expect floor.finish(1, [7]) fails :cannot_sew
@@ -32,7 +33,7 @@ test "a job can't be started after the operator's break was reported" {
 }
 
 test "a start is refused for the reasons that finishing would be" {
-  var floor = floor_b()
+  var floor = floor_with_two_sets()
   expect floor.start(1, [1, 9]) fails :unknown_bundle
   expect floor.start(2, [1, 2]) fails :not_at_station
   expect floor.start(1, each<List<u64>>([], [1], [1, 1], [1, 3], [1, 2, 4])) fails :wrong_parts
@@ -40,9 +41,9 @@ test "a start is refused for the reasons that finishing would be" {
 }
 
 test "the work is on record as that of the operator who started it" {
-  var floor = floor_a()
+  var floor = floor_with_one_bundle()
   floor.start(1, [7])
-  floor.set_station(4, 4, [1])
+  floor.set_station(4, 4, [stitching])
   floor.seat(1, 4)
   floor.seat(2, 1)
   _ = floor.finish(1, [7])
@@ -51,7 +52,7 @@ test "the work is on record as that of the operator who started it" {
 }
 
 test "a station has one job in hand, whose bundles are only finished together" {
-  var floor = floor_b()
+  var floor = floor_with_two_sets()
   floor.start(1, [2, 1])
   expect floor.start(1, each([u64(3), 4], [u64(1), 2])) fails :job_in_hand
   expect floor.finish(1, each<List<u64>>([1, 4], [3, 2], [1], [1, 2, 3])) fails :job_in_hand
@@ -61,7 +62,7 @@ test "a station has one job in hand, whose bundles are only finished together" {
 }
 
 test "other work at the station is finished as usual, and leaves the job in hand" {
-  var floor = floor_b()
+  var floor = floor_with_two_sets()
   floor.start(1, [1, 2])
   floor.set_presence(1, :on_break)
   expect floor.finish(1, [3, 4]) fails :cannot_sew
@@ -70,7 +71,7 @@ test "other work at the station is finished as usual, and leaves the job in hand
 }
 
 test "a job stops being in hand when one of its bundles leaves or is wholly scrapped" {
-  var floor = floor_b()
+  var floor = floor_with_two_sets()
   floor.start(1, [1, 2])
   if each(false, true) { floor.withdraw(2) } else { floor.scrap(2, 8) }
   expect in_hand(floor) == [] and floor.recalls() == [1]
@@ -78,7 +79,7 @@ test "a job stops being in hand when one of its bundles leaves or is wholly scra
 }
 
 test "a job stays in hand when part of a bundle is scrapped, or one is scanned again" {
-  var floor = floor_b()
+  var floor = floor_with_two_sets()
   floor.start(1, [1, 2])
   floor.withdraw(2)
   floor.start(1, [3, 4])
@@ -90,7 +91,7 @@ test "a job stays in hand when part of a bundle is scrapped, or one is scanned a
 }
 
 test "a bundle in hand that fails an inspection has to be started again" {
-  var floor = floor_a()
+  var floor = floor_with_one_bundle()
   _ = floor.finish(1, [7])
   _ = deliver(edit floor)
   floor.start(3, [7])
@@ -102,7 +103,7 @@ test "a bundle in hand that fails an inspection has to be started again" {
 }
 
 test "bundles in hand match no others, and aren't offered or recalled" {
-  var floor = floor_b()
+  var floor = floor_with_two_sets()
   floor.start(1, [2, 1])
   expect floor.next_job(1) == [3, 4]
   floor.scrap(3, 10)
@@ -111,7 +112,7 @@ test "bundles in hand match no others, and aren't offered or recalled" {
 }
 
 test "a job in hand counts in its station's backlog, even once the station couldn't start it" {
-  var floor = floor_a()
+  var floor = floor_with_one_bundle()
   _ = floor.finish(1, [7])
   cut(edit floor, 8, body, 20)
   floor.set_station(2, 4, [])
@@ -120,18 +121,18 @@ test "a job in hand counts in its station's backlog, even once the station could
 
   // Station 1 has 600 seconds in hand, so it would be done with bundle 7 after station 3.
   floor.withdraw(7)
-  staff(edit floor, 1, each<List<u32>>([1, 2], [2]))
-  floor.set_skill(1, 2, 200)
+  staff(edit floor, 1, each<List<Skill>>([stitching, hemming], [hemming]))
+  floor.set_skill(1, hemming, 200)
   expect deliver(edit floor) == [(7, 3)]
 }
 
 test "a job in hand counts in its skill's queue, as it was matched, while its station can sew it" {
-  var floor = floor_b()
+  var floor = floor_with_two_sets()
   floor.start(1, [1, 4])
   cut(edit floor, 5, body, 1)
   cut(edit floor, 6, collar, 1)
-  floor.set_station(2, 4, [1])
-  floor.set_skill(2, 1, 100)
+  floor.set_station(2, 4, [joining])
+  floor.set_skill(2, joining, 100)
 
   // They're joined as 8, 8 and 1, where largest first would make 10, 8 and 1.
   expect floor.suggest_move(0)?.seconds_before == 170.0
@@ -140,15 +141,14 @@ test "a job in hand counts in its skill's queue, as it was matched, while its st
 }
 
 test "parts in hand are still ready, when working out what a garment lacks" {
-  var floor = Floor()
-  floor.add_style(1, [
-    Operation { skill: 2, seconds: 10, parts: [collar] },
-    Operation { skill: 3, seconds: 10, parts: [body] },
-    Operation { skill: 1, seconds: 10, parts: [body, collar] },
+  var floor = floor_for([
+    Operation { skill: stitching, seconds: 10, parts: [collar] },
+    Operation { skill: hemming, seconds: 10, parts: [body] },
+    Operation { skill: joining, seconds: 10, parts: [body, collar] },
   ])
 
-  staff(edit floor, 1, [1, 2, 3])
-  cut(edit floor, 1, body, 10)
+  staff(edit floor, 1, [joining, stitching, hemming])
+  cut(edit floor, 1, body)
   cut(edit floor, 2, collar, 8)
   _ = deliver(edit floor)
   for tag in [u64(1), 2] { _ = floor.finish(1, [tag]) }
@@ -156,7 +156,7 @@ test "parts in hand are still ready, when working out what a garment lacks" {
   floor.start(1, [1, 2])
 
   // Two bodies will be left over, so the collars go first.
-  cut(edit floor, 3, body, 10)
-  cut(edit floor, 4, collar, 10)
+  cut(edit floor, 3, body)
+  cut(edit floor, 4, collar)
   expect deliver(edit floor) == [(4, 1), (3, 1)]
 }

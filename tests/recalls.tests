@@ -1,15 +1,16 @@
 // A recall stands until its bundle leaves the station or is started.
 
 import random
-import ./floors { deliver }
-import ./timed { Line }
-import ./workshop { add_bundles, workshop }
+import ../src/samples { body, collar, sleeves, stitching }
+import ./helpers/floors { stitched, three_parts, two_parts, workshop }
+import ./helpers/shorthand { cut, cut_several, deliver }
+import ./helpers/timed { Line }
 
 const eight_hours = 8 * 3600
 
 test "a broken set is recalled once, however long that takes, and the whole sets are sewn" {
-  var floor = workshop([1], [[1]], capacity: 5)
-  add_bundles(edit floor, 4, 1, 9)
+  var floor = workshop([stitching], [[stitching]], capacity: 5)
+  cut_several(edit floor, 1, 9, [body, collar, sleeves], style: three_parts)
   recall_seconds = each(40, 0, 60)
   var line = Line(floor, 1, (40, 40), (recall_seconds, recall_seconds))
   line.run_until(5)
@@ -19,8 +20,8 @@ test "a broken set is recalled once, however long that takes, and the whole sets
 }
 
 test "a bundle that's being taken back isn't matched with a set that comes after it" {
-  var floor = workshop([1], [[1]], capacity: 3)
-  add_bundles(edit floor, 3, 1, 4)
+  var floor = workshop([stitching], [[stitching]], capacity: 3)
+  cut_several(edit floor, 1, 4, [body, collar], style: two_parts)
   expect deliver(edit floor) == [(1, 1), (2, 1)]
   floor.scrap(2, 10)
   expect floor.recalls() == [1]
@@ -31,8 +32,8 @@ test "a bundle that's being taken back isn't matched with a set that comes after
 }
 
 test "a recall outlasts its reason and a scan, but not a start or a finish" {
-  var floor = workshop([1], [[1]], capacity: 3)
-  add_bundles(edit floor, 1, 1, 4)
+  var floor = workshop([stitching], [[stitching]], capacity: 3)
+  cut_several(edit floor, 1, 4, [body])
   _ = deliver(edit floor)
   floor.unseat(1)
   expect floor.recalls() == [1, 2, 3]
@@ -46,19 +47,19 @@ test "a recall outlasts its reason and a scan, but not a start or a finish" {
 }
 
 test "a recalled bundle adds nothing to its station's backlog" {
-  var floor = workshop([1, 1], [[1], [1]])
-  add_bundles(edit floor, 1, 1, 3)
+  var floor = workshop([stitching, stitching], [[stitching], [stitching]])
+  cut_several(edit floor, 1, 3, [body])
   expect deliver(edit floor) == [(1, 1), (2, 2), (3, 1)]
   floor.unseat(1)
   expect floor.recalls() == [1, 3]
   floor.seat(1, 1)
-  add_bundles(edit floor, 1, 4, 4)
+  cut(edit floor, 4, body)
   expect deliver(edit floor) == [(4, 1)]
 }
 
 test "a recall doesn't follow a bundle that's sent again, or a tag that's used again" {
-  var floor = workshop([1], [[1]])
-  add_bundles(edit floor, 1, 1, 1)
+  var floor = workshop([stitching], [[stitching]])
+  cut(edit floor, 1, body)
   _ = deliver(edit floor)
   floor.unseat(1)
   expect floor.recalls() == [1]
@@ -67,7 +68,7 @@ test "a recall doesn't follow a bundle that's sent again, or a tag that's used a
     floor.withdraw(1)
   } else {
     floor.scrap(1, 10)
-    add_bundles(edit floor, 1, 1, 1)
+    cut(edit floor, 1, body)
   }
 
   expect deliver(edit floor) == [(1, 1)]
@@ -76,10 +77,11 @@ test "a recall doesn't follow a bundle that's sent again, or a tag that's used a
 
 test "however long trips take, only a mishap causes recalls, and every set is sewn" (seed: u64) {
   var rng = random.new(seed)
-  (style, width) = [(u32(1), 1), (3, 2), (4, 3)][rng.below(3)]
+  (style, width) = [(stitched, 1), (two_parts, 2), (three_parts, 3)][rng.below(3)]
   (stations, sets, capacity) = (1 + rng.below(3), 2 + rng.below(6), u32(width + rng.below(5)))
-  var floor = workshop(List.filled(stations, 1), List.filled(stations, [1]), capacity)
-  add_bundles(edit floor, style, 1, sets * width)
+  var floor =
+    workshop(List.filled(stations, stitching), List.filled(stations, [stitching]), capacity)
+  cut_several(edit floor, 1, sets * width, [body, collar, sleeves][..width], style: style)
 
   (move, recall, spread) = (rng.below(100), rng.below(1000), rng.below(3) * 50)
   var line = Line(floor, stations, (move, move + spread), (recall, recall + spread), seed)

@@ -2,13 +2,13 @@
 
 import ../sewing { Tally }
 import ../src/samples { body, collar, sleeves }
-import ./floors { deliver }
-import ./shirts { cut, cut_blouses, progress_of, recuts_of, sew_all, blouse_line, wanting }
+import ./helpers/floors { blouse_line, sew_all }
+import ./helpers/shorthand { cut, cut_several, deliver, progress_of, recuts_of, wanting }
 
 test "scrapped pieces are recut, and the order is then finished with nothing left over" {
   var floor = blouse_line()
   floor.set_order(1, 1, 500, wanting(20))
-  cut_blouses(edit floor, 1, 1, 20)
+  cut_several(edit floor, 1, 3, [body, collar, sleeves], 20, order: 1)
   expect progress_of(floor, 1) == [(20, 0, 20, 0)]
 
   floor.scrap(2, 2)
@@ -19,8 +19,8 @@ test "scrapped pieces are recut, and the order is then finished with nothing lef
   expect progress_of(floor, 1) == [(20, 0, 17, 3)]
   expect recuts_of(floor, 1) == [(40, 7, body, 1), (40, 7, collar, 3)]
 
-  cut(edit floor, 4, body, 1, count: 1)
-  cut(edit floor, 5, collar, 1, count: 3)
+  cut(edit floor, 4, body, 1, order: 1)
+  cut(edit floor, 5, collar, 3, order: 1)
   expect floor.recuts(1) == []
   sew_all(edit floor)
   expect progress_of(floor, 1) == [(20, 20, 0, 0)] and progress_of(floor, 2) == [(10, 0, 0, 10)]
@@ -31,10 +31,10 @@ test "scrapped pieces are recut, and the order is then finished with nothing lef
 
 test "spare pieces are used up first, where they save the most, and then in the lowest lot" {
   var floor = blouse_line()
-  for part in [body, collar, sleeves] { cut(edit floor, part, part, 1, count: 1, lot: 9) }
-  cut(edit floor, 4, body, 1, count: 3, lot: 8)
-  cut(edit floor, 5, collar, 1, count: 2, lot: 8)
-  cut(edit floor, 6, body, 1, count: 4, lot: 7)
+  for part in [body, collar, sleeves] { cut(edit floor, part, part, 1, order: 1, lot: 9) }
+  cut(edit floor, 4, body, 3, order: 1, lot: 8)
+  cut(edit floor, 5, collar, 2, order: 1, lot: 8)
+  cut(edit floor, 6, body, 4, order: 1, lot: 7)
   expect progress_of(floor, 1) == [(10, 0, 1, 9)]
   expect recuts_of(floor, 1) == [
     (40, 7, collar, 4),
@@ -69,10 +69,10 @@ test "a lot may hold more pieces than one bundle can" {
   var floor = blouse_line()
   most = u32.max_value()
   floor.set_order(1, 1, 500, wanting(most))
-  for tag in [u64(1), 2] { cut(edit floor, tag, body, 1, count: most) }
+  for tag in [u64(1), 2] { cut(edit floor, tag, body, most, order: 1) }
   expect recuts_of(floor, 1) == [(40, 7, collar, most), (40, 7, sleeves, most)]
-  cut_blouses(edit floor, 3, 1, most)
-  cut_blouses(edit floor, 6, 1, most)
+  cut_several(edit floor, 3, 5, [body, collar, sleeves], most, order: 1)
+  cut_several(edit floor, 6, 8, [body, collar, sleeves], most, order: 1)
   expect progress_of(floor, 1) == [(most, 0, 2 * Int(most), 0)] and floor.recuts(1) == []
 }
 

@@ -1,7 +1,7 @@
 // A conveyor with a clock, which does as README.md says. Its moves and recalls take time.
 
 import random
-import ../sewing { Floor }
+import ../../sewing { Floor }
 
 // Within one second, they happen in this order.
 type Event = back(u64) | scan(u64, u32) | done(u32, List<u64>)
