@@ -43,87 +43,6 @@ fn floor_at_join(bodies: u32 = 10, collars: u32 = 10, sleeve_pairs: u32 = 10) ->
   floor
 }
 
-test "a new bundle is on the loop, due for its part's first operation" {
-  var floor = shirt_floor()
-  floor.cut(8, sleeves)
-  floor.cut(5, collar, 12)
-  ticket = Ticket { tag: 8, style: 1, part: sleeves, cloth: navy, count: 10 }
-  expect floor.status(8)
-    == Status { ticket, place: :on_loop, step: 1, is_repair: false, is_in_hand: false }
-  expect floor.tags() == [5, 8] and floor.status(9) is none
-  expect floor.tally() == Tally { cut: 22, in_progress: 22, finished: 0, scrapped: 0 }
-}
-
-test "a bad ticket or a second style with one number is refused" {
-  var floor = shirt_floor()
-  floor.cut(1, collar)
-  expect floor.cut(1, collar) fails :tag_in_use
-  expect floor.cut(2, 99) fails :unknown_part
-  expect floor.cut(2, collar, 0) fails :no_pieces
-  expect floor.add_bundle(Ticket {
-    tag: 2,
-    style: 9,
-    part: body,
-    cloth: navy,
-    count: 1,
-  }) fails :unknown_style
-
-  expect floor.add_style(1, shirt) fails :style_exists
-  expect floor.tally().cut == 10
-}
-
-test "scrapping all of a bundle frees its tag" {
-  var floor = shirt_floor()
-  floor.cut(1, collar)
-  floor.scrap(1, 3)
-  expect floor.tally() == Tally { cut: 10, in_progress: 7, finished: 0, scrapped: 3 }
-  expect floor.scrap(1, 8) fails :too_many_pieces
-  expect floor.scrap(1, 0) fails :no_pieces
-  floor.scrap(1, 7)
-  expect floor.scrap(1, 1) fails :unknown_bundle
-  floor.cut(1, body)
-  expect floor.tally() == Tally { cut: 20, in_progress: 10, finished: 0, scrapped: 10 }
-}
-
-test "a bundle goes only where the machine and a working operator can do its operation" {
-  var floor = shirt_floor()
-  floor.staff(1, 5, [hemming])
-  floor.set_skill(1, stitching, 100)
-  floor.staff(2, 5, [stitching], 0)
-  floor.set_station(3, 5, [stitching])
-  floor.staff(4, 5, [stitching])
-  floor.set_presence(4, :on_break)
-  floor.cut(1, collar)
-  expect floor.moves() == []
-  floor.set_presence(4, :working)
-  expect floor.moves() == [(1, 4)] and floor.moves() == []
-}
-
-test "a bundle goes to the station that will be done with it soonest" {
-  var floor = shirt_floor()
-  floor.staff(1, 9, [stitching], 100)
-  floor.staff(2, 9, [stitching], 250)
-  for tag in 1..=4 { floor.cut(u64(tag), collar) }
-  expect floor.moves() == [(1, 2), (2, 2), (3, 1), (4, 2)]
-
-  // The backlogs are now 300 and 360 seconds. One collar takes 30 and 12.
-  floor.cut(5, collar, 1)
-  expect floor.moves() == [(5, 1)]
-}
-
-test "the oldest bundles get a station's places, and the rest stay on the loop" {
-  var floor = shirt_floor()
-  floor.staff(1, 2, [stitching])
-  for tag in [u64(9), 3, 7] { floor.cut(tag, collar) }
-  expect floor.moves() == [(9, 1), (3, 1)]
-  expect floor.arrive(7, 1) fails :wrong_station
-  floor.arrive(9, 1)
-  expect floor.moves() == []
-  expect floor.set_station(1, 1, []) fails :over_capacity
-  floor.scrap(3, 10)
-  expect floor.moves() == [(7, 1)]
-}
-
 // Style 2 has just a join, so its bundles are ready for that as soon as they're cut.
 fn Floor.cut_pair(edit self, first_tag: Tag, second_tag: Tag) {
   if not @styles.has(2) {
@@ -132,101 +51,6 @@ fn Floor.cut_pair(edit self, first_tag: Tag, second_tag: Tag) {
 
   @add_bundle(Ticket { tag: first_tag, style: 2, part: 0, cloth: navy, count: 10 })
   @add_bundle(Ticket { tag: second_tag, style: 2, part: 1, cloth: navy, count: 10 })
-}
-
-test "a set goes to one station, and only if it all fits" {
-  var floor = shirt_floor()
-  floor.staff(1, 1, [joining])
-  floor.staff(2, 3, [joining])
-  floor.cut_pair(1, 2)
-  floor.cut_pair(3, 4)
-  expect floor.moves() == [(1, 2), (2, 2)]
-}
-
-test "parts of two styles aren't a set, even if the styles' operations are the same" {
-  var floor = shirt_floor()
-  floor.staff(1, 9, [joining])
-  floor.cut_pair(1, 2)
-  floor.scrap(2, 10)
-  floor.add_style(3, floor.styles[2].operations)
-  floor.add_bundle(Ticket { tag: 3, style: 3, part: 1, cloth: navy, count: 10 })
-  expect floor.status(1)?.ticket.style == 2 and floor.status(3)?.ticket.style == 3
-  expect floor.moves() == []
-
-  floor.add_bundle(Ticket { tag: 4, style: 3, part: 0, cloth: navy, count: 10 })
-  expect floor.moves() == [(4, 1), (3, 1)]
-}
-
-test "later single bundles don't take the places that a set is waiting for" {
-  var floor = shirt_floor()
-  floor.staff(1, 2, [stitching, joining])
-  floor.cut(1, collar)
-  expect floor.moves() == [(1, 1)]
-
-  floor.cut_pair(2, 3)
-  floor.cut(4, collar)
-  floor.cut(5, collar)
-
-  // This is too small for the set, so it isn't kept for it.
-  floor.staff(2, 1, [stitching, joining])
-  expect floor.moves() == [(4, 2)]
-  floor.scrap(1, 10)
-  expect floor.moves() == [(2, 1), (3, 1)]
-}
-
-test "three bundles become ten shirts" {
-  var floor = floor_at_join()
-  expect floor.finish(1, [3, 2, 1]) == Sewn { tag: 1, count: 10, is_finished: false }
-  expect floor.tags() == [1] and floor.tally().in_progress == 30
-  floor.deliver()
-  expect floor.finish(1, [1]) == Sewn { tag: 1, count: 10, is_finished: true }
-  expect floor.tally() == Tally { cut: 30, in_progress: 0, finished: 30, scrapped: 0 }
-}
-
-test "after an uneven join, the rest wait on the loop for a recut" {
-  var floor = floor_at_join(10, 8, 10)
-  expect floor.finish(1, [1, 2, 3]) == Sewn { tag: 2, count: 8, is_finished: false }
-  expect floor.status(2)?.ticket.part == body and floor.status(1)?.ticket.count == 2
-  expect floor.moves() == [(2, 1)]
-
-  floor.cut(4, collar, 2)
-  floor.deliver()
-  _ = floor.finish(1, [4])
-  expect floor.moves() == [(1, 1), (4, 1), (3, 1)]
-}
-
-test "scrapping a joined garment scraps each of its pieces" {
-  var floor = floor_at_join()
-  _ = floor.finish(1, [1, 2, 3])
-  floor.scrap(1, 2)
-  expect floor.tally() == Tally { cut: 30, in_progress: 24, finished: 0, scrapped: 6 }
-}
-
-test "an operator who picks up a collar from another lot is stopped" {
-  var floor = floor_at_join()
-  other = Cloth { ..navy, lot: 8 }
-  for part in [body, collar, sleeves] { floor.cut(10 + part, part, 10, other) }
-  floor.deliver()
-  for tag in [u64(11), 12, 13] { _ = floor.finish(1, [tag]) }
-  floor.deliver()
-  expect floor.finish(1, [1, 12, 3]) fails :mismatched
-  expect floor.finish(1, [11, 12, 13]).count == 10
-}
-
-test "work is only accepted from the station that has it and can do it, and only once" {
-  var floor = floor_at_join()
-  expect floor.finish(1, []) fails :wrong_parts
-  expect floor.finish(1, [1, 2, 2]) fails :wrong_parts
-  expect floor.finish(1, [1, 2, 9]) fails :unknown_bundle
-  expect floor.finish(2, [1, 2, 3]) fails :not_at_station
-  floor.set_presence(1, :on_break)
-  expect floor.finish(1, [1, 2, 3]) fails :cannot_sew
-  floor.set_presence(1, :working)
-
-  _ = floor.finish(1, [1, 2, 3])
-  expect floor.finish(1, [1]) fails :not_at_station
-  _ = floor.dispatch()
-  expect floor.finish(1, [1]) fails :not_at_station
 }
 
 test "faulty shirts go back for each repair, earliest first, and then to inspection again" {

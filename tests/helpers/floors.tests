@@ -3,7 +3,9 @@
 import ../../sewing { Floor }
 import ../../src/conveyor { Tag }
 import ../../src/orders { OrderId }
-import ../../src/samples { blouse, body, collar, hemming, joining, sleeves, stitching }
+import ../../src/samples {
+  blouse, body, collar, hemming, inspecting, joining, shirt, sleeves, stitching,
+}
 import ../../src/style { Operation, Skill, StyleId }
 import ./shorthand { cut, cut_several, deliver, staff, wanting }
 
@@ -11,6 +13,35 @@ import ./shorthand { cut, cut_several, deliver, staff, wanting }
 pub fn floor_for(operations: [Operation]) -> Floor {
   var floor = Floor()
   floor.add_style(1, operations)
+  floor
+}
+
+// The shirt floor's other style has just a join, so its bundles are ready for that once they're
+// cut.
+pub const vest: StyleId = 6
+
+pub const vest_operations: List<Operation> = [
+  Operation { skill: joining, seconds: 5, parts: [body, collar] },
+]
+
+// It has styles for shirts and vests, and nothing else.
+pub fn shirt_floor() -> Floor {
+  var floor = floor_for(shirt)
+  floor.add_style(vest, vest_operations)
+  floor
+}
+
+// A shirt floor whose station 1 does all that a shirt needs. It has the body, collar and sleeves,
+// as tags 1 to 3, ready to join.
+pub fn floor_at_join(bodies: u32 = 10, collars: u32 = 10, sleeve_pairs: u32 = 10) -> Floor {
+  var floor = shirt_floor()
+  staff(edit floor, 1, [stitching, hemming, joining, inspecting], capacity: 9)
+  cut(edit floor, 1, body, bodies)
+  cut(edit floor, 2, collar, collars)
+  cut(edit floor, 3, sleeves, sleeve_pairs)
+  _ = deliver(edit floor)
+  for tag in [u64(1), 2, 3] { _ = floor.finish(1, [tag]) }
+  _ = deliver(edit floor)
   floor
 }
 
