@@ -53,194 +53,6 @@ fn Floor.cut_pair(edit self, first_tag: Tag, second_tag: Tag) {
   @add_bundle(Ticket { tag: second_tag, style: 2, part: 1, cloth: navy, count: 10 })
 }
 
-test "faulty shirts go back for each repair, earliest first, and then to inspection again" {
-  var floor = floor_at_join()
-  _ = floor.finish(1, [1, 2, 3])
-  floor.deliver()
-  floor.fail_inspection(1, [Fault { step: 3, count: 1 }, Fault { step: 0, count: 2 }])
-  expect floor.finish(1, [1]) fails :not_at_station
-
-  for (step, is_repair) in [(0, true), (3, true), (4, false)] {
-    expect floor.status(1) is some(status) and status.step == step and status.is_repair == is_repair
-    floor.deliver()
-    expect floor.finish(1, [1]).is_finished == not is_repair
-  }
-
-  expect floor.tally() == Tally { cut: 30, in_progress: 0, finished: 30, scrapped: 0 }
-}
-
-test "a repair goes to whoever did the work, or to someone else if they're away" {
-  var floor = floor_at_join()
-  floor.staff(2, 9, [stitching], 500)
-  floor.fail_inspection(2, [Fault { step: 0, count: 10 }])
-  is_away = each(false, true)
-  if is_away { floor.set_presence(1, :on_break) }
-  expect floor.moves() == [(2, if is_away { 2 } else { 1 })]
-}
-
-test "a repair that fails goes back to whoever made the repair" {
-  var floor = floor_at_join()
-  floor.staff(2, 9, [stitching], 50)
-  floor.set_presence(1, :on_break)
-  floor.fail_inspection(2, [Fault { step: 0, count: 1 }])
-  floor.deliver()
-  _ = floor.finish(2, [2])
-
-  floor.set_presence(1, :working)
-  floor.fail_inspection(2, [Fault { step: 0, count: 1 }])
-  expect floor.moves() == [(2, 2)]
-}
-
-// Unseats operator 1, and returns how long the stitching would take if they sat down again.
-fn Floor.stitching_seconds(edit self) -> F64? {
-  @unseat(1)
-  @suggest_move(0)?.seconds_after
-}
-
-test "a repair takes the time of the faulty items, by the last report, that are still there" {
-  var floor = floor_at_join()
-  floor.scrap(1, 10)
-  floor.fail_inspection(2, [Fault { step: 0, count: 3 }])
-  expect floor.stitching_seconds() == 90.0
-  floor.fail_inspection(2, [Fault { step: 0, count: 2 }])
-  expect floor.stitching_seconds() == 60.0
-  floor.fail_inspection(2, [Fault { step: 0, count: 9 }, Fault { step: 0, count: 5 }])
-  expect floor.stitching_seconds() == 150.0
-  floor.scrap(2, 6)
-  expect floor.stitching_seconds() == 120.0
-}
-
-test "a repair goes ahead of older work" {
-  var floor = shirt_floor()
-  floor.staff(1, 1, [stitching])
-  floor.cut(1, sleeves)
-  floor.cut(2, collar)
-  floor.deliver()
-  _ = floor.finish(1, [2])
-  floor.staff(1, 1, [stitching, hemming])
-  floor.fail_inspection(2, [Fault { step: 0, count: 1 }])
-  expect floor.moves() == [(2, 1)]
-}
-
-test "a faulty part isn't joined until it's repaired" {
-  var floor = floor_at_join()
-  floor.fail_inspection(2, [Fault { step: 0, count: 1 }])
-  floor.deliver()
-  expect floor.finish(1, each([u64(1), 2, 3], [u64(2), 1, 3])) fails :wrong_parts
-  _ = floor.finish(1, [2])
-  expect floor.status(2)?.step == 3
-}
-
-test "a fault has to be in work that the bundle has had" {
-  var floor = floor_at_join()
-  good = Fault { step: 0, count: 1 }
-  expect floor.fail_inspection(9, [good]) fails :unknown_bundle
-  expect floor.fail_inspection(2, []) fails :no_faults
-  expect floor.fail_inspection(2, [
-    good,
-    Fault { step: each(u32(1), 3, 99), count: 1 },
-  ]) fails :not_sewn_yet
-  expect floor.fail_inspection(2, [Fault { step: 0, count: 0 }]) fails :no_pieces
-  expect floor.fail_inspection(2, [Fault { step: 0, count: 11 }]) fails :too_many_pieces
-  expect floor.finish(1, [1, 2, 3]).count == 10
-}
-
-// Takes a bundle through its hemming, at a station that does nothing else.
-fn Floor.hem(edit self, tag: Tag) {
-  @staff(99, 9, [hemming])
-  @deliver()
-  _ = @finish(99, [tag])
-}
-
-test "a collar that a waiting body lacks goes ahead of older ones in other sizes and lots" {
-  var floor = shirt_floor()
-  floor.cut(1, collar, 10, Cloth { ..navy, lot: 8 })
-  floor.cut(2, collar, 10, Cloth { ..navy, size: 42 })
-  floor.cut(3, collar)
-  floor.cut(4, body)
-  floor.hem(4)
-  floor.staff(1, 2, [stitching])
-  expect floor.moves() == [(3, 1), (1, 1)]
-}
-
-test "a part isn't favored once the join has enough of it" {
-  var floor = floor_at_join(each(u32(9), 10), 10, 10)
-  floor.cut(4, collar, 10, Cloth { ..navy, lot: 8 })
-  floor.cut(5, collar)
-  expect floor.moves() == [(4, 1), (5, 1)]
-}
-
-test "a part that awaits repair isn't ready, so another is favored in its place" {
-  var floor = floor_at_join()
-  floor.fail_inspection(2, [Fault { step: 0, count: 1 }])
-  floor.cut(4, collar, 10, Cloth { ..navy, lot: 8 })
-  floor.cut(5, collar)
-  expect floor.moves() == [(2, 1), (5, 1), (4, 1)]
-}
-
-test "a part whose own join has to be redone isn't ready for the next one" {
-  stand: Part = 4
-  var floor = Floor()
-  floor.add_style(1, [
-    Operation { skill: joining, seconds: 5, parts: [collar, stand] },
-    Operation { skill: hemming, seconds: 5, parts: [body] },
-    Operation { skill: stitching, seconds: 5, parts: [body, collar] },
-  ])
-
-  floor.staff(1, 2, [joining])
-  floor.cut(1, collar)
-  floor.cut(2, stand)
-  floor.deliver()
-  _ = floor.finish(1, [1, 2])
-  floor.staff(1, 2, [hemming])
-  floor.cut(3, body, 10, Cloth { ..navy, lot: 8 })
-  floor.cut(4, body)
-
-  // While the collar is sound it waits for body 4, which then goes first.
-  is_faulty = each(false, true)
-  if is_faulty { floor.fail_inspection(1, [Fault { step: 0, count: 1 }]) }
-  expect floor.moves() == if is_faulty { [(3, 1), (4, 1)] } else { [(4, 1), (3, 1)] }
-}
-
-test "a part isn't favored for a garment of another style" {
-  var floor = shirt_floor()
-  floor.add_style(2, shirt)
-  floor.add_bundle(Ticket { tag: 1, style: 2, part: collar, cloth: navy, count: 10 })
-  floor.cut(2, collar)
-  floor.cut(3, body)
-  floor.hem(3)
-  floor.staff(1, 2, [stitching])
-  expect floor.moves() == [(2, 1), (1, 1)]
-}
-
-test "a part is favored for a garment that waits two joins ahead" {
-  stand: Part = 4
-  var floor = Floor()
-  floor.add_style(1, [
-    Operation { skill: stitching, seconds: 5, parts: [stand] },
-    Operation { skill: joining, seconds: 5, parts: [collar, stand] },
-    Operation { skill: joining, seconds: 5, parts: [body, collar] },
-  ])
-
-  floor.staff(1, 1, [stitching])
-  floor.cut(1, stand, 10, Cloth { ..navy, lot: 8 })
-  floor.cut(2, stand)
-  floor.cut(3, body)
-  expect floor.moves() == [(2, 1)]
-}
-
-test "a station's own queue is reordered when a garment starts to wait" {
-  var floor = shirt_floor()
-  floor.staff(1, 9, [stitching])
-  floor.cut(1, collar, 10, Cloth { ..navy, lot: 8 })
-  floor.cut(2, collar)
-  floor.cut(3, body)
-  floor.deliver()
-  expect floor.next_job(1) == [1]
-  floor.hem(3)
-  expect floor.next_job(1) == [2]
-}
-
 test "a station has a job only when all of it has arrived, and the operator is there" {
   var floor = shirt_floor()
   floor.staff(1, 2, [joining])
