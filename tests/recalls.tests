@@ -1,12 +1,63 @@
-// A recall stands until its bundle leaves the station or is started.
+// What is recalled, and how long a recall stands.
 
 import random
-import ../src/samples { body, collar, sleeves, stitching }
-import ./helpers/floors { stitched, three_parts, two_parts, workshop }
-import ./helpers/shorthand { cut, cut_several, deliver }
+import ../src/bundle { Fault }
+import ../src/samples { body, collar, hemming, joining, sleeves, stitching }
+import ./helpers/floors {
+  floor_at_join, shirt_floor, stitched, three_parts, two_parts, vest, workshop,
+}
+import ./helpers/shorthand { cut, cut_several, deliver, dispatch, staff }
 import ./helpers/timed { Line }
 
 const eight_hours = 8 * 3600
+
+test "the rest of a broken set is recalled, and holds its places until it's withdrawn" {
+  var floor = floor_at_join()
+  floor.set_station(1, 3, [joining])
+  expect floor.recalls() == []
+  match each(0..3) {
+    0 => floor.scrap(2, 10)
+    1 => floor.fail_inspection(2, [Fault { step: 0, count: 1 }])
+    else => floor.withdraw(2)
+  }
+
+  cut_several(edit floor, 4, 5, [body, collar], style: vest)
+  expect floor.recalls() == [1, 3] and dispatch(edit floor) == []
+  for tag in floor.recalls() { floor.withdraw(tag) }
+  expect floor.recalls() == [] and dispatch(edit floor) != []
+  expect floor.withdraw(9) fails :unknown_bundle
+}
+
+test "waiting and incoming work is recalled from a station that can no longer do it" {
+  var floor = shirt_floor()
+  staff(edit floor, 1, [stitching], capacity: 2)
+  floor.set_station(2, 2, [])
+  cut(edit floor, 1, collar)
+  _ = deliver(edit floor)
+  cut(edit floor, 2, collar)
+  _ = floor.dispatch()
+  match each(0..4) {
+    0 => floor.set_presence(1, :off_shift)
+    1 => floor.seat(1, 2)
+    2 => floor.set_skill(1, stitching, 0)
+    else => floor.set_station(1, 2, [hemming])
+  }
+
+  expect floor.recalls() == [1, 2]
+  floor.withdraw(2)
+  expect floor.arrive(2, 1) fails :wrong_station
+}
+
+test "work waits through a break unless someone else could do it" {
+  var floor = floor_at_join()
+  floor.set_presence(1, :on_break)
+  staff(edit floor, 2, [joining], capacity: 2)
+  expect floor.recalls() == []
+  floor.set_station(2, 3, [joining])
+  is_at_lunch = each(false, true)
+  if is_at_lunch { floor.set_presence(2, :on_break) }
+  expect floor.recalls() == if is_at_lunch { [] } else { [1, 2, 3] }
+}
 
 test "a broken set is recalled once, however long that takes, and the whole sets are sewn" {
   var floor = workshop([stitching], [[stitching]], capacity: 5)

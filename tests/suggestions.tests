@@ -1,13 +1,123 @@
-// Suggestions that have to be of real help.
+// When a move is suggested, and which one.
 
+import ../sewing { Floor }
 import ../src/balance { Suggestion }
 import ../src/crew { OperatorId, StationId }
-import ../src/samples { body, collar, hemming, sleeves, stitching }
-import ../src/style { Skill }
-import ./helpers/floors { hemmed, three_parts, two_parts, workshop }
-import ./helpers/shorthand { cut, cut_several, deliver }
+import ../src/samples { body, collar, hemming, joining, sleeves, stitching }
+import ../src/style { Operation, Skill }
+import ./helpers/floors { hemmed, shirt_floor, three_parts, two_parts, vest, workshop }
+import ./helpers/shorthand { cut, cut_several, deliver, dispatch, staff }
 
 const limit = 1200
+
+// Operator 1 has 1,200 seconds of collars to stitch. Operators 2 and 3 hem, and 3 could also
+// stitch, at station 4.
+fn floor_with_queue(bodies: u32) -> Floor {
+  var floor = shirt_floor()
+  staff(edit floor, 1, [stitching], capacity: 2)
+  staff(edit floor, 2, [hemming], capacity: 2)
+  staff(edit floor, 3, [hemming], capacity: 2)
+  floor.set_skill(3, stitching, 50)
+  floor.set_station(4, 2, [stitching])
+  cut_several(edit floor, 1, 4, [collar])
+  cut(edit floor, 5, body, bodies)
+  _ = deliver(edit floor)
+  floor
+}
+
+test "an operator is suggested once a queue is over the limit" {
+  var floor = floor_with_queue(10)
+  expect floor.suggest_move(1200) is none
+  expect floor.suggest_move(1199) == Suggestion {
+    operator: 3,
+    station: 4,
+    replaces: none,
+    skill: stitching,
+    seconds_before: 1200.0,
+    seconds_after: 800.0,
+  }
+
+  floor.seat(3, 4)
+  expect floor.suggest_move(0) is none
+}
+
+test "nobody is moved if that would leave as long a queue behind them" {
+  expect floor_with_queue(59).suggest_move(60) is not none
+  expect floor_with_queue(60).suggest_move(60) is none
+
+  var floor = floor_with_queue(1)
+  floor.set_presence(2, :off_shift)
+  floor.set_station(2, 2, [])
+  expect floor.suggest_move(60) is none
+}
+
+test "the operator has to be working, and a station able to take the work" {
+  var floor = floor_with_queue(10)
+  match each(0..4) {
+    0 => floor.set_presence(3, :on_break)
+    1 => {
+      floor.set_skill(7, stitching, 1)
+      floor.seat(7, 4)
+    }
+    2 => floor.set_station(4, 2, [joining])
+    else => floor.set_station(4, 0, [stitching])
+  }
+
+  expect floor.suggest_move(600) is none
+}
+
+test "an operator with no station is suggested before an equal one who has" {
+  var floor = floor_with_queue(10)
+  floor.set_skill(7, stitching, 50)
+  expect floor.suggest_move(600)?.operator == 7
+}
+
+test "work that nobody can sew is over any limit" {
+  var floor = shirt_floor()
+  staff(edit floor, 1, [joining], capacity: 1)
+  floor.set_station(2, 2, [joining])
+  cut_several(edit floor, 1, 2, [body, collar], style: vest)
+  expect floor.suggest_move(u32.max_value()) == Suggestion {
+    operator: 1,
+    station: 2,
+    replaces: none,
+    skill: joining,
+    seconds_before: F64.infinity(),
+    seconds_after: 50.0,
+  }
+}
+
+test "an operator who can't do the work gives up the only machine for it" {
+  var floor = shirt_floor()
+  staff(edit floor, 1, [stitching], capacity: 2, pace: 0)
+  floor.set_skill(2, stitching, 100)
+  cut(edit floor, 1, collar)
+  expect floor.suggest_move(600) is some(move) and move.operator == 2 and move.replaces == 1
+
+  floor.set_station(5, 2, [stitching])
+  expect floor.suggest_move(600) is some(move) and move.station == 5 and move.replaces is none
+
+  floor.unseat(1)
+  floor.seat(2, 1)
+  expect dispatch(edit floor) == [(1, 1)]
+  expect floor.unseat(9) fails :unknown_operator
+}
+
+test "a join that needs the one large station doesn't make its skill's other work look slow" {
+  var floor = shirt_floor()
+  floor.add_style(2, [Operation { skill: stitching, seconds: 6, parts: [body, collar, sleeves] }])
+  for station in 1..=9 { staff(edit floor, u32(station), [stitching], capacity: 2) }
+  staff(edit floor, 10, [stitching], capacity: 3)
+  floor.set_station(11, 3, [stitching])
+  floor.set_skill(11, stitching, 100)
+
+  // Ten operators share 6,000 seconds of collars, and one of them has a join of 60.
+  cut_several(edit floor, 1, 20, [collar])
+  cut_several(edit floor, 101, 103, [body, collar, sleeves], style: 2)
+
+  expect floor.suggest_move(606) is none
+  expect floor.suggest_move(605)?.seconds_before == 606.0
+}
 
 // A move to an empty station, for work that nobody can sew now.
 fn rescue(
