@@ -1,8 +1,8 @@
 // Which station a bundle is sent to, if any.
 
 import ../src/samples { body, collar, hemming, joining, stitching }
-import ./helpers/floors { shirt_floor, vest, vest_operations }
-import ./helpers/shorthand { cut, cut_several, dispatch, staff }
+import ./helpers/floors { shirt_floor, stitched, two_parts, vest, vest_operations, workshop }
+import ./helpers/shorthand { cut, cut_several, deliver, dispatch, staff, wanting }
 
 test "a bundle goes only where the machine and a working operator can do its operation" {
   var floor = shirt_floor()
@@ -28,6 +28,25 @@ test "a bundle goes to the station that will be done with it soonest" {
   // The backlogs are now 300 and 360 seconds. One collar takes 30 and 12.
   cut(edit floor, 5, collar, 1)
   expect dispatch(edit floor) == [(5, 1)]
+}
+
+test "a bundle doesn't wait for a full station, even one that would be done with it sooner" {
+  var floor = workshop([], [])
+  staff(edit floor, 1, [stitching], capacity: 1, pace: 200)
+  staff(edit floor, 2, [stitching], pace: 50)
+  cut_several(edit floor, 1, 2, [body])
+  expect dispatch(edit floor) == [(1, 1), (2, 2)]
+}
+
+test "a station's whole backlog counts, even against a bundle that would go ahead of it" {
+  var floor = workshop([], [])
+  staff(edit floor, 1, [stitching], pace: 200)
+  cut_several(edit floor, 1, 3, [body])
+  _ = deliver(edit floor)
+  staff(edit floor, 2, [stitching], pace: 60)
+  floor.set_order(1, stitched, 0, wanting(10))
+  cut(edit floor, 4, body, order: 1)
+  expect dispatch(edit floor) == [(4, 2)]
 }
 
 test "the oldest bundles get a station's places, and the rest stay on the loop" {
@@ -79,5 +98,21 @@ test "later single bundles don't take the places that a set is waiting for" {
   staff(edit floor, 2, [stitching, joining], capacity: 1)
   expect dispatch(edit floor) == [(4, 2)]
   floor.scrap(1, 10)
+  expect dispatch(edit floor) == [(2, 1), (3, 1)]
+}
+
+test "a station is kept for a set that can't fit until a job that was left unfinished is ended" {
+  var floor = workshop([stitching], [[stitching]], capacity: 2)
+  cut(edit floor, 1, body)
+  _ = deliver(edit floor)
+  floor.start(1, [1])
+  floor.set_presence(1, :off_shift)
+  floor.set_skill(2, stitching, 100)
+  floor.seat(2, 1)
+
+  cut_several(edit floor, 2, 3, [body, collar], style: two_parts)
+  cut(edit floor, 4, body)
+  expect dispatch(edit floor) == []
+  _ = floor.finish(1, [1])
   expect dispatch(edit floor) == [(2, 1), (3, 1)]
 }

@@ -4,7 +4,7 @@ import random
 import ../src/bundle { Fault }
 import ../src/samples { body, collar, hemming, joining, sleeves, stitching }
 import ./helpers/floors {
-  floor_at_join, shirt_floor, stitched, three_parts, two_parts, vest, workshop,
+  floor_at_join, shirt_floor, stitched, stitched_twice, three_parts, two_parts, vest, workshop,
 }
 import ./helpers/shorthand { cut, cut_several, deliver, dispatch, staff }
 import ./helpers/timed { Line }
@@ -95,6 +95,24 @@ test "a recall outlasts its reason and a scan, but not a start or a finish" {
   expect floor.recalls() == [2, 3]
   _ = floor.finish(1, [2])
   expect floor.recalls() == [3]
+}
+
+test "a recall outlasts scrapping some items, but not a failed inspection or a cleared fault" {
+  var floor = workshop([stitching], [[stitching]])
+  cut_several(edit floor, 1, 3, [body], style: stitched_twice)
+  _ = deliver(edit floor)
+  for tag in [u64(1), 2, 3] { _ = floor.finish(1, [tag]) }
+  floor.fail_inspection(3, [Fault { step: 0, count: 2 }])
+  _ = deliver(edit floor)
+  floor.unseat(1)
+  expect floor.recalls() == [1, 2, 3]
+
+  floor.seat(1, 1)
+  floor.scrap(1, 4)
+  floor.fail_inspection(2, [Fault { step: 0, count: 2 }])
+  floor.clear_fault(3, 0)
+  expect floor.recalls() == [1]
+  expect dispatch(edit floor) == [(2, 1), (3, 1)]
 }
 
 test "a recalled bundle adds nothing to its station's backlog" {

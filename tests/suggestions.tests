@@ -136,6 +136,17 @@ fn rescue(
   }
 }
 
+test "an operator counts in full toward each kind of work that their station does" {
+  var floor = workshop([stitching, stitching], [[stitching, hemming]])
+  floor.set_station(1, 4, [stitching, hemming])
+  floor.set_skill(2, stitching, 100)
+  cut_several(edit floor, 1, 2, [body])
+  cut_several(edit floor, 3, 4, [body], style: hemmed)
+  expect floor.suggest_move(limit) is none
+  expect floor.suggest_move(limit - 1)
+    == Suggestion { ..rescue(2, 2, stitching, 600.0), seconds_before: 1200.0 }
+}
+
 test "no help is sent for a job in hand whose starter is on a break" {
   var floor = workshop(
     [stitching, hemming, hemming, stitching],
@@ -228,4 +239,36 @@ test "an idle operator is moved before one who is in mid-job" {
   _ = deliver(edit floor)
   floor.start(1, [1])
   expect floor.suggest_move(limit) == rescue(2, 3, hemming, 3600.0)
+}
+
+test "an empty station with an unfinished job is chosen before one that someone has to give up" {
+  var floor = workshop([stitching, stitching], [[stitching], [stitching]])
+  floor.set_skill(2, stitching, 0)
+  floor.set_skill(3, stitching, 100)
+  cut_several(edit floor, 1, 6, [body])
+  _ = deliver(edit floor)
+  floor.start(1, [1])
+  floor.set_presence(1, :off_shift)
+  expect floor.suggest_move(limit) == rescue(3, 1, stitching, 3000.0)
+}
+
+test "a station with no job in hand matters more than an operator who isn't in mid-job" {
+  var floor = workshop([], [])
+  staff(edit floor, 1, [stitching])
+  floor.set_station(1, 4, [stitching, hemming])
+  floor.set_station(2, 4, [stitching])
+  staff(edit floor, 3, [hemming])
+  floor.set_skill(3, stitching, 100)
+  staff(edit floor, 4, [stitching])
+  cut_several(edit floor, 1, 2, [body])
+  expect deliver(edit floor) == [(1, 1), (2, 4)]
+  floor.start(1, [1])
+  floor.start(4, [2])
+  floor.set_presence(1, :off_shift)
+  floor.set_station(4, 4, [])
+
+  // Operator 3 is idle, but could only keep up the hemming from station 1, which is blocked.
+  cut(edit floor, 3, body)
+  cut(edit floor, 4, body, style: hemmed)
+  expect floor.suggest_move(limit) == rescue(4, 2, stitching, 600.0)
 }

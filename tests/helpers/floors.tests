@@ -104,7 +104,8 @@ pub fn sew_all(edit floor: Floor) {
 pub const stitched: StyleId = 1
 pub const hemmed: StyleId = 2
 pub const two_parts: StyleId = 3
-pub const three_parts: StyleId = 4
+pub const stitched_twice: StyleId = 4
+pub const three_parts: StyleId = 5
 
 // Takes the skill of each station's machine, and the skills of each operator, who sits at the
 // station with their number. Both are numbered from 1. Nothing has been cut.
@@ -114,6 +115,7 @@ pub fn workshop(machines: List<Skill>, operators: List<List<Skill>>, capacity: u
   floor.add_style(stitched, [stitch])
   floor.add_style(hemmed, [Operation { ..stitch, skill: hemming }])
   floor.add_style(two_parts, [Operation { ..stitch, parts: [body, collar] }])
+  floor.add_style(stitched_twice, [stitch, stitch])
   floor.add_style(three_parts, [Operation { ..stitch, parts: [body, collar, sleeves] }])
   for at, skill in machines { floor.set_station(u32(at + 1), capacity, [skill]) }
   for at, skills in operators {
