@@ -79,7 +79,8 @@ pub fn suggest_move(crew: Crew, conveyor: Conveyor, limit_seconds: u32) -> Sugge
     // The helper's station has to hold at least one of the queue's jobs that they could get.
     widths = free.filter_map(job => if queue.has(job) { job.tags.size } else { none })
     room = widths.min() else continue
-    if best_move(crew, conveyor, served, queue, room) is some(suggestion) { return suggestion }
+    move = best_transfer(crew, conveyor, served, queue, room) else continue
+    return suggestion_of(crew, conveyor, queue, move)
   }
 
   none
@@ -171,59 +172,89 @@ fn pace_at(
 // An operator's move, and who has to get up for them.
 type Transfer { operator: OperatorId, from: StationId?, to: StationId, replaces: OperatorId? }
 
-// A move has to leave each queue that it slows shorter than the one that it helps was. Otherwise
-// the next suggestion could be to move back. An empty station is best, then one with no job in
-// hand, then an operator who leaves none behind, and then whichever move leaves the longest of
-// those queues shortest.
-fn best_move(
+// Returns the best way to put one more operator on a queue, at a station that holds `room` bundles.
+fn best_transfer(
   crew: Crew,
   conveyor: Conveyor,
   served: Served,
   queue: Queue,
   room: Int,
-) -> Suggestion? {
+) -> Transfer? {
   claim if result is some(it) {
-    it.skill == queue.skill
-      and can_work_at(crew, it.operator, it.station, it.skill)
-      and holds(conveyor, it.station, room)
+    can_work_at(crew, it.operator, it.to, queue.skill) and holds(conveyor, it.to, room)
   }
 
   var options = List<(Transfer, F64)>()
   for move in helpful_transfers(crew, conveyor, queue, room) {
-    var longest = queue.seconds_at(pace_after(crew, conveyor, queue, move))
-
-    // It can only slow the queues that are being sewn at its two stations.
-    for station in [move.from else move.to, move.to] {
-      for other in served[station] {
-        pace = pace_after(crew, conveyor, other, move)
-        if pace < other.pace { longest = max(longest, other.seconds_at(pace)) }
-      }
-    }
-
+    // If it left a queue as long as the one that it helps, the next suggestion could be to move
+    // back.
+    longest = longest_queue_after(crew, conveyor, served, queue, move)
     if longest < queue.seconds() { options.push((move, longest)) }
   }
 
-  (best, _) = try options.min_by(((move, longest)) => {
-    is_blocked = conveyor.in_hand.has(move.to)
-    is_mid_job = move.from is some(seat) and conveyor.in_hand.has(seat)
-    (
-      move.replaces is not none,
-      is_blocked,
-      is_mid_job,
-      longest,
-      move.from is not none,
-      move.operator,
-      move.to,
-    )
-  })
+  (best, _) = try options.min_by(((move, longest)) => rank_of(conveyor, move, longest))
+  best
+}
 
+// Returns the longest time, after a move, of the queue that it helps and those that it slows.
+fn longest_queue_after(
+  crew: Crew,
+  conveyor: Conveyor,
+  served: Served,
+  helped: Queue,
+  move: Transfer,
+) -> F64 {
+  var longest = helped.seconds_at(pace_after(crew, conveyor, helped, move))
+
+  // It can only slow the queues that are being sewn at its two stations.
+  for station in [move.from else move.to, move.to] {
+    for other in served[station] {
+      pace = pace_after(crew, conveyor, other, move)
+      if pace < other.pace { longest = max(longest, other.seconds_at(pace)) }
+    }
+  }
+
+  longest
+}
+
+// What counts against a move. The lowest rank is best, and an earlier field outweighs a later one.
+type Rank {
+  // Someone has to give up the station.
+  replaces_someone: Bool,
+  // The station has a job in hand, which has to be ended before the helper can start one.
+  is_blocked: Bool,
+  // The operator would leave a job in hand unfinished.
+  is_mid_job: Bool,
+  longest_queue_seconds: F64,
+  // The operator has a station now, so someone who has none is moved first.
+  is_seated: Bool,
+  // The lowest numbers settle a tie, so that the same floor always gets the same answer.
+  operator: OperatorId,
+  station: StationId,
+}
+
+Rank is Ordered
+
+fn rank_of(conveyor: Conveyor, move: Transfer, longest_queue_seconds: F64) -> Rank {
+  Rank {
+    replaces_someone: move.replaces is not none,
+    is_blocked: conveyor.in_hand.has(move.to),
+    is_mid_job: move.from is some(seat) and conveyor.in_hand.has(seat),
+    longest_queue_seconds,
+    is_seated: move.from is not none,
+    operator: move.operator,
+    station: move.to,
+  }
+}
+
+fn suggestion_of(crew: Crew, conveyor: Conveyor, queue: Queue, move: Transfer) -> Suggestion {
   Suggestion {
-    operator: best.operator,
-    station: best.to,
-    replaces: best.replaces,
+    operator: move.operator,
+    station: move.to,
+    replaces: move.replaces,
     skill: queue.skill,
     seconds_before: queue.seconds(),
-    seconds_after: queue.seconds_at(pace_after(crew, conveyor, queue, best)),
+    seconds_after: queue.seconds_at(pace_after(crew, conveyor, queue, move)),
   }
 }
 
@@ -266,6 +297,7 @@ fn helpful_transfers(crew: Crew, conveyor: Conveyor, queue: Queue, room: Int) ->
   transfers
 }
 
+// Returns what a queue's pace would be after a move.
 fn pace_after(crew: Crew, conveyor: Conveyor, queue: Queue, move: Transfer) -> Int {
   var pace = queue.pace + pace_at(crew, conveyor, queue, move.operator, move.to)
   if move.from is some(seat) { pace -= pace_at(crew, conveyor, queue, move.operator, seat) }
