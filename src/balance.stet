@@ -1,10 +1,15 @@
 // Suggests moving an operator to where work is piling up.
+//
+// A suggestion needs two lists of jobs. The *queued* jobs say how long each kind of work will take,
+// so they include work that's staying at its station. The *free* jobs say whether a helper would
+// get anything to sew, since a long queue may have nothing that can be sent to them. The second
+// can't be picked out of the first, because a free bundle may be queued with a match that's
+// staying, and still have another that's free.
 
 import ./conveyor { Conveyor, Tag }
 import ./crew { Crew, OperatorId, StationId }
 import ./jobs { Job, job_in_hand, jobs_among }
 import ./recalls { find_stranded }
-import ./stalls { holds }
 import ./style { Skill }
 
 pub data Suggestion {
@@ -26,7 +31,7 @@ pub spec fn Suggestion.has_work(self, crew: Crew, conveyor: Conveyor, leaving: [
   can_work_at(crew, @operator, @station, @skill) and any job: Job {
     job.skill == @skill
       and is_free(crew, conveyor, leaving, job)
-      and holds(conveyor, @station, job.tags.size)
+      and conveyor.can_hold(@station, job.tags.size)
   }
 }
 
@@ -46,17 +51,18 @@ spec fn is_free(crew: Crew, conveyor: Conveyor, leaving: [Tag], job: Job) -> Boo
   }
 }
 
-// The jobs that need one skill, and a station with room for `width` bundles.
+// The jobs of one skill that have at least `min_width` bundles each. A job's width is how many
+// bundles it has. Wide joins get a queue of their own because fewer stations can hold them, and
+// they count in the skill's narrower queues too, since they have no other stations to go to.
 type Queue {
   skill: Skill,
-  width: Int,
-  // This covers the skill's wider jobs too, since they have no other stations to go to.
+  min_width: Int,
   standard_seconds: F64,
   // The sum over the stations that can sew it now.
   pace: Int,
 }
 
-fn Queue.has(self, job: Job) -> Bool { job.skill == @skill and job.tags.size >= @width }
+fn Queue.has(self, job: Job) -> Bool { job.skill == @skill and job.tags.size >= @min_width }
 
 fn Queue.seconds_at(self, pace: Int) -> F64 {
   if pace == 0 { F64.infinity() } else { @standard_seconds * 100.0 / F64(pace) }
@@ -69,21 +75,36 @@ pub fn suggest_move(crew: Crew, conveyor: Conveyor, limit_seconds: u32) -> Sugge
   proved require conveyor.styles_agree()
   claim if result is some(it) { it.has_work(crew, conveyor, find_stranded(crew, conveyor)) }
 
-  queues = find_queues(crew, conveyor)
-    .sorted_by(it => (-it.seconds(), -it.standard_seconds, it.skill, it.width))
+  queues = queues_of(crew, conveyor, find_queued_jobs(crew, conveyor))
+    .sorted_by(it => (-it.seconds(), -it.standard_seconds, it.skill, it.min_width))
   served = queues_by_station(crew, conveyor, queues)
   free = find_free_jobs(crew, conveyor)
   for queue in queues {
     if queue.seconds() <= F64(limit_seconds) { break }
 
-    // The helper's station has to hold at least one of the queue's jobs that they could get.
+    // The helper's station has to hold the narrowest of the queue's free jobs. That's wider than
+    // `min_width` if all of the narrower ones are staying where they are.
     widths = free.filter_map(job => if queue.has(job) { job.tags.size } else { none })
-    room = widths.min() else continue
-    move = best_transfer(crew, conveyor, served, queue, room) else continue
+    capacity_needed = widths.min() else continue
+    move = best_transfer(crew, conveyor, served, queue, capacity_needed) else continue
     return suggestion_of(crew, conveyor, queue, move)
   }
 
   none
+}
+
+// Returns the jobs that count toward a queue's time, wherever their bundles are.
+fn find_queued_jobs(crew: Crew, conveyor: Conveyor) -> List<Job> {
+  proved require conveyor.styles_agree()
+
+  var jobs = jobs_among(conveyor, conveyor.unstarted(conveyor.carriers.keys()))
+  for station, _ in conveyor.in_hand {
+    // If its own station can't sew it, it takes none of the other stations' time.
+    job = job_in_hand(conveyor, station)
+    if crew.worker(station, job.skill) is not none { jobs.push(job) }
+  }
+
+  jobs
 }
 
 // Returns the jobs that a helper could get. Their bundles are neither in hand nor staying at a
@@ -102,17 +123,9 @@ fn find_free_jobs(crew: Crew, conveyor: Conveyor) -> List<Job> {
   jobs_among(conveyor, free)
 }
 
-fn find_queues(crew: Crew, conveyor: Conveyor) -> List<Queue> {
-  proved require conveyor.styles_agree()
-
-  var jobs = jobs_among(conveyor, conveyor.unstarted(conveyor.carriers.keys()))
-  for station, _ in conveyor.in_hand {
-    // If its own station can't sew it, it takes none of the other stations' time.
-    job = job_in_hand(conveyor, station)
-    if crew.worker(station, job.skill) is not none { jobs.push(job) }
-  }
-
-  // By skill, and then by width.
+// Returns a queue for each skill and width that these jobs have.
+fn queues_of(crew: Crew, conveyor: Conveyor, jobs: [Job]) -> List<Queue> {
+  // Their standard seconds, by skill and then by width.
   var work = Map<Skill, Map<Int, F64>>()
   for job in jobs {
     work.get_or_insert(job.skill, Map()).get_or_insert(job.tags.size, 0.0) += job.seconds
@@ -121,7 +134,7 @@ fn find_queues(crew: Crew, conveyor: Conveyor) -> List<Queue> {
   var queues = List<Queue>()
   for skill, by_width in work {
     for width, _ in by_width {
-      var queue = Queue { skill, width, standard_seconds: 0.0, pace: 0 }
+      var queue = Queue { skill, min_width: width, standard_seconds: 0.0, pace: 0 }
       for other, seconds in by_width {
         if other >= width { queue.standard_seconds += seconds }
       }
@@ -164,7 +177,7 @@ fn pace_at(
   person = crew.operators[operator]
   can_sew = person.presence is :working
     and crew.stations[station].machine.has(queue.skill)
-    and conveyor.rails[station].capacity >= queue.width
+    and conveyor.rails[station].capacity >= queue.min_width
 
   if can_sew { person.pace(queue.skill) } else { 0 }
 }
@@ -172,20 +185,20 @@ fn pace_at(
 // An operator's move, and who has to get up for them.
 type Transfer { operator: OperatorId, from: StationId?, to: StationId, replaces: OperatorId? }
 
-// Returns the best way to put one more operator on a queue, at a station that holds `room` bundles.
+// Returns the best way to put one more operator on a queue, at a station with the capacity needed.
 fn best_transfer(
   crew: Crew,
   conveyor: Conveyor,
   served: Served,
   queue: Queue,
-  room: Int,
+  capacity_needed: Int,
 ) -> Transfer? {
   claim if result is some(it) {
-    can_work_at(crew, it.operator, it.to, queue.skill) and holds(conveyor, it.to, room)
+    can_work_at(crew, it.operator, it.to, queue.skill) and conveyor.can_hold(it.to, capacity_needed)
   }
 
   var options = List<(Transfer, F64)>()
-  for move in helpful_transfers(crew, conveyor, queue, room) {
+  for move in helpful_transfers(crew, conveyor, queue, capacity_needed) {
     // If it left a queue as long as the one that it helps, the next suggestion could be to move
     // back.
     longest = longest_queue_after(crew, conveyor, served, queue, move)
@@ -258,19 +271,24 @@ fn suggestion_of(crew: Crew, conveyor: Conveyor, queue: Queue, move: Transfer) -
   }
 }
 
-// Returns each way to put one more operator on a queue, at a station that holds `room` bundles.
-fn helpful_transfers(crew: Crew, conveyor: Conveyor, queue: Queue, room: Int) -> List<Transfer> {
+// Returns each way to put one more operator on a queue, at a station with the capacity needed.
+fn helpful_transfers(
+  crew: Crew,
+  conveyor: Conveyor,
+  queue: Queue,
+  capacity_needed: Int,
+) -> List<Transfer> {
   claim every it in result {
-    can_work_at(crew, it.operator, it.to, queue.skill) and holds(conveyor, it.to, room)
+    can_work_at(crew, it.operator, it.to, queue.skill) and conveyor.can_hold(it.to, capacity_needed)
   }
 
   var idle_machines = List<StationId>(), already_sewing = Set<OperatorId>()
   for id, station in crew.stations {
-    invariant every it in idle_machines { holds(conveyor, it, room) }
+    invariant every it in idle_machines { conveyor.can_hold(it, capacity_needed) }
 
     if station.operator is some(operator) and pace_at(crew, conveyor, queue, operator, id) > 0 {
       already_sewing.add(operator)
-    } else if station.machine.has(queue.skill) and conveyor.rails[id].capacity >= room {
+    } else if station.machine.has(queue.skill) and conveyor.rails[id].capacity >= capacity_needed {
       idle_machines.push(id)
     }
   }
@@ -278,7 +296,8 @@ fn helpful_transfers(crew: Crew, conveyor: Conveyor, queue: Queue, room: Int) ->
   var transfers = List<Transfer>()
   for operator, person in crew.operators {
     invariant every it in transfers {
-      can_work_at(crew, it.operator, it.to, queue.skill) and holds(conveyor, it.to, room)
+      can_work_at(crew, it.operator, it.to, queue.skill)
+        and conveyor.can_hold(it.to, capacity_needed)
     }
 
     if person.pace(queue.skill) == 0 or already_sewing.has(operator) { continue }
@@ -286,7 +305,8 @@ fn helpful_transfers(crew: Crew, conveyor: Conveyor, queue: Queue, room: Int) ->
     from = crew.station_of(operator)
     for to in idle_machines {
       invariant every it in transfers {
-        can_work_at(crew, it.operator, it.to, queue.skill) and holds(conveyor, it.to, room)
+        can_work_at(crew, it.operator, it.to, queue.skill)
+          and conveyor.can_hold(it.to, capacity_needed)
       }
 
       if pace_at(crew, conveyor, queue, operator, to) == 0 { continue }

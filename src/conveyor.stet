@@ -45,6 +45,11 @@ pub type Conveyor {
 
 pub spec fn Conveyor.capacity(self, station: StationId) -> u32? { @rails.get(station)?.capacity }
 
+// Whether a station is large enough, when it's empty, for a job of `width` bundles.
+pub spec fn Conveyor.can_hold(self, station: StationId, width: Int) -> Bool {
+  @capacity(station) is some(capacity) and capacity >= width
+}
+
 spec fn load(carriers: Map<Tag, Carrier>, station: StationId) -> Int {
   carriers.values().count(it => it.place == :incoming(station) or it.place == :waiting(station))
 }

@@ -29,7 +29,7 @@ pub spec fn are_whole_jobs(conveyor: Conveyor, moves: [Move]) -> Bool {
 }
 
 // A station that has room, as it will be after the moves so far.
-type Opening { station: StationId, capacity: u32, room: Int, backlog_seconds: F64 }
+type Opening { station: StationId, capacity: u32, free_places: Int, backlog_seconds: F64 }
 
 // A join's bundles all go to one station at once or stay on the loop, so a station never fills up
 // with parts that can't be sewn.
@@ -54,7 +54,7 @@ pub fn plan_moves(crew: Crew, conveyor: Conveyor, orders: Orders) -> List<Move> 
 
     if best_opening(crew, openings, job) is some((at, worker)) {
       edit opening = openings[at]
-      opening.room -= job.tags.size
+      opening.free_places -= job.tags.size
       opening.backlog_seconds += seconds_for(job, worker)
       spec earlier = moves
       for done, tag in job.tags {
@@ -89,8 +89,8 @@ fn find_openings(
 
   var openings = List<Opening>()
   for station, rail in conveyor.rails {
-    room = Int(rail.capacity) - rail.used
-    if room == 0 { continue }
+    free_places = Int(rail.capacity) - rail.used
+    if free_places == 0 { continue }
 
     var backlog_seconds = 0.0
     if tags.get(station) is some(queue) {
@@ -107,7 +107,7 @@ fn find_openings(
       backlog_seconds += seconds_for(job, crew.worker(station, job.skill) else started.starter)
     }
 
-    openings.push(Opening { station, capacity: rail.capacity, room, backlog_seconds })
+    openings.push(Opening { station, capacity: rail.capacity, free_places, backlog_seconds })
   }
 
   openings
@@ -122,7 +122,7 @@ fn best_opening(crew: Crew, openings: [Opening], job: Job) -> (Int, Worker)? {
 
   var able = List<(Int, Worker)>()
   for at, opening in openings {
-    if opening.room < job.tags.size { continue }
+    if opening.free_places < job.tags.size { continue }
     if crew.worker(opening.station, job.skill) is some(worker) { able.push((at, worker)) }
   }
 

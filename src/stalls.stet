@@ -34,19 +34,19 @@ pub spec fn reason_for(crew: Crew, conveyor: Conveyor, tag: Tag) -> StallReason?
 
 spec fn obstacle(crew: Crew, conveyor: Conveyor, skill: Skill, width: Int) -> StallReason? {
   if not any id, _ in crew.stations { crew.has_machine(id, skill) } { return :no_machine }
-  if not any id, _ in crew.stations { crew.has_machine(id, skill) and holds(conveyor, id, width) } {
+  if not any id, _ in crew.stations {
+    crew.has_machine(id, skill) and conveyor.can_hold(id, width)
+  } {
     return :too_small
   }
 
-  if not any id, _ in crew.stations { crew.is_equipped(id, skill) and holds(conveyor, id, width) } {
+  if not any id, _ in crew.stations {
+    crew.is_equipped(id, skill) and conveyor.can_hold(id, width)
+  } {
     return :no_operator
   }
 
   none
-}
-
-pub spec fn holds(conveyor: Conveyor, station: StationId, width: Int) -> Bool {
-  conveyor.capacity(station) is some(capacity) and capacity >= width
 }
 
 pub spec fn Stall.is_right(self, crew: Crew, conveyor: Conveyor) -> Bool {
