@@ -9,7 +9,7 @@ import ./src/conveyor {
 import ./src/crew { Crew, OperatorId, Percent, Presence, StationId, Worker }
 import ./src/orders { Order, OrderId, Orders, Quantity, check_order, has_gained, may_be_for }
 import ./src/progress { Progress, Stock, find_progress, is_progress, is_stock, take_stock }
-import ./src/recalls { find_stranded, has_job_at }
+import ./src/recalls { find_recalls, has_job_at }
 import ./src/recuts { Recut, are_just_enough, find_recuts }
 import ./src/refusal { Refusal }
 import ./src/routing { Move, are_whole_jobs, can_sew, can_start, next_job, plan_moves }
@@ -694,7 +694,7 @@ export fn Floor.recalls(edit self) -> List<Tag> {
     }
   }
 
-  tags = find_stranded(@crew, @conveyor)
+  tags = find_recalls(@crew, @conveyor)
   @conveyor.recall(tags)
   tags
 }
@@ -741,7 +741,7 @@ export fn Floor.scrap(edit self, tag: Tag, count: u32) fails Refusal {
 export fn Floor.suggest_move(self, limit_seconds: u32) -> Suggestion? {
   // **Help.** A suggested operator always has work that they could get.
   claim if result is some(it) {
-    it.has_work(@crew, @conveyor, find_stranded(@crew, @conveyor))
+    it.has_work(@crew, @conveyor, find_recalls(@crew, @conveyor))
   }
 
   suggest_move(@crew, @conveyor, limit_seconds)

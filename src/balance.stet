@@ -9,7 +9,7 @@
 import ./conveyor { Conveyor, Tag }
 import ./crew { Crew, OperatorId, StationId }
 import ./jobs { Job, job_in_hand, jobs_among }
-import ./recalls { find_stranded }
+import ./recalls { find_recalls }
 import ./style { Skill }
 
 pub data Suggestion {
@@ -73,7 +73,7 @@ fn Queue.seconds(self) -> F64 { @seconds_at(@pace) }
 // Helps the longest queue that's over the limit and can be helped.
 pub fn suggest_move(crew: Crew, conveyor: Conveyor, limit_seconds: u32) -> Suggestion? {
   proved require conveyor.styles_agree()
-  claim if result is some(it) { it.has_work(crew, conveyor, find_stranded(crew, conveyor)) }
+  claim if result is some(it) { it.has_work(crew, conveyor, find_recalls(crew, conveyor)) }
 
   queues = queues_of(crew, conveyor, find_queued_jobs(crew, conveyor))
     .sorted_by(it => (-it.seconds(), -it.standard_seconds, it.skill, it.min_width))
@@ -111,9 +111,9 @@ fn find_queued_jobs(crew: Crew, conveyor: Conveyor) -> List<Job> {
 // station that can sew them now.
 fn find_free_jobs(crew: Crew, conveyor: Conveyor) -> List<Job> {
   proved require conveyor.styles_agree()
-  claim every job in result { is_free(crew, conveyor, find_stranded(crew, conveyor), job) }
+  claim every job in result { is_free(crew, conveyor, find_recalls(crew, conveyor), job) }
 
-  leaving = Set.of(find_stranded(crew, conveyor))
+  leaving = Set.of(find_recalls(crew, conveyor))
   free = conveyor.unstarted(conveyor.carriers.keys()).filter(tag => {
     carrier = conveyor.carriers[tag]
     station = carrier.place.station() else return true

@@ -38,7 +38,7 @@ pub type Conveyor {
   }
   claim every station, job in @in_hand { are_waiting(@carriers, station, job.tags) }
   claim every _, job in @in_hand { go_together(@carriers, job.tags) }
-  claim every tag in @recalled { @is_unstarted_at_station(tag) }
+  claim every tag in @recalled { @is_recallable(tag) }
   claim every method except [set_capacity] {
     every station: StationId { @capacity(station) == (old self).capacity(station) }
   }
@@ -105,11 +105,12 @@ pub spec fn Conveyor.keeps_jobs(self, before: Conveyor) -> Bool {
 // stations nor been started.
 pub spec fn Conveyor.keeps_recalls(self, before: Conveyor) -> Bool {
   every tag: Tag {
-    @recalled.has(tag) == (before.recalled.has(tag) and @is_unstarted_at_station(tag))
+    @recalled.has(tag) == (before.recalled.has(tag) and @is_recallable(tag))
   }
 }
 
-pub spec fn Conveyor.is_unstarted_at_station(self, tag: Tag) -> Bool {
+// Whether a bundle is at a station or on its way to one, and isn't in hand.
+pub spec fn Conveyor.is_recallable(self, tag: Tag) -> Bool {
   @carriers.get(tag) is some(it)
     and it.place.station() is some(station)
     and not (@in_hand.get(station) is some(job) and job.tags.has(tag))
@@ -305,7 +306,7 @@ pub fn Conveyor.start(edit self, station: StationId, take job: InHand) fails Ref
 
 // Records that the conveyor has been told to take these bundles back from their stations.
 pub fn Conveyor.recall(edit self, tags: [Tag]) {
-  proved require every tag in tags { @is_unstarted_at_station(tag) }
+  proved require every tag in tags { @is_recallable(tag) }
 
   @recalled.extend(tags)
 }

@@ -1,4 +1,4 @@
-// Finds the bundles that would be stuck if they stayed at their stations.
+// Decides which bundles the conveyor should take back from their stations.
 
 import ./conveyor { Conveyor, Tag }
 import ./crew { Crew, StationId }
@@ -15,12 +15,14 @@ pub spec fn has_job_at(crew: Crew, conveyor: Conveyor, station: StationId, tag: 
 spec fn is_job_at(crew: Crew, conveyor: Conveyor, station: StationId, job: Job) -> Bool {
   job.is_sound(conveyor) and crew.is_equipped(station, job.skill) and every tag in job.tags {
     conveyor.carriers[tag].place.station() == station
-      and conveyor.is_unstarted_at_station(tag)
+      and conveyor.is_recallable(tag)
       and not conveyor.recalled.has(tag)
   }
 }
 
-pub fn find_stranded(crew: Crew, conveyor: Conveyor) -> List<Tag> {
+// Returns, in order of tag, the bundles whose recalls stand, even if the reason has passed, and
+// those that would be stuck or needlessly delayed if they stayed at their stations.
+pub fn find_recalls(crew: Crew, conveyor: Conveyor) -> List<Tag> {
   proved require conveyor.styles_agree()
   claim every tag, it in conveyor.carriers {
     if it.place.station() is some(station) {
@@ -28,15 +30,15 @@ pub fn find_stranded(crew: Crew, conveyor: Conveyor) -> List<Tag> {
     }
   }
 
-  claim every tag in result { conveyor.is_unstarted_at_station(tag) }
+  claim every tag in result { conveyor.is_recallable(tag) }
 
-  var stranded = List<Tag>()
+  var leaving = List<Tag>()
   queues = conveyor.tags_by_station()
   for place, queue in queues {
     invariant every other, there in queues {
       if not _rest.has(other) and other is some(id) {
         every tag in there {
-          conveyor.is_in_hand(tag) or stranded.has(tag) or has_job_at(crew, conveyor, id, tag)
+          conveyor.is_in_hand(tag) or leaving.has(tag) or has_job_at(crew, conveyor, id, tag)
         }
       }
     }
@@ -57,10 +59,10 @@ pub fn find_stranded(crew: Crew, conveyor: Conveyor) -> List<Tag> {
       }
     }
 
-    stranded.append(conveyor.unstarted(queue).filter(tag => not kept.has(tag)))
+    leaving.append(conveyor.unstarted(queue).filter(tag => not kept.has(tag)))
   }
 
-  stranded.sorted()
+  leaving.sorted()
 }
 
 // Work waits through a break only if nobody else could do it, as when the whole floor is at lunch.

@@ -115,7 +115,7 @@ static bool run_round(sewing_Floor *floor) {
   sewing_drop_MoveList(&moves);
 
   sewing_U64List recalls = TIMED(RECALLS, sewing_Floor_recalls(floor));
-  expect(recalls.size == 0, "nothing is stranded");
+  expect(recalls.size == 0, "nothing is recalled");
   sewing_drop_U64List(&recalls);
   TIMED(SUGGEST_MOVE, sewing_Floor_suggest_move(floor, 600));
   sewing_StallList stalls = TIMED(STALLED, sewing_Floor_stalled(floor));
