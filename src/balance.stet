@@ -97,7 +97,8 @@ pub fn suggest_move(crew: Crew, conveyor: Conveyor, limit_seconds: u32) -> Sugge
 fn find_queued_jobs(crew: Crew, conveyor: Conveyor) -> List<Job> {
   proved require conveyor.styles_agree()
 
-  var jobs = jobs_among(conveyor, conveyor.unstarted(conveyor.carriers.keys()))
+  unstarted = conveyor.carriers.keys().filter(tag => not conveyor.is_in_hand(tag))
+  var jobs = jobs_among(conveyor, unstarted)
   for station, _ in conveyor.in_hand {
     // If its own station can't sew it, it takes none of the other stations' time.
     job = job_in_hand(conveyor, station)
@@ -114,9 +115,10 @@ fn find_free_jobs(crew: Crew, conveyor: Conveyor) -> List<Job> {
   claim every job in result { is_free(crew, conveyor, find_recalls(crew, conveyor), job) }
 
   leaving = Set.of(find_recalls(crew, conveyor))
-  free = conveyor.unstarted(conveyor.carriers.keys()).filter(tag => {
+  free = conveyor.carriers.keys().filter(tag => {
     carrier = conveyor.carriers[tag]
     station = carrier.place.station() else return true
+    if conveyor.is_in_hand(tag) { return false }
     leaving.has(tag) or crew.worker(station, carrier.bundle.operation().skill) is none
   })
 

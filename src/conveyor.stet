@@ -233,7 +233,7 @@ pub fn Conveyor.remove(edit self, tag: Tag) -> Bundle {
     other == tag or identical(@carriers.get(other), (old @carriers).get(other))
   }
 
-  if @carriers[tag].place is :waiting(station) and @has_in_hand(station, tag) {
+  if @carriers[tag].place is :waiting(station) and @is_in_hand(tag) {
     @in_hand.swap_remove(station)
   }
 
@@ -491,14 +491,13 @@ pub fn Conveyor.has_arrived(self, tag: Tag) -> Bool {
   @carriers.get(tag) is some(carrier) and carrier.place is :waiting(_)
 }
 
-pub fn Conveyor.has_in_hand(self, station: StationId, tag: Tag) -> Bool {
-  @in_hand.get(station) is some(job) and job.tags.has(tag)
-}
-
+// Whether a bundle is in a job that its station has started.
 pub fn Conveyor.is_in_hand(self, tag: Tag) -> Bool {
   claim result == any _, job in @in_hand { job.tags.has(tag) }
 
-  @carriers.get(tag)?.place is some(:waiting(station)) and @has_in_hand(station, tag)
+  @carriers.get(tag)?.place is some(:waiting(station))
+    and @in_hand.get(station) is some(job)
+    and job.tags.has(tag)
 }
 
 // Whether a bundle is in hand with others.
@@ -506,16 +505,8 @@ pub fn Conveyor.is_being_joined(self, tag: Tag) -> Bool {
   claim result == any _, job in @in_hand { job.tags.has(tag) and job.tags.size > 1 }
 
   @carriers.get(tag)?.place is some(:waiting(station))
-    and @has_in_hand(station, tag)
+    and @is_in_hand(tag)
     and @in_hand[station].tags.size > 1
-}
-
-// Returns those of these bundles that aren't in hand.
-pub fn Conveyor.unstarted(self, tags: [Tag]) -> List<Tag> {
-  claim every tag in result { tags.has(tag) and not @is_in_hand(tag) }
-  claim every tag in tags { @is_in_hand(tag) or result.has(tag) }
-
-  tags.filter(tag => not @is_in_hand(tag))
 }
 
 // Returns those of a station's bundles that are free to be matched there, being neither in hand nor

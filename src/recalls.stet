@@ -59,7 +59,7 @@ pub fn find_recalls(crew: Crew, conveyor: Conveyor) -> List<Tag> {
       }
     }
 
-    leaving.append(conveyor.unstarted(queue).filter(tag => not kept.has(tag)))
+    leaving.append(queue.filter(tag => not kept.has(tag) and not conveyor.is_in_hand(tag)))
   }
 
   leaving.sorted()

@@ -109,7 +109,8 @@ fn find_obstacle(crew: Crew, conveyor: Conveyor, skill: Skill, width: Int) -> St
   reason
 }
 
+// Whether a bundle is in a station's job in hand, and whoever started that is no longer there.
 fn is_left(crew: Crew, conveyor: Conveyor, station: StationId, tag: Tag) -> Bool {
-  conveyor.has_in_hand(station, tag)
-    and crew.stations[station].operator != conveyor.in_hand[station].starter.operator
+  job = conveyor.in_hand.get(station) else return false
+  job.tags.has(tag) and crew.stations[station].operator != job.starter.operator
 }
