@@ -1,5 +1,9 @@
 // Where each bundle is, and how full each station is.
 
+part conveyor/in_hand
+part conveyor/giving
+part conveyor/recalled
+
 import ./bundle { Bundle, are_one_job }
 import ./crew { StationId, Worker }
 import ./orders { OrderId }
@@ -20,9 +24,6 @@ pub fn Place.station(self) -> StationId? {
 
 pub data Carrier { bundle: Bundle, place: Place } where not bundle.is_finished()
 pub data Rail { capacity: u32, used: u32 }
-
-// A job that a station has reported starting, and its operator as they were then.
-pub data InHand { tags: List<Tag>, starter: Worker }
 
 pub type Conveyor {
   pub readonly carriers: Map<Tag, Carrier> = Map(),
@@ -88,32 +89,6 @@ proof fn still_go_together(before: Map<Tag, Carrier>, now: Map<Tag, Carrier>, ta
   require go_together(before, tags)
   require every tag in tags { identical(now.get(tag), before.get(tag)) }
   claim go_together(now, tags)
-}
-
-// Whether the jobs in hand are just the earlier ones whose bundles are all still at their stations.
-pub spec fn Conveyor.keeps_jobs(self, before: Conveyor) -> Bool {
-  every station: StationId {
-    if before.in_hand.get(station) is some(job) and are_waiting(@carriers, station, job.tags) {
-      @in_hand.get(station) == job
-    } else {
-      not @in_hand.has(station)
-    }
-  }
-}
-
-// Whether the recalls that stand are just the earlier ones whose bundles have neither left their
-// stations nor been started.
-pub spec fn Conveyor.keeps_recalls(self, before: Conveyor) -> Bool {
-  every tag: Tag {
-    @recalled.has(tag) == (before.recalled.has(tag) and @is_recallable(tag))
-  }
-}
-
-// Whether a bundle is at a station or on its way to one, and isn't in hand.
-pub spec fn Conveyor.is_recallable(self, tag: Tag) -> Bool {
-  @carriers.get(tag) is some(it)
-    and it.place.station() is some(station)
-    and not (@in_hand.get(station) is some(job) and job.tags.has(tag))
 }
 
 pub spec fn Conveyor.place(self, tag: Tag) -> Place? { @carriers.get(tag)?.place }
@@ -233,10 +208,7 @@ pub fn Conveyor.remove(edit self, tag: Tag) -> Bundle {
     other == tag or identical(@carriers.get(other), (old @carriers).get(other))
   }
 
-  if @carriers[tag].place is :waiting(station) and @is_in_hand(tag) {
-    @in_hand.swap_remove(station)
-  }
-
+  @end_job_with(tag)
   @recalled.swap_remove(tag)
   carrier = @carriers.swap_remove(tag) else panic("the tag is required to be in use")
   if carrier.place.station() is some(station) { @rails[station].used -= 1 }
@@ -286,31 +258,6 @@ pub fn Conveyor.arrive(edit self, tag: Tag, station: StationId) fails Refusal {
   carrier.place = :waiting(station)
 }
 
-// Records that a station has started a job, unless it has one in hand already. That ends any recall
-// of its bundles.
-pub fn Conveyor.start(edit self, station: StationId, take job: InHand) fails Refusal {
-  proved require are_waiting(@carriers, station, job.tags), go_together(@carriers, job.tags)
-  claim @keeps_recalls(old self)
-
-  if @in_hand.has(station) { fail :job_in_hand }
-  for at, tag in job.tags {
-    invariant every it: Tag {
-      @recalled.has(it) == ((old @recalled).has(it) and not job.tags[..at].has(it))
-    }
-
-    @recalled.swap_remove(tag)
-  }
-
-  @in_hand[station] = job
-}
-
-// Records that the conveyor has been told to take these bundles back from their stations.
-pub fn Conveyor.recall(edit self, tags: [Tag]) {
-  proved require every tag in tags { @is_recallable(tag) }
-
-  @recalled.extend(tags)
-}
-
 // Takes some garments' pieces out of a bundle where it is, and removes it if that empties it.
 pub fn Conveyor.take_out(edit self, tag: Tag, count: u32) {
   require @carriers.has(tag), count <= @carriers[tag].bundle.count
@@ -326,91 +273,6 @@ pub fn Conveyor.take_out(edit self, tag: Tag, count: u32) {
     some(rest) => @carriers[tag].bundle = rest
     none => _ = @remove(tag)
   }
-}
-
-// Changes a bundle's order, where it is. That's refused while it's being joined to others, since
-// their job could then be neither finished nor recalled.
-pub fn Conveyor.give(edit self, tag: Tag, order: OrderId?) fails Refusal {
-  require @carriers.has(tag)
-  spec is_same = (old @carriers)[tag].bundle.order == order
-  claim succeeds == (is_same or not (old self).is_being_joined(tag))
-  claim if fails or is_same { identical(self, old self) }
-  claim if succeeds { @has_given(old self, tag, order) }
-  claim @pieces() == old @pieces()
-
-  if @carriers[tag].bundle.order == order { return }
-  if @is_being_joined(tag) { fail :job_in_hand }
-  @carriers[tag].bundle.give_to(order)
-}
-
-// Whether one bundle has this order now, and nothing else has changed.
-pub spec fn Conveyor.has_given(self, before: Conveyor, tag: Tag, order: OrderId?) -> Bool {
-  @carriers.get(tag) is some(now)
-    and before.carriers.get(tag) is some(was)
-    and now.bundle.order == order
-    and now.bundle.is_same_but_for_order(was.bundle)
-    and now.place == was.place
-    and identical(@rails, before.rails)
-    and identical(@in_hand, before.in_hand)
-    and identical(@recalled, before.recalled)
-    and every other: Tag {
-      other == tag or identical(@carriers.get(other), before.carriers.get(other))
-    }
-}
-
-// Leaves an order's bundles where they are, with no order.
-pub fn Conveyor.release(edit self, order: OrderId) {
-  claim @pieces() == old @pieces() and are_released(@carriers, old @carriers, order)
-
-  spec before = old self
-  tags = @carriers.keys()
-  for at, tag in tags {
-    invariant @pieces() == before.pieces()
-    invariant every station, rail in @rails { load(@carriers, station) == rail.used }
-    invariant every it: Tag { @carriers.has(it) == before.carriers.has(it) }
-    invariant every done in 0..at {
-      @carriers[tags[done]].is_released(before.carriers[tags[done]], order)
-    }
-
-    invariant every later in at..tags.size {
-      identical(@carriers[tags[later]], before.carriers[tags[later]])
-    }
-
-    edit bundle = @carriers[tag].bundle
-    if bundle.order == order { bundle.give_to(none) }
-  }
-
-  prove are_released(@carriers, before.carriers, order)
-  prove every _, job in @in_hand { go_together(@carriers, job.tags) } by {
-    go_together_once_released(before.carriers, @carriers, order, job.tags)
-  }
-}
-
-// Whether an order's bundles have lost it, and nothing else about any bundle has changed.
-pub spec fn are_released(
-  now: Map<Tag, Carrier>,
-  before: Map<Tag, Carrier>,
-  order: OrderId,
-) -> Bool {
-  every tag: Tag {
-    now.has(tag) == before.has(tag) and if now.has(tag) { now[tag].is_released(before[tag], order) }
-  }
-}
-
-spec fn Carrier.is_released(self, was: Carrier, order: OrderId) -> Bool {
-  @place == was.place
-    and @bundle.is_same_but_for_order(was.bundle)
-    and @bundle.order == if was.bundle.order == order { none } else { was.bundle.order }
-}
-
-proof fn go_together_once_released(
-  before: Map<Tag, Carrier>,
-  now: Map<Tag, Carrier>,
-  order: OrderId,
-  tags: [Tag],
-) {
-  require go_together(before, tags), are_released(now, before, order)
-  claim go_together(now, tags)
 }
 
 // Returns copies of the bundles that a station says it has sewn together.
@@ -433,10 +295,6 @@ pub fn Conveyor.waiting_bundles(self, station: StationId, tags: [Tag]) -> List<B
   if tags.any(tag => @carriers[tag].place != :waiting(station)) { fail :not_at_station }
   if not are_distinct(tags) { fail :wrong_parts }
   tags.map(tag => @carriers[tag].bundle)
-}
-
-fn are_same(a: [Tag], b: [Tag]) -> Bool {
-  a.size == b.size and a.all(tag => b.has(tag)) and b.all(tag => a.has(tag))
 }
 
 pub fn are_distinct(tags: [Tag]) -> Bool {
@@ -489,46 +347,6 @@ pub fn Conveyor.bundle(self, tag: Tag) -> read Bundle {
 
 pub fn Conveyor.has_arrived(self, tag: Tag) -> Bool {
   @carriers.get(tag) is some(carrier) and carrier.place is :waiting(_)
-}
-
-// Whether a bundle is in a job that its station has started.
-pub fn Conveyor.is_in_hand(self, tag: Tag) -> Bool {
-  claim result == any _, job in @in_hand { job.tags.has(tag) }
-
-  @carriers.get(tag)?.place is some(:waiting(station))
-    and @in_hand.get(station) is some(job)
-    and job.tags.has(tag)
-}
-
-// Whether a bundle is in hand with others.
-pub fn Conveyor.is_being_joined(self, tag: Tag) -> Bool {
-  claim result == any _, job in @in_hand { job.tags.has(tag) and job.tags.size > 1 }
-
-  @carriers.get(tag)?.place is some(:waiting(station))
-    and @is_in_hand(tag)
-    and @in_hand[station].tags.size > 1
-}
-
-// Returns those of a station's bundles that are free to be matched there, being neither in hand nor
-// recalled.
-pub fn Conveyor.matchable(self, queue: [Tag]) -> List<Tag> {
-  claim every tag in result {
-    queue.has(tag) and not @is_in_hand(tag) and not @recalled.has(tag)
-  }
-
-  queue.filter(tag => not @is_in_hand(tag) and not @recalled.has(tag))
-}
-
-// Returns who started these bundles if they're a station's job in hand, or none if none of them is
-// in it.
-pub fn Conveyor.starter_of(self, station: StationId, tags: [Tag]) -> Worker? fails Refusal {
-  claim if succeeds and result is not none { go_together(@carriers, tags) }
-
-  job = try @in_hand.get(station)
-  if not tags.any(tag => job.tags.has(tag)) { return none }
-  if not are_same(tags, job.tags) { fail :job_in_hand }
-  proof go_together_in_any_order(@carriers, job.tags, tags)
-  job.starter
 }
 
 // Returns the tags that are waiting at each station or on their way to it, and under none, those on
