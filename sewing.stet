@@ -613,6 +613,7 @@ export fn Floor.finish(edit self, station: StationId, tags: [Tag]) -> Sewn fails
 
 // Reports that a bundle failed an inspection, and puts it on the loop. It goes back to have each
 // faulty operation redone, earliest first, and then returns to the operation that it was due for.
+// This ends any recall of it, and any job that has it in hand.
 export fn Floor.fail_inspection(edit self, tag: Tag, faults: [Fault]) fails Refusal {
   claim @conveyor.keeps_places(old @conveyor, [tag])
   claim if succeeds {
@@ -639,12 +640,12 @@ export fn Floor.fail_inspection(edit self, tag: Tag, faults: [Fault]) fails Refu
 
   carrier = @conveyor.carriers.get(tag) else fail :unknown_bundle
   faulty = carrier.bundle.with_faults(faults)
-  _ = @conveyor.remove(tag)
-  @conveyor.add(tag, faulty)
+  @conveyor.return_to_loop(tag, faulty)
 }
 
 // Calls off the repair of one operation, as when its faulty items were scrapped or the report was a
 // mistake, and puts the bundle on the loop. `step` is the operation's position in the style's list.
+// This ends any recall of the bundle, and any job that has it in hand.
 export fn Floor.clear_fault(edit self, tag: Tag, step: u32) fails Refusal {
   spec before = old @conveyor
 
@@ -666,8 +667,7 @@ export fn Floor.clear_fault(edit self, tag: Tag, step: u32) fails Refusal {
 
   carrier = @conveyor.carriers.get(tag) else fail :unknown_bundle
   cleared = carrier.bundle.without_fault(step)
-  _ = @conveyor.remove(tag)
-  @conveyor.add(tag, cleared)
+  @conveyor.return_to_loop(tag, cleared)
 }
 
 // Returns the bundles that the conveyor should take back to the loop, because their station can no
@@ -700,6 +700,7 @@ export fn Floor.recalls(edit self) -> List<Tag> {
 }
 
 // Reports that a bundle is back on the loop without having been sewn. Any bundle can be withdrawn.
+// This ends any recall of it, and any job that has it in hand.
 export fn Floor.withdraw(edit self, tag: Tag) fails Refusal {
   claim @conveyor.keeps_places(old @conveyor, [tag])
 
@@ -710,8 +711,7 @@ export fn Floor.withdraw(edit self, tag: Tag) fails Refusal {
   }
 
   if not @conveyor.carriers.has(tag) { fail :unknown_bundle }
-  bundle = @conveyor.remove(tag)
-  @conveyor.add(tag, bundle)
+  @conveyor.return_to_loop(tag)
 }
 
 // Reports that `count` of a bundle's items were thrown out, with all that was joined to them. If

@@ -24,8 +24,7 @@ pub fn Place.station(self) -> StationId? {
 
 pub data Carrier { bundle: Bundle, place: Place } where not bundle.is_finished()
 
-// A station's places for bundles. Those that are on their way use one, as those that are waiting
-// do.
+// A station's places. A bundle uses one from when it's sent there until it leaves.
 pub data Rail { capacity: u32, used: u32 }
 
 pub type Conveyor {
@@ -105,6 +104,15 @@ pub fn Conveyor.remove(edit self, tag: Tag) -> Bundle {
   }
 
   carrier.bundle
+}
+
+// Puts a bundle back on the loop from wherever it is. That frees its place, and ends any recall of
+// it and any job that has it in hand. If `changed` is given, it goes back as that.
+pub fn Conveyor.return_to_loop(edit self, tag: Tag, take changed: Bundle? = none) {
+  require @carriers.has(tag)
+
+  bundle = @remove(tag)
+  @add(tag, changed else bundle)
 }
 
 // Sends a bundle from the loop to a station. Returns false if either isn't free.
