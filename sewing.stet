@@ -616,9 +616,6 @@ export fn Floor.finish(edit self, station: StationId, tags: [Tag]) -> Sewn fails
 // This ends any recall of it, and any job that has it in hand.
 export fn Floor.fail_inspection(edit self, tag: Tag, faults: [Fault]) fails Refusal {
   claim @conveyor.keeps_places(old @conveyor, [tag])
-  claim if succeeds {
-    every fault in faults { @conveyor.carriers[tag].bundle.faults.has(fault.step) }
-  }
 
   // It's accepted just if each fault is in work that the bundle has had, on items that it holds.
   claim succeeds

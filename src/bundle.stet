@@ -186,6 +186,8 @@ pub fn Bundle.give_to(edit self, order: OrderId?) { @order = order }
 
 // Returns the count in the last of these reports that's about an operation.
 pub spec fn reported_count(found: [Fault], step: Int) -> u32? {
+  claim (result is not none) == any fault in found { fault.step == step }
+
   last = found.last() else return none
   if last.step == step { last.count } else { reported_count(found[..found.size - 1], step) }
 }
@@ -193,14 +195,6 @@ pub spec fn reported_count(found: [Fault], step: Int) -> u32? {
 // Returns the bundle with more faults. If an operation is at fault already, the new count holds.
 pub fn Bundle.with_faults(self, found: [Fault]) -> Bundle fails Refusal {
   claim if succeeds { identical(result, Bundle { ..self, faults: result.faults }) }
-  claim if succeeds {
-    every step, _ in @faults { result.faults.has(step) }
-  }
-
-  claim if succeeds {
-    every fault in found { result.faults.has(fault.step) }
-  }
-
   claim if succeeds {
     every step: Size {
       result.faults.get(step) == (reported_count(found, step) else @faults.get(step))
