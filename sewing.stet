@@ -7,7 +7,10 @@ import ./src/conveyor {
   Conveyor, InHand, Place, Tag, are_distinct, are_released, are_waiting, go_together,
 }
 import ./src/crew { Crew, OperatorId, Percent, Presence, StationId, Worker }
-import ./src/orders { Order, OrderId, Orders, Quantity, check_order, has_gained, may_be_for }
+import ./src/finishing { Sewn, restate_by_tags, smallest_input }
+import ./src/orders {
+  Order, OrderId, Orders, Quantity, check_order, credit_order, has_gained, may_be_for,
+}
 import ./src/progress { Progress, Stock, find_progress, is_progress, is_stock, take_stock }
 import ./src/recalls { find_recalls, has_job_at }
 import ./src/recuts { Recut, are_just_enough, find_recuts }
@@ -426,16 +429,6 @@ export fn Floor.start(edit self, station: StationId, tags: [Tag]) fails Refusal 
   @conveyor.start(station, InHand { tags, starter })
 }
 
-// What came out of an operation.
-pub data Sewn {
-  // The bundle that now holds the work. After a join it's the one that was smallest. In a tie it's
-  // the part that the operation lists first, or else the oldest.
-  tag: Tag,
-  count: u32,
-  // If so, it has left the floor. Otherwise it's on the loop.
-  is_finished: Bool,
-}
-
 // Reports that a station has done the next operation or repair on a bundle, or has joined several,
 // which may be in any order. They all leave the station. A join uses the same count from each. Any
 // that have pieces left go back to the loop for another match, and the others' tags are freed.
@@ -558,57 +551,20 @@ export fn Floor.finish(edit self, station: StationId, tags: [Tag]) -> Sewn fails
 
   inputs = @conveyor.waiting_bundles(station, tags)
   worker = @sewer_for(station, tags, inputs)
-  sewn = sew_or_repair(inputs, worker.operator)
-  spec first = inputs[0]
-  prove every at, input in inputs {
-    every step in 0..sewn.sewn_by.size { input.has_had(step) == before.has_had(tags[at], step) }
+  made = sew_or_repair(inputs, worker.operator)
+
+  // What's known of `made` is in terms of the inputs, and the claims are in terms of their tags.
+  proof restate_by_tags(before, tags, inputs, made)
+
+  tag = tags[smallest_input(inputs, made)]
+  sewn = Sewn { tag, count: made.count, is_finished: made.is_finished() }
+  if sewn.is_finished {
+    @pieces_finished += made.count * made.pieces_each
+    credit_order(edit @orders, made.order, made.cloth.size, made.count)
   }
 
-  prove before.would_make(tags, sewn)
-  prove if sewn.is_finished() {
-    first.faults.size == 0 and every step in 0..first.style.operations.size { sewn.has_had(step) }
-  }
-
-  prove sewn.pieces_each == tags.sum(tag => before.pieces_each(tag))
-  prove sewn.sewn_by[first.due()] == worker.operator
-  prove every input in inputs {
-    any tag in tags { identical(input, before.carriers[tag].bundle) }
-  }
-
-  prove if first.faults.size == 0 {
-    every part in first.style.operations[first.step].parts {
-      any tag in tags {
-        before.carriers[tag].bundle.part == part and before.carriers[tag].bundle.step == first.step
-      }
-    }
-  }
-
-  // The smallest input is used up, so the result can take over its tag.
-  smallest = inputs.find_min_by(input => (input.count, input.part != sewn.part, input.serial))
-    else panic("there's a first input")
-  tag = tags[smallest]
-  prove inputs[smallest].count == sewn.count
-
-  @conveyor.use_up(tags, sewn.count)
-  outcome = Sewn { tag, count: sewn.count, is_finished: sewn.is_finished() }
-  if outcome.is_finished {
-    @pieces_finished += sewn.count * sewn.pieces_each
-    if sewn.order is some(id) {
-      @orders[id].finished.get_or_insert(sewn.cloth.size, 0) += sewn.count
-    }
-  } else {
-    spec rest = @conveyor
-    @conveyor.add(tag, sewn)
-    prove every other, carrier in @conveyor.carriers {
-      other == tag or identical(rest.carriers.get(other), some(carrier))
-    }
-
-    prove every other, carrier in @conveyor.carriers {
-      other == tag or before.had_already(other, carrier.bundle)
-    }
-  }
-
-  outcome
+  @conveyor.replace_inputs(tags, tag, made)
+  sewn
 }
 
 // Reports that a bundle failed an inspection, and puts it on the loop. It goes back to have each

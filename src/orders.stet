@@ -64,6 +64,18 @@ pub fn check_order(orders: Orders, id: OrderId?, style: StyleId, size: u32) fail
   if not order.wanted.has(size) { fail :unknown_size }
 }
 
+// Counts finished garments toward their order, if they have one.
+pub fn credit_order(edit orders: Orders, id: OrderId?, size: u32, count: u32) {
+  claim if id is some(number) {
+    has_gained(orders, old orders, number, size, count)
+  } else {
+    identical(orders, old orders)
+  }
+
+  number = id else return
+  orders[number].finished.get_or_insert(size, 0) += count
+}
+
 // Whether one order has had more garments finished in one size, and nothing else has changed.
 pub spec fn has_gained(now: Orders, before: Orders, id: OrderId, size: u32, count: Int) -> Bool {
   now.get(id) is some(order)

@@ -1,6 +1,7 @@
 // Finishing an operation or a join.
 
-import ../sewing { Sewn, Tally }
+import ../sewing { Tally }
+import ../src/finishing { Sewn }
 import ../src/samples { body, collar, sleeves }
 import ./helpers/floors { floor_at_join }
 import ./helpers/shorthand { cut, deliver, dispatch }

@@ -1,7 +1,7 @@
 // Jobs that a station has reported starting.
 
-import ../sewing { Sewn }
 import ../src/bundle { Fault }
+import ../src/finishing { Sewn }
 import ../src/samples { body, collar, hemming, joining, stitching }
 import ../src/style { Operation, Skill }
 import ./helpers/floors { floor_for, floor_with_one_bundle, floor_with_two_sets }

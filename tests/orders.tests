@@ -1,6 +1,7 @@
 // Orders, and the bundles that are cut for them.
 
-import ../sewing { Floor, Sewn }
+import ../sewing { Floor }
+import ../src/finishing { Sewn }
 import ../src/samples { blouse, body, collar, sleeves }
 import ./helpers/floors { blouse_line, cut_sewn_collars }
 import ./helpers/shorthand { cut, deliver, in_hand, orders_of, progress_of, wanting }

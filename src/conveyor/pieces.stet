@@ -19,8 +19,37 @@ pub fn Conveyor.take_out(edit self, tag: Tag, count: u32) {
   }
 }
 
+// Takes the pieces that went into `made` out of these bundles, and puts it on the loop as `tag`,
+// which has to be one that this frees. If it's finished, it leaves the floor instead.
+pub fn Conveyor.replace_inputs(edit self, tags: [Tag], tag: Tag, take made: Bundle) {
+  proved require are_distinct(tags), tags.has(tag), @count(tag) == made.count
+  proved require every it in tags { made.count <= @count(it) }
+  proved require made.pieces_each == tags.sum(it => @pieces_each(it))
+  spec before = old self
+  spec sewn = old made
+  claim @pieces() == before.pieces() - if sewn.is_finished() { sewn.pieces() } else { 0 }
+  claim @keeps_places(before, tags) and @keeps_bundles(before, tags) and @has_no_new_places(before)
+  claim @keeps_jobs(before) and @keeps_recalls(before)
+  claim if sewn.is_finished() {
+    not @carriers.has(tag)
+  } else {
+    identical(@carriers.get(tag), Carrier { bundle: sewn, place: :on_loop })
+  }
+
+  claim every other in tags {
+    other == tag or @count(other) == before.count(other) - sewn.count
+  }
+
+  claim every other, carrier in @carriers {
+    other == tag or before.had_already(other, carrier.bundle)
+  }
+
+  @use_up(tags, made.count)
+  if not made.is_finished() { @add(tag, made) }
+}
+
 // Takes the pieces for `count` garments out of each bundle, and puts any rest back on the loop.
-pub fn Conveyor.use_up(edit self, tags: [Tag], count: u32) {
+fn Conveyor.use_up(edit self, tags: [Tag], count: u32) {
   proved require are_distinct(tags)
   proved require every tag in tags { @carriers.has(tag) and count <= @carriers[tag].bundle.count }
   spec before = old self
