@@ -7,7 +7,9 @@ import ./src/conveyor {
   Conveyor, InHand, Place, Tag, are_distinct, are_released, are_waiting, go_together,
 }
 import ./src/crew { Crew, OperatorId, Percent, Presence, StationId, Worker }
-import ./src/finishing { Sewn, restate_by_tags, smallest_input }
+import ./src/finishing {
+  Sewn, are_alike, have_every_part, lack_only_next_step, restate_by_tags, smallest_input,
+}
 import ./src/orders {
   Order, OrderId, Orders, Quantity, check_order, credit_order, has_gained, may_be_for,
 }
@@ -444,56 +446,15 @@ export fn Floor.finish(edit self, station: StationId, tags: [Tag]) -> Sewn fails
   claim if can_start(@crew, before, station, tags) { succeeds }
 
   // **Matching.**
-  claim if succeeds {
-    every a in tags {
-      every b in tags {
-        before.carriers[a].bundle.cloth == before.carriers[b].bundle.cloth
-          and before.carriers[a].bundle.order == before.carriers[b].bundle.order
-          and before.carriers[a].bundle.style == before.carriers[b].bundle.style
-      }
-    }
-  }
+  claim if succeeds { are_alike(before, tags) }
 
-  // **No skipping.** Garments are finished only if this was the one operation that they lacked.
-  claim if succeeds and result.is_finished {
-    every step in 0..before.carriers[tags[0]].bundle.style.operations.size {
-      step == before.carriers[tags[0]].bundle.step or any tag in tags { before.has_had(tag, step) }
-    }
-  }
+  // **No skipping.**
+  claim if succeeds and result.is_finished { lack_only_next_step(before, tags) }
+  claim if succeeds { have_every_part(before, tags) }
+  claim if succeeds { result.is_only_new_work(@conveyor, before, tags) }
 
-  // A join takes every part that its operation lists, each of them due for it.
-  claim if succeeds and before.carriers[tags[0]].bundle.faults.size == 0 {
-    every part in before.carriers[tags[0]].bundle.operation().parts {
-      any tag in tags {
-        before.carriers[tag].bundle.part == part
-          and before.carriers[tag].bundle.step == before.carriers[tags[0]].bundle.step
-      }
-    }
-  }
-
-  // The result keeps its inputs' cloth and order, and gains just this operation. No other bundle
-  // gains any.
-  claim if succeeds {
-    every tag, carrier in @conveyor.carriers {
-      if tag == result.tag and not result.is_finished {
-        before.would_make(tags, carrier.bundle)
-      } else {
-        before.had_already(tag, carrier.bundle)
-      }
-    }
-  }
-
-  // **Repairs.** A faulty bundle goes no further, and each visit mends just the fault that was due.
-  claim if succeeds {
-    every tag in tags {
-      every step, _ in before.carriers[tag].bundle.faults {
-        tags == [result.tag]
-          and not result.is_finished
-          and (step == before.carriers[tag].bundle.due()
-            or @conveyor.carriers[tag].bundle.faults.has(step))
-      }
-    }
-  }
+  // **Repairs.**
+  claim if succeeds { result.mends_only_due_fault(@conveyor, before, tags) }
 
   // The work is on record as that of whoever started it, or else of the station's operator.
   claim if succeeds and not result.is_finished {
@@ -515,13 +476,7 @@ export fn Floor.finish(edit self, station: StationId, tags: [Tag]) -> Sewn fails
 
   // **Accounting.**
   claim if succeeds {
-    @pieces_finished
-      == old @pieces_finished
-        + if result.is_finished {
-          result.count * tags.sum(tag => before.pieces_each(tag))
-        } else {
-          0
-        }
+    @pieces_finished == old @pieces_finished + result.pieces_finished(before, tags)
   }
 
   // **Orders.** Finished garments count toward their own order and size, and no other.
@@ -531,23 +486,10 @@ export fn Floor.finish(edit self, station: StationId, tags: [Tag]) -> Sewn fails
     identical(@orders, old @orders)
   }
 
-  // Each bundle gives the same count, all that the smallest had, and no other is touched.
+  // Only the job's bundles are touched, and they were all at this station.
   claim @conveyor.keeps_bundles(before, tags)
-  claim if succeeds {
-    tags.has(result.tag) and result.count == before.count(result.tag)
-  }
-
-  claim if succeeds {
-    every tag in tags {
-      before.place(tag) == :waiting(station)
-        and @conveyor.count(tag)
-          == if tag == result.tag and not result.is_finished {
-            Int(result.count)
-          } else {
-            before.count(tag) - result.count
-          }
-    }
-  }
+  claim if succeeds { are_waiting(before.carriers, station, tags) }
+  claim if succeeds { result.takes_same_count(@conveyor, before, tags) }
 
   inputs = @conveyor.waiting_bundles(station, tags)
   worker = @sewer_for(station, tags, inputs)
@@ -563,6 +505,8 @@ export fn Floor.finish(edit self, station: StationId, tags: [Tag]) -> Sewn fails
     credit_order(edit @orders, made.order, made.cloth.size, made.count)
   }
 
+  // The claim about whose work it was looks up this entry, once `made` is on the loop.
+  prove made.sewn_by[before.carriers[tags[0]].bundle.due()] == worker.operator
   @conveyor.replace_inputs(tags, tag, made)
   sewn
 }

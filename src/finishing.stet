@@ -1,4 +1,5 @@
-// What comes of finishing a job.
+// What comes of finishing a job. The spec functions are the terms of `Floor.finish`'s claims, where
+// `tags` is the job's bundles, and `before` and `now` are the conveyor on either side of the call.
 
 import ./bundle { Bundle }
 import ./conveyor { Conveyor, Tag }
@@ -21,6 +22,72 @@ pub fn smallest_input(inputs: [Bundle], made: Bundle) -> Size {
 
   inputs.find_min_by(input => (input.count, input.part != made.part, input.serial))
     else panic("there's a first input")
+}
+
+// Whether the bundles are all of one cloth, order and style.
+pub spec fn are_alike(before: Conveyor, tags: [Tag]) -> Bool {
+  every a in tags {
+    every b in tags {
+      before.carriers[a].bundle.cloth == before.carriers[b].bundle.cloth
+        and before.carriers[a].bundle.order == before.carriers[b].bundle.order
+        and before.carriers[a].bundle.style == before.carriers[b].bundle.style
+    }
+  }
+}
+
+// Whether, between them, they've had every operation of their style but the one that's next.
+pub spec fn lack_only_next_step(before: Conveyor, tags: [Tag]) -> Bool {
+  first = before.carriers[tags[0]].bundle
+  every step in 0..first.style.operations.size {
+    step == first.step or any tag in tags { before.has_had(tag, step) }
+  }
+}
+
+// Whether they include every part that their operation lists, each of them due for it. A repair
+// needs no other parts.
+pub spec fn have_every_part(before: Conveyor, tags: [Tag]) -> Bool {
+  first = before.carriers[tags[0]].bundle
+  first.faults.size > 0 or every part in first.style.operations[first.step].parts {
+    any tag in tags {
+      before.carriers[tag].bundle.part == part and before.carriers[tag].bundle.step == first.step
+    }
+  }
+}
+
+// Whether the result keeps its inputs' cloth and order, and gains just this operation, while no
+// other bundle gains any.
+pub spec fn Sewn.is_only_new_work(self, now: Conveyor, before: Conveyor, tags: [Tag]) -> Bool {
+  every tag, carrier in now.carriers {
+    if tag == @tag and not @is_finished {
+      before.would_make(tags, carrier.bundle)
+    } else {
+      before.had_already(tag, carrier.bundle)
+    }
+  }
+}
+
+// Whether a faulty bundle went no further, and has lost just the fault that was due.
+pub spec fn Sewn.mends_only_due_fault(self, now: Conveyor, before: Conveyor, tags: [Tag]) -> Bool {
+  every tag in tags {
+    every step, _ in before.carriers[tag].bundle.faults {
+      tags == [@tag]
+        and not @is_finished
+        and (step == before.carriers[tag].bundle.due() or now.carriers[tag].bundle.faults.has(step))
+    }
+  }
+}
+
+// Whether each bundle gave the same count, which was all that the one with the result's tag had.
+pub spec fn Sewn.takes_same_count(self, now: Conveyor, before: Conveyor, tags: [Tag]) -> Bool {
+  tags.has(@tag) and @count == before.count(@tag) and every tag in tags {
+    now.count(tag)
+      == if tag == @tag and not @is_finished { Int(@count) } else { before.count(tag) - @count }
+  }
+}
+
+// Returns how many cut pieces left the floor in finished garments.
+pub spec fn Sewn.pieces_finished(self, before: Conveyor, tags: [Tag]) -> Int {
+  if @is_finished { @count * tags.sum(tag => before.pieces_each(tag)) } else { 0 }
 }
 
 // The inputs are copies of the bundles with these tags, so what's true of them is true of those.
