@@ -1,15 +1,15 @@
 // Works out from the model, slowly, how an order stands and what to recut for it.
 
-import ../sewing { Ticket }
+import ../sewing { Floor, Ticket }
 import ../src/bundle { Cloth }
 import ../src/progress { Progress }
 import ../src/recuts { Recut }
-import ./model { Shift, part_count }
+import ./model/state { Model, part_count }
 
 // Returns how many pieces of each part an order has on the floor in one size, by lot.
-fn lots_of(shift: Shift, order: u64, size: u32) -> Map<u64, List<Int>> {
+fn lots_of(model: Model, order: u64, size: u32) -> Map<u64, List<Int>> {
   var lots = Map<u64, List<Int>>()
-  for _, pile in shift.piles {
+  for _, pile in model.piles {
     if pile.order != order or pile.cloth.size != size { continue }
     edit pieces = lots.get_or_insert(pile.cloth.lot, List.filled(part_count, 0))
     for part in pile.parts { pieces[part] += pile.count }
@@ -20,12 +20,12 @@ fn lots_of(shift: Shift, order: u64, size: u32) -> Map<u64, List<Int>> {
 
 fn garments_from(pieces: [Int]) -> Int { pieces.sorted()[0] }
 
-pub fn progress_for(shift: Shift, order: u64) -> List<Progress> {
-  shift.orders[order].wanted.keys().sorted().map(size => {
-    wanted = shift.orders[order].wanted[size]
-    batches = shift.garments.keys().filter(it => it.order == order and it.cloth.size == size)
-    finished = batches.sum(batch => shift.garments[batch])
-    coming = lots_of(shift, order, size).values().sum(pieces => garments_from(pieces))
+pub fn progress_for(model: Model, order: u64) -> List<Progress> {
+  model.orders[order].wanted.keys().sorted().map(size => {
+    wanted = model.orders[order].wanted[size]
+    batches = model.garments.keys().filter(it => it.order == order and it.cloth.size == size)
+    finished = batches.sum(batch => model.garments[batch])
+    coming = lots_of(model, order, size).values().sum(pieces => garments_from(pieces))
     short = if wanted > finished + coming { u32(wanted - finished - coming) } else { 0 }
     Progress { size, wanted, finished, coming, short }
   })
@@ -37,10 +37,10 @@ fn lacking(pieces: [Int]) -> List<Int> {
 }
 
 // Takes the garments that are short one at a time.
-pub fn recuts_for(shift: Shift, order: u64) -> List<Recut> {
+pub fn recuts_for(model: Model, order: u64) -> List<Recut> {
   var counts = Map<(u32, u64?, u32), u32>()
-  for line in progress_for(shift, order) {
-    var lots = lots_of(shift, order, line.size)
+  for line in progress_for(model, order) {
+    var lots = lots_of(model, order, line.size)
     for _ in 0..line.short {
       with_spares = lots.keys().filter(lot => lacking(lots[lot]).size < part_count)
       best = with_spares.min_by(lot => (lacking(lots[lot]).size, lot))
@@ -69,12 +69,12 @@ fn fewest_pieces(lots: [List<Int>], garments: Int) -> Int {
 
 // Cutting what's listed leaves the order short of nothing, and no fewer pieces would. This doesn't
 // use the rule for choosing lots. Lines that have no lot are cut from `any_lot`.
-pub fn expect_just_enough(shift: Shift, order: u64, recuts: [Recut], any_lot: u64) {
-  expect recuts.sum(it => Int(it.count)) == progress_for(shift, order)
-    .sum(line => fewest_pieces(lots_of(shift, order, line.size).values(), line.short))
+pub fn expect_just_enough(now: Floor, model: Model, order: u64, recuts: [Recut], any_lot: u64) {
+  expect recuts.sum(it => Int(it.count)) == progress_for(model, order)
+    .sum(line => fewest_pieces(lots_of(model, order, line.size).values(), line.short))
 
-  var floor = copy shift.floor
-  style = shift.orders[order].style
+  var floor = copy now
+  style = model.orders[order].style
   for at, it in recuts {
     cloth = Cloth { size: it.size, lot: it.lot else any_lot }
     floor.add_bundle(Ticket {

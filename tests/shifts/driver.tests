@@ -1,0 +1,537 @@
+// Drives a random shift, by making each report to both the library and the model.
+
+import random
+import ../../sewing { Floor, Ticket }
+import ../../src/balance { Suggestion }
+import ../../src/bundle { Cloth, Fault }
+import ../../src/crew { Presence }
+import ../../src/orders { Quantity }
+import ../../src/style { Operation }
+import ../cutting { expect_just_enough, progress_for, recuts_for }
+import ../model/state { Batch, Booking, Model, Pile, Seat, part_count }
+import ../plan {
+  expect_no_needless_wait, expect_no_silent_stall, expect_real_delay, expect_right_job,
+  expect_right_moves, expect_right_recalls, expect_work_for_helper, is_put_down, stall_for,
+  suggestion_for,
+}
+
+// There are few of each thing, so that they often meet.
+const style_count = 3
+const skill_count = 3
+const station_count = 4
+const operator_count = 4
+const order_count = 3
+const tag_count = 40
+const cloths = [Cloth { size: 1, lot: 1 }, Cloth { size: 1, lot: 2 }, Cloth { size: 2, lot: 1 }]
+
+pub data Shift {
+  floor: Floor,
+  model: Model = Model {},
+  rng: random.Rng,
+  // Some shifts never report an order.
+  has_orders: Bool = false,
+}
+
+fn Shift.pick(edit self, n: Int) -> u32 { u32(@rng.below(n)) }
+
+// Makes up a style, which joins its parts two or three at a time.
+fn Shift.invent_style(edit self) -> List<Operation> {
+  var operations = List<Operation>(), loose = List.filled_by(part_count, part => u32(part))
+  while loose.size > 1 or @pick(2) == 0 {
+    @rng.shuffle(edit loose)
+    parts = copy loose.first_items(1 + @pick(3))
+    loose.remove_range(1, parts.size)
+    operations.push(Operation { skill: @pick(skill_count), seconds: @pick(9), parts })
+  }
+
+  operations
+}
+
+// Style 1 has the operations of style 0, so that only its number tells their parts apart.
+fn Shift.new(seed: u64) -> Shift {
+  var shift = Shift { floor: Floor(), rng: random.new(seed) }
+  for style in 0..1 + shift.pick(style_count) {
+    operations = if style == 1 { copy shift.model.styles[0] } else { shift.invent_style() }
+    shift.floor.add_style(u32(style), operations)
+    shift.model.styles.push(operations)
+  }
+
+  for station in 0..station_count { shift.set_station(u32(station), 4, [0, 1, 2]) }
+  for operator in 0..operator_count {
+    for skill in 0..skill_count {
+      shift.set_skill(u32(operator), u32(skill), shift.pick(4) * 50)
+    }
+
+    if operator > 0 { shift.seat(u32(operator), u32(operator)) }
+  }
+
+  shift.has_orders = shift.pick(3) > 0
+  for order in 0..order_count { shift.set_order(u64(order)) }
+  shift
+}
+
+fn Shift.set_station(edit self, station: u32, capacity: u32, machine: List<u32>) {
+  if capacity < @model.load(station) {
+    expect @floor.set_station(station, capacity, machine) fails :over_capacity
+    return
+  }
+
+  @floor.set_station(station, capacity, machine)
+  @model.seats[station] = Seat { capacity, machine, operator: @model.seats.get(station)?.operator }
+}
+
+fn Shift.set_skill(edit self, operator: u32, skill: u32, pace: u32) {
+  @floor.set_skill(operator, skill, pace)
+  @model.paces[(operator, skill)] = pace
+}
+
+fn Shift.seat(edit self, operator: u32, station: u32) {
+  is_taken = @model.seats[station].operator is some(other) and other != operator
+  if is_taken or @model.absent.get(operator) == :off_shift {
+    expect @floor.seat(operator, station) fails _
+    return
+  }
+
+  @floor.seat(operator, station)
+  @model.vacate(operator)
+  @model.seats[station].operator = operator
+}
+
+fn Shift.set_presence(edit self, operator: u32, presence: Presence) {
+  @floor.set_presence(operator, presence)
+  if presence is :working {
+    @model.absent.swap_remove(operator)
+  } else {
+    @model.absent[operator] = presence
+  }
+
+  if presence is :off_shift { @model.vacate(operator) }
+}
+
+fn Shift.set_order(edit self, order: u64) {
+  if not @has_orders { return }
+
+  (style, due) = (@pick(@model.styles.size), Int(@pick(3)) - 1)
+  quantities = List.filled_by(@pick(3), _ => Quantity { size: 1 + @pick(2), count: @pick(16) })
+  if @model.orders.get(order) is some(known) and known.style != style {
+    expect @floor.set_order(order, style, due, quantities) fails :wrong_style
+  } else if quantities is [a, b] and a.size == b.size {
+    expect @floor.set_order(order, style, due, quantities) fails :repeated_size
+  } else {
+    @floor.set_order(order, style, due, quantities)
+    edit booking = @model.orders.get_or_insert(order, Booking { style, due })
+    booking.due = due
+    for quantity in quantities { booking.wanted[quantity.size] = quantity.count }
+  }
+}
+
+fn Shift.close_order(edit self, order: u64) {
+  if not @model.orders.has(order) {
+    expect @floor.close_order(order) fails :unknown_order
+    return
+  }
+
+  @floor.close_order(order)
+  @model.close_order(order)
+}
+
+// Picks a few times, since most picks that name an order would be refused.
+fn Shift.pick_batch(edit self) -> Batch {
+  loop {
+    order = if @has_orders and @pick(8) > 0 { some(u64(@pick(order_count))) } else { none }
+    batch = Batch { order, style: @pick(@model.styles.size), cloth: cloths[@pick(cloths.size)] }
+    if @model.may_cut(batch) or @pick(30) == 0 { return batch }
+  }
+}
+
+fn Shift.add_bundle(edit self, tag: u64, batch: Batch, part: u32, count: u32) {
+  Batch { order, style, cloth } = batch
+  ticket = Ticket { tag, style, part, cloth, count, order }
+  if @model.piles.has(tag) {
+    expect @floor.add_bundle(ticket) fails :tag_in_use
+    return
+  }
+
+  if not @model.may_cut(batch) {
+    expect @floor.add_bundle(ticket) fails :unknown_order | :wrong_style | :unknown_size
+    return
+  }
+
+  @floor.add_bundle(ticket)
+  @model.add(tag, batch, part, count)
+}
+
+fn Shift.give_bundle(edit self, tag: u64, order: u64?) {
+  if @model.refusal_to_give(tag, order) is some(reason) {
+    expect @floor.give_bundle(tag, order) fails same and same == reason
+    return
+  }
+
+  @floor.give_bundle(tag, order)
+  @model.give(tag, order)
+}
+
+fn Shift.pick_order(edit self) -> u64? {
+  if @pick(4) > 0 { u64(@pick(order_count)) } else { none }
+}
+
+// Tries to give all of one order's bundles to another. Either may be none.
+fn Shift.pass_on(edit self) {
+  (from, to) = (@pick_order(), @pick_order())
+  for tag in @model.piles.keys() {
+    if @model.piles[tag].order == from { @give_bundle(tag, to) }
+  }
+}
+
+fn Shift.dispatch(edit self) {
+  stalled = @floor.stalled()
+  moves = @floor.dispatch()
+  expect not stalled.any(stall => moves.any(move => move.tag == stall.tag))
+  expect_right_moves(@model, moves)
+  for move in moves {
+    expect @model.piles[move.tag].place is :on_loop
+      and @model.can_sew(move.station, @model.piles[move.tag])
+    @model.piles[move.tag].place = :incoming(move.station)
+  }
+}
+
+fn Shift.arrive(edit self, tag: u64) {
+  if @model.piles[tag].place is not :incoming(station) { return }
+  @floor.arrive(tag, station)
+  @model.piles[tag].place = :waiting(station)
+}
+
+// Tells the conveyor what to take back, which it may be slow to do.
+fn Shift.recall(edit self) -> List<u64> {
+  tags = @floor.recalls()
+  expect_right_recalls(@model, tags)
+  for tag in tags { @model.piles[tag].is_recalled = true }
+  tags
+}
+
+// Returns what would be recalled, without telling the conveyor.
+fn Shift.peek_at_recalls(self) -> List<u64> {
+  var floor = copy @floor
+  floor.recalls()
+}
+
+fn Shift.withdraw(edit self, tag: u64) {
+  @floor.withdraw(tag)
+  @model.leave(tag)
+}
+
+fn Shift.scrap(edit self, tag: u64) {
+  count = 1 + @pick(@model.piles[tag].count)
+  @floor.scrap(tag, count)
+  @model.scrap(tag, count)
+}
+
+fn Shift.fail_inspection(edit self, tag: u64) {
+  fault = Fault {
+    step: @pick(@model.styles[@model.piles[tag].style].size),
+    count: 1 + @pick(@model.piles[tag].count),
+  }
+
+  if not @model.piles[tag].done.has(fault.step) {
+    expect @floor.fail_inspection(tag, [fault]) fails :not_sewn_yet
+    return
+  }
+
+  @floor.fail_inspection(tag, [fault])
+  @model.piles[tag].faulty[fault.step] = fault.count
+  @model.leave(tag)
+}
+
+fn Shift.clear_fault(edit self, tag: u64) {
+  step = @pick(@model.styles[@model.piles[tag].style].size)
+  if @model.piles[tag].faulty.swap_remove(step) is none {
+    expect @floor.clear_fault(tag, step) fails :no_such_fault
+    return
+  }
+
+  @floor.clear_fault(tag, step)
+  @model.leave(tag)
+}
+
+// Reports whatever it's given, and returns whether that was allowed.
+fn Shift.start(edit self, station: u32, tags: List<u64>) -> Bool {
+  if not @model.may_sew(station, tags) {
+    _ = @floor.finish(station, tags) catch reason {
+      expect @floor.start(station, tags) fails same and same == reason
+      return false
+    }
+
+    panic("they may not be sewn")
+  }
+
+  if not @model.in_hand(station).is_empty() {
+    expect @floor.start(station, tags) fails :job_in_hand
+    return false
+  }
+
+  @floor.start(station, tags)
+  @model.start(station, tags)
+  true
+}
+
+// Reports whatever it's given, and returns whether that was allowed.
+fn Shift.finish(edit self, station: u32, tags: List<u64>) -> Bool {
+  if not @model.may_sew(station, tags) {
+    expect @floor.finish(station, tags) fails _
+    return false
+  }
+
+  piles = tags.map(tag => @model.piles[tag])
+  made = @model.sew(station, tags)
+  sewn = @floor.finish(station, tags)
+  expect sewn.count == made.count and tags.has(sewn.tag) and not @model.piles.has(sewn.tag)
+
+  // The work goes on under the smallest bundle's tag, or in a tie the main part's or the oldest's.
+  ranks = piles.map(pile => (pile.count, pile.part != made.part, pile.age))
+  expect tags.find(sewn.tag).map(at => ranks[at]) == ranks.min()
+  expect sewn.is_finished == @model.is_finished(made)
+  expect if sewn.is_finished { made.parts.size == part_count and made.faulty.is_empty() }
+  @model.put_out(sewn.tag, made)
+  true
+}
+
+// Does all that the library asks for, once. Returns whether anything was started, sewn or moved.
+fn Shift.follow_advice(edit self) -> Bool {
+  before = copy @model.piles
+  for tag in @recall() { @withdraw(tag) }
+  @dispatch()
+  for tag in @model.piles.keys() { @arrive(tag) }
+  for station in @model.seats.keys() {
+    var started = @model.in_hand(station)
+    @rng.shuffle(edit started)
+    expect started.is_empty() or @finish(station, started)
+
+    // Reporting a start is optional.
+    tags = @floor.next_job(station)
+    if tags.is_empty() { continue }
+    expect if @pick(2) == 0 { @start(station, tags) } else { @finish(station, tags) }
+  }
+
+  @model.piles != before
+}
+
+// A job that's been put down can't be helped, so the same queue is helped as if it weren't there.
+fn Shift.expect_no_pull_from_jobs_put_down(self) {
+  var without = copy @floor
+  for tag, pile in @model.piles {
+    if is_put_down(@model, pile) { without.scrap(tag, pile.count) }
+  }
+
+  expect @floor.suggest_move(0).map(it => (it.skill, it.seconds_before))
+    == without.suggest_move(0).map(it => (it.skill, it.seconds_before))
+}
+
+// Nobody is sent to a blocked station if one just like it is free, or taken from a job if someone
+// just like them is idle. The doubles have the highest number, so they'd lose a tie.
+fn Shift.expect_idle_doubles_to_be_used(self, suggestion: Suggestion) {
+  double: u32 = 99
+  if not @model.in_hand(suggestion.station).is_empty() {
+    var floor = copy @floor
+    floor.set_station(
+      double,
+      @model.seats[suggestion.station].capacity,
+      @model.seats[suggestion.station].machine,
+    )
+    expect floor.suggest_move(0) is some(it) and it.station != suggestion.station
+  }
+
+  if @model.busy_seat(suggestion.operator) is some(seat) {
+    var floor = copy @floor
+    floor.set_station(double, seat.capacity, seat.machine)
+    for (operator, skill), pace in @model.paces {
+      if operator == suggestion.operator { floor.set_skill(double, skill, pace) }
+    }
+
+    floor.seat(double, double)
+    expect floor.suggest_move(0)?.operator != suggestion.operator
+  }
+}
+
+// Following suggestions has to come to an end, or operators would be sent back and forth.
+fn Shift.follow_suggestions(edit self) -> Bool {
+  for moves in 0..100 {
+    @expect_no_pull_from_jobs_put_down()
+    for limit in [0, @pick(100)] {
+      expect @floor.suggest_move(limit) == suggestion_for(@model, @peek_at_recalls(), limit)
+    }
+
+    suggestion = @floor.suggest_move(0) else return moves > 0
+    expect_real_delay(@model, suggestion)
+    @expect_idle_doubles_to_be_used(suggestion)
+    expect @model.seats[suggestion.station].operator == suggestion.replaces
+    expect not @model.absent.has(suggestion.operator)
+    expect @model.paces[(suggestion.operator, suggestion.skill)] > 0
+    expect @model.seats[suggestion.station].machine.has(suggestion.skill)
+    if suggestion.replaces is some(other) {
+      @floor.unseat(other)
+      @model.vacate(other)
+    }
+
+    @seat(suggestion.operator, suggestion.station)
+    var later = copy self
+    for tag in later.recall() { later.withdraw(tag) }
+    expect_work_for_helper(later.model, suggestion)
+  }
+
+  panic("the suggestions go around in circles")
+}
+
+// Gets the stations sewing and then has an operator walk away, since suggestions are otherwise
+// seldom asked for in mid-job.
+fn Shift.interrupt(edit self, operator: u32) {
+  @dispatch()
+  for tag in @model.piles.keys() { @arrive(tag) }
+  for station in @model.seats.keys() { _ = @start(station, @floor.next_job(station)) }
+  @floor.unseat(operator)
+  @model.vacate(operator)
+  _ = @follow_suggestions()
+}
+
+// Cuts each part of one batch, since bundles that are cut one by one seldom make a set.
+fn Shift.cut_garment(edit self) {
+  batch = @pick_batch()
+  for part in 0..part_count {
+    @add_bundle(u64(@pick(tag_count)), batch, u32(part), 1 + @pick(4))
+  }
+}
+
+// Cuts what the library lists, under tags that no other bundle has had.
+fn Shift.recut(edit self, order: u64) {
+  for it in @floor.recuts(order) {
+    cloth = Cloth { size: it.size, lot: it.lot else 1 }
+    batch = Batch { order, style: @model.orders[order].style, cloth }
+    @add_bundle(u64(tag_count + @model.cut), batch, it.part, it.count)
+  }
+}
+
+fn Shift.do_something(edit self) {
+  tag = u64(@pick(tag_count))
+  station = @pick(station_count)
+  operator = @pick(operator_count)
+  here =
+    @model.piles.filter_map((it, pile) => if pile.place == :waiting(station) { it } else { none })
+  match @pick(if @has_orders { 33 } else { 28 }) {
+    0..=3 => @add_bundle(tag, @pick_batch(), @pick(part_count), 1 + @pick(4))
+    4 => @cut_garment()
+    5 | 6 => _ = @follow_advice()
+    7 => @dispatch()
+    8 => for it in @model.piles.keys() {
+      if @pick(3) > 0 { @arrive(it) }
+    }
+    9 | 10 if here.size > 0 =>
+      _ = @finish(station, List.filled_by(@pick(4), _ => here[@pick(here.size)]))
+    11 if @model.piles.has(tag) => _ = @finish(station, [tag])
+    12 if @model.piles.has(tag) => @scrap(tag)
+    13 if @model.piles.has(tag) => @fail_inspection(tag)
+    20 => for it in @model.piles.keys() {
+      if @pick(4) == 0 { @fail_inspection(it) }
+    }
+    14 if @model.piles.has(tag) => @withdraw(tag)
+    15 => @set_presence(
+      operator,
+      [Presence.working, :working, :working, :on_break, :off_shift][@pick(5)],
+    )
+    16 => @seat(operator, station)
+    17 => @set_skill(operator, @pick(skill_count), @pick(4) * 50)
+    18 => @set_station(station, @pick(7), [@pick(skill_count), @pick(skill_count)])
+    19 => @interrupt(operator)
+    21 if here.size > 0 =>
+      _ = @start(station, List.filled_by(@pick(4), _ => here[@pick(here.size)]))
+    22 => _ = @start(station, @floor.next_job(station).reversed())
+    23 => _ = @finish(station, @model.in_hand(station))
+    24 => for it in @model.piles.keys() { @clear_fault(it) }
+    25 | 26 => _ = @recall()
+    27 => for it in @recall() {
+      if @pick(2) == 0 { @withdraw(it) }
+    }
+    29 if @pick(3) == 0 => @close_order(u64(@pick(order_count)))
+    28 | 29 => @set_order(u64(@pick(order_count)))
+    30 => @give_bundle(tag, @pick_order())
+    31 => for it in @model.piles.keys() {
+      if @model.piles[it].place is not :on_loop and @pick(3) == 0 {
+        @give_bundle(it, @pick_order())
+      }
+    }
+    32 => @pass_on()
+    else => _ = @follow_suggestions()
+  }
+}
+
+fn Shift.expect_agreement(self) {
+  expect @floor.tags() == @model.piles.keys().sorted()
+  for tag, pile in @model.piles {
+    status = @floor.status(tag) else panic("its tag is listed")
+    expect status.place == pile.place and status.step == @model.due(pile)
+    Pile { style, part, cloth, count, order, .. } = pile
+    expect status.ticket == Ticket { tag, style, part, cloth, count, order }
+    expect status.is_repair == not pile.faulty.is_empty()
+    expect status.is_in_hand == (pile.starter is not none)
+  }
+
+  recalled = @peek_at_recalls()
+  expect_right_recalls(@model, recalled)
+  for station, seat in @model.seats {
+    expect @model.load(station) <= seat.capacity
+    job = @floor.next_job(station)
+    expect_right_job(@model, station, job)
+    expect_no_needless_wait(@model, station, job, recalled)
+  }
+
+  expect @floor.stalled() == @model.piles.keys().sorted().filter_map(tag => stall_for(@model, tag))
+
+  for order, _ in @model.orders {
+    expect @floor.progress(order) == progress_for(@model, order)
+    recuts = @floor.recuts(order)
+    expect recuts == recuts_for(@model, order)
+    expect_just_enough(@floor, @model, order, recuts, any_lot: u64(@model.cut % 3))
+  }
+
+  tally = @floor.tally()
+  expect tally.cut == @model.cut and tally.scrapped == @model.scrapped
+  expect tally.finished == @model.garments.values().sum() * part_count
+  expect tally.in_progress == @model.piles.values().sum(pile => pile.count * pile.parts.size)
+}
+
+test "the floor agrees with the model, and never jams" (seed: u64) {
+  set_time_limit(120s)
+  var shift = Shift(seed)
+  for _ in 0..200 {
+    shift.do_something()
+    shift.expect_agreement()
+  }
+
+  // If the breaks ended and nobody moved, all work would be done but what's listed as stalled.
+  var settled = copy shift
+  for operator, presence in shift.model.absent {
+    if presence is :on_break { settled.set_presence(operator, :working) }
+  }
+
+  while settled.follow_advice() {}
+  expect_no_silent_stall(settled.model, settled.floor.stalled())
+
+  // However the shift went, one able operator can clear the floor. The others stay as they are.
+  shift.set_station(9, 3, [0, 1, 2])
+  for skill in 0..skill_count { shift.set_skill(9, u32(skill), 100) }
+  while shift.follow_advice() or shift.follow_suggestions() { shift.expect_agreement() }
+
+  // Every garment that had all of its parts is finished, and the spare parts are out of the way.
+  for (batch, _) in shift.model.good.keys() {
+    pieces = List.filled_by(part_count, part => shift.model.good.get((batch, u32(part))) else 0)
+    expect (shift.model.garments.get(batch) else 0) == pieces.min()
+  }
+
+  expect shift.model.piles.all((_, pile) => pile.place is :on_loop)
+
+  // Once the recuts are sewn too, each order has had all that it wants.
+  for order in shift.model.orders.keys() { shift.recut(order) }
+  while shift.follow_advice() or shift.follow_suggestions() {}
+  shift.expect_agreement()
+  for order, _ in shift.model.orders {
+    expect progress_for(shift.model, order).all(line => line.finished >= line.wanted)
+  }
+}
