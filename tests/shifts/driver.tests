@@ -7,13 +7,16 @@ import ../../src/bundle { Cloth, Fault }
 import ../../src/crew { Presence }
 import ../../src/orders { Quantity }
 import ../../src/style { Operation }
-import ../cutting { expect_just_enough, progress_for, recuts_for }
-import ../model/state { Batch, Booking, Model, Pile, Seat, part_count }
-import ../plan {
-  expect_no_needless_wait, expect_no_silent_stall, expect_real_delay, expect_right_job,
-  expect_right_moves, expect_right_recalls, expect_work_for_helper, is_put_down, stall_for,
-  suggestion_for,
+import ../checks/recuts { expect_just_enough }
+import ../checks/routing {
+  expect_no_needless_wait, expect_no_silent_stall, expect_right_job, expect_right_moves,
+  expect_right_recalls,
 }
+import ../checks/suggested_moves { expect_real_delay, expect_work_for_helper }
+import ../model/order_progress { progress_for, recuts_for }
+import ../model/stalls { stall_for }
+import ../model/state { Batch, Booking, Model, Pile, Seat, part_count }
+import ../model/suggestions { is_put_down, suggestion_for }
 
 // There are few of each thing, so that they often meet.
 const style_count = 3
@@ -48,7 +51,7 @@ fn Shift.invent_style(edit self) -> List<Operation> {
 }
 
 // Style 1 has the operations of style 0, so that only its number tells their parts apart.
-fn Shift.new(seed: u64) -> Shift {
+pub fn Shift.new(seed: u64) -> Shift {
   var shift = Shift { floor: Floor(), rng: random.new(seed) }
   for style in 0..1 + shift.pick(style_count) {
     operations = if style == 1 { copy shift.model.styles[0] } else { shift.invent_style() }

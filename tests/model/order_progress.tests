@@ -1,13 +1,11 @@
 // Works out from the model, slowly, how an order stands and what to recut for it.
 
-import ../sewing { Floor, Ticket }
-import ../src/bundle { Cloth }
-import ../src/progress { Progress }
-import ../src/recuts { Recut }
-import ./model/state { Model, part_count }
+import ../../src/progress { Progress }
+import ../../src/recuts { Recut }
+import ./state { Model, part_count }
 
 // Returns how many pieces of each part an order has on the floor in one size, by lot.
-fn lots_of(model: Model, order: u64, size: u32) -> Map<u64, List<Int>> {
+pub fn lots_of(model: Model, order: u64, size: u32) -> Map<u64, List<Int>> {
   var lots = Map<u64, List<Int>>()
   for _, pile in model.piles {
     if pile.order != order or pile.cloth.size != size { continue }
@@ -18,7 +16,7 @@ fn lots_of(model: Model, order: u64, size: u32) -> Map<u64, List<Int>> {
   lots
 }
 
-fn garments_from(pieces: [Int]) -> Int { pieces.sorted()[0] }
+pub fn garments_from(pieces: [Int]) -> Int { pieces.sorted()[0] }
 
 pub fn progress_for(model: Model, order: u64) -> List<Progress> {
   model.orders[order].wanted.keys().sorted().map(size => {
@@ -54,38 +52,4 @@ pub fn recuts_for(model: Model, order: u64) -> List<Recut> {
   counts
     .map(((size, lot, part), count) => Recut { size, lot, part, count })
     .sorted_by(it => (it.size, it.lot is none, it.lot else 0, it.part))
-}
-
-// Tries every way to share some garments among the lots and a new one.
-fn fewest_pieces(lots: [List<Int>], garments: Int) -> Int {
-  first = lots.first() else return garments * part_count
-  List
-    .filled_by(garments + 1, here => {
-      first.sum(have => max(garments_from(first) + here - have, 0))
-        + fewest_pieces(lots[1..], garments - here)
-    })
-    .sorted()[0]
-}
-
-// Cutting what's listed leaves the order short of nothing, and no fewer pieces would. This doesn't
-// use the rule for choosing lots. Lines that have no lot are cut from `any_lot`.
-pub fn expect_just_enough(now: Floor, model: Model, order: u64, recuts: [Recut], any_lot: u64) {
-  expect recuts.sum(it => Int(it.count)) == progress_for(model, order)
-    .sum(line => fewest_pieces(lots_of(model, order, line.size).values(), line.short))
-
-  var floor = copy now
-  style = model.orders[order].style
-  for at, it in recuts {
-    cloth = Cloth { size: it.size, lot: it.lot else any_lot }
-    floor.add_bundle(Ticket {
-      tag: u64(9000 + at),
-      style,
-      part: it.part,
-      cloth,
-      count: it.count,
-      order,
-    })
-  }
-
-  expect floor.progress(order).all(line => line.short == 0) and floor.recuts(order) == []
 }
