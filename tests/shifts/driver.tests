@@ -2,25 +2,22 @@
 
 import random
 import ../../sewing { Floor, Ticket }
-import ../../src/balance { Suggestion }
 import ../../src/bundle { Cloth, Fault }
 import ../../src/crew { Presence }
 import ../../src/orders { Quantity }
 import ../../src/style { Operation }
-import ../checks/recuts { expect_just_enough }
-import ../checks/routing {
-  expect_no_needless_wait, expect_no_silent_stall, expect_right_job, expect_right_moves,
-  expect_right_recalls,
+import ../checks/agreement { peek_at_recalls }
+import ../checks/routing { expect_right_moves, expect_right_recalls }
+import ../checks/suggested_moves {
+  expect_idle_doubles_to_be_used, expect_no_pull_from_jobs_put_down, expect_possible,
+  expect_real_delay, expect_work_for_helper,
 }
-import ../checks/suggested_moves { expect_real_delay, expect_work_for_helper }
-import ../model/order_progress { progress_for, recuts_for }
-import ../model/stalls { stall_for }
-import ../model/state { Batch, Booking, Model, Pile, Seat, part_count }
-import ../model/suggestions { is_put_down, suggestion_for }
+import ../model/state { Batch, Booking, Model, Seat, part_count }
+import ../model/suggestions { suggestion_for }
 
 // There are few of each thing, so that they often meet.
 const style_count = 3
-const skill_count = 3
+pub const skill_count = 3
 const station_count = 4
 const operator_count = 4
 const order_count = 3
@@ -73,7 +70,7 @@ pub fn Shift.new(seed: u64) -> Shift {
   shift
 }
 
-fn Shift.set_station(edit self, station: u32, capacity: u32, machine: List<u32>) {
+pub fn Shift.set_station(edit self, station: u32, capacity: u32, machine: List<u32>) {
   if capacity < @model.load(station) {
     expect @floor.set_station(station, capacity, machine) fails :over_capacity
     return
@@ -83,7 +80,7 @@ fn Shift.set_station(edit self, station: u32, capacity: u32, machine: List<u32>)
   @model.seats[station] = Seat { capacity, machine, operator: @model.seats.get(station)?.operator }
 }
 
-fn Shift.set_skill(edit self, operator: u32, skill: u32, pace: u32) {
+pub fn Shift.set_skill(edit self, operator: u32, skill: u32, pace: u32) {
   @floor.set_skill(operator, skill, pace)
   @model.paces[(operator, skill)] = pace
 }
@@ -100,7 +97,7 @@ fn Shift.seat(edit self, operator: u32, station: u32) {
   @model.seats[station].operator = operator
 }
 
-fn Shift.set_presence(edit self, operator: u32, presence: Presence) {
+pub fn Shift.set_presence(edit self, operator: u32, presence: Presence) {
   @floor.set_presence(operator, presence)
   if presence is :working {
     @model.absent.swap_remove(operator)
@@ -212,12 +209,6 @@ fn Shift.recall(edit self) -> List<u64> {
   tags
 }
 
-// Returns what would be recalled, without telling the conveyor.
-fn Shift.peek_at_recalls(self) -> List<u64> {
-  var floor = copy @floor
-  floor.recalls()
-}
-
 fn Shift.withdraw(edit self, tag: u64) {
   @floor.withdraw(tag)
   @model.leave(tag)
@@ -299,7 +290,7 @@ fn Shift.finish(edit self, station: u32, tags: List<u64>) -> Bool {
 }
 
 // Does all that the library asks for, once. Returns whether anything was started, sewn or moved.
-fn Shift.follow_advice(edit self) -> Bool {
+pub fn Shift.follow_advice(edit self) -> Bool {
   before = copy @model.piles
   for tag in @recall() { @withdraw(tag) }
   @dispatch()
@@ -318,58 +309,18 @@ fn Shift.follow_advice(edit self) -> Bool {
   @model.piles != before
 }
 
-// A job that's been put down can't be helped, so the same queue is helped as if it weren't there.
-fn Shift.expect_no_pull_from_jobs_put_down(self) {
-  var without = copy @floor
-  for tag, pile in @model.piles {
-    if is_put_down(@model, pile) { without.scrap(tag, pile.count) }
-  }
-
-  expect @floor.suggest_move(0).map(it => (it.skill, it.seconds_before))
-    == without.suggest_move(0).map(it => (it.skill, it.seconds_before))
-}
-
-// Nobody is sent to a blocked station if one just like it is free, or taken from a job if someone
-// just like them is idle. The doubles have the highest number, so they'd lose a tie.
-fn Shift.expect_idle_doubles_to_be_used(self, suggestion: Suggestion) {
-  double: u32 = 99
-  if not @model.in_hand(suggestion.station).is_empty() {
-    var floor = copy @floor
-    floor.set_station(
-      double,
-      @model.seats[suggestion.station].capacity,
-      @model.seats[suggestion.station].machine,
-    )
-    expect floor.suggest_move(0) is some(it) and it.station != suggestion.station
-  }
-
-  if @model.busy_seat(suggestion.operator) is some(seat) {
-    var floor = copy @floor
-    floor.set_station(double, seat.capacity, seat.machine)
-    for (operator, skill), pace in @model.paces {
-      if operator == suggestion.operator { floor.set_skill(double, skill, pace) }
-    }
-
-    floor.seat(double, double)
-    expect floor.suggest_move(0)?.operator != suggestion.operator
-  }
-}
-
 // Following suggestions has to come to an end, or operators would be sent back and forth.
-fn Shift.follow_suggestions(edit self) -> Bool {
+pub fn Shift.follow_suggestions(edit self) -> Bool {
   for moves in 0..100 {
-    @expect_no_pull_from_jobs_put_down()
+    expect_no_pull_from_jobs_put_down(@floor, @model)
     for limit in [0, @pick(100)] {
-      expect @floor.suggest_move(limit) == suggestion_for(@model, @peek_at_recalls(), limit)
+      expect @floor.suggest_move(limit) == suggestion_for(@model, peek_at_recalls(@floor), limit)
     }
 
     suggestion = @floor.suggest_move(0) else return moves > 0
     expect_real_delay(@model, suggestion)
-    @expect_idle_doubles_to_be_used(suggestion)
-    expect @model.seats[suggestion.station].operator == suggestion.replaces
-    expect not @model.absent.has(suggestion.operator)
-    expect @model.paces[(suggestion.operator, suggestion.skill)] > 0
-    expect @model.seats[suggestion.station].machine.has(suggestion.skill)
+    expect_idle_doubles_to_be_used(@floor, @model, suggestion)
+    expect_possible(@model, suggestion)
     if suggestion.replaces is some(other) {
       @floor.unseat(other)
       @model.vacate(other)
@@ -404,7 +355,7 @@ fn Shift.cut_garment(edit self) {
 }
 
 // Cuts what the library lists, under tags that no other bundle has had.
-fn Shift.recut(edit self, order: u64) {
+pub fn Shift.recut(edit self, order: u64) {
   for it in @floor.recuts(order) {
     cloth = Cloth { size: it.size, lot: it.lot else 1 }
     batch = Batch { order, style: @model.orders[order].style, cloth }
@@ -412,7 +363,7 @@ fn Shift.recut(edit self, order: u64) {
   }
 }
 
-fn Shift.do_something(edit self) {
+pub fn Shift.do_something(edit self) {
   tag = u64(@pick(tag_count))
   station = @pick(station_count)
   operator = @pick(operator_count)
@@ -462,79 +413,5 @@ fn Shift.do_something(edit self) {
     }
     32 => @pass_on()
     else => _ = @follow_suggestions()
-  }
-}
-
-fn Shift.expect_agreement(self) {
-  expect @floor.tags() == @model.piles.keys().sorted()
-  for tag, pile in @model.piles {
-    status = @floor.status(tag) else panic("its tag is listed")
-    expect status.place == pile.place and status.step == @model.due(pile)
-    Pile { style, part, cloth, count, order, .. } = pile
-    expect status.ticket == Ticket { tag, style, part, cloth, count, order }
-    expect status.is_repair == not pile.faulty.is_empty()
-    expect status.is_in_hand == (pile.starter is not none)
-  }
-
-  recalled = @peek_at_recalls()
-  expect_right_recalls(@model, recalled)
-  for station, seat in @model.seats {
-    expect @model.load(station) <= seat.capacity
-    job = @floor.next_job(station)
-    expect_right_job(@model, station, job)
-    expect_no_needless_wait(@model, station, job, recalled)
-  }
-
-  expect @floor.stalled() == @model.piles.keys().sorted().filter_map(tag => stall_for(@model, tag))
-
-  for order, _ in @model.orders {
-    expect @floor.progress(order) == progress_for(@model, order)
-    recuts = @floor.recuts(order)
-    expect recuts == recuts_for(@model, order)
-    expect_just_enough(@floor, @model, order, recuts, any_lot: u64(@model.cut % 3))
-  }
-
-  tally = @floor.tally()
-  expect tally.cut == @model.cut and tally.scrapped == @model.scrapped
-  expect tally.finished == @model.garments.values().sum() * part_count
-  expect tally.in_progress == @model.piles.values().sum(pile => pile.count * pile.parts.size)
-}
-
-test "the floor agrees with the model, and never jams" (seed: u64) {
-  set_time_limit(120s)
-  var shift = Shift(seed)
-  for _ in 0..200 {
-    shift.do_something()
-    shift.expect_agreement()
-  }
-
-  // If the breaks ended and nobody moved, all work would be done but what's listed as stalled.
-  var settled = copy shift
-  for operator, presence in shift.model.absent {
-    if presence is :on_break { settled.set_presence(operator, :working) }
-  }
-
-  while settled.follow_advice() {}
-  expect_no_silent_stall(settled.model, settled.floor.stalled())
-
-  // However the shift went, one able operator can clear the floor. The others stay as they are.
-  shift.set_station(9, 3, [0, 1, 2])
-  for skill in 0..skill_count { shift.set_skill(9, u32(skill), 100) }
-  while shift.follow_advice() or shift.follow_suggestions() { shift.expect_agreement() }
-
-  // Every garment that had all of its parts is finished, and the spare parts are out of the way.
-  for (batch, _) in shift.model.good.keys() {
-    pieces = List.filled_by(part_count, part => shift.model.good.get((batch, u32(part))) else 0)
-    expect (shift.model.garments.get(batch) else 0) == pieces.min()
-  }
-
-  expect shift.model.piles.all((_, pile) => pile.place is :on_loop)
-
-  // Once the recuts are sewn too, each order has had all that it wants.
-  for order in shift.model.orders.keys() { shift.recut(order) }
-  while shift.follow_advice() or shift.follow_suggestions() {}
-  shift.expect_agreement()
-  for order, _ in shift.model.orders {
-    expect progress_for(shift.model, order).all(line => line.finished >= line.wanted)
   }
 }
