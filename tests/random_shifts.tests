@@ -4,13 +4,14 @@ import ./checks/agreement { expect_agreement }
 import ./checks/routing { expect_no_silent_stall }
 import ./model/order_progress { progress_for }
 import ./model/state { part_count }
+import ./shifts/actions { do_something }
 import ./shifts/driver { Shift, skill_count }
 
 test "the floor agrees with the model, and never jams" (seed: u64) {
   set_time_limit(120s)
   var shift = Shift(seed)
   for _ in 0..200 {
-    shift.do_something()
+    do_something(edit shift)
     expect_agreement(shift.floor, shift.model)
   }
 

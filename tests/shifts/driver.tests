@@ -18,10 +18,10 @@ import ../model/suggestions { suggestion_for }
 // There are few of each thing, so that they often meet.
 const style_count = 3
 pub const skill_count = 3
-const station_count = 4
-const operator_count = 4
-const order_count = 3
-const tag_count = 40
+pub const station_count = 4
+pub const operator_count = 4
+pub const order_count = 3
+pub const tag_count = 40
 const cloths = [Cloth { size: 1, lot: 1 }, Cloth { size: 1, lot: 2 }, Cloth { size: 2, lot: 1 }]
 
 pub data Shift {
@@ -32,7 +32,7 @@ pub data Shift {
   has_orders: Bool = false,
 }
 
-fn Shift.pick(edit self, n: Int) -> u32 { u32(@rng.below(n)) }
+pub fn Shift.pick(edit self, n: Int) -> u32 { u32(@rng.below(n)) }
 
 // Makes up a style, which joins its parts two or three at a time.
 fn Shift.invent_style(edit self) -> List<Operation> {
@@ -85,7 +85,7 @@ pub fn Shift.set_skill(edit self, operator: u32, skill: u32, pace: u32) {
   @model.paces[(operator, skill)] = pace
 }
 
-fn Shift.seat(edit self, operator: u32, station: u32) {
+pub fn Shift.seat(edit self, operator: u32, station: u32) {
   is_taken = @model.seats[station].operator is some(other) and other != operator
   if is_taken or @model.absent.get(operator) == :off_shift {
     expect @floor.seat(operator, station) fails _
@@ -108,7 +108,7 @@ pub fn Shift.set_presence(edit self, operator: u32, presence: Presence) {
   if presence is :off_shift { @model.vacate(operator) }
 }
 
-fn Shift.set_order(edit self, order: u64) {
+pub fn Shift.set_order(edit self, order: u64) {
   if not @has_orders { return }
 
   (style, due) = (@pick(@model.styles.size), Int(@pick(3)) - 1)
@@ -125,7 +125,7 @@ fn Shift.set_order(edit self, order: u64) {
   }
 }
 
-fn Shift.close_order(edit self, order: u64) {
+pub fn Shift.close_order(edit self, order: u64) {
   if not @model.orders.has(order) {
     expect @floor.close_order(order) fails :unknown_order
     return
@@ -136,7 +136,7 @@ fn Shift.close_order(edit self, order: u64) {
 }
 
 // Picks a few times, since most picks that name an order would be refused.
-fn Shift.pick_batch(edit self) -> Batch {
+pub fn Shift.pick_batch(edit self) -> Batch {
   loop {
     order = if @has_orders and @pick(8) > 0 { some(u64(@pick(order_count))) } else { none }
     batch = Batch { order, style: @pick(@model.styles.size), cloth: cloths[@pick(cloths.size)] }
@@ -144,7 +144,7 @@ fn Shift.pick_batch(edit self) -> Batch {
   }
 }
 
-fn Shift.add_bundle(edit self, tag: u64, batch: Batch, part: u32, count: u32) {
+pub fn Shift.add_bundle(edit self, tag: u64, batch: Batch, part: u32, count: u32) {
   Batch { order, style, cloth } = batch
   ticket = Ticket { tag, style, part, cloth, count, order }
   if @model.piles.has(tag) {
@@ -161,7 +161,7 @@ fn Shift.add_bundle(edit self, tag: u64, batch: Batch, part: u32, count: u32) {
   @model.add(tag, batch, part, count)
 }
 
-fn Shift.give_bundle(edit self, tag: u64, order: u64?) {
+pub fn Shift.give_bundle(edit self, tag: u64, order: u64?) {
   if @model.refusal_to_give(tag, order) is some(reason) {
     expect @floor.give_bundle(tag, order) fails same and same == reason
     return
@@ -171,19 +171,11 @@ fn Shift.give_bundle(edit self, tag: u64, order: u64?) {
   @model.give(tag, order)
 }
 
-fn Shift.pick_order(edit self) -> u64? {
+pub fn Shift.pick_order(edit self) -> u64? {
   if @pick(4) > 0 { u64(@pick(order_count)) } else { none }
 }
 
-// Tries to give all of one order's bundles to another. Either may be none.
-fn Shift.pass_on(edit self) {
-  (from, to) = (@pick_order(), @pick_order())
-  for tag in @model.piles.keys() {
-    if @model.piles[tag].order == from { @give_bundle(tag, to) }
-  }
-}
-
-fn Shift.dispatch(edit self) {
+pub fn Shift.dispatch(edit self) {
   stalled = @floor.stalled()
   moves = @floor.dispatch()
   expect not stalled.any(stall => moves.any(move => move.tag == stall.tag))
@@ -195,32 +187,32 @@ fn Shift.dispatch(edit self) {
   }
 }
 
-fn Shift.arrive(edit self, tag: u64) {
+pub fn Shift.arrive(edit self, tag: u64) {
   if @model.piles[tag].place is not :incoming(station) { return }
   @floor.arrive(tag, station)
   @model.piles[tag].place = :waiting(station)
 }
 
 // Tells the conveyor what to take back, which it may be slow to do.
-fn Shift.recall(edit self) -> List<u64> {
+pub fn Shift.recall(edit self) -> List<u64> {
   tags = @floor.recalls()
   expect_right_recalls(@model, tags)
   for tag in tags { @model.piles[tag].is_recalled = true }
   tags
 }
 
-fn Shift.withdraw(edit self, tag: u64) {
+pub fn Shift.withdraw(edit self, tag: u64) {
   @floor.withdraw(tag)
   @model.leave(tag)
 }
 
-fn Shift.scrap(edit self, tag: u64) {
+pub fn Shift.scrap(edit self, tag: u64) {
   count = 1 + @pick(@model.piles[tag].count)
   @floor.scrap(tag, count)
   @model.scrap(tag, count)
 }
 
-fn Shift.fail_inspection(edit self, tag: u64) {
+pub fn Shift.fail_inspection(edit self, tag: u64) {
   fault = Fault {
     step: @pick(@model.styles[@model.piles[tag].style].size),
     count: 1 + @pick(@model.piles[tag].count),
@@ -236,7 +228,7 @@ fn Shift.fail_inspection(edit self, tag: u64) {
   @model.leave(tag)
 }
 
-fn Shift.clear_fault(edit self, tag: u64) {
+pub fn Shift.clear_fault(edit self, tag: u64) {
   step = @pick(@model.styles[@model.piles[tag].style].size)
   if @model.piles[tag].faulty.swap_remove(step) is none {
     expect @floor.clear_fault(tag, step) fails :no_such_fault
@@ -248,7 +240,7 @@ fn Shift.clear_fault(edit self, tag: u64) {
 }
 
 // Reports whatever it's given, and returns whether that was allowed.
-fn Shift.start(edit self, station: u32, tags: List<u64>) -> Bool {
+pub fn Shift.start(edit self, station: u32, tags: List<u64>) -> Bool {
   if not @model.may_sew(station, tags) {
     _ = @floor.finish(station, tags) catch reason {
       expect @floor.start(station, tags) fails same and same == reason
@@ -269,7 +261,7 @@ fn Shift.start(edit self, station: u32, tags: List<u64>) -> Bool {
 }
 
 // Reports whatever it's given, and returns whether that was allowed.
-fn Shift.finish(edit self, station: u32, tags: List<u64>) -> Bool {
+pub fn Shift.finish(edit self, station: u32, tags: List<u64>) -> Bool {
   if not @model.may_sew(station, tags) {
     expect @floor.finish(station, tags) fails _
     return false
@@ -335,83 +327,11 @@ pub fn Shift.follow_suggestions(edit self) -> Bool {
   panic("the suggestions go around in circles")
 }
 
-// Gets the stations sewing and then has an operator walk away, since suggestions are otherwise
-// seldom asked for in mid-job.
-fn Shift.interrupt(edit self, operator: u32) {
-  @dispatch()
-  for tag in @model.piles.keys() { @arrive(tag) }
-  for station in @model.seats.keys() { _ = @start(station, @floor.next_job(station)) }
-  @floor.unseat(operator)
-  @model.vacate(operator)
-  _ = @follow_suggestions()
-}
-
-// Cuts each part of one batch, since bundles that are cut one by one seldom make a set.
-fn Shift.cut_garment(edit self) {
-  batch = @pick_batch()
-  for part in 0..part_count {
-    @add_bundle(u64(@pick(tag_count)), batch, u32(part), 1 + @pick(4))
-  }
-}
-
 // Cuts what the library lists, under tags that no other bundle has had.
 pub fn Shift.recut(edit self, order: u64) {
   for it in @floor.recuts(order) {
     cloth = Cloth { size: it.size, lot: it.lot else 1 }
     batch = Batch { order, style: @model.orders[order].style, cloth }
     @add_bundle(u64(tag_count + @model.cut), batch, it.part, it.count)
-  }
-}
-
-pub fn Shift.do_something(edit self) {
-  tag = u64(@pick(tag_count))
-  station = @pick(station_count)
-  operator = @pick(operator_count)
-  here =
-    @model.piles.filter_map((it, pile) => if pile.place == :waiting(station) { it } else { none })
-  match @pick(if @has_orders { 33 } else { 28 }) {
-    0..=3 => @add_bundle(tag, @pick_batch(), @pick(part_count), 1 + @pick(4))
-    4 => @cut_garment()
-    5 | 6 => _ = @follow_advice()
-    7 => @dispatch()
-    8 => for it in @model.piles.keys() {
-      if @pick(3) > 0 { @arrive(it) }
-    }
-    9 | 10 if here.size > 0 =>
-      _ = @finish(station, List.filled_by(@pick(4), _ => here[@pick(here.size)]))
-    11 if @model.piles.has(tag) => _ = @finish(station, [tag])
-    12 if @model.piles.has(tag) => @scrap(tag)
-    13 if @model.piles.has(tag) => @fail_inspection(tag)
-    20 => for it in @model.piles.keys() {
-      if @pick(4) == 0 { @fail_inspection(it) }
-    }
-    14 if @model.piles.has(tag) => @withdraw(tag)
-    15 => @set_presence(
-      operator,
-      [Presence.working, :working, :working, :on_break, :off_shift][@pick(5)],
-    )
-    16 => @seat(operator, station)
-    17 => @set_skill(operator, @pick(skill_count), @pick(4) * 50)
-    18 => @set_station(station, @pick(7), [@pick(skill_count), @pick(skill_count)])
-    19 => @interrupt(operator)
-    21 if here.size > 0 =>
-      _ = @start(station, List.filled_by(@pick(4), _ => here[@pick(here.size)]))
-    22 => _ = @start(station, @floor.next_job(station).reversed())
-    23 => _ = @finish(station, @model.in_hand(station))
-    24 => for it in @model.piles.keys() { @clear_fault(it) }
-    25 | 26 => _ = @recall()
-    27 => for it in @recall() {
-      if @pick(2) == 0 { @withdraw(it) }
-    }
-    29 if @pick(3) == 0 => @close_order(u64(@pick(order_count)))
-    28 | 29 => @set_order(u64(@pick(order_count)))
-    30 => @give_bundle(tag, @pick_order())
-    31 => for it in @model.piles.keys() {
-      if @model.piles[it].place is not :on_loop and @pick(3) == 0 {
-        @give_bundle(it, @pick_order())
-      }
-    }
-    32 => @pass_on()
-    else => _ = @follow_suggestions()
   }
 }
