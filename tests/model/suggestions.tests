@@ -39,69 +39,94 @@ fn free_tasks(model: Model, recalled: [u64]) -> List<Task> {
   tasks_among(model, free)
 }
 
-// Tries every operator at every station. Ties go as in the library, by the lowest numbers.
-pub fn suggestion_for(model: Model, recalled: [u64], limit: u32) -> Suggestion? {
+fn queues_of(model: Model) -> List<Queue> {
   tasks = queued_tasks(model)
-  queues = tasks.map(task => {
+  tasks.map(task => {
     rivals = tasks.filter(it => it.skill == task.skill and it.kinds.size >= task.kinds.size)
-    work = rivals.sum(it => it.seconds)
-    Queue { skill: task.skill, width: task.kinds.size, work }
+    Queue { skill: task.skill, width: task.kinds.size, work: rivals.sum(it => it.seconds) }
   })
+}
 
-  free = free_tasks(model, recalled)
-  now = model.seats.values()
-  for queue in queues.sorted_by(it => (-seconds_of(model, now, it), -it.work, it.skill, it.width)) {
-    seconds_before = seconds_of(model, now, queue)
-    var options = List<((Bool, Bool, Bool, F64, Bool, u32, u32), Suggestion)>()
-    for operator in Set.of(model.paces.keys().map(key => key.0)) {
-      own_seats = now.filter(seat => seat.operator == operator)
-      for station, seat in model.seats {
-        if pace_of(model, own_seats + [seat], queue) > 0 { continue }
-        if not free.any(
-          it => it.skill == queue.skill and queue.width <= it.kinds.size <= seat.capacity
-        ) {
-          continue
-        }
+// A way to put an operator at a station, in place of anyone who's there.
+data Seating { operator: u32, station: u32 }
 
-        after = model.seats.map((id, it) => {
-          if id == station { return Seat { ..it, operator } }
-          if it.operator == operator { Seat { ..it, operator: none } } else { it }
-        })
+fn every_seating(model: Model) -> List<Seating> {
+  operators = Set.of(model.paces.keys().map(key => key.0)).keys()
+  operators.flat_map(operator => model.seats.keys().map(station => Seating { operator, station }))
+}
 
-        slowed = queues.filter(it => pace_of(model, after, it) < pace_of(model, now, it))
-        seconds_after = seconds_of(model, after, queue)
-        var longest = seconds_after
-        for it in slowed { longest = max(longest, seconds_of(model, after, it)) }
-        if seconds_before <= F64(limit) or longest >= seconds_before { continue }
+fn own_seats(model: Model, operator: u32) -> List<Seat> {
+  model.seats.values().filter(seat => seat.operator == operator)
+}
 
-        replaces = seat.operator
-        is_blocked = not model.in_hand(station).is_empty()
-        is_busy = model.busy_seat(operator) is not none
-        options.push(
-          (
-            (
-              replaces is not none,
-              is_blocked,
-              is_busy,
-              longest,
-              own_seats.size > 0,
-              operator,
-              station,
-            ),
-            Suggestion {
-              operator,
-              station,
-              replaces,
-              skill: queue.skill,
-              seconds_before,
-              seconds_after,
-            },
-          )
-        )
-      }
+fn seats_after(model: Model, move: Seating) -> List<Seat> {
+  model.seats.map((station, seat) => {
+    if station == move.station { return Seat { ..seat, operator: move.operator } }
+    if seat.operator == move.operator { Seat { ..seat, operator: none } } else { seat }
+  })
+}
+
+// Whether neither the operator nor the station is sewing a queue now.
+fn is_new_to(model: Model, move: Seating, queue: Queue) -> Bool {
+  pace_of(model, own_seats(model, move.operator) + [model.seats[move.station]], queue) == 0
+}
+
+// Whether one of a queue's free jobs fits the station when it's empty.
+fn has_job_to_get(model: Model, free: [Task], move: Seating, queue: Queue) -> Bool {
+  capacity = model.seats[move.station].capacity
+  free.any(task => task.skill == queue.skill and queue.width <= task.kinds.size <= capacity)
+}
+
+// Returns the longest time, after a move, of the queue that it helps and those that it slows.
+fn longest_after(model: Model, queues: [Queue], move: Seating, helped: Queue) -> F64 {
+  (now, after) = (model.seats.values(), seats_after(model, move))
+  var longest = seconds_of(model, after, helped)
+  for queue in queues.filter(it => pace_of(model, after, it) < pace_of(model, now, it)) {
+    longest = max(longest, seconds_of(model, after, queue))
+  }
+
+  longest
+}
+
+// Keeps just the moves that pass a test, unless none does.
+fn prefer(edit moves: List<Seating>, is_better: fn(Seating) -> Bool) {
+  if moves.any(is_better) { moves.retain(is_better) }
+}
+
+// Tries every operator at every station. Each step is a rule under "Suggestions" in NOTES.md.
+fn best_seating(model: Model, queues: [Queue], free: [Task], queue: Queue) -> Seating? {
+  var moves = every_seating(model)
+  moves.retain(it => is_new_to(model, it, queue))
+  moves.retain(it => has_job_to_get(model, free, it, queue))
+  seconds_before = seconds_of(model, model.seats.values(), queue)
+  moves.retain(it => longest_after(model, queues, it, queue) < seconds_before)
+
+  prefer(edit moves, it => model.seats[it.station].operator is none)
+  prefer(edit moves, it => model.in_hand(it.station).is_empty())
+  prefer(edit moves, it => model.busy_seat(it.operator) is none)
+  shortest = moves.map(it => longest_after(model, queues, it, queue)).min()
+  prefer(edit moves, it => longest_after(model, queues, it, queue) == shortest)
+  prefer(edit moves, it => own_seats(model, it.operator).is_empty())
+  moves.min_by(it => (it.operator, it.station))
+}
+
+// Helps the longest queue that's over the limit and can be helped. `recalled` is what `recalls`
+// would list.
+pub fn suggestion_for(model: Model, recalled: [u64], limit: u32) -> Suggestion? {
+  (queues, free, now) = (queues_of(model), free_tasks(model, recalled), model.seats.values())
+  too_long = queues.filter(it => seconds_of(model, now, it) > F64(limit))
+  for queue in too_long.sorted_by(
+    it => (-seconds_of(model, now, it), -it.work, it.skill, it.width)
+  ) {
+    move = best_seating(model, queues, free, queue) else continue
+    return Suggestion {
+      operator: move.operator,
+      station: move.station,
+      replaces: model.seats[move.station].operator,
+      skill: queue.skill,
+      seconds_before: seconds_of(model, now, queue),
+      seconds_after: seconds_of(model, seats_after(model, move), queue),
     }
-
-    if options.min_by(option => option.0) is some((_, best)) { return best }
   }
 
   none
