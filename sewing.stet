@@ -4,7 +4,7 @@
 import ./src/balance { Suggestion, suggest_move }
 import ./src/bundle { Bundle, Cloth, Count, Fault, reported_count, sew_or_repair }
 import ./src/conveyor {
-  Conveyor, InHand, Place, Tag, are_distinct, are_released, are_waiting, go_together,
+  Conveyor, InHand, Place, Tag, are_distinct, are_released, are_waiting, tags_make_job,
 }
 import ./src/crew { Crew, OperatorId, Percent, Presence, StationId, Worker }
 import ./src/finishing {
@@ -17,7 +17,7 @@ import ./src/progress { Progress, Stock, find_progress, is_progress, is_stock, t
 import ./src/recalls { find_recalls, has_job_at }
 import ./src/recuts { Recut, are_just_enough, find_recuts }
 import ./src/refusal { Refusal }
-import ./src/routing { Move, are_whole_jobs, can_sew, can_start, next_job, plan_moves }
+import ./src/routing { Move, moves_carry_whole_jobs, can_sew, can_start, next_job, plan_moves }
 import ./src/stalls { Stall, find_stalled, reason_for }
 import ./src/style { Operation, Part, Skill, Style, StyleId }
 
@@ -293,7 +293,7 @@ export fn Floor.give_bundle(edit self, tag: Tag, order: OrderId?) fails Refusal 
 
   // **In hand.** It never leaves a station with a job that it can't finish.
   claim every station, job in before.in_hand {
-    @conveyor.in_hand.get(station) == job and go_together(@conveyor.carriers, job.tags)
+    @conveyor.in_hand.get(station) == job and tags_make_job(@conveyor.carriers, job.tags)
   }
 
   carrier = @conveyor.carriers.get(tag) else fail :unknown_bundle
@@ -327,7 +327,7 @@ export fn Floor.dispatch(edit self) -> List<Move> {
 
   // **Matching.** A join's parts go as a whole set of one order, style, size and lot, to one
   // station.
-  claim are_whole_jobs(before, result)
+  claim moves_carry_whole_jobs(before, result)
 
   moves = plan_moves(@crew, @conveyor, @orders)
   for move in moves {
@@ -374,7 +374,7 @@ spec fn Floor.may_finish(self, station: StationId, tags: [Tag]) -> Bool {
     and if @conveyor.in_hand.get(station) is some(job) and any tag in tags { job.tags.has(tag) } {
       tags.size == job.tags.size and every tag: Tag { tags.has(tag) == job.tags.has(tag) }
     } else {
-      go_together(@conveyor.carriers, tags) and can_sew(@crew, @conveyor, station, tags[0])
+      tags_make_job(@conveyor.carriers, tags) and can_sew(@crew, @conveyor, station, tags[0])
     }
 }
 
@@ -384,7 +384,7 @@ fn Floor.sewer_for(self, station: StationId, tags: [Tag], inputs: [Bundle]) -> W
   proved require are_distinct(tags), are_waiting(@conveyor.carriers, station, tags)
   proved require inputs.size == tags.size
   proved require tags.size == 0 or identical(inputs[0], @conveyor.carriers[tags[0]].bundle)
-  claim @may_finish(station, tags) == (succeeds and go_together(@conveyor.carriers, tags))
+  claim @may_finish(station, tags) == (succeeds and tags_make_job(@conveyor.carriers, tags))
   claim if succeeds {
     tags.size > 0
       and if @conveyor.is_in_hand(tags[0]) {

@@ -43,7 +43,7 @@ spec fn can_work_at(crew: Crew, operator: OperatorId, station: StationId, skill:
 
 // Whether it's a whole job, with no bundle that's in hand or staying at a station that can sew it.
 spec fn is_free(crew: Crew, conveyor: Conveyor, leaving: [Tag], job: Job) -> Bool {
-  job.is_sound(conveyor) and every tag in job.tags {
+  job.is_valid(conveyor) and every tag in job.tags {
     not conveyor.is_in_hand(tag)
       and if conveyor.carriers[tag].place.station() is some(station) {
         leaving.has(tag) or not crew.can_do(station, job.skill)

@@ -122,7 +122,7 @@ pub spec fn Bundle.width(self) -> Int {
   if @faults.size > 0 { 1 } else { @style.operations.get(@step)?.parts.size else 0 }
 }
 
-// Whether it's due for the same operation as a sound bundle, in the same order, style, size and
+// Whether it's free of faults, and at the same step as another in the same order, style, size and
 // lot.
 pub spec fn Bundle.is_level_with(self, other: Bundle) -> Bool {
   @faults.size == 0
@@ -250,8 +250,9 @@ fn Bundle.matches(self, other: Bundle) -> Bool {
   @cloth == other.cloth and @order == other.order and @style == other.style
 }
 
-// Whether these are one of each part that their next operation needs, in any order.
-spec fn are_one_set(inputs: [Bundle]) -> Bool {
+// Whether these are free of faults, and are one of each part that their next operation needs, in
+// any order.
+spec fn bundles_make_sound_set(inputs: [Bundle]) -> Bool {
   inputs.size > 0
     and inputs.size == inputs[0].width()
     and every input in inputs { input.is_level_with(inputs[0]) }
@@ -260,8 +261,10 @@ spec fn are_one_set(inputs: [Bundle]) -> Bool {
     }
 }
 
-pub spec fn are_one_job(inputs: [Bundle]) -> Bool {
-  (inputs.size == 1 and inputs[0].faults.size > 0) or are_one_set(inputs)
+// Whether these are such a set, or else one bundle for repair. It's `tags_make_job` for bundles
+// that have been copied from the conveyor.
+pub spec fn bundles_make_job(inputs: [Bundle]) -> Bool {
+  (inputs.size == 1 and inputs[0].faults.size > 0) or bundles_make_sound_set(inputs)
 }
 
 // Does the next operation on a bundle, or on the bundles that it joins, which may be in any order.
@@ -315,7 +318,7 @@ pub fn sew(inputs: [Bundle], operator: OperatorId) -> Bundle fails Refusal {
   }
 
   // It's accepted just if there's one of each part, in any order.
-  claim succeeds == are_one_set(inputs)
+  claim succeeds == bundles_make_sound_set(inputs)
 
   first = inputs.first() else fail :wrong_parts
   if inputs.any(input => not input.matches(first)) { fail :mismatched }
@@ -357,7 +360,7 @@ pub fn sew(inputs: [Bundle], operator: OperatorId) -> Bundle fails Refusal {
 
 // Repairs a faulty bundle that's by itself, and otherwise does the next operation.
 pub fn sew_or_repair(inputs: [Bundle], operator: OperatorId) -> Bundle fails Refusal {
-  claim succeeds == are_one_job(inputs)
+  claim succeeds == bundles_make_job(inputs)
 
   // It gains just the operation that was due, as this operator's work.
   claim if succeeds {

@@ -4,7 +4,7 @@
 part conveyor/giving, conveyor/in_hand, conveyor/matching, conveyor/pieces
 part conveyor/recalled, conveyor/work_done
 
-import ./bundle { Bundle, are_one_job }
+import ./bundle { Bundle, bundles_make_job }
 import ./crew { StationId, Worker }
 import ./orders { OrderId }
 import ./refusal { Refusal }
@@ -41,7 +41,7 @@ pub type Conveyor {
   }
   // **In hand.** A job in hand is a whole job, and is all at its station.
   claim every station, job in @in_hand { are_waiting(@carriers, station, job.tags) }
-  claim every _, job in @in_hand { go_together(@carriers, job.tags) }
+  claim every _, job in @in_hand { tags_make_job(@carriers, job.tags) }
   // **Recalls.**
   claim every tag in @recalled { @is_recallable(tag) }
   // **Capacity.** Only one call changes it.
@@ -96,11 +96,11 @@ pub fn Conveyor.remove(edit self, tag: Tag) -> Bundle {
   carrier = @carriers.swap_remove(tag) else panic("the tag is required to be in use")
   if carrier.place.station() is some(station) { @rails[station].used -= 1 }
   prove every _, job in @in_hand {
-    not job.tags.has(tag) and go_together(old @carriers, job.tags)
+    not job.tags.has(tag) and tags_make_job(old @carriers, job.tags)
   }
 
-  prove every _, job in @in_hand { go_together(@carriers, job.tags) } by {
-    still_go_together(old @carriers, @carriers, job.tags)
+  prove every _, job in @in_hand { tags_make_job(@carriers, job.tags) } by {
+    still_makes_job(old @carriers, @carriers, job.tags)
   }
 
   carrier.bundle

@@ -20,9 +20,10 @@ pub data Job {
   faulted: OperatorId? = none,
 }
 
-// Whether these bundles are what one operation takes: a bundle for repair by itself, or else one of
-// each part in turn, all due for that operation and in one order, style, size and lot.
-pub spec fn is_whole_job(conveyor: Conveyor, tags: [Tag]) -> Bool {
+// Whether the bundles with these tags are what one operation takes: a bundle for repair by itself,
+// or else one of each part in turn, all due for that operation and in one order, style, size and
+// lot. The library lists a job's tags this way, while a report only has to meet `tags_make_job`.
+pub spec fn tags_make_job_in_part_order(conveyor: Conveyor, tags: [Tag]) -> Bool {
   if tags.size == 0 { return false }
   carrier = conveyor.carriers.get(tags[0]) else return false
   first = carrier.bundle
@@ -41,15 +42,15 @@ pub spec fn is_whole_job(conveyor: Conveyor, tags: [Tag]) -> Bool {
 }
 
 // Whether it's a whole job, and names the skill that its bundles need.
-pub spec fn Job.is_sound(self, conveyor: Conveyor) -> Bool {
-  is_whole_job(conveyor, @tags) and every tag in @tags {
+pub spec fn Job.is_valid(self, conveyor: Conveyor) -> Bool {
+  tags_make_job_in_part_order(conveyor, @tags) and every tag in @tags {
     conveyor.carriers.get(tag) is some(it) and it.bundle.operation().skill == @skill
   }
 }
 
 pub spec fn are_jobs_among(conveyor: Conveyor, jobs: [Job], tags: [Tag]) -> Bool {
   every job in jobs {
-    job.is_sound(conveyor) and every tag in job.tags { tags.has(tag) }
+    job.is_valid(conveyor) and every tag in job.tags { tags.has(tag) }
   }
 }
 
@@ -165,7 +166,7 @@ fn sets_among(conveyor: Conveyor, met: [Tag]) -> List<List<Tag>> {
     every tag in met { is_at(conveyor, tag, meeting) }
   }
 
-  claim every set in result { is_whole_job(conveyor, set) }
+  claim every set in result { tags_make_job_in_part_order(conveyor, set) }
   claim every set in result {
     every tag in set { met.has(tag) }
   }
@@ -219,8 +220,8 @@ fn rows_of(columns: [List<Tag>]) -> List<List<Tag>> {
 }
 
 fn job_of(conveyor: Conveyor, take tags: List<Tag>) -> Job {
-  proved require is_whole_job(conveyor, tags)
-  claim result.tags == old tags and result.is_sound(conveyor)
+  proved require tags_make_job_in_part_order(conveyor, tags)
+  claim result.tags == old tags and result.is_valid(conveyor)
 
   first = conveyor.bundle(tags[0])
   var count = first.count, serial = first.serial

@@ -13,7 +13,7 @@ pub spec fn has_job_at(crew: Crew, conveyor: Conveyor, station: StationId, tag: 
 }
 
 spec fn is_job_at(crew: Crew, conveyor: Conveyor, station: StationId, job: Job) -> Bool {
-  job.is_sound(conveyor) and crew.is_equipped(station, job.skill) and every tag in job.tags {
+  job.is_valid(conveyor) and crew.is_equipped(station, job.skill) and every tag in job.tags {
     conveyor.carriers[tag].place.station() == station
       and conveyor.is_recallable(tag)
       and not conveyor.recalled.has(tag)

@@ -2,7 +2,7 @@
 
 import ./conveyor { Conveyor, Tag }
 import ./crew { Crew, StationId, Worker }
-import ./jobs { Job, arrived_jobs, is_whole_job, job_in_hand, jobs_among }
+import ./jobs { Job, arrived_jobs, tags_make_job_in_part_order, job_in_hand, jobs_among }
 import ./orders { Orders }
 import ./style { Skill }
 import ./urgency { sort_by_urgency }
@@ -16,15 +16,16 @@ pub spec fn can_sew(crew: Crew, conveyor: Conveyor, station: StationId, tag: Tag
 }
 
 // Whether these moves take one whole job to one station.
-spec fn is_one_job(conveyor: Conveyor, moves: [Move]) -> Bool {
-  is_whole_job(conveyor, moves.map(move => move.tag))
+spec fn moves_carry_one_job(conveyor: Conveyor, moves: [Move]) -> Bool {
+  tags_make_job_in_part_order(conveyor, moves.map(move => move.tag))
     and every move in moves { move.station == moves[0].station }
 }
 
 // Whether these moves are whole jobs, one after another, that each go to one station.
-pub spec fn are_whole_jobs(conveyor: Conveyor, moves: [Move]) -> Bool {
+pub spec fn moves_carry_whole_jobs(conveyor: Conveyor, moves: [Move]) -> Bool {
   moves.size == 0 or any start in 0..moves.size {
-    is_one_job(conveyor, moves[start..]) and are_whole_jobs(conveyor, moves[..start])
+    moves_carry_one_job(conveyor, moves[start..])
+      and moves_carry_whole_jobs(conveyor, moves[..start])
   }
 }
 
@@ -36,7 +37,7 @@ type Opening { station: StationId, capacity: u32, free_places: Int, backlog_seco
 pub fn plan_moves(crew: Crew, conveyor: Conveyor, orders: Orders) -> List<Move> {
   proved require conveyor.styles_agree()
   claim every move in result { can_sew(crew, conveyor, move.station, move.tag) }
-  claim are_whole_jobs(conveyor, result)
+  claim moves_carry_whole_jobs(conveyor, result)
 
   tags = conveyor.tags_by_station()
   on_loop = tags.get(none) else return []
@@ -47,7 +48,7 @@ pub fn plan_moves(crew: Crew, conveyor: Conveyor, orders: Orders) -> List<Move> 
   var moves = List<Move>(), blocked = Set<(Skill, Int)>()
   for job in jobs {
     // A pass adds all of a job or none of it.
-    invariant are_whole_jobs(conveyor, moves)
+    invariant moves_carry_whole_jobs(conveyor, moves)
 
     need = (job.skill, job.tags.size)
     if blocked.has(need) { continue }
@@ -141,7 +142,7 @@ fn seconds_for(job: Job, worker: Worker) -> F64 { job.seconds * 100.0 / F64(work
 // Whether these bundles are a whole job, and are all waiting at a station that can sew it now, and
 // not in hand.
 pub spec fn can_start(crew: Crew, conveyor: Conveyor, station: StationId, tags: [Tag]) -> Bool {
-  is_whole_job(conveyor, tags) and every tag in tags {
+  tags_make_job_in_part_order(conveyor, tags) and every tag in tags {
     conveyor.place(tag) == :waiting(station)
       and not conveyor.is_in_hand(tag)
       and can_sew(crew, conveyor, station, tag)

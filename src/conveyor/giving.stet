@@ -40,8 +40,8 @@ pub fn Conveyor.release(edit self, order: OrderId) {
   }
 
   prove are_released(@carriers, before.carriers, order)
-  prove every _, job in @in_hand { go_together(@carriers, job.tags) } by {
-    go_together_once_released(before.carriers, @carriers, order, job.tags)
+  prove every _, job in @in_hand { tags_make_job(@carriers, job.tags) } by {
+    makes_job_once_released(before.carriers, @carriers, order, job.tags)
   }
 }
 
@@ -77,12 +77,12 @@ spec fn Carrier.is_released(self, was: Carrier, order: OrderId) -> Bool {
     and @bundle.order == if was.bundle.order == order { none } else { was.bundle.order }
 }
 
-proof fn go_together_once_released(
+proof fn makes_job_once_released(
   before: Map<Tag, Carrier>,
   now: Map<Tag, Carrier>,
   order: OrderId,
   tags: [Tag],
 ) {
-  require go_together(before, tags), are_released(now, before, order)
-  claim go_together(now, tags)
+  require tags_make_job(before, tags), are_released(now, before, order)
+  claim tags_make_job(now, tags)
 }

@@ -8,7 +8,7 @@ pub data InHand { tags: List<Tag>, starter: Worker }
 // Records that a station has started a job, unless it has one in hand already. That ends any recall
 // of its bundles.
 pub fn Conveyor.start(edit self, station: StationId, take job: InHand) fails Refusal {
-  proved require are_waiting(@carriers, station, job.tags), go_together(@carriers, job.tags)
+  proved require are_waiting(@carriers, station, job.tags), tags_make_job(@carriers, job.tags)
   claim @keeps_recalls(old self)
 
   if @in_hand.has(station) { fail :job_in_hand }
@@ -53,12 +53,12 @@ pub fn Conveyor.is_being_joined(self, tag: Tag) -> Bool {
 // Returns who started these bundles if they're a station's job in hand, or none if none of them is
 // in it.
 pub fn Conveyor.starter_of(self, station: StationId, tags: [Tag]) -> Worker? fails Refusal {
-  claim if succeeds and result is not none { go_together(@carriers, tags) }
+  claim if succeeds and result is not none { tags_make_job(@carriers, tags) }
 
   job = try @in_hand.get(station)
   if not tags.any(tag => job.tags.has(tag)) { return none }
   if not are_same(tags, job.tags) { fail :job_in_hand }
-  proof go_together_in_any_order(@carriers, job.tags, tags)
+  proof makes_job_in_any_order(@carriers, job.tags, tags)
   job.starter
 }
 

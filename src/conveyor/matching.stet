@@ -7,7 +7,7 @@ pub fn Conveyor.waiting_bundles(self, station: StationId, tags: [Tag]) -> List<B
     fails Refusal {
   claim succeeds == (are_distinct(tags) and every tag in tags { @place(tag) == :waiting(station) })
   claim if succeeds { result.size == tags.size }
-  claim if succeeds { go_together(@carriers, tags) == are_one_job(result) }
+  claim if succeeds { tags_make_job(@carriers, tags) == bundles_make_job(result) }
   claim if succeeds {
     result.sum(it => it.pieces_each) == tags.sum(tag => @pieces_each(tag))
   }
@@ -34,9 +34,13 @@ pub spec fn are_waiting(carriers: Map<Tag, Carrier>, station: StationId, tags: [
   every tag in tags { carriers.get(tag)?.place == :waiting(station) }
 }
 
-// Whether these bundles, in any order, are what one operation takes: a bundle for repair by itself,
-// or else one of each part, all due for that operation and in one order, style, size and lot.
-pub spec fn go_together(carriers: Map<Tag, Carrier>, tags: [Tag]) -> Bool {
+// Whether the bundles with these tags, in any order, are what one operation takes: a bundle for
+// repair by itself, or else one of each part, all due for that operation and in one order, style,
+// size and lot.
+//
+// `bundles_make_job` says the same of copies of the bundles, and `tags_make_job_in_part_order` also
+// asks that the tags follow the operation's list of parts.
+pub spec fn tags_make_job(carriers: Map<Tag, Carrier>, tags: [Tag]) -> Bool {
   opaque
 
   tags.size > 0 and every tag in tags {
@@ -62,15 +66,15 @@ pub spec fn Conveyor.styles_agree(self) -> Bool {
   }
 }
 
-proof fn go_together_in_any_order(carriers: Map<Tag, Carrier>, first: [Tag], second: [Tag]) {
-  require go_together(carriers, first), first.size == second.size
+proof fn makes_job_in_any_order(carriers: Map<Tag, Carrier>, first: [Tag], second: [Tag]) {
+  require tags_make_job(carriers, first), first.size == second.size
   require every tag in first { second.has(tag) }
   require every tag in second { first.has(tag) }
-  claim go_together(carriers, second)
+  claim tags_make_job(carriers, second)
 }
 
-proof fn still_go_together(before: Map<Tag, Carrier>, now: Map<Tag, Carrier>, tags: [Tag]) {
-  require go_together(before, tags)
+proof fn still_makes_job(before: Map<Tag, Carrier>, now: Map<Tag, Carrier>, tags: [Tag]) {
+  require tags_make_job(before, tags)
   require every tag in tags { identical(now.get(tag), before.get(tag)) }
-  claim go_together(now, tags)
+  claim tags_make_job(now, tags)
 }
