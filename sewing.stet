@@ -184,22 +184,22 @@ export fn Floor.set_presence(edit self, operator: OperatorId, presence: Presence
 }
 
 // Adds an order, or changes its due time and the quantities of the sizes that are named. It keeps
-// its other sizes and its progress. `due` is on your own clock, and smaller is sooner.
+// its other sizes and its progress. `due_time` is on your own clock, and smaller is sooner.
 export fn Floor.set_order(
   edit self,
   order: OrderId,
   style: StyleId,
-  due: Int,
+  due_time: Int,
   quantities: [Quantity],
 ) fails Refusal {
-  spec was = (old @orders).get(order) else Order { style, due }
+  spec was = (old @orders).get(order) else Order { style, due_time }
 
   claim succeeds
     == (@styles.has(style) and style == was.style and quantities.all_distinct(it => it.size))
 
   claim if succeeds {
     @orders.get(order) is some(now)
-      and identical(now, Order { ..was, due, wanted: now.wanted })
+      and identical(now, Order { ..was, due_time, wanted: now.wanted })
       and now.wants(quantities, was.wanted)
   }
 
@@ -208,7 +208,8 @@ export fn Floor.set_order(
   }
 
   if not @styles.has(style) { fail :unknown_style }
-  @orders[order] = (@orders.get(order) else Order { style, due }).revised(style, due, quantities)
+  @orders[order] =
+    (@orders.get(order) else Order { style, due_time }).revised(style, due_time, quantities)
 }
 
 // Closes an order, finished or not, which frees its number. Its bundles stay where they are, with
@@ -458,7 +459,7 @@ export fn Floor.finish(edit self, station: StationId, tags: [Tag]) -> Sewn fails
 
   // The work is on record as that of whoever started it, or else of the station's operator.
   claim if succeeds and not result.is_finished {
-    @conveyor.carriers[result.tag].bundle.sewn_by[before.carriers[tags[0]].bundle.due()]
+    @conveyor.carriers[result.tag].bundle.sewn_by[before.carriers[tags[0]].bundle.due_step()]
       == if before.is_in_hand(tags[0]) {
         some(before.in_hand[station].starter.operator)
       } else {
@@ -506,7 +507,7 @@ export fn Floor.finish(edit self, station: StationId, tags: [Tag]) -> Sewn fails
   }
 
   // The claim about whose work it was looks up this entry, once `made` is on the loop.
-  prove made.sewn_by[before.carriers[tags[0]].bundle.due()] == worker.operator
+  prove made.sewn_by[before.carriers[tags[0]].bundle.due_step()] == worker.operator
   @conveyor.replace_inputs(tags, tag, made)
   sewn
 }
@@ -702,7 +703,7 @@ export fn Floor.tally(self) -> Tally {
 
   Tally {
     cut: @pieces_cut,
-    in_progress: @conveyor.count_pieces(),
+    in_progress: @conveyor.pieces_in_progress(),
     finished: @pieces_finished,
     scrapped: @pieces_scrapped,
   }
@@ -731,7 +732,7 @@ export fn Floor.status(self, tag: Tag) -> Status? {
       and status.ticket.count == found.bundle.count
       and status.ticket.order == found.bundle.order
       and status.place == found.place
-      and status.step == found.bundle.due()
+      and status.step == found.bundle.due_step()
       and status.is_repair == (found.bundle.faults.size > 0)
       and status.is_in_hand == @conveyor.is_in_hand(tag)
   }
@@ -750,7 +751,7 @@ export fn Floor.status(self, tag: Tag) -> Status? {
   Status {
     ticket,
     place: carrier.place,
-    step: bundle.due(),
+    step: bundle.due_step(),
     is_repair: bundle.needs_repair(),
     is_in_hand: @conveyor.is_in_hand(tag),
   }

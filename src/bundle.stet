@@ -115,7 +115,7 @@ pub spec fn Bundle.is_same_but_for_order(self, other: Bundle) -> Bool {
 }
 
 // Returns the skill that its next operation or repair needs, or 0 if it's finished.
-pub spec fn Bundle.skill(self) -> Skill { @style.operations.get(@due())?.skill else 0 }
+pub spec fn Bundle.skill(self) -> Skill { @style.operations.get(@due_step())?.skill else 0 }
 
 // Returns how many bundles its next operation or repair takes, or 0 if it's finished.
 pub spec fn Bundle.width(self) -> Int {
@@ -141,7 +141,7 @@ pub fn Bundle.needs_repair(self) -> Bool {
 }
 
 // Returns the step of its earliest fault, or if it has none, of its next operation.
-pub fn Bundle.due(self) -> Size {
+pub fn Bundle.due_step(self) -> Size {
   claim if @needs_repair() { @faults.has(result) } else { result == @step }
   claim every step, _ in @faults { result <= step }
 
@@ -150,9 +150,9 @@ pub fn Bundle.due(self) -> Size {
 
 // Returns the operation that it's due for.
 pub fn Bundle.operation(self) -> read Operation {
-  claim @due() < @style.operations.size and result == @style.operations[@due()]
+  claim @due_step() < @style.operations.size and result == @style.operations[@due_step()]
 
-  @style.operations.get(@due()) else panic("a finished bundle doesn't stay on the floor")
+  @style.operations.get(@due_step()) else panic("a finished bundle doesn't stay on the floor")
 }
 
 // Returns the parts, as the cutting room cut them, that each of its items is made of.
@@ -228,7 +228,7 @@ pub fn Bundle.repaired(self, operator: OperatorId) -> Bundle {
   require @needs_repair()
   claim identical(result, Bundle { ..self, faults: result.faults, sewn_by: result.sewn_by })
   claim every step: Size {
-    result.faults.has(step) == (@faults.has(step) and step != @due())
+    result.faults.has(step) == (@faults.has(step) and step != @due_step())
   }
 
   claim every step, count in result.faults { @faults.get(step) == count }
@@ -236,12 +236,12 @@ pub fn Bundle.repaired(self, operator: OperatorId) -> Bundle {
 
   // If the repair fails too, it's the repairer's work.
   claim every step, sewer in result.sewn_by {
-    sewer == if step == @due() { some(operator) } else { @sewn_by[step] }
+    sewer == if step == @due_step() { some(operator) } else { @sewn_by[step] }
   }
 
   var faults = copy @faults, sewn_by = copy @sewn_by
-  faults.swap_remove(@due())
-  sewn_by[@due()] = operator
+  faults.swap_remove(@due_step())
+  sewn_by[@due_step()] = operator
   Bundle { ..self, faults, sewn_by }
 }
 
@@ -364,9 +364,9 @@ pub fn sew_or_repair(inputs: [Bundle], operator: OperatorId) -> Bundle fails Ref
 
   // It gains just the operation that was due, as this operator's work.
   claim if succeeds {
-    result.sewn_by[inputs[0].due()] == operator and every step in 0..result.sewn_by.size {
+    result.sewn_by[inputs[0].due_step()] == operator and every step in 0..result.sewn_by.size {
       result.has_had(step)
-        == (step == inputs[0].due() or any input in inputs { input.has_had(step) })
+        == (step == inputs[0].due_step() or any input in inputs { input.has_had(step) })
     }
   }
 

@@ -72,7 +72,8 @@ pub spec fn Sewn.mends_only_due_fault(self, now: Conveyor, before: Conveyor, tag
     every step, _ in before.carriers[tag].bundle.faults {
       tags == [@tag]
         and not @is_finished
-        and (step == before.carriers[tag].bundle.due() or now.carriers[tag].bundle.faults.has(step))
+        and (step == before.carriers[tag].bundle.due_step()
+          or now.carriers[tag].bundle.faults.has(step))
     }
   }
 }
@@ -101,7 +102,8 @@ pub proof fn restate_by_tags(before: Conveyor, tags: [Tag], inputs: [Bundle], ma
     made.order == inputs[0].order,
     made.style == inputs[0].style
   require every step in 0..made.sewn_by.size {
-    made.has_had(step) == (step == inputs[0].due() or any input in inputs { input.has_had(step) })
+    made.has_had(step)
+      == (step == inputs[0].due_step() or any input in inputs { input.has_had(step) })
   }
 
   claim before.would_make(tags, made)
@@ -111,7 +113,7 @@ pub proof fn restate_by_tags(before: Conveyor, tags: [Tag], inputs: [Bundle], ma
 
   claim if made.is_finished() {
     every step in 0..made.style.operations.size {
-      step == inputs[0].due() or any tag in tags { before.has_had(tag, step) }
+      step == inputs[0].due_step() or any tag in tags { before.has_had(tag, step) }
     }
   }
 

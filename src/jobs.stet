@@ -236,7 +236,7 @@ fn job_of(conveyor: Conveyor, take tags: List<Tag>) -> Job {
 }
 
 fn repair_of(tag: Tag, bundle: Bundle) -> Job {
-  step = bundle.due()
+  step = bundle.due_step()
   operation = bundle.operation()
 
   // Some of the faulty items may have been scrapped since.

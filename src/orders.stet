@@ -12,7 +12,7 @@ pub data Quantity { size: u32, count: u32 }
 pub data Order {
   style: StyleId,
   // On the caller's clock. Smaller is sooner.
-  due: Int,
+  due_time: Int,
   // How many garments it wants, by size.
   wanted: Map<u32, u32> = Map(),
   // How many it has had, in each size that has had any.
@@ -24,11 +24,11 @@ pub fn Order.finished_in(self, size: u32) -> Size { @finished.get(size) else 0 }
 pub type Orders = Map<OrderId, Order>
 
 // Returns the order as it is after another report of it.
-pub fn Order.revised(self, style: StyleId, due: Int, quantities: [Quantity]) -> Order
+pub fn Order.revised(self, style: StyleId, due_time: Int, quantities: [Quantity]) -> Order
     fails Refusal {
   claim succeeds == (style == @style and quantities.all_distinct(it => it.size))
   claim if succeeds {
-    identical(result, Order { ..self, due, wanted: result.wanted })
+    identical(result, Order { ..self, due_time, wanted: result.wanted })
   }
 
   claim if succeeds { result.wants(quantities, @wanted) }
@@ -38,7 +38,7 @@ pub fn Order.revised(self, style: StyleId, due: Int, quantities: [Quantity]) -> 
 
   var wanted = copy @wanted
   for quantity in quantities { wanted[quantity.size] = quantity.count }
-  Order { ..self, due, wanted }
+  Order { ..self, due_time, wanted }
 }
 
 // Whether it wants these quantities, and in every other size just what it did before.

@@ -81,7 +81,7 @@ spec fn has_lot(stock: Stock, cloth: Cloth) -> Bool {
 pub fn take_stock(conveyor: Conveyor, order: OrderId, parts: [Part]) -> Stock {
   claim is_stock(result, conveyor, order, parts)
 
-  pieces = count_pieces(conveyor, order, parts)
+  pieces = count_parts_by_cloth(conveyor, order, parts)
   cloths = pieces.keys().sorted_by(it => it.lot)
   var stock = Stock()
   for done, cloth in cloths {
@@ -102,7 +102,12 @@ pub fn take_stock(conveyor: Conveyor, order: OrderId, parts: [Part]) -> Stock {
   stock
 }
 
-fn count_pieces(conveyor: Conveyor, order: OrderId, parts: [Part]) -> Map<Cloth, List<Int>> {
+// Returns how many of each part one order has on the floor in each cloth, loose or joined.
+fn count_parts_by_cloth(
+  conveyor: Conveyor,
+  order: OrderId,
+  parts: [Part],
+) -> Map<Cloth, List<Int>> {
   claim every cloth, counts in result {
     are_counted(counts, conveyor.carriers.values(), order, cloth, parts)
   }

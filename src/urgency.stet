@@ -28,7 +28,7 @@ pub fn sort_by_urgency(conveyor: Conveyor, orders: Orders, edit jobs: List<Job>)
 // Any number can be a due time, so none is free to stand for having no order.
 fn due_rank(orders: Orders, bundle: Bundle) -> (Bool, Int) {
   id = bundle.order else return (true, 0)
-  (false, (orders.get(id) else panic("a bundle's order is open")).due)
+  (false, (orders.get(id) else panic("a bundle's order is open")).due_time)
 }
 
 // How many of each part are ready for each join.

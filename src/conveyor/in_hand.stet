@@ -41,7 +41,7 @@ pub fn Conveyor.is_in_hand(self, tag: Tag) -> Bool {
     and job.tags.has(tag)
 }
 
-// Whether a bundle is in hand with others.
+// Whether a bundle is in hand with others, which keeps it from being given to another order.
 pub fn Conveyor.is_being_joined(self, tag: Tag) -> Bool {
   claim result == any _, job in @in_hand { job.tags.has(tag) and job.tags.size > 1 }
 

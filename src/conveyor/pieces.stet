@@ -77,7 +77,8 @@ fn Conveyor.use_up(edit self, tags: [Tag], count: u32) {
   }
 }
 
-pub fn Conveyor.count_pieces(self) -> Int {
+// Counts the cut pieces in every bundle on the floor, so a joined item counts once for each.
+pub fn Conveyor.pieces_in_progress(self) -> Int {
   claim result == @pieces()
 
   var total = 0

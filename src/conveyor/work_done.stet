@@ -39,6 +39,7 @@ pub spec fn Conveyor.would_make(self, tags: [Tag], made: Bundle) -> Bool {
     and made.order == first.bundle.order
     and made.style == first.bundle.style
     and every step in 0..made.sewn_by.size {
-      made.has_had(step) == (step == first.bundle.due() or any tag in tags { @has_had(tag, step) })
+      made.has_had(step)
+        == (step == first.bundle.due_step() or any tag in tags { @has_had(tag, step) })
     }
 }

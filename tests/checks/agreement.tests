@@ -17,7 +17,7 @@ pub fn expect_agreement(floor: Floor, model: Model) {
   expect floor.tags() == model.piles.keys().sorted()
   for tag, pile in model.piles {
     status = floor.status(tag) else panic("its tag is listed")
-    expect status.place == pile.place and status.step == model.due(pile)
+    expect status.place == pile.place and status.step == model.due_step(pile)
     Pile { style, part, cloth, count, order, .. } = pile
     expect status.ticket == Ticket { tag, style, part, cloth, count, order }
     expect status.is_repair == not pile.faulty.is_empty()

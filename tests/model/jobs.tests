@@ -18,7 +18,14 @@ pub data Kind { batch: Batch, part: u32, step: Int?, is_sound: Bool, count: u32,
 
 pub fn kind_of(model: Model, pile: Pile) -> Kind {
   Pile { part, count, age, .. } = pile
-  Kind { batch: pile.batch(), part, step: model.due(pile), is_sound: is_sound(pile), count, age }
+  Kind {
+    batch: pile.batch(),
+    part,
+    step: model.due_step(pile),
+    is_sound: is_sound(pile),
+    count,
+    age,
+  }
 }
 
 fn is_sound(pile: Pile) -> Bool { pile.faulty.is_empty() }
@@ -26,7 +33,10 @@ fn is_sound(pile: Pile) -> Bool { pile.faulty.is_empty() }
 // Returns the piles that are ready to be this part at this step of a garment like `garment`.
 fn ready_for(model: Model, piles: [Pile], garment: Pile, step: Int?, part: u32) -> List<Pile> {
   piles.filter(it => {
-    it.part == part and it.batch() == garment.batch() and is_sound(it) and model.due(it) == step
+    it.part == part
+      and it.batch() == garment.batch()
+      and is_sound(it)
+      and model.due_step(it) == step
   })
 }
 
@@ -36,7 +46,7 @@ fn is_lacked(model: Model, pile: Pile) -> Bool {
   for step, operation in model.styles[pile.style] {
     if pile.done.has(step) or not operation.parts.has(part) { continue }
 
-    is_here = is_sound(pile) and model.due(pile) == step
+    is_here = is_sound(pile) and model.due_step(pile) == step
     if operation.parts.size > 1 and not is_here {
       piles = model.piles.values()
       have = ready_for(model, piles, pile, step, part).sum(it => Int(it.count))
@@ -55,16 +65,21 @@ fn is_lacked(model: Model, pile: Pile) -> Bool {
 
 pub fn task_of(model: Model, piles: [Pile]) -> Task {
   first = piles[0]
-  step = model.due(first) else panic("finished piles leave")
+  step = model.due_step(first) else panic("finished piles leave")
   counts = piles.map(it => min(it.count, it.faulty.get(step) else it.count))
 
   // No order in a random shift is due that late.
-  due = if first.order is some(order) { model.orders[order].due } else { 1000 }
+  due_time = if first.order is some(order) { model.orders[order].due_time } else { 1000 }
   Task {
     kinds: piles.map(it => kind_of(model, it)),
     skill: model.operation(first).skill,
     seconds: Int(counts.sorted()[0]) * model.operation(first).seconds,
-    rank: (is_sound(first), due, not is_lacked(model, first), piles.map(it => it.age).sorted()[0]),
+    rank: (
+      is_sound(first),
+      due_time,
+      not is_lacked(model, first),
+      piles.map(it => it.age).sorted()[0],
+    ),
     faulted: first.done.get(step),
   }
 }
@@ -90,7 +105,7 @@ pub fn sets_among(model: Model, piles: [Pile]) -> List<List<Pile>> {
       List.filled(1, pile)
     } else {
       parts = model.operation(pile).parts
-      parts.filter_map(part => ready_for(model, left, pile, model.due(pile), part).first())
+      parts.filter_map(part => ready_for(model, left, pile, model.due_step(pile), part).first())
     }
 
     for it in set { left.remove(left.find(it) else panic("it came from there")) }

@@ -36,7 +36,7 @@ pub data Starter { operator: u32, pace: Int }
 
 pub data Seat { capacity: u32, machine: List<u32>, operator: u32? = none }
 
-pub data Booking { style: u32, due: Int, wanted: Map<u32, u32> = Map() }
+pub data Booking { style: u32, due_time: Int, wanted: Map<u32, u32> = Map() }
 
 // Pieces of one batch may go into one garment.
 pub data Batch { order: u64?, style: u32, cloth: Cloth }
@@ -59,7 +59,8 @@ pub data Model {
   scrapped: Int = 0,
 }
 
-pub fn Model.due(self, pile: Pile) -> Int? {
+// Returns the step of a pile's earliest fault, or else of its next operation.
+pub fn Model.due_step(self, pile: Pile) -> Int? {
   operations = @styles[pile.style]
   pile.faulty.keys().min() else List.filled_by(operations.size, step => step).find_where(step => {
     not pile.done.has(step) and operations[step].parts.any(part => pile.parts.has(part))
@@ -67,7 +68,7 @@ pub fn Model.due(self, pile: Pile) -> Int? {
 }
 
 pub fn Model.operation(self, pile: Pile) -> read Operation {
-  @styles[pile.style][@due(pile) else panic("finished piles leave")]
+  @styles[pile.style][@due_step(pile) else panic("finished piles leave")]
 }
 
 // Returns how fast a station would do a kind of work if its operator were working, or else 0.
@@ -130,13 +131,13 @@ pub fn Model.may_sew(self, station: u32, tags: [u64]) -> Bool {
 
   piles = tags.map(tag => @piles[tag])
   first = piles.first() else return false
-  step = @due(first) else return false
+  step = @due_step(first) else return false
   if not @can_sew(station, first) or piles.any(it => it.place != :waiting(station)) { return false }
   if piles.any(it => not it.faulty.is_empty()) { return piles.size == 1 }
 
   parts = @styles[first.style][step].parts
   piles.size == parts.size
-    and piles.all(it => it.batch() == first.batch() and @due(it) == step)
+    and piles.all(it => it.batch() == first.batch() and @due_step(it) == step)
     and parts.all(part => piles.any(it => it.parts.has(part)))
 }
 
@@ -217,7 +218,7 @@ pub fn Model.start(edit self, station: u32, tags: [u64]) {
 pub fn Model.sew(edit self, station: u32, tags: [u64]) -> Pile {
   piles = tags.map(tag => @piles[tag])
   var made = Pile { ..piles[0], place: :on_loop, starter: none, is_recalled: false }
-  step = @due(made) else panic("it may be sewn")
+  step = @due_step(made) else panic("it may be sewn")
   if made.faulty.swap_remove(step) is none { made.part = @styles[made.style][step].parts[0] }
   for pile in piles {
     made.parts.add_all(pile.parts)

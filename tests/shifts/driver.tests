@@ -111,16 +111,16 @@ pub fn Shift.set_presence(edit self, operator: u32, presence: Presence) {
 pub fn Shift.set_order(edit self, order: u64) {
   if not @has_orders { return }
 
-  (style, due) = (@pick(@model.styles.size), Int(@pick(3)) - 1)
+  (style, due_time) = (@pick(@model.styles.size), Int(@pick(3)) - 1)
   quantities = List.filled_by(@pick(3), _ => Quantity { size: 1 + @pick(2), count: @pick(16) })
   if @model.orders.get(order) is some(known) and known.style != style {
-    expect @floor.set_order(order, style, due, quantities) fails :wrong_style
+    expect @floor.set_order(order, style, due_time, quantities) fails :wrong_style
   } else if quantities is [a, b] and a.size == b.size {
-    expect @floor.set_order(order, style, due, quantities) fails :repeated_size
+    expect @floor.set_order(order, style, due_time, quantities) fails :repeated_size
   } else {
-    @floor.set_order(order, style, due, quantities)
-    edit booking = @model.orders.get_or_insert(order, Booking { style, due })
-    booking.due = due
+    @floor.set_order(order, style, due_time, quantities)
+    edit booking = @model.orders.get_or_insert(order, Booking { style, due_time })
+    booking.due_time = due_time
     for quantity in quantities { booking.wanted[quantity.size] = quantity.count }
   }
 }
