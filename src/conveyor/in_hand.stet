@@ -27,9 +27,8 @@ pub fn Conveyor.start(edit self, station: StationId, take job: InHand) fails Ref
 fn Conveyor.end_job_with(edit self, tag: Tag) {
   require @carriers.has(tag)
 
-  if @carriers[tag].place is :waiting(station) and @is_in_hand(tag) {
-    @in_hand.swap_remove(station)
-  }
+  :waiting(station) = @carriers[tag].place else return
+  if @in_hand.get(station) is some(job) and job.tags.has(tag) { @in_hand.swap_remove(station) }
 }
 
 // Whether a bundle is in a job that its station has started.
@@ -46,8 +45,9 @@ pub fn Conveyor.is_being_joined(self, tag: Tag) -> Bool {
   claim result == any _, job in @in_hand { job.tags.has(tag) and job.tags.size > 1 }
 
   @carriers.get(tag)?.place is some(:waiting(station))
-    and @is_in_hand(tag)
-    and @in_hand[station].tags.size > 1
+    and @in_hand.get(station) is some(job)
+    and job.tags.has(tag)
+    and job.tags.size > 1
 }
 
 // Returns who started these bundles if they're a station's job in hand, or none if none of them is
