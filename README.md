@@ -2,13 +2,96 @@
 
 A library for a garment floor's conveyor program, which is written in C. The program keeps the scanners, the conveyor and the clock, and reports orders, scans, skills, breaks and failed inspections. The library picks each bundle's next station by skill and backlog, brings matching parts together, sends faulty work back for repair, and suggests moving an operator when a queue grows. It puts the soonest order first, and says how each order stands and what to recut for it.
 
-## Build it and run the demo
+## A first program
 
-    stet release sewing.stet --lib c -o dist/c
+This is hosts/c/example.c. It sets up one station, and takes one bundle from the cutting room to finished.
+
+```c
+// Takes one bundle from the cutting room to finished.
+#include <stdio.h>
+#include <stdlib.h>
+#include "sewing.h"
+
+enum { STYLE = 1, STATION = 1, OPERATOR = 1, BODY = 1, HEMMING = 1, TAG = 101 };
+
+static void refused(sewing_Refusal refusal) {
+  sewing_Str why = sewing_explain(refusal);
+  fprintf(stderr, "Refused: %.*s\n", (int)why.size, why.data);
+  exit(1);
+}
+
+static void report(sewing_NothingOrRefusal answer) {
+  if (answer.kind == sewing_NothingOrRefusal_failed) refused(answer.failed);
+}
+
+int main(void) {
+  sewing_Floor floor;
+  sewing_Floor_new(&floor);
+
+  // The style has one operation, which is to hem the body.
+  uint32_t part = BODY, skill = HEMMING;
+  sewing_Operation hem = {.skill = HEMMING, .seconds = 30, .parts = {.data = &part, .size = 1}};
+  report(sewing_Floor_add_style(&floor, STYLE, (sewing_OperationSlice){&hem, 1}));
+
+  // The station holds four bundles, and its operator hems at the standard pace of 100.
+  report(sewing_Floor_set_station(&floor, STATION, 4, (sewing_U32Slice){&skill, 1}));
+  sewing_Floor_set_skill(&floor, OPERATOR, HEMMING, 100);
+  report(sewing_Floor_seat(&floor, OPERATOR, STATION));
+
+  // Ten bodies come from the cutting room.
+  sewing_Ticket ticket = {
+    .tag = TAG, .style = STYLE, .part = BODY, .cloth = {.size = 40, .lot = 7}, .count = 10,
+  };
+  report(sewing_Floor_add_bundle(&floor, &ticket));
+
+  // The library picks a station, and the bundle is scanned when it gets there.
+  sewing_MoveList moves = sewing_Floor_dispatch(&floor);
+  for (size_t i = 0; i < moves.size; i++) {
+    sewing_Move move = moves.data[i];
+    printf("Bundle %d goes to station %u.\n", (int)move.tag, move.station);
+    report(sewing_Floor_arrive(&floor, move.tag, move.station));
+  }
+  sewing_drop_MoveList(&moves);
+
+  // The operator asks what to sew, starts it and finishes it.
+  sewing_U64ListOrRefusal job = sewing_Floor_next_job(&floor, STATION);
+  if (job.kind == sewing_U64ListOrRefusal_failed) refused(job.failed);
+  sewing_U64Slice tags = {job.ok.data, job.ok.size};
+  report(sewing_Floor_start(&floor, STATION, tags));
+  sewing_SewnOrRefusal sewn = sewing_Floor_finish(&floor, STATION, tags);
+  if (sewn.kind == sewing_SewnOrRefusal_failed) refused(sewn.failed);
+  if (sewn.ok.is_finished) printf("%u garments are finished.\n", sewn.ok.count);
+  sewing_drop_U64List(&job.ok);
+
+  sewing_drop_Floor(&floor);
+}
+```
+
+Run these commands in the project's folder. The first builds the library and its header in dist/c.
+
+```sh
+stet build --lib c sewing.stet -o dist/c
+cc -O2 -Idist/c hosts/c/example.c dist/c/libsewing.a -pthread -lm -o dist/example
+dist/example
+```
+
+The program prints:
+
+```text
+Bundle 101 goes to station 1.
+10 garments are finished.
+```
+
+For a library that you'll ship, build it with `stet release sewing.stet --lib c -o dist/c`. That proves the claims and runs the tests first, which takes a few minutes.
+
+## A whole morning
+
+The demo, hosts/c/conveyor.c, simulates a morning on a shirt line, and is the place to start your own program from. It sews four orders, rushes one, recuts a torn shirt and prints their progress. Once the library is built, run:
+
     cc -O2 -Idist/c hosts/c/conveyor.c dist/c/libsewing.a -pthread -lm -o dist/conveyor
     dist/conveyor
 
-The demo, hosts/c/conveyor.c, simulates a morning on a shirt line, and is the place to start your own program from. It sews four orders, rushes one, recuts a torn shirt and prints their progress. It ends with:
+It ends with:
 
     10:02  Order 4, size 42: 20 wanted, 20 finished, 0 coming, 0 short.
     10:02  Of 723 pieces, 720 are finished, 3 scrapped and 0 in progress.

@@ -8,6 +8,17 @@ compile() {
   cc -O2 -Wall -Wextra -Werror -Idist/c "hosts/c/$1.c" dist/c/libsewing.a -pthread -lm -o "dist/$1"
 }
 
+# Prints the block of README.md that's in one language.
+shown() {
+  sed -n "/^\`\`\`$1\$/,/^\`\`\`\$/p" README.md | sed '1d;$d'
+}
+
+# The first program is as README.md shows it, and so is what it prints.
+shown c | diff - hosts/c/example.c
+compile example
+dist/example >dist/example.txt
+shown text | diff - dist/example.txt
+
 compile tests
 dist/tests
 
