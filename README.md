@@ -1,6 +1,6 @@
 # Sewing bundle router
 
-A library for a garment floor's conveyor program, which is written in C. The program keeps the scanners, the conveyor and the clock, and reports orders, scans, skills, breaks and failed inspections. The library picks each bundle's next station by skill and backlog, brings matching parts together, sends faulty work back for repair, and suggests moving an operator when a queue grows. It puts the soonest order first, and says how each order stands and what to recut for it.
+This library decides where bundles of cut cloth go next on a garment floor. It's written in Stet, and is called from the floor's conveyor program, which is written in C. That program keeps the scanners, the conveyor and the clock, and reports orders, scans, skills, breaks and failed inspections. The library picks each bundle's next station by skill and backlog, brings matching parts together, sends faulty work back for repair, and suggests moving an operator when a queue grows. It puts the soonest order first, and says how each order stands and what to recut for it.
 
 ## A first program
 
@@ -98,7 +98,15 @@ It ends with:
 
 ## Calling it
 
-dist/c/sewing.h documents each call. They all begin with `sewing_Floor_`.
+Describe your styles, stations and operators, and add each bundle as it's cut. Bundles wait on the conveyor's loop until a station has room. Then repeat these steps for as long as the floor runs:
+
+1. After any report, ask `recalls` which bundles to take back to the loop, and report `withdraw` as each one is back.
+2. Ask `dispatch` which moves to make, and report `arrive` as each bundle is scanned at its station.
+3. When an operator is free, ask `next_job` what they should sew. Report `start` when they begin, and `finish` when they're done. The work then goes back on the loop, or leaves the floor if that was its last operation.
+
+A report that doesn't fit is refused, and `sewing_explain` says why. Free the floor and each list that you're given, with its `sewing_drop_` function. Use a floor from one thread at a time. It's only in memory, so to survive a restart, log your calls, including `recalls` and `dispatch`, and make them again, which gives the same answers.
+
+dist/c/sewing.h documents each call. Those below all begin with `sewing_Floor_`.
 
 | When | Call |
 |-|-|
@@ -113,25 +121,41 @@ dist/c/sewing.h documents each call. They all begin with `sewing_Floor_`.
 | Work is faulty, or a repair is called off | `fail_inspection`, `scrap`, `clear_fault` |
 | A supervisor asks | `progress`, `recuts`, `suggest_move`, `stalled`, `tally`, `status`, `tags` |
 
-- **A style** is a list of operations, each with a skill, a standard time and its parts. One that lists several parts joins the others to the first. An inspection is an operation like any other. Tags, orders, parts, skills, sizes and lots are numbers of your choosing.
-- **An order** has a style, a due time on your own clock, which is signed, and a quantity for each of its sizes. To rush it, report it again with a sooner time and no sizes. A bundle's ticket may name an order, and its parts then match only that order's. Closing the order leaves its bundles on the floor with none. If you have no orders, leave the ticket's `order` zeroed.
-- **`give_bundle` gives a whole bundle to an order, or to none,** as if it had been cut for that. The order has to be open, be for its style and list its size. The bundle stays where it is, and keeps its tag, count, age, faults and the work done on it. While it's in hand with others for a join, a change of order is refused as `job_in_hand`.
-- **Bundles wait on the conveyor's loop** until a station has room. The parts for a join wait there until there's a matching set, and then go to one station together, so that station needs a capacity of at least the number of parts.
-- **Repairs go first,** to the operator who did the work if they can take it. Within repairs, and within other work, the sooner due time goes first, and work with no order last. Then come parts that a waiting garment lacks, and then the oldest bundles. Nothing is recalled to make way.
-- **Each job goes to the station with room that would be done with it soonest, after its whole backlog.** A full station isn't compared, however fast it is. The whole backlog counts even for a rushed bundle, which would really go ahead of some of it.
-- **A recall stands,** so the conveyor can take its time. Once `recalls` has listed a bundle, it stays listed until it leaves its station or is started, even if the reason passes or it's scanned in. Meanwhile it keeps its place, but there it matches nothing, adds nothing to the backlog and is in no next job. A `start` or `finish` that names it is accepted or refused as for any other, since it may be under the needle already. So `recalls` changes the floor: only call it if the conveyor will act on the list.
-- **Report each `start`,** as the demo does. The job is then in hand, so it's never recalled, and its `finish` is accepted even if the operator's break, move or going home is reported first. This is optional, but without it `recalls` may list a bundle that's being sewn, and `finish` has to come before that break or move.
-- **Scrapping faulty items doesn't call off their repair.** Report `clear_fault` for that, or for a fault that was a mistake.
-- **Spare parts,** such as a body whose collar was scrapped, stay in progress until you add a recut or scrap them.
-- **Ask `recuts` what an order still needs cut.** It uses up spare parts first, and lists all that's short, including what was never cut. Cut a size's lines that have no lot from any one lot. `progress` gives each size's garments: wanted, finished, coming from what's on the floor, and short.
-- **Ask `stalled` for work that won't move by itself.** It lists each bundle on the loop that no station could take, for lack of a machine, of a large enough station or of an operator, and each bundle in hand whose starter has left that station. To free the station, finish that job or withdraw its bundles.
-- **A move is only suggested if the helper could get a job,** and not for work that's in hand or staying at a station that can sew it. That work still counts in the queue's time as if it could be shared out, so **the times are estimates.** A job in hand only counts while its own station can sew it.
-- **Suggestions can go round in a circle while a job is left unfinished,** so finish or withdraw the jobs that `stalled` lists.
-- **An operator counts in full toward each of their skills,** when `suggest_move` times the queues. So one who has 1,000 seconds of each of three kinds of work gets no help at a limit of 1,200.
-- **A report that doesn't fit is refused,** and `sewing_explain` says why.
-- **Free** the floor and each list that you're given, with its `sewing_drop_` function. Use a floor from one thread at a time. It's only in memory, so to survive a restart, log your calls, including `recalls` and `dispatch`, and make them again, which gives the same answers.
+### Styles and joins
 
-## Passing a cancelled order's work on to another
+A style is a list of operations, each with a skill, a standard time and its parts. An operation that lists several parts joins the others to the first. An inspection is an operation like any other. Tags, orders, parts, skills, sizes and lots are numbers of your choosing.
+
+A job is what an operator takes up at once, which is one bundle or a matching set for a join. The parts for a join wait on the loop until there's such a set. They then go to one station together, so that station needs a capacity of at least the number of parts. Spare parts, such as a body whose collar was scrapped, stay in progress until you add a recut or scrap them.
+
+### Starts and recalls
+
+Once you report a job's `start`, it's *in hand*. It's then never recalled, and its `finish` is accepted even if the operator's break, move or going home is reported first. Reporting starts is optional. But without them, `recalls` may list a bundle that's being sewn, and `finish` has to come before that break or move.
+
+A recall stands, so the conveyor can take its time. Once `recalls` has listed a bundle, it stays listed until it leaves its station or is started, even if the reason passes or it's scanned in. So `recalls` changes the floor, and you should only call it if the conveyor will act on the list.
+
+Meanwhile the bundle keeps its place, but there it matches nothing, adds nothing to the backlog and is in no next job. A `start` or `finish` that names it is accepted or refused as for any other, since it may be under the needle already.
+
+### What goes first, and where
+
+On the loop and at a station, repairs go first. Within repairs, and within other work, the sooner due time goes first, and work with no order goes last. Then come parts that a waiting garment lacks, and then the oldest bundles, even between two orders that are due together. Nothing is recalled to make way.
+
+A repair goes to the operator who did the work, if they can take it. Any other job goes to the station with room that would be done with it soonest, after its whole backlog. A full station isn't compared, however fast it is. The whole backlog counts even for a rushed bundle, which would really go ahead of some of it.
+
+### Faults
+
+Report `fail_inspection` to send a bundle back for repair, and `scrap` for items that are thrown out. Scrapping faulty items doesn't call off their repair. Report `clear_fault` for that, or for a fault that was a mistake.
+
+### Orders
+
+An order has a style, a due time and a quantity for each of its sizes. The due time is a signed 64-bit number on your own clock, and a smaller one is sooner. To rush an order, report it again with a sooner time and no sizes. Closing it leaves its bundles on the floor with no order.
+
+A bundle's ticket may name an order. Its parts then match only that order's, and joined work and remnants keep that order. If you have no orders, leave the ticket's `order` zeroed.
+
+`progress` gives each size's garments: wanted, finished, coming from what's on the floor, and short. Ask `recuts` what an order still needs cut. It uses up spare parts first, and lists all that's short, including what was never cut. Cut a size's lines that have no lot from any one lot.
+
+`give_bundle` gives a whole bundle to an order, or to none, as if it had been cut for that. The order has to be open, be for its style and list its size. The bundle stays where it is, and keeps its tag, count, age, faults and the work done on it. While it's in hand with others for a join, a change of order is refused as `job_in_hand`.
+
+### Passing a cancelled order's work on to another
 
 1. Report the new order with `set_order`, for the same style and with each size that it's to take over.
 2. Go through `tags`, and call `give_bundle` with the new order for each bundle whose `status` has the cancelled one. Give them all before you next ask for `recalls` or `dispatch`, since the parts of a half-given set don't match, and would be recalled.
@@ -141,9 +165,21 @@ dist/c/sewing.h documents each call. They all begin with `sewing_Floor_`.
 
 If you've closed the order already, its bundles have none and can be given in the same way, but `status` no longer tells them from other bundles that have none. If you don't report starts, don't give a bundle that's being joined without the others, or their `finish` will be refused as `mismatched`.
 
+### Stalled work
+
+Ask `stalled` for work that won't move by itself. It lists each bundle on the loop that no station could take, for lack of a machine, of a large enough station or of an operator. It also lists each bundle in hand whose starter has left that station. To free the station, finish that job or withdraw its bundles.
+
+### Moving operators
+
+Give `suggest_move` a limit in seconds. If the queue for some skill would take longer than that, it may name an operator and a station to move them to. A move is only suggested if the helper could get a job, and not for work that's in hand or staying at a station that can sew it. Suggestions have three limits:
+
+- **The times are estimates.** Work that the helper can't get still counts in the queue's time, as if it could be shared out. A job in hand only counts while its own station can sew it.
+- **An operator counts in full toward each of their skills.** So one who has 1,000 seconds of each of three kinds of work gets no help at a limit of 1,200.
+- **Suggestions can go round in a circle while a job is left unfinished,** so finish or withdraw the jobs that `stalled` lists.
+
 ## What's proved
 
-These hold after any sequence of calls. They're about what you've reported, so the conveyor has to do as it's told. It isn't proved that every call returns, and the next section says when one aborts.
+These hold after any sequence of calls. They're about what you've reported, so the conveyor has to do as it's told. It isn't proved that every call returns, and "When a call aborts" says when one doesn't.
 
 **Reports**
 - A refused call changes nothing.
@@ -205,8 +241,23 @@ The proofs say that the moves, jobs and suggestions which the library picks are 
 - That the floor never jams, however long moves and recalls take.
 - That valid styles and reports about the crew and stations are accepted, and which reason a refusal gives.
 
-Besides examples, random shifts of up to three styles and three orders are compared with a plain model, in tests/. It checks each dispatch, next job, recall, stall, suggestion, progress and list of recuts. Each shift must finish every garment that has all its parts, and then fill its orders from the recuts. Other random floors run on a clock, with slow moves and recalls, and must sew every whole set with no recall but for a scrap or a break. test/hosts.sh runs the C tests, the demo and large floors.
+Besides examples, random shifts of up to three styles and three orders are compared with a plain model, in tests/. It checks each dispatch, next job, recall, stall, suggestion, progress and list of recuts. Each shift must finish every garment that has all its parts, and then fill its orders from the recuts. Other random floors run on a clock, with slow moves and recalls, and must sew every whole set with no recall but for a scrap or a break. test/hosts.sh runs the C tests, the first program, the demo and large floors. To run it all, use `stet test --thorough --scripts`, and to check the proofs, use `stet prove --thorough`.
+
+## When a call aborts
 
 A failure of `dispatch`'s check or another internal one aborts the process, as does running out of memory, a total of over 2^56 pieces, or a value that isn't one of its enum's. `sewing_TRY` can catch those, but the floor may then be lost.
 
-With 300 stations of one skill each and 5,000 bundles of a 49-operation style, `dispatch` took at most 7 ms, `suggest_move` 4 ms, and `recalls`, `next_job` and `stalled` under 1 ms. With all of those bundles in one order, `progress` and `recuts` took about 2 ms, whatever its quantities. Those times grow in step with the number of bundles, and hosts/c/load.c measures them. They also depend on the floor. `dispatch` took about 20 ms to fill every station at once, and so did `recalls` and `suggest_move` with everyone on a break. `suggest_move` may try every operator at every station for each skill, and took up to 70 ms on the floors in hosts/c/shapes.c, whose machines do many kinds of work. It's slower where each operator can also do many of their own machine's kinds: 0.1 s with 5 each, and 3 s with 25. `give_bundle` looks at just its own bundle and job, and giving all 5,000 took under 1 ms.
+## How long the calls take
+
+These times are for a floor with 300 stations of one skill each, and 5,000 bundles of a 49-operation style. They grow in step with the number of bundles, and hosts/c/load.c measures them on your own computer.
+
+| Call | Its slowest time |
+|-|-|
+| `dispatch` | 7 ms, or about 20 ms to fill every station at once |
+| `suggest_move` | 4 ms, or about 20 ms with everyone on a break |
+| `recalls` | Under 1 ms, or about 20 ms with everyone on a break |
+| `next_job` and `stalled` | Under 1 ms |
+| `progress` and `recuts` | About 2 ms with all of the bundles in one order, whatever its quantities |
+| `give_bundle` | Under 1 ms to give all 5,000 |
+
+`suggest_move` may try every operator at every station for each skill, so it's slower where machines do many kinds of work. It took up to 70 ms on the floors in hosts/c/shapes.c. Where each operator can also do many of their own machine's kinds, it took 0.1 s with 5 each, and 3 s with 25.
