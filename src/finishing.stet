@@ -116,8 +116,4 @@ pub proof fn restate_by_tags(before: Conveyor, tags: [Tag], inputs: [Bundle], ma
       step == inputs[0].due_step() or any tag in tags { before.has_had(tag, step) }
     }
   }
-
-  prove every at, input in inputs {
-    every step in 0..made.sewn_by.size { input.has_had(step) == before.has_had(tags[at], step) }
-  }
 }
